@@ -3,7 +3,8 @@ import json { Json }
 import server/http { Created, Reply, Request, Response, SignedIn }
 import server/private_rows { Private }
 import server/verbs { Verbs }
-import ./state { Bridge, database, Millimeters, Name }
+import ./state { Bridge, database, Name }
+import ./stretches { Millimeters }
 
 pub fn add_routes(edit router: http.Router<Text>) { router.write("POST /bridges", create) }
 

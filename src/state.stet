@@ -2,9 +2,9 @@
 import server/private_rows { Private }
 import server/saved_state { Tx }
 import server/store
+import ./stretches { Millimeters }
 
 pub type Name = Text where 1 <= it.char_count() <= 200
-pub type Millimeters = Int where 0 <= it <= 100_000_000  // 100 km
 
 pub data Bridge { name: Name, growth_limit_mm: Millimeters }
 

@@ -1,0 +1,66 @@
+// Stretches along a member, and how much length they cover between them.
+import json { Json }
+
+pub type Millimeters = Int where 0 <= it <= 100_000_000  // 100 km
+
+// Positions are measured from the member's start. A stretch leaves out `to_mm` itself, so two that
+// meet end to end share no length.
+pub data Stretch { from_mm: Millimeters, to_mm: Millimeters }
+  where from_mm < to_mm, "must end after it starts"
+
+pub Stretch is Json
+
+// Whether any of the stretches covers the millimeter that begins at `mm`.
+pub spec fn is_covered(stretches: [Stretch], mm: Int) -> Bool {
+  any stretch in stretches { stretch.from_mm <= mm < stretch.to_mm }
+}
+
+// Counts the covered millimeters before `end`, one at a time.
+pub spec fn count_covered(stretches: [Stretch], end: Int) -> Int {
+  claim 0 <= result <= max(end, 0)
+
+  if end <= 0 { return 0 }
+  count_covered(stretches, end - 1) + if is_covered(stretches, end - 1) { 1 } else { 0 }
+}
+
+// The length that the stretches cover before `end`. An overlap counts once.
+pub fn covered_length(stretches: [Stretch], end: Millimeters) -> Millimeters {
+  require stretches.all(stretch => stretch.to_mm <= end)
+  claim result == count_covered(stretches, end)
+
+  ordered = stretches.sorted_by(stretch => stretch.from_mm)
+  var total = 0, reach = 0
+  for at, stretch in ordered {
+    invariant 0 <= reach <= end and total == count_covered(stretches, reach)
+    invariant every i in 0..at { ordered[i].to_mm <= reach }
+
+    if stretch.to_mm <= reach { continue }
+    start = max(reach, stretch.from_mm)
+    proof count_over_gap(stretches, reach, start)
+    proof count_over_run(stretches, start, stretch.to_mm)
+    total += stretch.to_mm - start
+    reach = stretch.to_mm
+  }
+
+  proof count_over_gap(stretches, reach, end)
+  total
+}
+
+pub proof fn count_over_gap(stretches: [Stretch], start: Int, end: Int) {
+  require 0 <= start <= end
+  require every stretch in stretches {
+    stretch.to_mm <= start or end <= stretch.from_mm or start == end
+  }
+
+  claim count_covered(stretches, end) == count_covered(stretches, start)
+
+  if start < end { count_over_gap(stretches, start, end - 1) }
+}
+
+pub proof fn count_over_run(stretches: [Stretch], start: Int, end: Int) {
+  require 0 <= start <= end
+  require any stretch in stretches { stretch.from_mm <= start and end <= stretch.to_mm }
+  claim count_covered(stretches, end) == count_covered(stretches, start) + end - start
+
+  if start < end { count_over_run(stretches, start, end - 1) }
+}
