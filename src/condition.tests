@@ -1,4 +1,4 @@
-fn between(from_mm: Millimeters, to_mm: Millimeters) -> Stretch { Stretch { from_mm, to_mm } }
+import ./samples { between }
 
 fn damage(grade: Grade, from_mm: Millimeters, to_mm: Millimeters) -> Damage {
   Damage { stretch: between(from_mm, to_mm), grade }

@@ -1,8 +1,4 @@
-import ./stretches { Millimeters }
-
-fn crack(number: Int, from_mm: Millimeters, to_mm: Millimeters, grade: Grade = :fair) -> Defect {
-  Defect { number, kind: :crack, stretch: Stretch { from_mm, to_mm }, grade }
-}
+import ./samples { crack }
 
 expect merge([]).is_empty()
 

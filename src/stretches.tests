@@ -1,4 +1,4 @@
-fn between(from_mm: Millimeters, to_mm: Millimeters) -> Stretch { Stretch { from_mm, to_mm } }
+import ./samples { between }
 
 expect covered_length([], 100) == 0
 expect covered_length([between(0, 10), between(10, 20)], 100) == 20

@@ -1,0 +1,118 @@
+// What an inspector found at one member, and which defects that leaves for the next visit.
+import ./condition { Damage, Grade }
+import ./defects { Defect, DefectKind, merge }
+import ./stretches { Stretch }
+
+// The defects that a member is known to have. `last_number` is kept so that a number isn't used
+// again once its defect is repaired or merged.
+pub data Register { defects: List<Defect> = [], last_number: Int = 0 }
+
+pub data Measurement { defect: Int, stretch: Stretch, grade: Grade }
+pub data NewDefect { kind: DefectKind, stretch: Stretch, grade: Grade }
+
+// The first three lists name old defects by their numbers.
+pub data Findings {
+  measured: List<Measurement> = [],
+  repaired: List<Int> = [],
+  unreachable: List<Int> = [],
+  found: List<NewDefect> = [],
+}
+
+// Each case has a defect's number.
+pub type Mismatch = unknown(Int) | left_out(Int) | repeated(Int)
+
+fn Findings.mentions(self, number: Int) -> Int {
+  @measured.count(measurement => measurement.defect == number)
+    + @repaired.count(each => each == number)
+    + @unreachable.count(each => each == number)
+}
+
+// Whether each old defect is exactly one of measured, repaired and unreachable, and no other is.
+pub spec fn Findings.account_for(self, old_defects: [Defect]) -> Bool {
+  (every defect in old_defects {
+    @measured.count(it => it.defect == defect.number)
+        + @repaired.count(it => it == defect.number)
+        + @unreachable.count(it => it == defect.number)
+      == 1
+  })
+    and (every it in @measured {
+      any defect in old_defects { defect.number == it.defect }
+    })
+    and (every it in @repaired {
+      any defect in old_defects { defect.number == it }
+    })
+    and (every it in @unreachable {
+      any defect in old_defects { defect.number == it }
+    })
+}
+
+pub fn Findings.mismatch(self, old_defects: [Defect]) -> Mismatch? {
+  claim (result is none) == @account_for(old_defects)
+
+  for number in @measured.map(it => it.defect) + @repaired + @unreachable {
+    if not old_defects.any(defect => defect.number == number) { return :unknown(number) }
+  }
+
+  for defect in old_defects {
+    mentions = @mentions(defect.number)
+    if mentions == 0 { return :left_out(defect.number) }
+    if mentions > 1 { return :repeated(defect.number) }
+  }
+
+  none
+}
+
+// Returns none unless this defect was measured.
+pub fn Findings.remeasured(self, defect: Defect) -> Defect? {
+  measurement = try @measured.first_where(it => it.defect == defect.number)
+  Defect { ..defect, stretch: measurement.stretch, grade: measurement.grade }
+}
+
+pub fn Findings.new_defects(self, last_number: Int) -> List<Defect> {
+  List.filled_by(@found.size, i => {
+    NewDefect { kind, stretch, grade } = @found[i]
+    Defect { number: last_number + 1 + i, kind, stretch, grade }
+  })
+}
+
+// Whether `defects` has one of this kind that takes in the stretch, at this grade or worse.
+pub spec fn is_tracked(
+  defects: [Defect],
+  kind: DefectKind,
+  stretch: Stretch,
+  grade: Grade,
+) -> Bool {
+  any defect in defects {
+    defect.kind == kind
+      and defect.stretch.from_mm <= stretch.from_mm
+      and stretch.to_mm <= defect.stretch.to_mm
+      and Int(defect.grade) >= Int(grade)
+  }
+}
+
+// Whether the next visit will be shown every new defect, and every old one that wasn't repaired.
+pub spec fn Register.forgets_nothing(self, before: Register, findings: Findings) -> Bool {
+  (every new in findings.found { is_tracked(@defects, new.kind, new.stretch, new.grade) })
+    and (every defect in before.defects {
+      findings.repaired.has(defect.number)
+        or (findings.unreachable.has(defect.number) and @defects.has(defect))
+        or (any it in findings.measured {
+          it.defect == defect.number and is_tracked(@defects, defect.kind, it.stretch, it.grade)
+        })
+    })
+}
+
+// An unreachable defect is carried over as it was. It merges with nothing, since nobody knows
+// where it ends now.
+pub fn Register.after(self, findings: Findings) -> Register {
+  require findings.mismatch(@defects) is none
+  claim result.forgets_nothing(self, findings)
+
+  remeasured = @defects.filter_map(defect => findings.remeasured(defect))
+  merged = merge(remeasured + findings.new_defects(@last_number))
+  carried_over = @defects.filter(defect => findings.unreachable.has(defect.number))
+  Register {
+    defects: (merged + carried_over).sorted_by(defect => defect.number),
+    last_number: @last_number + findings.found.size,
+  }
+}
