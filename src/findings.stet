@@ -75,6 +75,13 @@ pub fn Findings.new_defects(self, last_number: Int) -> List<Defect> {
   })
 }
 
+// The defects that the inspector saw, old and new, before any are merged.
+pub fn Register.sightings(self, findings: Findings) -> List<Defect> {
+  claim every new in findings.found { is_tracked(result, new.kind, new.stretch, new.grade) }
+
+  @defects.filter_map(defect => findings.remeasured(defect)) + findings.new_defects(@last_number)
+}
+
 // Whether `defects` has one of this kind that takes in the stretch, at this grade or worse.
 pub spec fn is_tracked(
   defects: [Defect],
@@ -108,8 +115,7 @@ pub fn Register.after(self, findings: Findings) -> Register {
   require findings.mismatch(@defects) is none
   claim result.forgets_nothing(self, findings)
 
-  remeasured = @defects.filter_map(defect => findings.remeasured(defect))
-  merged = merge(remeasured + findings.new_defects(@last_number))
+  merged = merge(@sightings(findings))
   carried_over = @defects.filter(defect => findings.unreachable.has(defect.number))
   Register {
     defects: (merged + carried_over).sorted_by(defect => defect.number),

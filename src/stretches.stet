@@ -1,7 +1,9 @@
 // Stretches along a member, and how much length they cover between them.
 import json { Json }
 
-pub type Millimeters = Int where 0 <= it <= 100_000_000  // 100 km
+const max_mm = 100_000_000  // 100 km
+
+pub type Millimeters = Int where 0 <= it <= max_mm
 
 // Positions are measured from the member's start. A stretch leaves out `to_mm` itself, so two that
 // meet end to end share no length.
@@ -46,7 +48,12 @@ pub fn covered_length(stretches: [Stretch], end: Millimeters) -> Millimeters {
   total
 }
 
-pub proof fn count_over_gap(stretches: [Stretch], start: Int, end: Int) {
+// The length of this stretch that none of the others covers.
+pub fn Stretch.length_outside(self, others: [Stretch]) -> Int {
+  covered_length(others + [self], max_mm) - covered_length(others, max_mm)
+}
+
+proof fn count_over_gap(stretches: [Stretch], start: Int, end: Int) {
   require 0 <= start <= end
   require every stretch in stretches {
     stretch.to_mm <= start or end <= stretch.from_mm or start == end
@@ -57,7 +64,7 @@ pub proof fn count_over_gap(stretches: [Stretch], start: Int, end: Int) {
   if start < end { count_over_gap(stretches, start, end - 1) }
 }
 
-pub proof fn count_over_run(stretches: [Stretch], start: Int, end: Int) {
+proof fn count_over_run(stretches: [Stretch], start: Int, end: Int) {
   require 0 <= start <= end
   require any stretch in stretches { stretch.from_mm <= start and end <= stretch.to_mm }
   claim count_covered(stretches, end) == count_covered(stretches, start) + end - start

@@ -1,0 +1,67 @@
+import ./samples { between, crack, measured, new_crack, two_cracks }
+
+// The old cracks are at 100 to 200 and 230 to 300.
+fn changes(findings: Findings) -> List<(Change, Int)> {
+  list_events(two_cracks, findings).map(event => (event.change, event.growth_mm))
+}
+
+test "growth is the length that a defect didn't cover before" {
+  expect changes(Findings { measured: [measured(1, 90, 205), measured(2, 240, 290, :severe)] })
+    == [(:grew, 15), (:measured, 0)]
+
+  // The first is shorter than it was, and the second is nowhere near where it was.
+  expect changes(Findings { measured: [measured(1, 180, 220), measured(2, 900, 910)] })
+    == [(:grew, 20), (:grew, 10)]
+}
+
+test "a defect that wasn't measured, or is new, hasn't grown" {
+  expect changes(Findings { repaired: [1], unreachable: [2], found: [new_crack(0, 900)] })
+    == [(:repaired, 0), (:unreachable, 0), (:found, 0)]
+}
+
+test "two defects that grow together count the whole gap" {
+  findings = Findings { measured: [measured(1, 100, 215), measured(2, 215, 300, :poor)] }
+  [first, second] = list_events(two_cracks, findings) else panic("there are two events")
+  expect first == Event {
+    defect: 1,
+    kind: :crack,
+    change: :grew,
+    before: Damage { stretch: between(100, 200), grade: :fair },
+    after: Damage { stretch: between(100, 300), grade: :poor },
+    growth_mm: 30,
+    absorbed: [2],
+  }
+
+  expect second.change == :merged and second.merged_into == 1 and second.growth_mm == 15
+}
+
+test "a defect that's measured across its neighbor keeps its own growth" {
+  expect changes(Findings { measured: [measured(1, 100, 300), measured(2, 100, 300)] })
+    == [(:grew, 100), (:merged, 130)]
+}
+
+test "a new crack on the end of an old one is growth" {
+  findings = Findings {
+    measured: [measured(2, 230, 300)],
+    repaired: [1],
+    found: [new_crack(300, 700)],
+  }
+
+  expect changes(findings) == [(:repaired, 0), (:grew, 400), (:merged, 0)]
+}
+
+test "spreading into a repair is growth" {
+  findings = Findings {
+    measured: [measured(2, 230, 300)],
+    repaired: [1],
+    found: [new_crack(100, 230)],
+  }
+
+  expect changes(findings) == [(:repaired, 0), (:grew, 130), (:merged, 0)]
+}
+
+test "new defects that overlap are found as one" {
+  events = list_events(Register {}, Findings { found: [new_crack(5, 20), new_crack(0, 10)] })
+  expect events.map(event => (event.change, event.merged_into)) == [(:found, none), (:merged, 1)]
+  expect events[0].after == crack(1, 0, 20).damage()
+}
