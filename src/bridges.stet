@@ -1,21 +1,125 @@
-// The routes for a bridge's name and growth limit.
+// The routes for a bridge's name, growth limit and crew.
+import error
 import json { Json }
 import server/http { Created, Reply, Request, Response, SignedIn }
 import server/private_rows { Private }
+import server/saved_state { Tx }
 import server/verbs { Verbs }
-import ./state { Bridge, database, Name }
+import ./access { Viewer }
+import ./api { check_room, Paging }
+import ./state { Bridge, database, Name, Role, State }
 import ./stretches { Millimeters }
 
-pub fn add_routes(edit router: http.Router<Text>) { router.write("POST /bridges", create) }
+const max_bridges = 10_000  // that one person has added
+const max_crew = 200
+
+pub fn add_routes(edit router: http.Router<Text>) {
+  router.write("POST /bridges", create)
+  router.read("GET /bridges", list)
+  router.read("GET /bridges/:bridge", show)
+  router.write("PUT /bridges/:bridge", update)
+  router.read("GET /bridges/:bridge/crew", list_crew)
+  router.write("PUT /bridges/:bridge/crew/:name", set_role)
+  router.write("DELETE /bridges/:bridge/crew/:name", dismiss)
+}
 
 data BridgeForm is Json { name: Name, growth_limit_mm: Millimeters }
-data BridgeView is Json { id: Text, name: Text, growth_limit_mm: Int }
+data BridgeView is Json { id: Text, name: Text, growth_limit_mm: Int, your_role: Role }
+data BridgeList is Json { bridges: List<BridgeView>, next: Text? }
+
+fn view(state: State, viewer: Viewer) -> BridgeView {
+  Bridge { name, growth_limit_mm, .. } = viewer.bridge(state)
+  BridgeView { id: viewer.bridge_id(), name, growth_limit_mm, your_role: viewer.role }
+}
 
 fn create(caller: SignedIn<Text>, request: Request, form: BridgeForm) -> Response {
   database.write(request, caller, (state, tx) => {
+    check_room(state.bridges.count_by(it => it.added_by, tx.user_id), max_bridges, "bridges")
     id = tx.new_id()
-    bridge = Bridge { name: form.name, growth_limit_mm: form.growth_limit_mm }
+    bridge = Bridge { name: form.name, growth_limit_mm: form.growth_limit_mm, added_by: tx.user_id }
     state.bridges.insert(id, Private(id, bridge))
-    Created(BridgeView { id, name: form.name, growth_limit_mm: form.growth_limit_mm }).respond()
+    state.set_role(id, tx.user_id, :lead)
+    Created(view(state, access.lead_for(state, tx, id))).respond()
   })
+}
+
+fn list(caller: SignedIn<Text>, request: Request, paging: Paging) -> BridgeList {
+  database.read(request, state => {
+    page = state.bridges_of(caller.id, paging.from, paging.limit)
+    bridges = page.items.map(id => view(state, access.viewer_for(state, caller, id)))
+    BridgeList { bridges, next: page.next }
+  })
+}
+
+fn show(caller: SignedIn<Text>, request: Request, bridge: Str) -> BridgeView {
+  database.read(request, state => view(state, access.viewer_for(state, caller, bridge)))
+}
+
+fn update(caller: SignedIn<Text>, request: Request, bridge: Str, form: BridgeForm) -> Response {
+  database.write(request, caller, (state, tx) => {
+    lead = access.lead_for(state, tx, bridge)
+    updated = Bridge {
+      ..lead.bridge(state),
+      name: form.name,
+      growth_limit_mm: form.growth_limit_mm,
+    }
+
+    state.bridges.put(bridge, Private(bridge, updated))
+    http.json_of(200, view(state, lead))
+  })
+}
+
+data RoleForm is Json { role: Role }
+data Person is Json { name: Text, role: Role }
+data CrewList is Json { crew: List<Person> }
+
+fn list_crew(caller: SignedIn<Text>, request: Request, bridge: Str) -> CrewList {
+  crew = database.read(request, state => access.viewer_for(state, caller, bridge).crew(state))
+  accounts = database.members()
+  people = crew.map(((id, role)) => {
+    account = accounts.get(id) else panic("accounts are never removed")
+    Person { name: account.name, role }
+  })
+
+  CrewList { crew: people.sorted_by(person => person.name[..]) }
+}
+
+fn set_role(
+  caller: SignedIn<Text>,
+  request: Request,
+  bridge: Str,
+  name: Str,
+  form: RoleForm,
+) -> Response {
+  database.write(request, caller, (state, tx) => {
+    lead = access.lead_for(state, tx, bridge)
+    person = colleague(tx, name)
+    if state.role(bridge, person) is none {
+      check_room(lead.crew(state).size, max_crew, "people in a crew")
+    }
+
+    state.set_role(bridge, person, form.role)
+    http.json_of(200, Person { name, role: form.role })
+  })
+}
+
+fn dismiss(caller: SignedIn<Text>, request: Request, bridge: Str, name: Str) -> Response {
+  database.write(request, caller, (state, tx) => {
+    _ = access.lead_for(state, tx, bridge)
+    person = colleague(tx, name)
+    _ = error.found(state.role(bridge, person))
+    state.set_role(bridge, person, none)
+    tx.withhold_stored_responses(person)
+    http.empty(204)
+  })
+}
+
+// The id of the named account. A lead can't name themselves, so a bridge always has one.
+fn colleague(tx: Tx, name: Str) -> Text {
+  account = tx.members.by_name(name) else fail error.not_found("nobody has signed up by that name")
+  if account.id == tx.user_id {
+    fail error.conflict("only another lead engineer can change your role", code: "own_role")
+  }
+
+  account.id
 }

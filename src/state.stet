@@ -1,26 +1,81 @@
 // The stored data, and the rules that every change to it has to pass.
-import server/private_rows { Private }
+import json { Json }
+import server/private_rows { Private, Reader }
 import server/saved_state { Tx }
-import server/store
+import server/store { InMemory, Table }
 import ./stretches { Millimeters }
 
 pub type Name = Text where 1 <= it.char_count() <= 200
 
-pub data Bridge { name: Name, growth_limit_mm: Millimeters }
+pub data Bridge { name: Name, growth_limit_mm: Millimeters, added_by: Text }
+
+pub type Role = lead | inspector
+pub Role is Json
+
+pub data BridgeIndexes { added_by: store.Index<Text> }
+
+pub BridgeIndexes is store.Indexes<Text, Private<Bridge>> {
+  fn add_keys(edit self, _id: Text, stored: Private<Bridge>) {
+    @added_by.add(stored.read_for_index(@added_by).added_by)
+  }
+}
+
+data CrewIndexes { person: store.Index<Text> }
+
+CrewIndexes is store.Indexes<(Text, Text), Role> {
+  fn add_keys(edit self, key: (Text, Text), _role: Role) { @person.add(key.1) }
+}
 
 // Each key begins with a bridge's id, and that bridge owns the row.
-pub type State { pub bridges: store.Table<Text, Private<Bridge>> = store.Table() }
+pub type State {
+  pub bridges: Table<Text, Private<Bridge>, InMemory, BridgeIndexes> = Table(),
+  crew: Table<(Text, Text), Role, InMemory, CrewIndexes> = Table(),  // by bridge and account
+}
+
 pub State is store.Tables
 
 pub const database = saved_state.Database<State>.new()
 
+pub fn State.role(self, bridge: Str, person: Str) -> Role? { @crew.get((bridge, person)) }
+
+// None takes the person off the crew.
+pub fn State.set_role(edit self, bridge: Str, person: Str, role: Role?) {
+  match role {
+    some(given) => @crew.put((bridge, person), given)
+    none => @crew.remove((bridge, person))
+  }
+}
+
+// Each person's account id and role.
+pub fn State.crew_of(self, reader: Reader) -> List<(Text, Role)> {
+  @crew.all().under(reader.owner).map(row => (row.key().1, row.value()))
+}
+
+// One page of the ids of the bridges whose crews the person is on.
+pub fn State.bridges_of(self, person: Str, cursor: Str, limit: Int) -> store.Page<Text> {
+  @crew.all_with_key(it => it.person, person).page(cursor, limit, ((bridge, _), _) => bridge)
+}
+
 pub State is saved_state.Stored {
   keeps_members = true
 
+  // The routes refuse these with their own errors. The rules are for the day that one has a bug.
   fn rules(before: State, after: State, edit tx: Tx) {
-    State { bridges } = after  // A new table won't compile until it's listed here.
+    State { bridges, crew } = after  // A new table won't compile until it's listed here.
 
     is_kept = bridges.all_changes(before.bridges, (id, _, row) => row?.owner == id)
     tx.guard_rule("a bridge is never removed or given to another", is_kept)
+
+    by_lead = bridges.all_changes(before.bridges, (id, _, _) => before.may_manage(id, tx.user_id))
+      and crew.all_changes(before.crew, ((id, _), _, _) => before.may_manage(id, tx.user_id))
+    tx.guard_rule("only a lead engineer describes a bridge or chooses its crew", by_lead)
+
+    has_lead = crew.all_changes(before.crew, ((id, _), _, _) => after.role(id, tx.user_id) == :lead)
+    tx.guard_rule("whoever changes a crew is still its lead engineer", has_lead)
   }
+}
+
+// Anyone may set up a bridge that doesn't exist yet.
+fn State.may_manage(self, bridge: Str, person: Str) -> Bool {
+  not @bridges.has(bridge) or @role(bridge, person) == :lead
 }

@@ -1,0 +1,50 @@
+// Who may do what. A bridge's rows can only be read through a Viewer, and only its crew get one.
+import error
+import server/http { SignedIn }
+import server/private_rows { Private, Reader }
+import server/saved_state { Tx }
+import ./state { Bridge, Role, State }
+
+pub check Viewer { reader: Reader, pub readonly role: Role }
+
+// Someone else's bridge gets 404, as if it didn't exist.
+fn admit(state: State, person: Str, bridge: Str) -> Viewer {
+  claim succeeds == (state.role(bridge, person) is not none)
+  claim if succeeds {
+    result.reader.owner == bridge and state.role(bridge, person) == result.role
+  }
+
+  role = error.found(state.role(bridge, person))
+  Viewer { reader: private_rows.read_as(bridge), role }
+}
+
+pub fn viewer_for(state: State, caller: SignedIn<Text>, bridge: Str) -> Viewer {
+  claim if succeeds { state.role(result.reader.owner, caller.id) is not none }
+
+  admit(state, caller.id, bridge)
+}
+
+// For a change that only a lead engineer may make.
+pub fn lead_for(state: State, tx: Tx, bridge: Str) -> Viewer {
+  claim succeeds == (state.role(bridge, tx.user_id) == :lead)
+  claim if succeeds { result.reader.owner == bridge }
+
+  viewer = admit(state, tx.user_id, bridge)
+  if viewer.role is not :lead {
+    fail error.forbidden("only a lead engineer may do that", code: "lead_only")
+  }
+
+  viewer
+}
+
+pub fn Viewer.bridge_id(self) -> Str { @reader.owner }
+
+pub fn Viewer.open<T: Copy + Owned>(self, stored: Private<T>) -> T {
+  stored.read(@reader) else panic("a row that's found by a bridge's id belongs to that bridge")
+}
+
+pub fn Viewer.bridge(self, state: State) -> Bridge {
+  @open(state.bridges.get(@bridge_id()) else panic("a crew's bridge exists"))
+}
+
+pub fn Viewer.crew(self, state: State) -> List<(Text, Role)> { state.crew_of(@reader) }

@@ -1,0 +1,49 @@
+import tasks
+import server/scenarios { anonymous }
+import ./scenes { add_bridge, hire_inspector, sign_up, with_server }
+
+with scenarios
+
+const renamed = `{"name":"Mill Road","growth_limit_mm":20}`
+
+test "whoever adds a bridge is its lead engineer" {
+  with_server(() => {
+    expect anonymous().post("/bridges", renamed).status() == 401
+    ann = sign_up("ann")
+    expect ann.post("/bridges", renamed.replace("20", "-1")).status() == 400
+    bridge = add_bridge(ann)
+    expect ann.put(bridge, renamed).text_at("name") == "Mill Road"
+    expect ann.get(bridge).int_at("growth_limit_mm") == 20
+    expect ann.get("/bridges").text_at("bridges.0.your_role") == "lead"
+  })
+}
+
+test "an inspector sees a bridge only while on its crew, and can't manage it" {
+  with_server(() => {
+    ann = sign_up("ann")
+    bridge = add_bridge(ann)
+    bo = hire_inspector(ann, bridge, "bob")
+    expect bo.get("{bridge}/crew").json_at("crew")
+      == `[{"name":"ann","role":"lead"},{"name":"bob","role":"inspector"}]`
+    expect bo.put(bridge, renamed).status() == 403
+    expect bo.put("{bridge}/crew/bob", `{"role":"lead"}`).status() == 403
+
+    expect ann.delete("{bridge}/crew/bob").status() == 204
+    expect bo.get(bridge).status() == 404
+    expect bo.get("/bridges").int_at("bridges.size") == 0
+  })
+}
+
+test "a bridge keeps a lead engineer, even if two dismiss each other at once" {
+  with_server(() => {
+    (ann, bo) = (sign_up("ann"), sign_up("bob"))
+    bridge = add_bridge(ann)
+    expect ann.delete("{bridge}/crew/ann").text_at("error") == "own_role"
+    expect ann.put("{bridge}/crew/bob", `{"role":"lead"}`).status() == 200
+    (first, second) = simulate(only: [], () => {
+      tasks.all(() => ann.delete("{bridge}/crew/bob"), () => bo.delete("{bridge}/crew/ann"))
+    })
+
+    expect [first.status(), second.status()].sorted() == [204, 404]
+  })
+}
