@@ -3,6 +3,7 @@ import error
 import server/http { SignedIn }
 import server/private_rows { Private, Reader }
 import server/saved_state { Tx }
+import ./layout { Member }
 import ./state { Bridge, Role, State }
 
 pub check Viewer { reader: Reader, pub readonly role: Role }
@@ -48,3 +49,7 @@ pub fn Viewer.bridge(self, state: State) -> Bridge {
 }
 
 pub fn Viewer.crew(self, state: State) -> List<(Text, Role)> { state.crew_of(@reader) }
+
+pub fn Viewer.member(self, state: State, label: Str) -> Member {
+  @open(error.found(state.members.get((@bridge_id(), label))))
+}

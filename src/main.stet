@@ -14,6 +14,7 @@ import ./access
 import ./accounts
 import ./bridges
 import ./state { database }
+import ./structure
 
 // A bridge's rows can only be read for someone on its crew.
 claim never uses private_rows.read_as except [access.viewer_for, access.lead_for]
@@ -21,6 +22,7 @@ claim never uses private_rows.read_as except [access.viewer_for, access.lead_for
 fn add_routes(edit router: http.Router<Text>) {
   accounts.add_routes(edit router)
   bridges.add_routes(edit router)
+  structure.add_routes(edit router)
   router.health("/healthz", () => true)
 }
 

@@ -2,7 +2,7 @@
 import server/access_test { Customer }
 import server/request_search
 import server/scenarios
-import ./scenes { add_bridge, hire_inspector, sign_up, with_server }
+import ./scenes { add_bridge, describe_two_spans, hire_inspector, sign_up, with_server }
 
 with scenarios
 
@@ -12,6 +12,7 @@ fn set_up_customer(name: Str) -> Customer {
   bridge = add_bridge(lead)
   inspector = hire_inspector(lead, bridge, "{name}-inspector")
   spare = hire_inspector(lead, bridge, "{name}-spare")
+  describe_two_spans(lead, bridge)
   Customer {
     people: [lead, inspector],
     refused: [(inspector, "PUT DELETE /bridges/:bridge/*")],

@@ -1,6 +1,6 @@
 // Steps that the scenes share. A scene runs the real server on a simulated network, disk and clock.
 import json
-import server/scenarios { TestClient, anonymous, as_user }
+import server/scenarios { Reply, TestClient, anonymous, as_user }
 import ./main
 
 pub fn with_server(scene: fn()) { scenarios.run(main.main, scene) }
@@ -19,4 +19,31 @@ pub fn hire_inspector(lead: TestClient, bridge: Str, name: Str) -> TestClient {
   inspector = sign_up(name)
   expect lead.put("{bridge}/crew/{name}", `{"role":"inspector"}`).status() == 200
   inspector
+}
+
+// Describes a beam of 10 m.
+pub fn put_member(
+  lead: TestClient,
+  bridge: Str,
+  label: Str,
+  span: Int,
+  access: Str,
+  adjoins: List<Text>,
+) -> Reply {
+  body = json.object()
+    .put("kind", "beam")
+    .put("span", span)
+    .put("length_mm", 10_000)
+    .put("access", access)
+    .put("adjoins", adjoins)
+    .finish()
+  lead.put("{bridge}/members/{label}", body)
+}
+
+// Four members in a chain: D1, G1, G2 and G3.
+pub fn describe_two_spans(lead: TestClient, bridge: Str) {
+  expect put_member(lead, bridge, "D1", 1, "foot", []).status() == 201
+  expect put_member(lead, bridge, "G1", 1, "boat", ["D1"]).status() == 201
+  expect put_member(lead, bridge, "G2", 2, "lift", ["G1"]).status() == 201
+  expect put_member(lead, bridge, "G3", 2, "boat", ["G2"]).status() == 201
 }

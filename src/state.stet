@@ -3,6 +3,7 @@ import json { Json }
 import server/private_rows { Private, Reader }
 import server/saved_state { Tx }
 import server/store { InMemory, Table }
+import ./layout { Member }
 import ./stretches { Millimeters }
 
 pub type Name = Text where 1 <= it.char_count() <= 200
@@ -26,10 +27,15 @@ CrewIndexes is store.Indexes<(Text, Text), Role> {
   fn add_keys(edit self, key: (Text, Text), _role: Role) { @person.add(key.1) }
 }
 
+// Two members adjoin. The row's key says which.
+data Link {}
+
 // Each key begins with a bridge's id, and that bridge owns the row.
 pub type State {
   pub bridges: Table<Text, Private<Bridge>, InMemory, BridgeIndexes> = Table(),
   crew: Table<(Text, Text), Role, InMemory, CrewIndexes> = Table(),  // by bridge and account
+  pub members: Table<(Text, Text), Private<Member>> = Table(),  // by bridge and label
+  links: Table<(Text, Text, Text), Link> = Table(),  // by bridge and two labels, both ways round
 }
 
 pub State is store.Tables
@@ -56,22 +62,53 @@ pub fn State.bridges_of(self, person: Str, cursor: Str, limit: Int) -> store.Pag
   @crew.all_with_key(it => it.person, person).page(cursor, limit, ((bridge, _), _) => bridge)
 }
 
+pub fn State.adjoins(self, bridge: Str, label: Str, other: Str) -> Bool {
+  @links.has((bridge, label, other))
+}
+
+pub fn State.adjoining(self, bridge: Str, label: Str) -> List<Text> {
+  @links.all().under((bridge, label)).keys().map(key => key.2)
+}
+
+pub fn State.count_adjoining(self, bridge: Str, label: Str) -> Int {
+  @links.count_under((bridge, label))
+}
+
+pub fn State.link(edit self, bridge: Str, label: Str, other: Str) {
+  @links.put((bridge, label, other), Link {})
+  @links.put((bridge, other, label), Link {})
+}
+
+pub fn State.unlink(edit self, bridge: Str, label: Str, other: Str) {
+  @links.remove((bridge, label, other))
+  @links.remove((bridge, other, label))
+}
+
 pub State is saved_state.Stored {
   keeps_members = true
 
   // The routes refuse these with their own errors. The rules are for the day that one has a bug.
   fn rules(before: State, after: State, edit tx: Tx) {
-    State { bridges, crew } = after  // A new table won't compile until it's listed here.
+    // A new table won't compile until it's listed here.
+    State { bridges, crew, members, links } = after
 
     is_kept = bridges.all_changes(before.bridges, (id, _, row) => row?.owner == id)
     tx.guard_rule("a bridge is never removed or given to another", is_kept)
 
     by_lead = bridges.all_changes(before.bridges, (id, _, _) => before.may_manage(id, tx.user_id))
       and crew.all_changes(before.crew, ((id, _), _, _) => before.may_manage(id, tx.user_id))
+      and members.all_changes(before.members, ((id, _), _, _) => before.may_manage(id, tx.user_id))
+      and links.all_changes(before.links, ((id, _, _), _, _) => before.may_manage(id, tx.user_id))
     tx.guard_rule("only a lead engineer describes a bridge or chooses its crew", by_lead)
 
     has_lead = crew.all_changes(before.crew, ((id, _), _, _) => after.role(id, tx.user_id) == :lead)
     tx.guard_rule("whoever changes a crew is still its lead engineer", has_lead)
+
+    is_mutual = links.all_changes(before.links, ((id, one, other), _, _) => {
+      links.has((id, one, other)) == links.has((id, other, one))
+    })
+
+    tx.guard_rule("a member adjoins each one that adjoins it", is_mutual)
   }
 }
 

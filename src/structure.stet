@@ -1,0 +1,125 @@
+// The routes by which the lead engineer describes a bridge's members, and which ones adjoin.
+import error
+import json { Json }
+import server/http { Request, Response, SignedIn }
+import server/private_rows { Private }
+import server/verbs { Verbs }
+import ./access { Viewer }
+import ./api { check_room, Paging }
+import ./layout { Access, Label, Length, Member, MemberKind, Span }
+import ./state { database, State }
+
+const max_members = 5_000
+const max_adjoining = 200
+
+pub fn add_routes(edit router: http.Router<Text>) {
+  router.read("GET /bridges/:bridge/members", list)
+  router.read("GET /bridges/:bridge/members/:label", show)
+  router.write("PUT /bridges/:bridge/members/:label", describe)
+  router.write("DELETE /bridges/:bridge/members/:label", remove)
+}
+
+// `adjoins` has no default, so that a form that leaves it out can't unlink a member.
+data MemberForm is Json {
+  kind: MemberKind,
+  span: Span,
+  length_mm: Length,
+  access: Access,
+  adjoins: List<Label>,
+}
+
+data MemberView is Json {
+  member: Text,
+  kind: MemberKind,
+  span: Int,
+  length_mm: Int,
+  access: Access,
+  adjoins: List<Text>,
+}
+
+data MemberList is Json { members: List<MemberView>, next: Text? }
+
+fn view(state: State, viewer: Viewer, label: Str, member: Member) -> MemberView {
+  Member { kind, span, length_mm, access: way_in } = member
+  adjoins = state.adjoining(viewer.bridge_id(), label)
+  MemberView { member: label, kind, span, length_mm, access: way_in, adjoins }
+}
+
+fn list(caller: SignedIn<Text>, request: Request, bridge: Str, paging: Paging) -> MemberList {
+  database.read(request, state => {
+    viewer = access.viewer_for(state, caller, bridge)
+    page = state.members.all()
+      .under(bridge)
+      .page(paging.from, paging.limit, ((_, label), stored) => {
+        view(state, viewer, label, viewer.open(stored))
+      })
+
+    MemberList { members: page.items, next: page.next }
+  })
+}
+
+fn show(caller: SignedIn<Text>, request: Request, bridge: Str, label: Label) -> MemberView {
+  database.read(request, state => {
+    viewer = access.viewer_for(state, caller, bridge)
+    view(state, viewer, label, viewer.member(state, label))
+  })
+}
+
+fn describe(
+  caller: SignedIn<Text>,
+  request: Request,
+  bridge: Str,
+  label: Label,
+  form: MemberForm,
+) -> Response {
+  database.write(request, caller, (state, tx) => {
+    lead = access.lead_for(state, tx, bridge)
+    is_new = not state.members.has((bridge, label))
+    if is_new {
+      check_room(state.members.count_under(bridge), max_members, "members in a bridge")
+    }
+
+    member = Member {
+      kind: form.kind,
+      span: form.span,
+      length_mm: form.length_mm,
+      access: form.access,
+    }
+
+    state.members.put((bridge, label), Private(bridge, member))
+    relink(edit state, bridge, label, form.adjoins)
+    http.json_of(if is_new { 201 } else { 200 }, view(state, lead, label, member))
+  })
+}
+
+fn remove(caller: SignedIn<Text>, request: Request, bridge: Str, label: Label) -> Response {
+  database.write(request, caller, (state, tx) => {
+    lead = access.lead_for(state, tx, bridge)
+    _ = lead.member(state, label)
+    relink(edit state, bridge, label, [])
+    state.members.remove((bridge, label))
+    http.empty(204)
+  })
+}
+
+// Makes `adjoins` the whole list of the member's neighbors.
+fn relink(edit state: State, bridge: Str, label: Str, adjoins: [Label]) {
+  for other in state.adjoining(bridge, label) { state.unlink(bridge, label, other) }
+
+  for at, other in adjoins {
+    if other == label or not state.members.has((bridge, other)) {
+      fail error.new(
+        422,
+        "adjoins[{at}] isn't another member of this bridge",
+        code: "unknown_member",
+      )
+    }
+
+    if state.adjoins(bridge, label, other) { continue }
+    for end in [label, other] {
+      check_room(state.count_adjoining(bridge, end), max_adjoining, "members that adjoin one")
+    }
+
+    state.link(bridge, label, other)
+  }
+}

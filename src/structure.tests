@@ -1,0 +1,53 @@
+import server/scenarios { TestClient }
+import ./scenes { add_bridge, describe_two_spans, put_member, sign_up, with_server }
+
+with scenarios
+
+fn neighbors(client: TestClient, bridge: Str, label: Str) -> Text {
+  client.get("{bridge}/members/{label}").json_at("adjoins")
+}
+
+test "members adjoin both ways, until either is described again or removed" {
+  with_server(() => {
+    ann = sign_up("ann")
+    bridge = add_bridge(ann)
+    describe_two_spans(ann, bridge)
+    expect neighbors(ann, bridge, "G1") == `["D1","G2"]`
+
+    expect put_member(ann, bridge, "G2", 2, "lift", ["G3", "D1", "D1"]).status() == 200
+    expect neighbors(ann, bridge, "G1") == `["D1"]`
+    expect neighbors(ann, bridge, "D1") == `["G1","G2"]`
+
+    expect ann.delete("{bridge}/members/G2").status() == 204
+    expect neighbors(ann, bridge, "D1") == `["G1"]`
+    expect ann.get("{bridge}/members/G2").status() == 404
+  })
+}
+
+test "a member can only adjoin another that exists, and a refusal changes nothing" {
+  with_server(() => {
+    ann = sign_up("ann")
+    bridge = add_bridge(ann)
+    describe_two_spans(ann, bridge)
+    for other in ["G1", "G9"] {
+      expect put_member(ann, bridge, "G1", 1, "boat", [other]).text_at("error") == "unknown_member"
+    }
+
+    expect ann.put("{bridge}/members/G1", `{"kind":"beam","span":1,"length_mm":5,"access":"boat"}`)
+        .text_at("field")
+      == "adjoins"
+    expect neighbors(ann, bridge, "G1") == `["D1","G2"]`
+  })
+}
+
+test "members are listed in pages" {
+  with_server(() => {
+    ann = sign_up("ann")
+    bridge = add_bridge(ann)
+    describe_two_spans(ann, bridge)
+    first = ann.get("{bridge}/members?limit=3")
+    expect first.int_at("members.size") == 3
+    expect ann.get("{bridge}/members?from={first.text_at("next")}").json_at("members")
+      == `[{"member":"G3","kind":"beam","span":2,"length_mm":10000,"access":"boat","adjoins":["G2"]}]`
+  })
+}
