@@ -4,6 +4,7 @@ import server/http { SignedIn }
 import server/private_rows { Private, Reader }
 import server/saved_state { Tx }
 import ./layout { Member }
+import ./sheets { Inspection, Sheet }
 import ./state { Bridge, Role, State }
 
 pub check Viewer { reader: Reader, pub readonly role: Role }
@@ -52,4 +53,14 @@ pub fn Viewer.crew(self, state: State) -> List<(Text, Role)> { state.crew_of(@re
 
 pub fn Viewer.member(self, state: State, label: Str) -> Member {
   @open(error.found(state.members.get((@bridge_id(), label))))
+}
+
+pub fn Viewer.inspection(self, state: State, number: Int) -> Inspection {
+  @open(error.found(state.inspections.get((@bridge_id(), number))))
+}
+
+// Each of an inspection's sheets, with its member's label.
+pub fn Viewer.sheets(self, state: State, number: Int) -> List<(Text, Sheet)> {
+  rows = state.sheets.all().under((@bridge_id(), number)).to_list()
+  rows.map(((key, stored)) => (key.2, @open(stored)))
 }

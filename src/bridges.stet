@@ -9,6 +9,7 @@ import ./access { Viewer }
 import ./api { check_room, Paging }
 import ./state { Bridge, database, Name, Role, State }
 import ./stretches { Millimeters }
+import ./visits
 
 const max_bridges = 10_000  // that one person has added
 const max_crew = 200
@@ -58,6 +59,10 @@ fn show(caller: SignedIn<Text>, request: Request, bridge: Str) -> BridgeView {
 fn update(caller: SignedIn<Text>, request: Request, bridge: Str, form: BridgeForm) -> Response {
   database.write(request, caller, (state, tx) => {
     lead = access.lead_for(state, tx, bridge)
+    if form.growth_limit_mm != lead.bridge(state).growth_limit_mm {
+      visits.check_none_open(state, lead)
+    }
+
     updated = Bridge {
       ..lead.bridge(state),
       name: form.name,

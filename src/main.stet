@@ -13,6 +13,7 @@ import server/saved_state
 import ./access
 import ./accounts
 import ./bridges
+import ./inspections
 import ./state { database }
 import ./structure
 
@@ -23,6 +24,7 @@ fn add_routes(edit router: http.Router<Text>) {
   accounts.add_routes(edit router)
   bridges.add_routes(edit router)
   structure.add_routes(edit router)
+  inspections.add_routes(edit router)
   router.health("/healthz", () => true)
 }
 

@@ -13,9 +13,10 @@ fn set_up_customer(name: Str) -> Customer {
   inspector = hire_inspector(lead, bridge, "{name}-inspector")
   spare = hire_inspector(lead, bridge, "{name}-spare")
   describe_two_spans(lead, bridge)
+  expect lead.post("{bridge}/inspections", "\{}").status() == 201
   Customer {
     people: [lead, inspector],
-    refused: [(inspector, "PUT DELETE /bridges/:bridge/*")],
+    refused: [(inspector, "POST PUT DELETE /bridges/:bridge/*")],
     leavers: [(spare, lead.new_request("DELETE", "{bridge}/crew/{name}-spare", ""))],
   }
 }

@@ -47,3 +47,31 @@ pub fn describe_two_spans(lead: TestClient, bridge: Str) {
   expect put_member(lead, bridge, "G2", 2, "lift", ["G1"]).status() == 201
   expect put_member(lead, bridge, "G3", 2, "boat", ["G2"]).status() == 201
 }
+
+// Signs Ann up, with a bridge whose members are described. Returns her and the bridge's path.
+pub fn lead_with_bridge() -> (TestClient, Text) {
+  ann = sign_up("ann")
+  bridge = add_bridge(ann)
+  describe_two_spans(ann, bridge)
+  (ann, bridge)
+}
+
+// Opens an inspection that plans to visit these members, and returns its path.
+pub fn open_inspection(lead: TestClient, bridge: Str, members: List<Text>) -> Text {
+  opened = lead.post("{bridge}/inspections", json.object().put("members", members).finish())
+  "{bridge}/inspections/{opened.int_at("inspection")}"
+}
+
+// An inspection's route in short, as in "foot: D1; boat: G1 G3".
+pub fn route_of(client: TestClient, inspection: Str) -> Text {
+  reply = client.get(inspection)
+  legs = List.filled_by(reply.int_at("route.size"), leg => {
+    stops = List.filled_by(reply.int_at("route.{leg}.stops.size"), stop => {
+      reply.text_at("route.{leg}.stops.{stop}.member")
+    })
+
+    "{reply.text_at("route.{leg}.access")}: {stops.join(" ")}"
+  })
+
+  legs.join("; ")
+}

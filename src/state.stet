@@ -4,6 +4,7 @@ import server/private_rows { Private, Reader }
 import server/saved_state { Tx }
 import server/store { InMemory, Table }
 import ./layout { Member }
+import ./sheets { Inspection, Sheet }
 import ./stretches { Millimeters }
 
 pub type Name = Text where 1 <= it.char_count() <= 200
@@ -36,6 +37,8 @@ pub type State {
   crew: Table<(Text, Text), Role, InMemory, CrewIndexes> = Table(),  // by bridge and account
   pub members: Table<(Text, Text), Private<Member>> = Table(),  // by bridge and label
   links: Table<(Text, Text, Text), Link> = Table(),  // by bridge and two labels, both ways round
+  pub inspections: Table<(Text, Int), Private<Inspection>> = Table(),  // by bridge and number
+  pub sheets: Table<(Text, Int, Text), Private<Sheet>> = Table(),  // by bridge, number and label
 }
 
 pub State is store.Tables
@@ -90,7 +93,7 @@ pub State is saved_state.Stored {
   // The routes refuse these with their own errors. The rules are for the day that one has a bug.
   fn rules(before: State, after: State, edit tx: Tx) {
     // A new table won't compile until it's listed here.
-    State { bridges, crew, members, links } = after
+    State { bridges, crew, members, links, inspections, sheets: _ } = after
 
     is_kept = bridges.all_changes(before.bridges, (id, _, row) => row?.owner == id)
     tx.guard_rule("a bridge is never removed or given to another", is_kept)
@@ -99,7 +102,11 @@ pub State is saved_state.Stored {
       and crew.all_changes(before.crew, ((id, _), _, _) => before.may_manage(id, tx.user_id))
       and members.all_changes(before.members, ((id, _), _, _) => before.may_manage(id, tx.user_id))
       and links.all_changes(before.links, ((id, _, _), _, _) => before.may_manage(id, tx.user_id))
-    tx.guard_rule("only a lead engineer describes a bridge or chooses its crew", by_lead)
+      and inspections.all_changes(
+        before.inspections,
+        ((id, _), _, _) => before.may_manage(id, tx.user_id),
+      )
+    tx.guard_rule("only a lead engineer manages a bridge, its crew and its inspections", by_lead)
 
     has_lead = crew.all_changes(before.crew, ((id, _), _, _) => after.role(id, tx.user_id) == :lead)
     tx.guard_rule("whoever changes a crew is still its lead engineer", has_lead)

@@ -8,6 +8,7 @@ import ./access { Viewer }
 import ./api { check_room, Paging }
 import ./layout { Access, Label, Length, Member, MemberKind, Span }
 import ./state { database, State }
+import ./visits
 
 const max_members = 5_000
 const max_adjoining = 200
@@ -74,6 +75,7 @@ fn describe(
 ) -> Response {
   database.write(request, caller, (state, tx) => {
     lead = access.lead_for(state, tx, bridge)
+    visits.check_none_open(state, lead)
     is_new = not state.members.has((bridge, label))
     if is_new {
       check_room(state.members.count_under(bridge), max_members, "members in a bridge")
@@ -95,6 +97,7 @@ fn describe(
 fn remove(caller: SignedIn<Text>, request: Request, bridge: Str, label: Label) -> Response {
   database.write(request, caller, (state, tx) => {
     lead = access.lead_for(state, tx, bridge)
+    visits.check_none_open(state, lead)
     _ = lead.member(state, label)
     relink(edit state, bridge, label, [])
     state.members.remove((bridge, label))

@@ -1,0 +1,120 @@
+// The routes that open an inspection, and show the crew where to go.
+import error
+import format
+import json { Json }
+import server/http { Created, Reply, Request, Response, SignedIn }
+import server/verbs { Verbs }
+import ./access { Viewer }
+import ./api { check_room, Paging }
+import ./layout { Access, Label, MemberKind }
+import ./sheets { Inspection, Sheet }
+import ./state { database, State }
+import ./visits
+
+const max_inspections = 10_000
+
+pub fn add_routes(edit router: http.Router<Text>) {
+  // A plan may name every member.
+  router.with(http.Options { max_body: 1 << 19 }, group => {
+    group.write("POST /bridges/:bridge/inspections", open)
+  })
+
+  router.read("GET /bridges/:bridge/inspections", list)
+  router.read("GET /bridges/:bridge/inspections/:number", show)
+  router.write("DELETE /bridges/:bridge/inspections/:number", cancel)
+}
+
+type Status = open | closed
+
+pub data Heading {
+  inspection: Int,
+  status: Status,
+  growth_limit_mm: Int,
+  opened_at: Moment,
+  closed_at: Moment?,
+}
+
+pub Heading is Json
+
+pub fn heading(number: Int, inspection: Inspection) -> Heading {
+  Inspection { growth_limit_mm, opened_at, closed_at } = inspection
+  status: Status = if inspection.is_open() { :open } else { :closed }
+  Heading { inspection: number, status, growth_limit_mm, opened_at, closed_at }
+}
+
+pub data StopLine { member: Text, kind: MemberKind, span: Int, length_mm: Int, is_planned: Bool }
+pub StopLine is Json
+
+pub fn stop_line(label: Str, sheet: Sheet) -> StopLine {
+  StopLine {
+    member: label,
+    kind: sheet.member.kind,
+    span: sheet.member.span,
+    length_mm: sheet.member.length_mm,
+    is_planned: sheet.is_planned,
+  }
+}
+
+data Leg { access: Access, stops: List<StopLine> }
+data RouteView is Json { heading: format.Flat<Heading>, route: List<Leg> }
+
+// Groups the stops by access, so that a boat or a lift is only needed once. Each group goes span by
+// span.
+fn route_view(state: State, viewer: Viewer, number: Int) -> RouteView {
+  inspection = viewer.inspection(state, number)
+  stops = viewer.sheets(state, number).filter(((_, sheet)) => sheet.is_stop())
+  legs = Access.all.map(way_in => {
+    reached = stops.filter(((_, sheet)) => sheet.member.access == way_in)
+    lines = reached.map(((label, sheet)) => stop_line(label, sheet))
+    Leg { access: way_in, stops: lines.sorted_by(line => line.span) }
+  })
+
+  RouteView {
+    heading: format.Flat(heading(number, inspection)),
+    route: legs.filter(leg => not leg.stops.is_empty()),
+  }
+}
+
+data Plan is Json { members: List<Label>? }
+
+fn open(caller: SignedIn<Text>, request: Request, bridge: Str, plan: Plan) -> Response {
+  database.write(request, caller, (state, tx) => {
+    lead = access.lead_for(state, tx, bridge)
+    check_room(visits.latest_number(state, lead), max_inspections, "inspections of a bridge")
+    if plan.members?.find_where(label => not state.members.has((bridge, label))) is some(at) {
+      fail error.new(422, "members[{at}] isn't a member of this bridge", code: "unknown_member")
+    }
+
+    number =
+      visits.begin(edit state, lead, plan.members.map(labels => Set<Text>.of(labels)), tx.now)
+    Created(route_view(state, lead, number)).respond()
+  })
+}
+
+data InspectionList is Json { inspections: List<Heading>, next: Text? }
+
+fn list(caller: SignedIn<Text>, request: Request, bridge: Str, paging: Paging) -> InspectionList {
+  database.read(request, state => {
+    viewer = access.viewer_for(state, caller, bridge)
+    newest_first = state.inspections.all().under(bridge).reversed()
+    page = newest_first.page(paging.from, paging.limit, ((_, number), stored) => {
+      heading(number, viewer.open(stored))
+    })
+
+    InspectionList { inspections: page.items, next: page.next }
+  })
+}
+
+fn show(caller: SignedIn<Text>, request: Request, bridge: Str, number: Int) -> RouteView {
+  database.read(
+    request,
+    state => route_view(state, access.viewer_for(state, caller, bridge), number),
+  )
+}
+
+fn cancel(caller: SignedIn<Text>, request: Request, bridge: Str, number: Int) -> Response {
+  database.write(request, caller, (state, tx) => {
+    visits.cancel(edit state, access.lead_for(state, tx, bridge), number)
+    http.empty(204)
+  })
+}

@@ -1,0 +1,51 @@
+// The steps of an inspection, as changes to the stored data.
+import error
+import server/private_rows { Private }
+import ./access { Viewer }
+import ./sheets { Inspection, Sheet }
+import ./state { State }
+
+pub fn latest_number(state: State, viewer: Viewer) -> Int {
+  state.inspections.count_under(viewer.bridge_id())
+}
+
+// An inspection's route and widening rest on the bridge's description, so that waits for its end.
+pub fn check_none_open(state: State, viewer: Viewer) {
+  number = latest_number(state, viewer)
+  if number > 0 and viewer.inspection(state, number).is_open() {
+    fail error.conflict("inspection {number} is still open", code: "inspection_open")
+  }
+}
+
+fn open_inspection(state: State, viewer: Viewer, number: Int) -> Inspection {
+  inspection = viewer.inspection(state, number)
+  if not inspection.is_open() {
+    fail error.conflict("inspection {number} is closed", code: "inspection_closed")
+  }
+
+  inspection
+}
+
+// Opens the next inspection, and returns its number. With no plan, every member is a stop.
+pub fn begin(edit state: State, lead: Viewer, plan: Set<Text>?, now: Moment) -> Int {
+  check_none_open(state, lead)
+  bridge = lead.bridge_id()
+  number = latest_number(state, lead) + 1
+  inspection = Inspection { growth_limit_mm: lead.bridge(state).growth_limit_mm, opened_at: now }
+  state.inspections.insert((bridge, number), Private(bridge, inspection))
+
+  for (_, label) in state.members.all().under(bridge).keys() {
+    is_planned = plan.map(labels => labels.has(label)) else true
+    sheet = Sheet { member: lead.member(state, label), is_planned }
+    state.sheets.insert((bridge, number, label), Private(bridge, sheet))
+  }
+
+  number
+}
+
+// Removes an inspection that was opened by mistake.
+pub fn cancel(edit state: State, lead: Viewer, number: Int) {
+  _ = open_inspection(state, lead, number)
+  _ = state.sheets.remove_range(:under((lead.bridge_id(), number)))
+  state.inspections.remove((lead.bridge_id(), number))
+}
