@@ -4,8 +4,10 @@ import server/http { SignedIn }
 import server/private_rows { Private, Reader }
 import server/saved_state { Tx }
 import ./layout { Member }
+import ./findings { Register }
 import ./sheets { Inspection, Sheet }
 import ./state { Bridge, Role, State }
+import ./surveys { Survey }
 
 pub check Viewer { reader: Reader, pub readonly role: Role }
 
@@ -24,6 +26,14 @@ pub fn viewer_for(state: State, caller: SignedIn<Text>, bridge: Str) -> Viewer {
   claim if succeeds { state.role(result.reader.owner, caller.id) is not none }
 
   admit(state, caller.id, bridge)
+}
+
+// For a change that anyone on the crew may make.
+pub fn writer_for(state: State, tx: Tx, bridge: Str) -> Viewer {
+  claim succeeds == (state.role(bridge, tx.user_id) is not none)
+  claim if succeeds { result.reader.owner == bridge }
+
+  admit(state, tx.user_id, bridge)
 }
 
 // For a change that only a lead engineer may make.
@@ -63,4 +73,19 @@ pub fn Viewer.inspection(self, state: State, number: Int) -> Inspection {
 pub fn Viewer.sheets(self, state: State, number: Int) -> List<(Text, Sheet)> {
   rows = state.sheets.all().under((@bridge_id(), number)).to_list()
   rows.map(((key, stored)) => (key.2, @open(stored)))
+}
+
+pub fn Viewer.sheet(self, state: State, number: Int, label: Str) -> Sheet {
+  @open(error.found(state.sheets.get((@bridge_id(), number, label))))
+}
+
+pub fn Viewer.survey(self, state: State, number: Int, label: Str) -> Survey? {
+  @open(try state.surveys.get((@bridge_id(), label, number)))
+}
+
+// The defects that a member was known to have when this inspection began.
+pub fn Viewer.register_before(self, state: State, number: Int, label: Str) -> Register {
+  earlier = state.surveys.all().under((@bridge_id(), label)).before((@bridge_id(), label, number))
+  latest = earlier.reversed().limit(1).map(row => @open(row.value()).assessment.register)
+  latest.first() else Register {}
 }

@@ -1,5 +1,6 @@
 // What an inspector found at one member, and which defects that leaves for the next visit.
-import ./condition { Damage, Grade }
+import json { Json }
+import ./condition { Grade }
 import ./defects { Defect, DefectKind, merge }
 import ./stretches { Stretch }
 
@@ -17,6 +18,10 @@ pub data Findings {
   unreachable: List<Int> = [],
   found: List<NewDefect> = [],
 }
+
+pub Measurement is Json
+pub NewDefect is Json
+pub Findings is Json
 
 // Each case has a defect's number.
 pub type Mismatch = unknown(Int) | left_out(Int) | repeated(Int)

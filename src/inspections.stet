@@ -42,7 +42,15 @@ pub fn heading(number: Int, inspection: Inspection) -> Heading {
   Heading { inspection: number, status, growth_limit_mm, opened_at, closed_at }
 }
 
-pub data StopLine { member: Text, kind: MemberKind, span: Int, length_mm: Int, is_planned: Bool }
+pub data StopLine {
+  member: Text,
+  kind: MemberKind,
+  span: Int,
+  length_mm: Int,
+  is_planned: Bool,
+  is_surveyed: Bool,
+}
+
 pub StopLine is Json
 
 pub fn stop_line(label: Str, sheet: Sheet) -> StopLine {
@@ -52,6 +60,7 @@ pub fn stop_line(label: Str, sheet: Sheet) -> StopLine {
     span: sheet.member.span,
     length_mm: sheet.member.length_mm,
     is_planned: sheet.is_planned,
+    is_surveyed: sheet.is_surveyed(),
   }
 }
 

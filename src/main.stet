@@ -15,16 +15,18 @@ import ./accounts
 import ./bridges
 import ./inspections
 import ./state { database }
+import ./stops
 import ./structure
 
 // A bridge's rows can only be read for someone on its crew.
-claim never uses private_rows.read_as except [access.viewer_for, access.lead_for]
+claim never uses private_rows.read_as except [access.viewer_for, access.writer_for, access.lead_for]
 
 fn add_routes(edit router: http.Router<Text>) {
   accounts.add_routes(edit router)
   bridges.add_routes(edit router)
   structure.add_routes(edit router)
   inspections.add_routes(edit router)
+  stops.add_routes(edit router)
   router.health("/healthz", () => true)
 }
 

@@ -2,7 +2,11 @@
 import server/access_test { Customer }
 import server/request_search
 import server/scenarios
-import ./scenes { add_bridge, describe_two_spans, hire_inspector, sign_up, with_server }
+import ./findings { Findings }
+import ./samples { new_crack }
+import ./scenes {
+  add_bridge, describe_two_spans, hire_inspector, open_inspection, sign_up, survey, with_server,
+}
 
 with scenarios
 
@@ -13,10 +17,16 @@ fn set_up_customer(name: Str) -> Customer {
   inspector = hire_inspector(lead, bridge, "{name}-inspector")
   spare = hire_inspector(lead, bridge, "{name}-spare")
   describe_two_spans(lead, bridge)
-  expect lead.post("{bridge}/inspections", "\{}").status() == 201
+  first = open_inspection(lead, bridge, ["G1"])
+  expect survey(inspector, first, "G1", Findings { found: [new_crack(100, 200)] }).status() == 200
   Customer {
     people: [lead, inspector],
-    refused: [(inspector, "POST PUT DELETE /bridges/:bridge/*")],
+    refused: [
+      (
+        inspector,
+        "POST PUT DELETE /bridges/:bridge/* except /bridges/:bridge/inspections/:number/stops/:label",
+      ),
+    ],
     leavers: [(spare, lead.new_request("DELETE", "{bridge}/crew/{name}-spare", ""))],
   }
 }

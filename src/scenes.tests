@@ -1,7 +1,9 @@
 // Steps that the scenes share. A scene runs the real server on a simulated network, disk and clock.
 import json
 import server/scenarios { Reply, TestClient, anonymous, as_user }
+import ./findings { Findings }
 import ./main
+import ./samples { between }
 
 pub fn with_server(scene: fn()) { scenarios.run(main.main, scene) }
 
@@ -74,4 +76,23 @@ pub fn route_of(client: TestClient, inspection: Str) -> Text {
   })
 
   legs.join("; ")
+}
+
+// Records these findings at a stop, all of whose 10 m were seen.
+pub fn survey(
+  client: TestClient,
+  inspection: Str,
+  label: Str,
+  findings: Findings = Findings {},
+  revision: Int = 0,
+) -> Reply {
+  body = json.object()
+    .put("seen", [between(0, 10_000)])
+    .put("revision", revision)
+    .put("measured", findings.measured)
+    .put("repaired", findings.repaired)
+    .put("unreachable", findings.unreachable)
+    .put("found", findings.found)
+    .finish()
+  client.put("{inspection}/stops/{label}", body)
 }

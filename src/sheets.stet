@@ -1,6 +1,9 @@
 // An inspection, and its sheet for each member.
+import server/store
+import ./condition { Condition }
 import ./layout { Member }
 import ./stretches { Millimeters }
+import ./surveys { Assessment }
 
 // A bridge's inspections are numbered from 1, and only the latest can be open.
 pub data Inspection { growth_limit_mm: Millimeters, opened_at: Moment, closed_at: Moment? = none }
@@ -9,6 +12,26 @@ pub fn Inspection.is_open(self) -> Bool { @closed_at is none }
 
 // An inspection has a sheet for every member, as it was described then. Those that the crew has to
 // visit are its stops.
-pub data Sheet { member: Member, is_planned: Bool }
+pub type Sheet {
+  pub readonly member: Member,
+  pub readonly is_planned: Bool,
+  pub readonly condition: Condition? = none,  // from the member's survey, once it has one
+}
+  claim if @condition is some(it) {
+    it.good_mm + it.fair_mm + it.poor_mm + it.severe_mm + it.unseen_mm == @member.length_mm
+  }
 
-pub fn Sheet.is_stop(self) -> Bool { @is_planned }
+pub Sheet is store.Row
+pub Sheet is Equal
+
+pub fn Sheet.new(member: Member, is_planned: Bool) -> Sheet { Sheet { member, is_planned } }
+
+pub fn Sheet.is_surveyed(self) -> Bool { @condition is not none }
+
+pub fn Sheet.is_stop(self) -> Bool { @is_planned or @is_surveyed() }
+
+pub fn Sheet.surveyed(self, assessment: Assessment) -> Sheet {
+  proved require assessment.condition.adds_up_to(@member.length_mm)
+
+  Sheet { ..self, condition: assessment.condition }
+}

@@ -6,6 +6,7 @@ import server/store { InMemory, Table }
 import ./layout { Member }
 import ./sheets { Inspection, Sheet }
 import ./stretches { Millimeters }
+import ./surveys { Survey }
 
 pub type Name = Text where 1 <= it.char_count() <= 200
 
@@ -39,6 +40,7 @@ pub type State {
   links: Table<(Text, Text, Text), Link> = Table(),  // by bridge and two labels, both ways round
   pub inspections: Table<(Text, Int), Private<Inspection>> = Table(),  // by bridge and number
   pub sheets: Table<(Text, Int, Text), Private<Sheet>> = Table(),  // by bridge, number and label
+  pub surveys: Table<(Text, Text, Int), Private<Survey>> = Table(),  // by bridge, label and number
 }
 
 pub State is store.Tables
@@ -93,7 +95,7 @@ pub State is saved_state.Stored {
   // The routes refuse these with their own errors. The rules are for the day that one has a bug.
   fn rules(before: State, after: State, edit tx: Tx) {
     // A new table won't compile until it's listed here.
-    State { bridges, crew, members, links, inspections, sheets: _ } = after
+    State { bridges, crew, members, links, inspections, sheets, surveys } = after
 
     is_kept = bridges.all_changes(before.bridges, (id, _, row) => row?.owner == id)
     tx.guard_rule("a bridge is never removed or given to another", is_kept)
@@ -107,6 +109,16 @@ pub State is saved_state.Stored {
         ((id, _), _, _) => before.may_manage(id, tx.user_id),
       )
     tx.guard_rule("only a lead engineer manages a bridge, its crew and its inspections", by_lead)
+
+    by_crew = sheets.all_changes(
+      before.sheets,
+      ((id, _, _), _, _) => before.role(id, tx.user_id) is not none,
+    )
+      and surveys.all_changes(
+        before.surveys,
+        ((id, _, _), _, _) => before.role(id, tx.user_id) is not none,
+      )
+    tx.guard_rule("only a bridge's crew records on it", by_crew)
 
     has_lead = crew.all_changes(before.crew, ((id, _), _, _) => after.role(id, tx.user_id) == :lead)
     tx.guard_rule("whoever changes a crew is still its lead engineer", has_lead)

@@ -4,6 +4,7 @@ import server/private_rows { Private }
 import ./access { Viewer }
 import ./sheets { Inspection, Sheet }
 import ./state { State }
+import ./surveys { Observations, Survey }
 
 pub fn latest_number(state: State, viewer: Viewer) -> Int {
   state.inspections.count_under(viewer.bridge_id())
@@ -36,7 +37,7 @@ pub fn begin(edit state: State, lead: Viewer, plan: Set<Text>?, now: Moment) -> 
 
   for (_, label) in state.members.all().under(bridge).keys() {
     is_planned = plan.map(labels => labels.has(label)) else true
-    sheet = Sheet { member: lead.member(state, label), is_planned }
+    sheet = Sheet(lead.member(state, label), is_planned)
     state.sheets.insert((bridge, number, label), Private(bridge, sheet))
   }
 
@@ -46,6 +47,38 @@ pub fn begin(edit state: State, lead: Viewer, plan: Set<Text>?, now: Moment) -> 
 // Removes an inspection that was opened by mistake.
 pub fn cancel(edit state: State, lead: Viewer, number: Int) {
   _ = open_inspection(state, lead, number)
+  if lead.sheets(state, number).any(((_, sheet)) => sheet.is_surveyed()) {
+    fail error.conflict("an inspection that has surveys can only be closed", code: "has_surveys")
+  }
+
   _ = state.sheets.remove_range(:under((lead.bridge_id(), number)))
   state.inspections.remove((lead.bridge_id(), number))
+}
+
+// `corrects` is the revision of the survey that the inspector means to replace, or 0 for none.
+pub data Submission { observations: Observations, corrects: Int, inspector: Text }
+
+// Any member can be surveyed, and so becomes a stop, since damage may be noticed in passing.
+pub fn record(
+  edit state: State,
+  viewer: Viewer,
+  number: Int,
+  label: Str,
+  submission: Submission,
+  now: Moment,
+) {
+  Submission { observations, corrects, inspector } = submission
+  _ = open_inspection(state, viewer, number)
+  sheet = viewer.sheet(state, number, label)
+  revision = viewer.survey(state, number, label)?.revision else 0
+  if corrects != revision {
+    fail error.conflict("this stop's survey is at revision {revision}", code: "wrong_revision")
+  }
+
+  assessment =
+    observations.assess(viewer.register_before(state, number, label), sheet.member.length_mm)
+  bridge = viewer.bridge_id()
+  state.sheets.put((bridge, number, label), Private(bridge, sheet.surveyed(assessment)))
+  survey = Survey { revision: revision + 1, inspector, recorded_at: now, observations, assessment }
+  state.surveys.put((bridge, label, number), Private(bridge, survey))
 }
