@@ -51,7 +51,9 @@ pub fn lead_for(state: State, tx: Tx, bridge: Str) -> Viewer {
 
 pub fn Viewer.bridge_id(self) -> Str { @reader.owner }
 
-pub fn Viewer.open<T: Copy + Owned>(self, stored: Private<T>) -> T {
+pub fn Viewer.open<T>(self, stored: Private<T>) -> read T {
+  from stored
+
   stored.read(@reader) else panic("a row that's found by a bridge's id belongs to that bridge")
 }
 
@@ -77,6 +79,10 @@ pub fn Viewer.sheets(self, state: State, number: Int) -> List<(Text, Sheet)> {
 
 pub fn Viewer.sheet(self, state: State, number: Int, label: Str) -> Sheet {
   @open(error.found(state.sheets.get((@bridge_id(), number, label))))
+}
+
+pub spec fn Viewer.sheet_row(self, state: State, number: Int, label: Str) -> Sheet? {
+  (try state.sheets.row((@reader.owner, number, label))).read(@reader)
 }
 
 pub fn Viewer.survey(self, state: State, number: Int, label: Str) -> Survey? {

@@ -1,4 +1,4 @@
-// The routes that open an inspection, and show the crew where to go.
+// The routes that open and close an inspection, and show the crew where to go.
 import error
 import format
 import json { Json }
@@ -22,6 +22,7 @@ pub fn add_routes(edit router: http.Router<Text>) {
   router.read("GET /bridges/:bridge/inspections", list)
   router.read("GET /bridges/:bridge/inspections/:number", show)
   router.write("DELETE /bridges/:bridge/inspections/:number", cancel)
+  router.write("POST /bridges/:bridge/inspections/:number/close", close)
 }
 
 type Status = open | closed
@@ -48,6 +49,7 @@ pub data StopLine {
   span: Int,
   length_mm: Int,
   is_planned: Bool,
+  defects_due: Int,
   is_surveyed: Bool,
 }
 
@@ -60,6 +62,7 @@ pub fn stop_line(label: Str, sheet: Sheet) -> StopLine {
     span: sheet.member.span,
     length_mm: sheet.member.length_mm,
     is_planned: sheet.is_planned,
+    defects_due: sheet.defects_due,
     is_surveyed: sheet.is_surveyed(),
   }
 }
@@ -125,5 +128,13 @@ fn cancel(caller: SignedIn<Text>, request: Request, bridge: Str, number: Int) ->
   database.write(request, caller, (state, tx) => {
     visits.cancel(edit state, access.lead_for(state, tx, bridge), number)
     http.empty(204)
+  })
+}
+
+fn close(caller: SignedIn<Text>, request: Request, bridge: Str, number: Int) -> Response {
+  database.write(request, caller, (state, tx) => {
+    lead = access.lead_for(state, tx, bridge)
+    visits.close(edit state, lead, number, tx.now)
+    http.json_of(200, heading(number, lead.inspection(state, number)))
   })
 }

@@ -3,9 +3,10 @@ import server/access_test { Customer }
 import server/request_search
 import server/scenarios
 import ./findings { Findings }
-import ./samples { new_crack }
+import ./samples { measured, new_crack }
 import ./scenes {
-  add_bridge, describe_two_spans, hire_inspector, open_inspection, sign_up, survey, with_server,
+  add_bridge, describe_two_spans, hire_inspector, inspect, open_inspection, sign_up, survey,
+  with_server,
 }
 
 with scenarios
@@ -17,8 +18,14 @@ fn set_up_customer(name: Str) -> Customer {
   inspector = hire_inspector(lead, bridge, "{name}-inspector")
   spare = hire_inspector(lead, bridge, "{name}-spare")
   describe_two_spans(lead, bridge)
-  first = open_inspection(lead, bridge, ["G1"])
-  expect survey(inspector, first, "G1", Findings { found: [new_crack(100, 200)] }).status() == 200
+  _ = inspect(lead, bridge, "G1", Findings { found: [new_crack(100, 200), new_crack(300, 400)] })
+  second = open_inspection(lead, bridge, [])
+  findings = Findings { measured: [measured(1, 100, 210)], unreachable: [2] }
+  expect survey(inspector, second, "G1", findings).status() == 200
+
+  // Some routes only work between inspections, and some only before the first survey.
+  describe_two_spans(lead, add_bridge(lead))
+  _ = open_inspection(lead, add_bridge(lead), [])
   Customer {
     people: [lead, inspector],
     refused: [
@@ -41,5 +48,6 @@ test "each route keeps crews apart" {
 }
 
 test "no sequence of requests breaks a rule" (seed: request_search.Seed) {
+  set_time_limit(5m)
   request_search.run(with_server, seed, set_up_customer)
 }

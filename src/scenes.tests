@@ -96,3 +96,15 @@ pub fn survey(
     .finish()
   client.put("{inspection}/stops/{label}", body)
 }
+
+pub fn close_inspection(lead: TestClient, inspection: Str) -> Reply {
+  lead.post("{inspection}/close", "")
+}
+
+// Runs a whole inspection that plans to visit one member, and returns its path.
+pub fn inspect(lead: TestClient, bridge: Str, label: Str, findings: Findings) -> Text {
+  inspection = open_inspection(lead, bridge, [label])
+  expect survey(lead, inspection, label, findings).status() == 200
+  expect close_inspection(lead, inspection).status() == 200
+  inspection
+}

@@ -1,6 +1,7 @@
 // An inspection, and its sheet for each member.
 import server/store
 import ./condition { Condition }
+import ./findings { Register }
 import ./layout { Member }
 import ./stretches { Millimeters }
 import ./surveys { Assessment }
@@ -15,6 +16,7 @@ pub fn Inspection.is_open(self) -> Bool { @closed_at is none }
 pub type Sheet {
   pub readonly member: Member,
   pub readonly is_planned: Bool,
+  pub readonly defects_due: Size,             // how many defects it was known to have
   pub readonly condition: Condition? = none,  // from the member's survey, once it has one
 }
   claim if @condition is some(it) {
@@ -24,11 +26,15 @@ pub type Sheet {
 pub Sheet is store.Row
 pub Sheet is Equal
 
-pub fn Sheet.new(member: Member, is_planned: Bool) -> Sheet { Sheet { member, is_planned } }
+pub fn Sheet.new(member: Member, is_planned: Bool, register: Register) -> Sheet {
+  claim result.is_stop() == (is_planned or not register.defects.is_empty())
+
+  Sheet { member, is_planned, defects_due: register.defects.size }
+}
 
 pub fn Sheet.is_surveyed(self) -> Bool { @condition is not none }
 
-pub fn Sheet.is_stop(self) -> Bool { @is_planned or @is_surveyed() }
+pub fn Sheet.is_stop(self) -> Bool { @is_planned or @defects_due > 0 or @is_surveyed() }
 
 pub fn Sheet.surveyed(self, assessment: Assessment) -> Sheet {
   proved require assessment.condition.adds_up_to(@member.length_mm)

@@ -5,6 +5,7 @@ import server/http { Request, Response, SignedIn }
 import server/verbs { Verbs }
 import ./access { Viewer }
 import ./condition { Condition }
+import ./defects { Defect }
 import ./events { Event }
 import ./findings { Findings, Measurement, NewDefect }
 import ./inspections { stop_line, StopLine }
@@ -50,7 +51,12 @@ data SurveyView is Json {
   events: List<Event>,
 }
 
-data StopView is Json { line: format.Flat<StopLine>, access: Access, survey: SurveyView? }
+data StopView is Json {
+  line: format.Flat<StopLine>,
+  access: Access,
+  old_defects: List<Defect>,
+  survey: SurveyView?,
+}
 
 fn survey_view(survey: Survey) -> SurveyView {
   SurveyView {
@@ -70,6 +76,7 @@ fn view(state: State, viewer: Viewer, number: Int, label: Str) -> StopView {
   StopView {
     line: format.Flat(stop_line(label, sheet)),
     access: sheet.member.access,
+    old_defects: viewer.register_before(state, number, label).defects,
     survey: viewer.survey(state, number, label).map(survey => survey_view(survey)),
   }
 }

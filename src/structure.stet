@@ -81,6 +81,10 @@ fn describe(
       check_room(state.members.count_under(bridge), max_members, "members in a bridge")
     }
 
+    if visits.known_defects(state, lead, label).any(it => it.stretch.to_mm > form.length_mm) {
+      fail error.conflict("a known defect would run past the member's end", code: "has_defects")
+    }
+
     member = Member {
       kind: form.kind,
       span: form.span,
@@ -99,6 +103,10 @@ fn remove(caller: SignedIn<Text>, request: Request, bridge: Str, label: Label) -
     lead = access.lead_for(state, tx, bridge)
     visits.check_none_open(state, lead)
     _ = lead.member(state, label)
+    if not visits.known_defects(state, lead, label).is_empty() {
+      fail error.conflict("its defects have to be declared repaired first", code: "has_defects")
+    }
+
     relink(edit state, bridge, label, [])
     state.members.remove((bridge, label))
     http.empty(204)

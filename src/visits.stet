@@ -2,6 +2,7 @@
 import error
 import server/private_rows { Private }
 import ./access { Viewer }
+import ./defects { Defect }
 import ./sheets { Inspection, Sheet }
 import ./state { State }
 import ./surveys { Observations, Survey }
@@ -18,7 +19,12 @@ pub fn check_none_open(state: State, viewer: Viewer) {
   }
 }
 
-fn open_inspection(state: State, viewer: Viewer, number: Int) -> Inspection {
+// The defects that the member's next visit will start from.
+pub fn known_defects(state: State, viewer: Viewer, label: Str) -> List<Defect> {
+  viewer.register_before(state, latest_number(state, viewer) + 1, label).defects
+}
+
+fn inspection_in_progress(state: State, viewer: Viewer, number: Int) -> Inspection {
   inspection = viewer.inspection(state, number)
   if not inspection.is_open() {
     fail error.conflict("inspection {number} is closed", code: "inspection_closed")
@@ -27,7 +33,8 @@ fn open_inspection(state: State, viewer: Viewer, number: Int) -> Inspection {
   inspection
 }
 
-// Opens the next inspection, and returns its number. With no plan, every member is a stop.
+// Opens the next inspection, and returns its number. With no plan, every member is a stop. One
+// that has known defects is a stop whatever the plan says.
 pub fn begin(edit state: State, lead: Viewer, plan: Set<Text>?, now: Moment) -> Int {
   check_none_open(state, lead)
   bridge = lead.bridge_id()
@@ -37,7 +44,7 @@ pub fn begin(edit state: State, lead: Viewer, plan: Set<Text>?, now: Moment) -> 
 
   for (_, label) in state.members.all().under(bridge).keys() {
     is_planned = plan.map(labels => labels.has(label)) else true
-    sheet = Sheet(lead.member(state, label), is_planned)
+    sheet = Sheet(lead.member(state, label), is_planned, lead.register_before(state, number, label))
     state.sheets.insert((bridge, number, label), Private(bridge, sheet))
   }
 
@@ -46,7 +53,7 @@ pub fn begin(edit state: State, lead: Viewer, plan: Set<Text>?, now: Moment) -> 
 
 // Removes an inspection that was opened by mistake.
 pub fn cancel(edit state: State, lead: Viewer, number: Int) {
-  _ = open_inspection(state, lead, number)
+  _ = inspection_in_progress(state, lead, number)
   if lead.sheets(state, number).any(((_, sheet)) => sheet.is_surveyed()) {
     fail error.conflict("an inspection that has surveys can only be closed", code: "has_surveys")
   }
@@ -68,7 +75,7 @@ pub fn record(
   now: Moment,
 ) {
   Submission { observations, corrects, inspector } = submission
-  _ = open_inspection(state, viewer, number)
+  _ = inspection_in_progress(state, viewer, number)
   sheet = viewer.sheet(state, number, label)
   revision = viewer.survey(state, number, label)?.revision else 0
   if corrects != revision {
@@ -81,4 +88,28 @@ pub fn record(
   state.sheets.put((bridge, number, label), Private(bridge, sheet.surveyed(assessment)))
   survey = Survey { revision: revision + 1, inspector, recorded_at: now, observations, assessment }
   state.surveys.put((bridge, label, number), Private(bridge, survey))
+}
+
+// A stop that nobody could reach still needs a survey, which says that nothing was seen.
+pub fn close(edit state: State, lead: Viewer, number: Int, now: Moment) {
+  claim if succeeds {
+    every label: Text {
+      if lead.sheet_row(state, number, label) is some(sheet) and sheet.is_stop() {
+        sheet.is_surveyed()
+      }
+    }
+  }
+
+  inspection = inspection_in_progress(state, lead, number)
+  left =
+    lead.sheets(state, number).count(((_, sheet)) => sheet.is_stop() and not sheet.is_surveyed())
+  if left > 0 {
+    fail error.conflict("stops without a survey: {left}", code: "stops_left")
+  }
+
+  bridge = lead.bridge_id()
+  state.inspections.put((bridge, number), Private(bridge, Inspection {
+    ..inspection,
+    closed_at: now,
+  }))
 }
