@@ -71,6 +71,10 @@ pub fn Viewer.inspection(self, state: State, number: Int) -> Inspection {
   @open(error.found(state.inspections.get((@bridge_id(), number))))
 }
 
+pub spec fn Viewer.inspection_row(self, state: State, number: Int) -> Inspection? {
+  (try state.inspections.row((@reader.owner, number))).read(@reader)
+}
+
 // Each of an inspection's sheets, with its member's label.
 pub fn Viewer.sheets(self, state: State, number: Int) -> List<(Text, Sheet)> {
   rows = state.sheets.all().under((@bridge_id(), number)).to_list()

@@ -50,6 +50,7 @@ pub data StopLine {
   length_mm: Int,
   is_planned: Bool,
   defects_due: Int,
+  widened_by: List<Text>,
   is_surveyed: Bool,
 }
 
@@ -63,6 +64,7 @@ pub fn stop_line(label: Str, sheet: Sheet) -> StopLine {
     length_mm: sheet.member.length_mm,
     is_planned: sheet.is_planned,
     defects_due: sheet.defects_due,
+    widened_by: sheet.widened_by,
     is_surveyed: sheet.is_surveyed(),
   }
 }

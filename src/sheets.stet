@@ -17,6 +17,7 @@ pub type Sheet {
   pub readonly member: Member,
   pub readonly is_planned: Bool,
   pub readonly defects_due: Size,             // how many defects it was known to have
+  pub readonly widened_by: List<Text> = [],   // the neighbors whose defects grew beyond the limit
   pub readonly condition: Condition? = none,  // from the member's survey, once it has one
 }
   claim if @condition is some(it) {
@@ -34,10 +35,20 @@ pub fn Sheet.new(member: Member, is_planned: Bool, register: Register) -> Sheet 
 
 pub fn Sheet.is_surveyed(self) -> Bool { @condition is not none }
 
-pub fn Sheet.is_stop(self) -> Bool { @is_planned or @defects_due > 0 or @is_surveyed() }
+pub fn Sheet.is_stop(self) -> Bool {
+  @is_planned or @defects_due > 0 or not @widened_by.is_empty() or @is_surveyed()
+}
 
 pub fn Sheet.surveyed(self, assessment: Assessment) -> Sheet {
   proved require assessment.condition.adds_up_to(@member.length_mm)
 
   Sheet { ..self, condition: assessment.condition }
+}
+
+pub fn Sheet.widened(self, by: Str) -> Sheet {
+  claim result.is_stop()
+
+  var labels = copy @widened_by
+  labels.push_unique(by)
+  Sheet { ..self, widened_by: labels }
 }

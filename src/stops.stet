@@ -94,6 +94,8 @@ fn show(
   )
 }
 
+data Recorded is Json { stop: format.Flat<StopView>, widened_to: List<Text> }
+
 fn record(
   caller: SignedIn<Text>,
   request: Request,
@@ -113,7 +115,10 @@ fn record(
     viewer = access.writer_for(state, tx, bridge)
     account = tx.members.get(tx.user_id) else panic("accounts are never removed")
     submission = visits.Submission { observations, corrects: revision, inspector: account.name }
-    visits.record(edit state, viewer, number, label, submission, tx.now)
-    http.json_of(200, view(state, viewer, number, label))
+    widened_to = visits.record(edit state, viewer, number, label, submission, tx.now)
+    http.json_of(200, Recorded {
+      stop: format.Flat(view(state, viewer, number, label)),
+      widened_to,
+    })
   })
 }

@@ -1,7 +1,7 @@
 // An inspector's record of one stop, and all that follows from it.
 import error
 import ./condition { Condition, Damage, Evidence }
-import ./events { Event, list_events }
+import ./events { Event, has_spread_beyond, list_events }
 import ./findings { Findings, Mismatch, Register }
 import ./layout { Length }
 import ./stretches { Stretch }
@@ -13,6 +13,10 @@ pub data Observations { seen: List<Stretch>, findings: Findings, note: Text = ""
 
 // `register` is what the next visit to this member starts from.
 pub data Assessment { condition: Condition, events: List<Event>, register: Register }
+
+pub fn Assessment.has_growth_beyond(self, limit_mm: Int) -> Bool {
+  @events.any(event => event.growth_mm > limit_mm)
+}
 
 // `revision` starts at 1, and goes up with each correction.
 pub data Survey {
@@ -39,6 +43,12 @@ pub fn Observations.assess(self, register: Register, length_mm: Length) -> Asses
       and result.register.forgets_nothing(register, @findings)
       and result.condition.adds_up_to(length_mm)
       and result.condition.follows_from(@evidence(register), length_mm)
+  }
+
+  claim every limit_mm: Int {
+    if succeeds and has_spread_beyond(register, @findings, limit_mm) {
+      result.has_growth_beyond(limit_mm)
+    }
   }
 
   if @findings.mismatch(register.defects) is some(mismatch) { fail refusal(mismatch) }

@@ -3,6 +3,7 @@ import error
 import server/private_rows { Private }
 import ./access { Viewer }
 import ./defects { Defect }
+import ./events { has_spread_beyond }
 import ./sheets { Inspection, Sheet }
 import ./state { State }
 import ./surveys { Observations, Survey }
@@ -66,6 +67,7 @@ pub fn cancel(edit state: State, lead: Viewer, number: Int) {
 pub data Submission { observations: Observations, corrects: Int, inspector: Text }
 
 // Any member can be surveyed, and so becomes a stop, since damage may be noticed in passing.
+// Returns the members that this survey widens the search to.
 pub fn record(
   edit state: State,
   viewer: Viewer,
@@ -73,9 +75,19 @@ pub fn record(
   label: Str,
   submission: Submission,
   now: Moment,
-) {
+) -> List<Text> {
+  claim if succeeds and viewer.inspection_row(old state, number) is some(inspection) {
+    if has_spread_beyond(
+      viewer.register_before(old state, number, label),
+      submission.observations.findings,
+      inspection.growth_limit_mm,
+    ) {
+      are_neighbors_stops(state, viewer, number, label)
+    }
+  }
+
   Submission { observations, corrects, inspector } = submission
-  _ = inspection_in_progress(state, viewer, number)
+  inspection = inspection_in_progress(state, viewer, number)
   sheet = viewer.sheet(state, number, label)
   revision = viewer.survey(state, number, label)?.revision else 0
   if corrects != revision {
@@ -86,8 +98,37 @@ pub fn record(
     observations.assess(viewer.register_before(state, number, label), sheet.member.length_mm)
   bridge = viewer.bridge_id()
   state.sheets.put((bridge, number, label), Private(bridge, sheet.surveyed(assessment)))
+  has_spread = assessment.has_growth_beyond(inspection.growth_limit_mm)
   survey = Survey { revision: revision + 1, inspector, recorded_at: now, observations, assessment }
   state.surveys.put((bridge, label, number), Private(bridge, survey))
+  if has_spread { widen(edit state, viewer, number, label) } else { [] }
+}
+
+spec fn are_neighbors_stops(state: State, viewer: Viewer, number: Int, label: Str) -> Bool {
+  every other: Text {
+    if state.adjoins(viewer.bridge_id(), label, other) {
+      viewer.sheet_row(state, number, other) is some(sheet) and sheet.is_stop()
+    }
+  }
+}
+
+// Nothing takes these stops away again, not even a correction of the survey that added them.
+fn widen(edit state: State, viewer: Viewer, number: Int, label: Str) -> List<Text> {
+  claim are_neighbors_stops(state, viewer, number, label)
+
+  bridge = viewer.bridge_id()
+  neighbors = state.adjoining(bridge, label)
+  for at, other in neighbors {
+    invariant every i in 0..at {
+      viewer.sheet_row(state, number, neighbors[i]) is some(sheet) and sheet.is_stop()
+    }
+
+    key = (bridge, number, other)
+    stored = state.sheets.get(key) else panic("an inspection has a sheet for every member")
+    state.sheets.put(key, Private(bridge, viewer.open(stored).widened(label)))
+  }
+
+  neighbors
 }
 
 // A stop that nobody could reach still needs a survey, which says that nothing was seen.

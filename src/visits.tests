@@ -90,3 +90,53 @@ test "a survey that races the close is either refused or carried forward" {
       == if surveyed.status() == 200 { "boat: G1" } else { "" }
   })
 }
+
+test "growth beyond the limit adds the adjoining members, and growth at the limit doesn't" {
+  with_server(() => {
+    (ann, bridge) = lead_with_bridge()
+    _ = inspect(ann, bridge, "G1", Findings { found: [new_crack(100, 200)] })
+    second = inspect(ann, bridge, "G1", Findings { measured: [measured(1, 80, 230)] })
+    expect route_of(ann, second) == "boat: G1"
+
+    third = open_inspection(ann, bridge, [])
+    grown = survey(ann, third, "G1", Findings { measured: [measured(1, 60, 261)] })
+    expect grown.json_at("widened_to") == `["D1","G2"]`
+    expect route_of(ann, third) == "foot: D1; boat: G1; lift: G2"
+    expect ann.get("{third}/stops/G2").json_at("widened_by") == `["G1"]`
+    expect close_inspection(ann, third).text_at("message") == "stops without a survey: 2"
+
+    // A correction doesn't take the stops away.
+    expect survey(ann, third, "G1", Findings { repaired: [1] }, revision: 1).status() == 200
+    expect route_of(ann, third) == "foot: D1; boat: G1; lift: G2"
+  })
+}
+
+test "growth that's recorded as a new defect on the end of an old one widens too" {
+  with_server(() => {
+    (ann, bridge) = lead_with_bridge()
+    _ = inspect(ann, bridge, "G3", Findings { found: [new_crack(100, 200)] })
+    second = open_inspection(ann, bridge, [])
+    findings = Findings { measured: [measured(1, 100, 200)], found: [new_crack(200, 251)] }
+    expect survey(ann, second, "G3", findings).json_at("widened_to") == `["G2"]`
+  })
+}
+
+test "neighbors that grow at the same time both widen, and both surveys are kept" {
+  with_server(() => {
+    (ann, bridge) = lead_with_bridge()
+    labels = ["G1", "G2"]
+    first = open_inspection(ann, bridge, [])
+    for label in labels {
+      expect survey(ann, first, label, Findings { found: [new_crack(0, 10)] }).status() == 200
+    }
+
+    expect close_inspection(ann, first).status() == 200
+    second = open_inspection(ann, bridge, [])
+    grown = Findings { measured: [measured(1, 0, 500)] }
+    replies =
+      simulate(only: [], () => tasks.map_index(2, i => survey(ann, second, labels[i], grown)))
+    expect replies.all(reply => reply.status() == 200)
+    expect route_of(ann, second) == "foot: D1; boat: G1 G3; lift: G2"
+    expect close_inspection(ann, second).text_at("message") == "stops without a survey: 2"
+  })
+}
