@@ -19,7 +19,12 @@ import ./stops
 import ./structure
 
 // A bridge's rows can only be read for someone on its crew.
-claim never uses private_rows.read_as except [access.viewer_for, access.writer_for, access.lead_for]
+claim never uses private_rows.read_as except [
+  access.viewer_for,
+  access.writer_for,
+  access.lead_for,
+  state.State.rules,
+]
 
 fn add_routes(edit router: http.Router<Text>) {
   accounts.add_routes(edit router)

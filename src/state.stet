@@ -1,4 +1,6 @@
-// The stored data, and the rules that every change to it has to pass.
+// The stored data. rules.stet has the rules that every change to it has to pass.
+part rules
+
 import json { Json }
 import server/private_rows { Private, Reader }
 import server/saved_state { Tx }
@@ -94,44 +96,12 @@ pub State is saved_state.Stored {
 
   // The routes refuse these with their own errors. The rules are for the day that one has a bug.
   fn rules(before: State, after: State, edit tx: Tx) {
-    // A new table won't compile until it's listed here.
-    State { bridges, crew, members, links, inspections, sheets, surveys } = after
+    // A new table won't compile until it's listed here. Give it a rule in rules.stet.
+    State { bridges: _, crew: _, members: _, links: _, inspections: _, sheets: _, surveys: _ } =
+      after
 
-    is_kept = bridges.all_changes(before.bridges, (id, _, row) => row?.owner == id)
-    tx.guard_rule("a bridge is never removed or given to another", is_kept)
-
-    by_lead = bridges.all_changes(before.bridges, (id, _, _) => before.may_manage(id, tx.user_id))
-      and crew.all_changes(before.crew, ((id, _), _, _) => before.may_manage(id, tx.user_id))
-      and members.all_changes(before.members, ((id, _), _, _) => before.may_manage(id, tx.user_id))
-      and links.all_changes(before.links, ((id, _, _), _, _) => before.may_manage(id, tx.user_id))
-      and inspections.all_changes(
-        before.inspections,
-        ((id, _), _, _) => before.may_manage(id, tx.user_id),
-      )
-    tx.guard_rule("only a lead engineer manages a bridge, its crew and its inspections", by_lead)
-
-    by_crew = sheets.all_changes(
-      before.sheets,
-      ((id, _, _), _, _) => before.role(id, tx.user_id) is not none,
-    )
-      and surveys.all_changes(
-        before.surveys,
-        ((id, _, _), _, _) => before.role(id, tx.user_id) is not none,
-      )
-    tx.guard_rule("only a bridge's crew records on it", by_crew)
-
-    has_lead = crew.all_changes(before.crew, ((id, _), _, _) => after.role(id, tx.user_id) == :lead)
-    tx.guard_rule("whoever changes a crew is still its lead engineer", has_lead)
-
-    is_mutual = links.all_changes(before.links, ((id, one, other), _, _) => {
-      links.has((id, one, other)) == links.has((id, other, one))
-    })
-
-    tx.guard_rule("a member adjoins each one that adjoins it", is_mutual)
+    guard_roles(before, after, edit tx)
+    guard_description(before, after, edit tx)
+    guard_inspections(before, after, edit tx)
   }
-}
-
-// Anyone may set up a bridge that doesn't exist yet.
-fn State.may_manage(self, bridge: Str, person: Str) -> Bool {
-  not @bridges.has(bridge) or @role(bridge, person) == :lead
 }

@@ -1,0 +1,120 @@
+// These tests break each rule in rules.stet on purpose. The routes never do, so nothing else would
+// notice if one were weakened.
+import ./findings { Findings, Register }
+import ./samples { measured, two_cracks }
+import ./surveys { Observations }
+
+const beam = Member { kind: :beam, span: 1, length_mm: 10_000, access: :foot }
+
+fn State.put_inspection(edit self, number: Int, is_closed: Bool) {
+  closed_at = if is_closed { some(Moment.epoch()) } else { none }
+  inspection = Inspection { growth_limit_mm: 50, opened_at: Moment.epoch(), closed_at }
+  @inspections.put(("b", number), Private("b", inspection))
+}
+
+fn State.put_sheet(edit self, number: Int, label: Str, is_stop: Bool) {
+  @sheets.put(("b", number, label), Private("b", Sheet(beam, is_stop, Register {})))
+}
+
+// Saves a survey of G1 in which its first crack has grown by this much.
+fn State.put_survey(edit self, number: Int, growth_mm: Int) {
+  findings = Findings { measured: [measured(1, 100 - growth_mm, 200)], unreachable: [2] }
+  observations = Observations { seen: [], findings }
+  assessment = observations.assess(two_cracks, 10_000) catch _ { panic("the survey is complete") }
+  survey = Survey {
+    revision: 1,
+    inspector: "bob",
+    recorded_at: Moment.epoch(),
+    observations,
+    assessment,
+  }
+
+  @surveys.put(("b", "G1", number), Private("b", survey))
+}
+
+// Ann leads, and Bob inspects. G1 has defects from a closed inspection, and adjoins G2.
+fn idle() -> State {
+  var state = State {}
+  state.bridges.put("b", Private("b", Bridge { name: "B", growth_limit_mm: 50, added_by: "ann" }))
+  state.set_role("b", "ann", :lead)
+  state.set_role("b", "bob", :inspector)
+  for label in ["G1", "G2"] { state.members.put(("b", label), Private("b", beam)) }
+  state.link("b", "G1", "G2")
+  state.put_inspection(1, is_closed: true)
+  state.put_survey(1, 0)
+  state
+}
+
+fn inspecting() -> State {
+  var state = idle()
+  state.put_inspection(2, is_closed: false)
+  state.put_sheet(2, "G1", is_stop: true)
+  state.put_sheet(2, "G2", is_stop: false)
+  state
+}
+
+// The name of the rule that refuses this edit, or "" if none does.
+fn refusal(before: State, person: Str, make_edit: fn(edit State)) -> Text {
+  var after = copy before, tx = saved_state.fake_tx(person, Moment.epoch())
+  make_edit(edit after)
+  saved_state.run_rules(before, after, edit tx)
+  tx.broken_rule.map(rule => "{rule.text()}") else ""
+}
+
+test "only a lead engineer manages a bridge" {
+  for (person, is_refused) in [("ann", false), ("bob", true), ("eve", true)] {
+    refusals = [
+      refusal(idle(), person, state => state.set_role("b", "eve", :lead)),
+      refusal(idle(), person, state => state.members.put(("b", "G3"), Private("b", beam))),
+      refusal(idle(), person, state => state.unlink("b", "G1", "G2")),
+      refusal(idle(), person, state => state.put_inspection(2, is_closed: false)),
+    ]
+
+    expect refusals.all(name => if is_refused { name.contains("only a lead") } else { name == "" })
+  }
+}
+
+test "only the crew records" {
+  expect refusal(inspecting(), "bob", state => state.put_survey(2, 0)) == ""
+  expect refusal(inspecting(), "eve", state => state.put_survey(2, 0)).contains("crew records")
+  expect refusal(inspecting(), "eve", state => state.put_sheet(2, "G2", true))
+    .contains("crew records")
+}
+
+test "a bridge stays, and keeps a lead engineer" {
+  expect refusal(idle(), "ann", state => state.bridges.remove("b")).contains("never removed")
+  expect refusal(idle(), "ann", state => state.set_role("b", "ann", none))
+    .contains("still its lead")
+}
+
+test "members adjoin both ways, and don't change during an inspection" {
+  expect refusal(idle(), "ann", state => state.links.remove(("b", "G1", "G2"))).contains("adjoins")
+  expect refusal(inspecting(), "ann", state => state.unlink("b", "G1", "G2")).contains("during")
+  expect refusal(inspecting(), "ann", state => state.members.remove(("b", "G2"))).contains("during")
+}
+
+test "a closed inspection never changes" {
+  expect refusal(idle(), "ann", state => state.put_inspection(1, false)).contains("never changes")
+  expect refusal(idle(), "ann", state => state.put_sheet(1, "G2", true)).contains("never changes")
+  expect refusal(idle(), "ann", state => state.put_survey(1, 5)).contains("never changes")
+}
+
+test "growth beyond the limit can't be saved without the adjoining members" {
+  expect refusal(inspecting(), "bob", state => state.put_survey(2, 50)) == ""
+  expect refusal(inspecting(), "bob", state => state.put_survey(2, 51)).contains("growth")
+  expect refusal(inspecting(), "bob", state => {
+    state.put_survey(2, 51)
+    state.put_sheet(2, "G2", is_stop: true)
+  }) == ""
+}
+
+test "a stop stays on the route" {
+  expect refusal(inspecting(), "ann", state => state.put_sheet(2, "G1", false)).contains("stays")
+}
+
+test "an inspection can't close with a known defect left out" {
+  var state = inspecting()
+  expect refusal(state, "ann", it => it.put_inspection(2, is_closed: true)).contains("revisited")
+  state.put_survey(2, 0)
+  expect refusal(state, "ann", it => it.put_inspection(2, is_closed: true)) == ""
+}
