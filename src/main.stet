@@ -14,6 +14,7 @@ import ./access
 import ./accounts
 import ./bridges
 import ./inspections
+import ./reports
 import ./state { database }
 import ./stops
 import ./structure
@@ -32,6 +33,7 @@ fn add_routes(edit router: http.Router<Text>) {
   structure.add_routes(edit router)
   inspections.add_routes(edit router)
   stops.add_routes(edit router)
+  reports.add_routes(edit router)
   router.health("/healthz", () => true)
 }
 
