@@ -13,6 +13,7 @@ import server/saved_state
 import ./access
 import ./accounts
 import ./bridges
+import ./history
 import ./inspections
 import ./reports
 import ./state { database }
@@ -34,6 +35,7 @@ fn add_routes(edit router: http.Router<Text>) {
   inspections.add_routes(edit router)
   stops.add_routes(edit router)
   reports.add_routes(edit router)
+  history.add_routes(edit router)
   router.health("/healthz", () => true)
 }
 

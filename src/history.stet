@@ -1,0 +1,54 @@
+// The route for what has happened to a bridge's defects, member by member and oldest visit first.
+import error
+import json { Json }
+import server/http { Request, SignedIn }
+import server/verbs { Verbs }
+import ./access
+import ./api { PageSize }
+import ./events { Change, Event }
+import ./layout { Label }
+import ./state { database }
+
+pub fn add_routes(edit router: http.Router<Text>) {
+  router.read("GET /bridges/:bridge/history", list)
+}
+
+data Search is http.Query {
+  member: Label?,
+  defect: Int?,
+  change: List<Change> = [],
+  from: Text = "",
+  limit: PageSize = 50,
+}
+
+fn Search.matches(self, event: Event) -> Bool {
+  (@defect is none or @defect == event.defect) and (@change.is_empty() or @change.has(event.change))
+}
+
+data Visit { member: Text, inspection: Int, recorded_at: Moment, events: List<Event> }
+data History is Json { history: List<Visit>, next: Text? }
+
+// An open inspection is left out, since its surveys may still be corrected.
+fn list(caller: SignedIn<Text>, request: Request, bridge: Str, search: Search) -> History {
+  if search.defect is not none and search.member is none {
+    fail error.bad_request("each member numbers its own defects, so name the member too")
+  }
+
+  database.read(request, state => {
+    viewer = access.viewer_for(state, caller, bridge)
+    rows = match search.member {
+      some(label) => state.surveys.all().under((bridge, label))
+      none => state.surveys.all().under(bridge)
+    }
+
+    page = rows.page(search.from, search.limit, ((_, member, inspection), stored) => {
+      if viewer.inspection(state, inspection).is_open() { return none }
+      survey = viewer.open(stored)
+      matching = survey.assessment.events.filter(event => search.matches(event))
+      if matching.is_empty() { return none }
+      Visit { member, inspection, recorded_at: survey.recorded_at, events: matching }
+    })
+
+    History { history: page.items, next: page.next }
+  })
+}
