@@ -1,12 +1,12 @@
-// Tests of the whole server. These find each route by themselves.
+// Tests of the whole server: who may use each route, and what survives a failure.
 import server/access_test { Customer }
 import server/request_search
 import server/scenarios
 import ./findings { Findings }
 import ./samples { measured, new_crack }
 import ./scenes {
-  add_bridge, describe_two_spans, hire_inspector, inspect, open_inspection, sign_up, survey,
-  with_server,
+  add_bridge, describe_two_spans, hire_inspector, inspect, lead_with_bridge, route_of,
+  open_inspection, sign_up, survey, with_server,
 }
 
 with scenarios
@@ -50,4 +50,25 @@ test "each route keeps crews apart" {
 test "no sequence of requests breaks a rule" (seed: request_search.Seed) {
   set_time_limit(5m)
   request_search.run(with_server, seed, set_up_customer)
+}
+
+// This runs many times, each with a different crash, power loss, full disk or failed sync.
+test "whatever fails, a survey is saved with its widening or not at all, and a retry is safe" {
+  set_time_limit(2m)
+  with_server(() => {
+    (ann, bridge) = lead_with_bridge()
+    _ = inspect(ann, bridge, "G1", Findings { found: [new_crack(100, 200)] })
+    second = open_inspection(ann, bridge, [])
+    sender = ann.with_header("idempotency-key", "survey-1")
+    grown = Findings { measured: [measured(1, 100, 900)] }
+    widened = "foot: D1; boat: G1; lift: G2"
+
+    reply = simulate(() => survey(sender, second, "G1", grown))
+    is_saved = ann.get("{second}/stops/G1").json_at("is_surveyed") == "true"
+    if reply.end is :status(200) { expect is_saved }
+    expect route_of(ann, second) == if is_saved { widened } else { "boat: G1" }
+
+    expect survey(sender, second, "G1", grown).int_at("survey.revision") == 1
+    expect route_of(ann, second) == widened
+  })
 }

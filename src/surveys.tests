@@ -1,0 +1,168 @@
+// Follows a short member through several visits, beside a model that looks at each millimeter.
+import ./condition { Grade }
+import ./defects { Defect, DefectKind }
+import ./events { Change }
+import ./findings { Measurement, NewDefect }
+import ./samples { between, measured, new_crack }
+
+const length = 24
+
+type Place = Int where 0 <= it < length
+type Reach = Int where 1 <= it <= 7
+data Patch { start: Place, reach: Reach, grade: Grade }
+type Outcome = measure(Patch) | extend(Reach) | repair | miss
+data Trip { seen: List<Patch>, outcomes: List<Outcome>, found: List<(DefectKind, Patch)> }
+
+fn Patch.stretch(self) -> Stretch { between(@start, min(@start + @reach, length)) }
+
+// An old defect that no outcome was drawn for is measured as it was.
+fn Trip.observations(self, old_defects: [Defect]) -> Observations {
+  var sent = Findings {}
+  for at, known in old_defects {
+    (from_mm, to_mm) = (known.stretch.from_mm, known.stretch.to_mm)
+    match @outcomes.get(at) {
+      some(:measure(patch)) => sent.measured.push(Measurement {
+        defect: known.number,
+        stretch: patch.stretch(),
+        grade: patch.grade,
+      })
+      some(:extend(reach)) =>
+        sent.measured.push(measured(known.number, from_mm, min(to_mm + reach, length)))
+      some(:repair) => sent.repaired.push(known.number)
+      some(:miss) => sent.unreachable.push(known.number)
+      none => sent.measured.push(measured(known.number, from_mm, to_mm, known.grade))
+    }
+  }
+
+  for (kind, patch) in @found.first_items(4) {
+    sent.found.push(NewDefect { kind, stretch: patch.stretch(), grade: patch.grade })
+  }
+
+  Observations { seen: @seen.map(patch => patch.stretch()), findings: sent }
+}
+
+fn holds(stretch: Stretch, mm: Int) -> Bool { stretch.from_mm <= mm < stretch.to_mm }
+
+fn count_where(is_counted: fn(Int) -> Bool) -> Int {
+  List.filled_by(length, mm => mm).count(mm => is_counted(mm))
+}
+
+fn model_sightings(before: Register, sent: Findings) -> List<Defect> {
+  var sighted = List<Defect>()
+  for known in before.defects {
+    for it in sent.measured {
+      if it.defect == known.number {
+        sighted.push(Defect { ..known, stretch: it.stretch, grade: it.grade })
+      }
+    }
+  }
+
+  for at, it in sent.found {
+    sighted.push(Defect {
+      number: before.last_number + at + 1,
+      kind: it.kind,
+      stretch: it.stretch,
+      grade: it.grade,
+    })
+  }
+
+  sighted
+}
+
+fn model_condition(sighted: [Defect], missed: [Defect], seen: [Stretch]) -> Condition {
+  var lengths = Condition {}
+  for mm in 0..length {
+    grades = sighted.filter(it => holds(it.stretch, mm)).map(it => it.grade)
+    is_clear = seen.any(it => holds(it, mm)) and not missed.any(it => holds(it.stretch, mm))
+    if grades.has(:severe) {
+      lengths.severe_mm += 1
+    } else if grades.has(:poor) {
+      lengths.poor_mm += 1
+    } else if grades.has(:fair) {
+      lengths.fair_mm += 1
+    } else if is_clear {
+      lengths.good_mm += 1
+    } else {
+      lengths.unseen_mm += 1
+    }
+  }
+
+  lengths
+}
+
+// The unbroken run of one kind of damage that this defect lies in.
+fn model_run(sighted: [Defect], part: Defect) -> Stretch {
+  alike = sighted.filter(it => it.kind == part.kind)
+  var start = part.stretch.from_mm, end = part.stretch.to_mm
+  while alike.any(it => holds(it.stretch, start - 1)) { start -= 1 }
+  while alike.any(it => holds(it.stretch, end)) { end += 1 }
+  between(start, end)
+}
+
+// How much of the stretch none of these old defects covered.
+fn model_growth(stretch: Stretch, old_parts: [Defect]) -> Int {
+  count_where(mm => holds(stretch, mm) and not old_parts.any(it => holds(it.stretch, mm)))
+}
+
+fn check_against_model(before: Register, observations: Observations, assessment: Assessment) {
+  sent = observations.findings
+  sighted = model_sightings(before, sent)
+  missed = before.defects.filter(it => sent.unreachable.has(it.number))
+  expect assessment.condition == model_condition(sighted, missed, observations.seen)
+
+  var remaining = copy missed, changes = List<(Int, Change, Int)>()
+  for number in sent.repaired { changes.push((number, :repaired, 0)) }
+  for number in sent.unreachable { changes.push((number, :unreachable, 0)) }
+  for part in sighted {
+    run = model_run(sighted, part)
+    parts = sighted.filter(it => it.kind == part.kind and holds(run, it.stretch.from_mm))
+    itself = before.defects.filter(it => it.number == part.number)
+    own_mm = if itself.is_empty() { 0 } else { model_growth(part.stretch, itself) }
+    if parts.any(it => it.number < part.number) {
+      changes.push((part.number, :merged, own_mm))
+      continue
+    }
+
+    worst = Grade.all.last_where(grade => parts.any(it => it.grade == grade)) else panic("no parts")
+    remaining.push(Defect { ..part, stretch: run, grade: worst })
+    old_parts = before.defects.filter(known => parts.any(it => it.number == known.number))
+    growth_mm = if itself.is_empty() { 0 } else { max(own_mm, model_growth(run, old_parts)) }
+    change: Change = if itself.is_empty() {
+      :found
+    } else if growth_mm > 0 {
+      :grew
+    } else {
+      :measured
+    }
+
+    changes.push((part.number, change, growth_mm))
+  }
+
+  expect assessment.register.defects == remaining.sorted_by(it => it.number)
+  expect assessment.events.map(it => (it.defect, it.change, it.growth_mm))
+    == changes.sorted_by(it => it.0)
+}
+
+test "each visit's lengths, defects and events agree with the model" (trips: List<Trip>) {
+  var register = Register {}
+  for trip in trips.first_items(8) {
+    observations = trip.observations(register.defects)
+    assessment = observations.assess(register, length)
+    check_against_model(register, observations, assessment)
+    register = assessment.register
+  }
+}
+
+test "a member can have 500 defects, and no more" {
+  found = List.filled_by(500, i => new_crack(2 * i, 2 * i + 1))
+  full = Observations { seen: [], findings: Findings { found } }.assess(Register {}, 2_000).register
+  one_more = Findings {
+    unreachable: full.defects.map(it => it.number),
+    found: [new_crack(1_500, 1_501)],
+  }
+
+  expect Observations { seen: [], findings: one_more }.assess(full, 2_000) fails error.Error {
+    status: 409,
+    ..,
+  }
+}
