@@ -1,20 +1,99 @@
-// A short check of the built server on real sockets and files. It starts in an empty folder, with
-// the program's path in PROGRAM, a free port in PORT, and its address in URL.
+// Runs the largest bridge and the largest survey through the built server, on real sockets and
+// files. It starts in an empty folder, with the program's path in PROGRAM, a free port in PORT, and
+// its address in URL.
 import exec
 import json { Json }
 import settings
+import tasks
 import web
 
+const member_count = 5_000
+const neighbor_count = 200
+const defect_count = 500
+const length_mm = 100_000_000
+
 data Joined is Json { token: Text }
-data Bridge is Json { id: Text, name: Text }
+data Bridge is Json { id: Text }
+data Stretch is Json { from_mm: Int, to_mm: Int }
+data NewDefect is Json { kind: Text, stretch: Stretch, grade: Text }
+data Measurement is Json { defect: Int, stretch: Stretch, grade: Text }
 
 // Starts the server, and waits until it says that it's ready.
 fn start() -> exec.Child {
   program = settings.program("PROGRAM") else panic("PROGRAM isn't set")
-  options = exec.Start { output: :pipe, error: :inherit, overrides: exec.any_environment() }
+  options = exec.Start { output: :pipe, error: :discard, overrides: exec.any_environment() }
   :started(server) = exec.start(program, options) else panic("the server didn't start")
   if Exec.stream(server, :output)?.next() is none { panic("the server didn't start") }
   server
+}
+
+// Fails unless the reply is a 2xx.
+fn send(api: web.Client, method: Str, path: Url, body: Str = "") -> json.Doc {
+  request = web.Request { method, body: :bytes("application/json", copy body.bytes) }
+  json.parse(api.request(path, request).body)
+}
+
+// The longest that a label can be.
+fn label(index: Int) -> Text { index.zero_pad(40) }
+
+fn describe(api: web.Client, bridge: Str, index: Int, adjoins: List<Text>) {
+  body = json.object()
+    .put("kind", "beam")
+    .put("span", index / 10)
+    .put("length_mm", length_mm)
+    .put("access", "boat")
+    .put("adjoins", adjoins)
+    .finish()
+  _ = send(api, "PUT", "/bridges/{bridge}/members/{label(index)}", body)
+}
+
+// One stretch for each defect, at these offsets into its own 200 m.
+fn stretches(from_mm: Int, to_mm: Int) -> List<Stretch> {
+  List.filled_by(defect_count, i => Stretch {
+    from_mm: i * 200_000 + from_mm,
+    to_mm: i * 200_000 + to_mm,
+  })
+}
+
+fn cracks(from_mm: Int, to_mm: Int) -> List<NewDefect> {
+  stretches(from_mm, to_mm).map(stretch => NewDefect { kind: "crack", stretch, grade: "severe" })
+}
+
+fn first_visit(api: web.Client, bridge: Str) {
+  _ = send(api, "POST", "/bridges/{bridge}/inspections", `{"members":[]}`)
+  body = json.object().put("seen", stretches(0, 5_000)).put("found", cracks(0, 1_000)).finish()
+  _ = send(api, "PUT", "/bridges/{bridge}/inspections/1/stops/{label(0)}", body)
+  _ = send(api, "POST", "/bridges/{bridge}/inspections/1/close")
+}
+
+// Every crack grows, and merges with a new one.
+fn second_visit(api: web.Client, bridge: Str) {
+  plan = json.object().put("members", List.filled_by(member_count, i => label(i))).finish()
+  _ = send(api, "POST", "/bridges/{bridge}/inspections", plan)
+  grown = stretches(0, 2_000)
+  measured = List.filled_by(defect_count, i => Measurement {
+    defect: i + 1,
+    stretch: grown[i],
+    grade: "poor",
+  })
+
+  body = json.object()
+    .put("seen", stretches(0, 5_000))
+    .put("measured", measured)
+    .put("found", cracks(1_500, 3_000))
+    .put("note", "橋".repeat(2_000))
+    .finish()
+  stop = send(api, "PUT", "/bridges/{bridge}/inspections/2/stops/{label(0)}", body)
+  if stop.at("widened_to").decode<List<Text>>().size != neighbor_count { panic("it didn't widen") }
+}
+
+fn check_report(api: web.Client, bridge: Str) {
+  report = json.parse(api.get("/bridges/{bridge}/inspections/2/report").body)
+  lengths = ["good_mm", "fair_mm", "poor_mm", "severe_mm", "unseen_mm"].map(
+    grade => report.at("totals").at("condition").at(grade).int()
+  )
+  unseen_mm = member_count * length_mm - 2_500_000
+  if lengths != [1_000_000, 0, 750_000, 750_000, unseen_mm] { panic("the report is wrong") }
 }
 
 fn main() {
@@ -22,7 +101,19 @@ fn main() {
   var api = web.Client { site: web.site(url) }, server = start()
   token = api.post_json<Joined>("/join", `{"name":"ann","password":"a long password"}`).token
   api.auth = web.bearer_from_secret(copy token, url)
-  bridge = api.post_json<Bridge>("/bridges", `{"name":"Mill Road","growth_limit_mm":50}`)
-  if bridge.name != "Mill Road" { panic("the bridge wasn't added") }
+  bridge = api.post_json<Bridge>("/bridges", `{"name":"Long Viaduct","growth_limit_mm":50}`).id
+
+  _ = tasks.map_index(20, task => {
+    for index in task..member_count by 20 { describe(api, bridge, index, []) }
+  })
+
+  describe(api, bridge, 0, List.filled_by(neighbor_count, i => label(i + 1)))
+  first_visit(api, bridge)
+  second_visit(api, bridge)
+
+  // It's all really on the disk.
+  _ = exec.stop(server, :kill, 0s)
+  server = start()
+  check_report(api, bridge)
   if exec.stop(server, :term, 10s) is not :exited(0) { panic("the server didn't stop cleanly") }
 }
