@@ -5,8 +5,9 @@
   measurement, so one that spreads at one end and recedes at the other has still grown. The limit
   applies to each visit, and a worse grade alone isn't growth. Should slow growth add up over visits?
 - **Is merging growth?** When defects merge, growth is the new length that none of them covered, or
-  any one's own measured growth if that's more. So a "new" crack on the end of an old one counts. A
-  new defect that stands alone doesn't, however long it is. Should it?
+  any one's own measured growth if that's more. So a "new" crack on the end of an old one counts,
+  even if the old one is unreachable. A new defect that stands alone doesn't, however long it is.
+  Should it?
 - **What grade has an unreachable defect?** Here its stretch is unseen, except where a defect that
   was measured on this visit lies over it. It could keep its last grade instead.
 - **Who uses the service?** The spec names a lead engineer and inspectors, so each bridge has a crew

@@ -19,7 +19,7 @@ pub fn Defect.includes(self, part: Defect) -> Bool {
     and Int(@grade) >= Int(part.grade)
 }
 
-fn Defect.touches(self, other: Defect) -> Bool {
+pub fn Defect.touches(self, other: Defect) -> Bool {
   @kind == other.kind
     and @stretch.from_mm <= other.stretch.to_mm
     and other.stretch.from_mm <= @stretch.to_mm

@@ -48,7 +48,8 @@ pub fn list_events(register: Register, findings: Findings) -> List<Event> {
   }
 
   parts = register.sightings(findings)
-  merger = Merger { earlier: register.defects, parts, wholes: merge(parts) }
+  unreachable = register.defects.filter(defect => findings.unreachable.has(defect.number))
+  merger = Merger { earlier: register.defects, unreachable, parts, wholes: merge(parts) }
   of_old = register.defects.map(defect => match findings.remeasured(defect) {
     some(now) => merger.event(defect.damage(), now)
     none => Event {
@@ -63,7 +64,7 @@ pub fn list_events(register: Register, findings: Findings) -> List<Event> {
 }
 
 // The old defects as they were, every defect as it's seen now, and what those merge into.
-type Merger { earlier: [Defect], parts: [Defect], wholes: List<Defect> }
+type Merger { earlier: [Defect], unreachable: [Defect], parts: [Defect], wholes: List<Defect> }
 
 fn Merger.event(self, before: Damage?, part: Defect) -> Event {
   claim if before is some(damage) { result.growth_mm >= spread(damage.stretch, part.stretch) }
@@ -83,14 +84,19 @@ fn Merger.event(self, before: Damage?, part: Defect) -> Event {
 
   numbers = @parts.filter(it => whole.includes(it)).map(it => it.number)
   absorbed = numbers.filter(number => number != whole.number)
-  if before is none {
-    return Event { ..event, change: :found, after: whole.damage(), absorbed }
-  }
 
   // The parts may each have grown a little, or be joined by a defect that was recorded as new.
-  covered_before = @earlier.filter(it => numbers.has(it.number)).map(it => it.stretch)
-  growth_mm = max(own_growth_mm, whole.stretch.length_outside(covered_before))
-  change: Change = if growth_mm > 0 { :grew } else { :measured }
+  // Damage on the end of an unreachable defect counts now, as it won't be new when they merge.
+  origins =
+    @earlier.filter(it => numbers.has(it.number)) + @unreachable.filter(it => it.touches(whole))
+  new_mm = if origins.is_empty() {
+    0
+  } else {
+    whole.stretch.length_outside(origins.map(it => it.stretch))
+  }
+
+  growth_mm = max(own_growth_mm, new_mm)
+  change: Change = if before is none { :found } else if growth_mm > 0 { :grew } else { :measured }
   Event { ..event, change, after: whole.damage(), growth_mm, absorbed }
 }
 

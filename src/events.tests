@@ -14,9 +14,14 @@ test "growth is the length that a defect didn't cover before" {
     == [(:grew, 20), (:grew, 10)]
 }
 
-test "a defect that wasn't measured, or is new, hasn't grown" {
-  expect changes(Findings { repaired: [1], unreachable: [2], found: [new_crack(0, 900)] })
+test "a defect that wasn't measured, or is new and stands alone, hasn't grown" {
+  expect changes(Findings { repaired: [1], unreachable: [2], found: [new_crack(0, 229)] })
     == [(:repaired, 0), (:unreachable, 0), (:found, 0)]
+}
+
+test "a new crack that runs on from an unreachable one is growth" {
+  expect changes(Findings { repaired: [1], unreachable: [2], found: [new_crack(0, 900)] })
+    == [(:repaired, 0), (:unreachable, 0), (:found, 830)]
 }
 
 test "two defects that grow together count the whole gap" {

@@ -125,8 +125,12 @@ fn check_against_model(before: Register, observations: Observations, assessment:
 
     worst = Grade.all.last_where(grade => parts.any(it => it.grade == grade)) else panic("no parts")
     remaining.push(Defect { ..part, stretch: run, grade: worst })
-    old_parts = before.defects.filter(known => parts.any(it => it.number == known.number))
-    growth_mm = if itself.is_empty() { 0 } else { max(own_mm, model_growth(run, old_parts)) }
+    joined = missed.filter(known => {
+      known.kind == part.kind and holds(model_run(parts + [known], known), run.from_mm)
+    })
+
+    old_parts = before.defects.filter(known => parts.any(it => it.number == known.number)) + joined
+    growth_mm = if old_parts.is_empty() { 0 } else { max(own_mm, model_growth(run, old_parts)) }
     change: Change = if itself.is_empty() {
       :found
     } else if growth_mm > 0 {
