@@ -22,3 +22,27 @@
 5. Growth beyond the engineer's limit always adds the adjoining members to the inspection.
 6. What a closed inspection found never changes.
 7. Only a bridge's crew can see it or record on it, and only a lead engineer can describe it.
+
+## Other rules
+- A member that an inspection didn't survey is all unseen in its report. Older grades aren't carried over.
+- A defect is graded wherever it's measured, even outside `seen`. A repair is good only inside `seen`.
+- Defects of one kind on one member merge when they overlap or meet. The whole takes the oldest number
+  and the worst grade, but that visit's lengths use each part's own grade.
+- An unreachable defect stays as it was last measured, and doesn't merge until it's measured again.
+- Each member numbers its own defects. A new one's number is final once its inspection closes.
+- Widening goes one member out from each that grew. A neighbor that already has a survey is marked in
+  `widened_by`, and needn't be surveyed again. A correction never takes a stop away.
+- A stop that can't be reached still needs a survey, with nothing `seen` and its defects unreachable.
+- Any member can be surveyed in an open inspection, and so becomes a stop.
+- Stops go by foot, then boat, then lift, and within each by span and then label.
+- A bridge has one open inspection at a time. Its members and growth limit can't change meanwhile.
+- An open inspection's report shows the surveys so far. The history has only closed inspections.
+- Adjoining is mutual. A member's `adjoins` replaces all of its links, and names members that exist.
+- A member with known defects can't be removed, or made too short for them. A removed member keeps
+  its history, which goes on if its label is used again.
+- A label is 1 to 40 ASCII letters, digits, `-` or `_`, and case matters.
+- A lead can add any account to a crew, but can't change their own role. Bridges and accounts are
+  never deleted.
+- Limits: 10,000 bridges added by one person; for a bridge, 200 crew, 5,000 members and 10,000
+  inspections; for a member, 100 km, 200 neighbors and 500 known defects; for a survey, 500 items in
+  each list and a note of 2,000 characters.
