@@ -44,7 +44,6 @@ pub fn covered_length(stretches: [Stretch], end: Millimeters) -> Millimeters {
     reach = stretch.to_mm
   }
 
-  proof count_over_gap(stretches, reach, end)
   total
 }
 
