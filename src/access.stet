@@ -93,6 +93,10 @@ pub fn Viewer.survey(self, state: State, number: Int, label: Str) -> Survey? {
   @open(try state.surveys.get((@bridge_id(), label, number)))
 }
 
+pub spec fn Viewer.survey_row(self, state: State, number: Int, label: Str) -> Survey? {
+  (try state.surveys.row((@reader.owner, label, number))).read(@reader)
+}
+
 // The defects that a member was known to have when this inspection began.
 pub fn Viewer.register_before(self, state: State, number: Int, label: Str) -> Register {
   earlier = state.surveys.all().under((@bridge_id(), label)).before((@bridge_id(), label, number))

@@ -76,6 +76,13 @@ pub fn record(
   submission: Submission,
   now: Moment,
 ) -> List<Text> {
+  claim if succeeds {
+    before = viewer.register_before(old state, number, label)
+    submission.observations.findings.account_for(before.defects)
+      and viewer.survey_row(state, number, label) is some(saved)
+      and saved.assessment.register.forgets_nothing(before, submission.observations.findings)
+  }
+
   claim if succeeds and viewer.inspection_row(old state, number) is some(inspection) {
     if has_spread_beyond(
       viewer.register_before(old state, number, label),
