@@ -32,7 +32,7 @@ pub fn Evidence.fits(self, length_mm: Int) -> Bool {
     and @unreachable.all(stretch => stretch.to_mm <= length_mm)
 }
 
-type Rating = good | fair | poor | severe | unseen
+pub type Rating = good | fair | poor | severe | unseen
 
 spec fn has_damage(evidence: Evidence, grade: Grade, mm: Int) -> Bool {
   any damage in evidence.damage {
@@ -41,7 +41,7 @@ spec fn has_damage(evidence: Evidence, grade: Grade, mm: Int) -> Bool {
 }
 
 // The rule for a single millimeter. The place of a defect that couldn't be reached is never good.
-spec fn rating_at(evidence: Evidence, mm: Int) -> Rating {
+pub spec fn rating_at(evidence: Evidence, mm: Int) -> Rating {
   if has_damage(evidence, :severe, mm) { return :severe }
   if has_damage(evidence, :poor, mm) { return :poor }
   if has_damage(evidence, :fair, mm) { return :fair }
@@ -49,7 +49,7 @@ spec fn rating_at(evidence: Evidence, mm: Int) -> Rating {
   :unseen
 }
 
-spec fn count_rated(evidence: Evidence, rating: Rating, end: Int) -> Int {
+pub spec fn count_rated(evidence: Evidence, rating: Rating, end: Int) -> Int {
   claim result >= 0
 
   if end <= 0 { return 0 }

@@ -12,6 +12,8 @@ pub data Stretch { from_mm: Millimeters, to_mm: Millimeters }
 
 pub Stretch is Json
 
+pub spec fn Stretch.covers(self, mm: Int) -> Bool { @from_mm <= mm < @to_mm }
+
 // Whether any of the stretches covers the millimeter that begins at `mm`.
 pub spec fn is_covered(stretches: [Stretch], mm: Int) -> Bool {
   any stretch in stretches { stretch.from_mm <= mm < stretch.to_mm }

@@ -1,10 +1,10 @@
 // An inspector's record of one stop, and all that follows from it.
 import error
-import ./condition { Condition, Damage, Evidence }
+import ./condition { Condition, count_rated, Damage, Evidence, Grade, Rating, rating_at }
 import ./events { Event, has_spread_beyond, list_events }
 import ./findings { Findings, Mismatch, Register }
 import ./layout { Length }
-import ./stretches { Stretch }
+import ./stretches { is_covered, Millimeters, Stretch }
 
 pub const max_defects = 500  // that one member is known to have
 
@@ -27,9 +27,48 @@ pub data Survey {
   assessment: Assessment,
 }
 
+spec fn Observations.has_damage(self, grade: Grade, mm: Int) -> Bool {
+  (any it in @findings.measured { it.grade == grade and it.stretch.covers(mm) })
+    or (any it in @findings.found { it.grade == grade and it.stretch.covers(mm) })
+}
+
+// The rule for a single millimeter, straight from what the inspector sent.
+spec fn Observations.rating_at(self, register: Register, mm: Int) -> Rating {
+  if @has_damage(:severe, mm) { return :severe }
+  if @has_damage(:poor, mm) { return :poor }
+  if @has_damage(:fair, mm) { return :fair }
+  is_out_of_reach = any it in register.defects {
+    @findings.unreachable.has(it.number) and it.stretch.covers(mm)
+  }
+
+  if is_covered(@seen, mm) and not is_out_of_reach { :good } else { :unseen }
+}
+
+spec fn Observations.count_rated(self, register: Register, rating: Rating, end: Int) -> Int {
+  if end <= 0 { return 0 }
+  @count_rated(register, rating, end - 1)
+    + if @rating_at(register, end - 1) == rating { 1 } else { 0 }
+}
+
+// Whether each length is the number of millimeters to which this survey gives that rating.
+pub spec fn Observations.rates(
+  self,
+  register: Register,
+  length_mm: Int,
+  lengths: Condition,
+) -> Bool {
+  lengths.good_mm == @count_rated(register, :good, length_mm)
+    and lengths.fair_mm == @count_rated(register, :fair, length_mm)
+    and lengths.poor_mm == @count_rated(register, :poor, length_mm)
+    and lengths.severe_mm == @count_rated(register, :severe, length_mm)
+    and lengths.unseen_mm == @count_rated(register, :unseen, length_mm)
+}
+
 // Grades come from each measurement, and not from the merged defects, or a short severe crack would
 // make all of a long fair one severe.
 fn Observations.evidence(self, register: Register) -> Evidence {
+  claim every mm: Int { rating_at(result, mm) == @rating_at(register, mm) }
+
   measured = @findings.measured.map(it => Damage { stretch: it.stretch, grade: it.grade })
   found = @findings.found.map(it => Damage { stretch: it.stretch, grade: it.grade })
   unreachable = register.defects.filter(defect => @findings.unreachable.has(defect.number))
@@ -42,7 +81,7 @@ pub fn Observations.assess(self, register: Register, length_mm: Length) -> Asses
     @findings.account_for(register.defects)
       and result.register.forgets_nothing(register, @findings)
       and result.condition.adds_up_to(length_mm)
-      and result.condition.follows_from(@evidence(register), length_mm)
+      and @rates(register, length_mm, result.condition)
   }
 
   claim every limit_mm: Int {
@@ -62,6 +101,7 @@ pub fn Observations.assess(self, register: Register, length_mm: Length) -> Asses
     fail error.conflict("a member can have at most {max_defects} defects", code: "over_quota")
   }
 
+  proof counts_agree(self, register, evidence, length_mm)
   Assessment {
     condition: evidence.condition(length_mm),
     events: list_events(register, @findings),
@@ -81,4 +121,21 @@ fn refusal(mismatch: Mismatch) -> error.Error {
       code: "defect_left_out",
     )
   }
+}
+
+proof fn counts_agree(
+  observations: Observations,
+  register: Register,
+  evidence: Evidence,
+  end: Millimeters,
+) {
+  require every mm: Int {
+    rating_at(evidence, mm) == observations.rating_at(register, mm)
+  }
+
+  claim every rating: Rating {
+    count_rated(evidence, rating, end) == observations.count_rated(register, rating, end)
+  }
+
+  if end > 0 { counts_agree(observations, register, evidence, end - 1) }
 }
