@@ -97,9 +97,46 @@ pub spec fn Viewer.survey_row(self, state: State, number: Int, label: Str) -> Su
   (try state.surveys.row((@reader.owner, label, number))).read(@reader)
 }
 
+// Whether `register` is what the member's latest survey before this inspection left, or is empty if
+// it had none.
+pub spec fn Viewer.was_last_left(
+  self,
+  state: State,
+  number: Int,
+  label: Str,
+  register: Register,
+) -> Bool {
+  if state.is_unsurveyed(@reader.owner, label, Int.min_value(), number) {
+    return register == Register {}
+  }
+
+  any last: Int {
+    last < number
+      and @survey_row(state, last, label)?.assessment.register == register
+      and state.is_unsurveyed(@reader.owner, label, last + 1, number)
+  }
+}
+
 // The defects that a member was known to have when this inspection began.
 pub fn Viewer.register_before(self, state: State, number: Int, label: Str) -> Register {
-  earlier = state.surveys.all().under((@bridge_id(), label)).before((@bridge_id(), label, number))
-  latest = earlier.reversed().limit(1).map(row => @open(row.value()).assessment.register)
-  latest.first() else Register {}
+  claim @was_last_left(state, number, label, result)
+
+  // This skips later surveys by their keys, since a proof can't follow the walk's `before`.
+  for row in state.surveys.all().under((@bridge_id(), label)).reversed() {
+    invariant every earlier: Int {
+      key = (@reader.owner, label, earlier)
+      if earlier < number and state.surveys.row(key) is not none {
+        _rest.rows_left().get(key) is not none
+      }
+    }
+
+    (_, _, last) = row.key()
+    if last >= number { continue }
+    prove state.is_unsurveyed(@reader.owner, label, last + 1, number)
+    prove identical(state.surveys.row((@reader.owner, label, last)), some(row.value()))
+    prove not state.is_unsurveyed(@reader.owner, label, Int.min_value(), number)
+    return @open(row.value()).assessment.register
+  }
+
+  Register {}
 }

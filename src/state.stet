@@ -91,6 +91,13 @@ pub fn State.unlink(edit self, bridge: Str, label: Str, other: Str) {
   @links.remove((bridge, other, label))
 }
 
+// Whether the member has no survey in the inspections from `start` up to, but not including, `end`.
+pub spec fn State.is_unsurveyed(self, bridge: Str, label: Str, start: Int, end: Int) -> Bool {
+  every number: Int {
+    if start <= number < end { @surveys.row((bridge, label, number)) is none }
+  }
+}
+
 pub State is saved_state.Stored {
   keeps_members = true
 

@@ -72,6 +72,11 @@ fn survey_view(survey: Survey) -> SurveyView {
 }
 
 fn view(state: State, viewer: Viewer, number: Int, label: Str) -> StopView {
+  // The inspector is shown the defects that their survey will have to account for.
+  claim if succeeds {
+    result.old_defects == viewer.register_before(state, number, label).defects
+  }
+
   sheet = viewer.sheet(state, number, label)
   StopView {
     line: format.Flat(stop_line(label, sheet)),

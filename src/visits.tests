@@ -63,6 +63,22 @@ test "an unreachable defect is unseen, and comes back as it was last measured" {
   })
 }
 
+test "each inspection shows the defects that were known when it began" {
+  with_server(() => {
+    (ann, bridge) = lead_with_bridge()
+    visits = [
+      inspect(ann, bridge, "G1", two_new_cracks),
+      inspect(ann, bridge, "G1", Findings { repaired: [1], unreachable: [2] }),
+      inspect(ann, bridge, "G1", Findings { repaired: [2] }),
+      inspect(ann, bridge, "D1", Findings {}),
+      inspect(ann, bridge, "G1", two_new_cracks),
+    ]
+
+    expect visits.map(it => ann.get("{it}/stops/G1").int_at("old_defects.size")) == [0, 2, 1, 0, 0]
+    expect ann.get("{visits[4]}/stops/G1").int_at("survey.events.0.defect") == 3
+  })
+}
+
 test "a defect can't be lost by removing or shortening its member" {
   with_server(() => {
     (ann, bridge) = lead_with_bridge()
