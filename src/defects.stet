@@ -37,21 +37,70 @@ fn Defect.joined_with(self, other: Defect) -> Defect {
   }
 }
 
+pub spec fn is_damaged(parts: [Defect], kind: DefectKind, mm: Int) -> Bool {
+  any part in parts { part.kind == kind and part.stretch.covers(mm) }
+}
+
+// Whether the stretch is damaged from end to end, and no further.
+pub spec fn is_run(parts: [Defect], kind: DefectKind, run: Stretch) -> Bool {
+  (every mm in run.from_mm..run.to_mm { is_damaged(parts, kind, mm) })
+    and not is_damaged(parts, kind, run.from_mm - 1)
+    and not is_damaged(parts, kind, run.to_mm)
+}
+
+// Whether this defect comes before the other, with a gap between them if they're of one kind.
+spec fn Defect.is_clear_before(self, other: Defect) -> Bool {
+  Int(@kind) < Int(other.kind) or (@kind == other.kind and @stretch.to_mm < other.stretch.from_mm)
+}
+
+// Whether all of this defect's length, its number and its grade come from parts that it includes.
+pub spec fn Defect.is_made_of(self, parts: [Defect]) -> Bool {
+  (every mm in @stretch.from_mm..@stretch.to_mm { is_damaged(parts, @kind, mm) })
+    and (any part in parts { @includes(part) and part.number == @number })
+    and (any part in parts { @includes(part) and part.grade == @grade })
+}
+
 // Joins the defects of one kind that overlap or meet. Each whole has the oldest number and the
 // worst grade of its parts.
 pub fn merge(parts: [Defect]) -> List<Defect> {
   claim every part in parts {
-    any whole in result { whole.includes(part) }
+    any whole in result { whole.includes(part) and whole.number <= part.number }
+  }
+
+  claim every whole in result {
+    whole.is_made_of(parts) and is_run(parts, whole.kind, whole.stretch)
+  }
+
+  claim if parts.all_distinct(part => part.number) { result.all_distinct(whole => whole.number) }
+
+  // Nothing is left to merge.
+  claim every i, one in result {
+    every j, other in result { i == j or not one.touches(other) }
   }
 
   ordered = parts.sorted_by(part => (Int(part.kind), part.stretch.from_mm))
   var wholes = List<Defect>()
   for at, part in ordered {
     invariant every i in 0..at {
-      any whole in wholes { whole.includes(ordered[i]) }
+      any whole in wholes {
+        whole.includes(ordered[i]) and whole.number <= ordered[i].number
+      }
     }
 
+    invariant every whole in wholes { whole.is_made_of(parts) }
+    invariant every j in 0..wholes.size {
+      every i in 0..j { wholes[i].is_clear_before(wholes[j]) }
+    }
+
+    invariant if wholes.last() is some(last) {
+      every i in at..ordered.size {
+        (Int(last.kind), last.stretch.from_mm) <= (Int(ordered[i].kind), ordered[i].stretch.from_mm)
+      }
+    }
+
+    prove part.is_made_of(parts)
     if wholes.last() is some(last) and last.touches(part) {
+      proof join_is_made_of(parts, last, part)
       wholes[wholes.size - 1] = last.joined_with(part)
     } else {
       wholes.push(part)
@@ -59,4 +108,9 @@ pub fn merge(parts: [Defect]) -> List<Defect> {
   }
 
   wholes
+}
+
+proof fn join_is_made_of(parts: [Defect], one: Defect, other: Defect) {
+  require one.is_made_of(parts), other.is_made_of(parts), one.touches(other)
+  claim one.joined_with(other).is_made_of(parts)
 }

@@ -1,12 +1,18 @@
 // What an inspector found at one member, and which defects that leaves for the next visit.
 import json { Json }
 import ./condition { Grade }
-import ./defects { Defect, DefectKind, merge }
+import ./defects { Defect, DefectKind, is_damaged, is_run, merge }
 import ./stretches { Stretch }
 
 // The defects that a member is known to have. `last_number` is kept so that a number isn't used
 // again once its defect is repaired or merged.
 pub data Register { defects: List<Defect> = [], last_number: Int = 0 }
+
+// Whether each defect has a number of its own, which no new one will be given.
+pub spec fn Register.is_numbered(self) -> Bool {
+  @defects.all_distinct(defect => defect.number)
+    and every defect in @defects { defect.number <= @last_number }
+}
 
 pub data Measurement { defect: Int, stretch: Stretch, grade: Grade }
 pub data NewDefect { kind: DefectKind, stretch: Stretch, grade: Grade }
@@ -80,11 +86,55 @@ pub fn Findings.new_defects(self, last_number: Int) -> List<Defect> {
   })
 }
 
+// Whether the inspector saw this kind of damage at this millimeter, in an old defect or a new one.
+spec fn Findings.show_damage(self, old_defects: [Defect], kind: DefectKind, mm: Int) -> Bool {
+  (any new in @found { new.kind == kind and new.stretch.covers(mm) })
+    or (any defect in old_defects {
+      defect.kind == kind
+        and any it in @measured { it.defect == defect.number and it.stretch.covers(mm) }
+    })
+}
+
+// Whether they saw it from one end of the stretch to the other, and no further.
+pub spec fn Findings.show_run(self, old_defects: [Defect], kind: DefectKind, run: Stretch) -> Bool {
+  (every mm in run.from_mm..run.to_mm { @show_damage(old_defects, kind, mm) })
+    and not @show_damage(old_defects, kind, run.from_mm - 1)
+    and not @show_damage(old_defects, kind, run.to_mm)
+}
+
 // The defects that the inspector saw, old and new, before any are merged.
 pub fn Register.sightings(self, findings: Findings) -> List<Defect> {
   claim every new in findings.found { is_tracked(result, new.kind, new.stretch, new.grade) }
+  claim if findings.account_for(@defects) {
+    every kind: DefectKind {
+      every mm: Int {
+        is_damaged(result, kind, mm) == findings.show_damage(@defects, kind, mm)
+      }
+    }
+  }
 
-  @defects.filter_map(defect => findings.remeasured(defect)) + findings.new_defects(@last_number)
+  claim if findings.account_for(@defects) {
+    every defect in @defects {
+      every it in findings.measured {
+        if it.defect == defect.number { is_tracked(result, defect.kind, it.stretch, it.grade) }
+      }
+    }
+  }
+
+  claim every part in result {
+    @last_number < part.number <= @last_number + findings.found.size
+      or any it in findings.measured { it.defect == part.number }
+  }
+
+  claim if @is_numbered() { result.all_distinct(part => part.number) }
+
+  remeasured = @defects.filter_map(defect => findings.remeasured(defect))
+  prove if @is_numbered() { remeasured.all_distinct(part => part.number) }
+  prove if @is_numbered() {
+    every part in remeasured { part.number <= @last_number }
+  }
+
+  remeasured + findings.new_defects(@last_number)
 }
 
 // Whether `defects` has one of this kind that takes in the stretch, at this grade or worse.
@@ -114,16 +164,68 @@ pub spec fn Register.forgets_nothing(self, before: Register, findings: Findings)
     })
 }
 
+// Whether each defect is an unreachable one as it was, or else just the damage that was seen. So
+// nothing is left of one that was repaired.
+pub spec fn Register.has_nothing_else(self, before: Register, findings: Findings) -> Bool {
+  every defect in @defects {
+    (before.defects.has(defect) and findings.unreachable.has(defect.number))
+      or findings.show_run(before.defects, defect.kind, defect.stretch)
+  }
+}
+
 // An unreachable defect is carried over as it was. It merges with nothing, since nobody knows
 // where it ends now.
 pub fn Register.after(self, findings: Findings) -> Register {
   require findings.mismatch(@defects) is none
   claim result.forgets_nothing(self, findings)
+  claim result.has_nothing_else(self, findings)
+  claim if @is_numbered() { result.is_numbered() }
 
-  merged = merge(@sightings(findings))
+  // A number that's gone, by a repair or a merge, is never used again.
+  claim result.last_number >= @last_number
+  claim every defect in result.defects {
+    defect.number > @last_number
+      or (@defects.any(it => it.number == defect.number)
+        and not findings.repaired.has(defect.number))
+  }
+
+  parts = @sightings(findings)
+  merged = merge(parts)
   carried_over = @defects.filter(defect => findings.unreachable.has(defect.number))
-  Register {
-    defects: (merged + carried_over).sorted_by(defect => defect.number),
-    last_number: @last_number + findings.found.size,
+  prove every whole in merged {
+    @last_number < whole.number <= @last_number + findings.found.size
+      or any it in findings.measured { it.defect == whole.number }
+  }
+
+  prove every it in findings.measured {
+    @defects.any(defect => defect.number == it.defect)
+      and not findings.repaired.has(it.defect)
+      and not findings.unreachable.has(it.defect)
+  }
+
+  prove every it in carried_over { not findings.repaired.has(it.number) }
+  prove if @is_numbered() { carried_over.all_distinct(defect => defect.number) }
+  prove if @is_numbered() {
+    (merged + carried_over).all_distinct(defect => defect.number)
+  }
+
+  spec wholes = merged
+  defects = (merged + carried_over).sorted_by(defect => defect.number)
+  proof merging_keeps_track(parts, wholes, defects)
+  Register { defects, last_number: @last_number + findings.found.size }
+}
+
+proof fn merging_keeps_track(parts: [Defect], wholes: [Defect], defects: [Defect]) {
+  require every part in parts {
+    any whole in wholes { whole.includes(part) }
+  }
+
+  require every whole in wholes { defects.has(whole) }
+  claim every kind: DefectKind {
+    every stretch: Stretch {
+      every grade: Grade {
+        if is_tracked(parts, kind, stretch, grade) { is_tracked(defects, kind, stretch, grade) }
+      }
+    }
   }
 }
