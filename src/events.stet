@@ -1,9 +1,14 @@
 // What happened to each of a member's defects between two visits, and how far it spread.
+part proofs/events
+
 import json { Json }
 import ./condition { Damage }
-import ./defects { Defect, DefectKind, merge }
+import ./defects { Defect, DefectKind, is_damaged, is_run, merge }
 import ./findings { Findings, Register }
-import ./stretches { Stretch }
+import ./growth {
+  has_grown_beyond, has_run_beyond, has_spread_beyond, is_origin, run_growth, spread,
+}
+import ./stretches { count_uncovered, Millimeters, same_cover_counts_alike, Stretch }
 
 // `measured` is for an old defect that neither grew nor merged into another.
 pub type Change = found | measured | grew | merged | repaired | unreachable
@@ -23,33 +28,16 @@ pub data Event {
 
 pub Event is Json
 
-// How far `now` reaches past the two ends of `before`.
-spec fn spread(before: Stretch, now: Stretch) -> Int {
-  max(min(now.to_mm, before.from_mm) - now.from_mm, 0)
-    + max(now.to_mm - max(now.from_mm, before.to_mm), 0)
-}
-
-// Whether some old defect was measured to have spread by more than `limit_mm`.
-pub spec fn has_spread_beyond(register: Register, findings: Findings, limit_mm: Int) -> Bool {
-  any defect in register.defects {
-    any it in findings.measured {
-      it.defect == defect.number and spread(defect.stretch, it.stretch) > limit_mm
-    }
-  }
-}
-
 // One event for each old defect, and then one for each new one.
 pub fn list_events(register: Register, findings: Findings) -> List<Event> {
   require findings.mismatch(register.defects) is none
-  claim every limit_mm: Int {
-    if has_spread_beyond(register, findings, limit_mm) {
-      any event in result { event.growth_mm > limit_mm }
-    }
+  claim every limit_mm: Millimeters {
+    result.any(event => event.growth_mm > limit_mm)
+      == has_grown_beyond(register, findings, limit_mm)
   }
 
   parts = register.sightings(findings)
-  unreachable = register.defects.filter(defect => findings.unreachable.has(defect.number))
-  merger = Merger { earlier: register.defects, unreachable, parts, wholes: merge(parts) }
+  merger = Merger { trails: list_trails(register, findings), parts, wholes: merge(parts) }
   of_old = register.defects.map(defect => match findings.remeasured(defect) {
     some(now) => merger.event(defect.damage(), now)
     none => Event {
@@ -60,17 +48,91 @@ pub fn list_events(register: Register, findings: Findings) -> List<Event> {
     }
   })
 
-  of_old + findings.new_defects(register.last_number).map(defect => merger.event(none, defect))
+  found = findings.new_defects(register.last_number)
+  of_new = found.map(defect => merger.event(none, defect))
+  spec wholes = merger.wholes
+  prove every at, part in found { merger.is_counted_in(of_new[at], part) }
+  prove every at, defect in register.defects {
+    if findings.remeasured(defect) is some(part) { merger.is_counted_in(of_old[at], part) }
+  }
+
+  prove every part in parts {
+    found.has(part) or any defect in register.defects { findings.remeasured(defect) == part }
+  }
+
+  prove every part in parts {
+    (any event in of_old { merger.is_counted_in(event, part) })
+      or (any event in of_new { merger.is_counted_in(event, part) })
+  }
+
+  events = of_old + of_new
+  proof each_whole_is_counted(merger, events)
+  prove every whole in wholes {
+    any event in events { event.growth_mm >= joint_growth(merger.trails, whole) }
+  }
+
+  prove every event in events {
+    event.growth_mm == 0
+      or has_spread_beyond(register, findings, event.growth_mm - 1)
+      or any whole in wholes { event.growth_mm == joint_growth(merger.trails, whole) }
+  }
+
+  prove every limit_mm: Millimeters {
+    if has_spread_beyond(register, findings, limit_mm) {
+      events.any(event => event.growth_mm > limit_mm)
+    }
+  }
+
+  proof runs_are_wholes(register, findings, parts, wholes)
+  events
 }
 
-// The old defects as they were, every defect as it's seen now, and what those merge into.
-type Merger { earlier: [Defect], unreachable: [Defect], parts: [Defect], wholes: List<Defect> }
+// An old defect that wasn't repaired. If it was unreachable, `now` is where it was.
+type Trail { was: Stretch, now: Defect }
+
+spec fn joint_growth(trails: [Trail], whole: Defect) -> Int {
+  opaque
+  origins = trails.filter(trail => trail.now.touches(whole)).map(trail => trail.was)
+  if origins.is_empty() { return 0 }
+  count_uncovered(origins, whole.stretch.from_mm, whole.stretch.to_mm)
+}
+
+fn list_trails(register: Register, findings: Findings) -> List<Trail> {
+  proved require findings.account_for(register.defects)
+  claim every whole: Defect {
+    joint_growth(result, whole) == run_growth(register, findings, whole.kind, whole.stretch)
+  } by {
+    trails_lead_to_origins(register, findings, result, whole)
+  }
+
+  unrepaired = register.defects.filter(defect => not findings.repaired.has(defect.number))
+  unrepaired.map(defect => trail_of(defect, findings))
+}
+
+fn trail_of(defect: Defect, findings: Findings) -> Trail {
+  Trail { was: defect.stretch, now: findings.remeasured(defect) else defect }
+}
+
+// The old defects, every defect as it's seen now, and what those merge into.
+type Merger { trails: List<Trail>, parts: [Defect], wholes: List<Defect> }
+
+// The part whose number a whole takes has to answer for all of that whole's growth.
+spec fn Merger.is_counted_in(self, event: Event, part: Defect) -> Bool {
+  opaque
+  any whole in @wholes {
+    whole.includes(part)
+      and (whole.number != part.number or event.growth_mm >= joint_growth(@trails, whole))
+  }
+}
 
 fn Merger.event(self, before: Damage?, part: Defect) -> Event {
-  claim if before is some(damage) { result.growth_mm >= spread(damage.stretch, part.stretch) }
+  spec own_mm = if before is some(damage) { spread(damage.stretch, part.stretch) } else { 0 }
+  claim result.growth_mm >= own_mm and @is_counted_in(result, part)
+  claim result.growth_mm == own_mm
+    or any whole in @wholes { result.growth_mm == joint_growth(@trails, whole) }
 
   whole = @wholes.first_where(it => it.includes(part)) else panic("each part is in a whole")
-  own_growth_mm = before.map(damage => growth(damage.stretch, part.stretch)) else 0
+  own_growth_mm = before.map(damage => own_growth(damage.stretch, part.stretch)) else 0
   event = Event {
     defect: part.number,
     kind: part.kind,
@@ -84,23 +146,21 @@ fn Merger.event(self, before: Damage?, part: Defect) -> Event {
 
   numbers = @parts.filter(it => whole.includes(it)).map(it => it.number)
   absorbed = numbers.filter(number => number != whole.number)
-
-  // The parts may each have grown a little, or be joined by a defect that was recorded as new.
-  // Damage on the end of an unreachable defect counts now, as it won't be new when they merge.
-  origins =
-    @earlier.filter(it => numbers.has(it.number)) + @unreachable.filter(it => it.touches(whole))
-  new_mm = if origins.is_empty() {
-    0
-  } else {
-    whole.stretch.length_outside(origins.map(it => it.stretch))
-  }
-
-  growth_mm = max(own_growth_mm, new_mm)
+  growth_mm = max(own_growth_mm, @new_length(whole))
   change: Change = if before is none { :found } else if growth_mm > 0 { :grew } else { :measured }
   Event { ..event, change, after: whole.damage(), growth_mm, absorbed }
 }
 
-fn growth(before: Stretch, now: Stretch) -> Int {
+// The parts may each have grown a little, or be joined by a defect that was recorded as new.
+// Damage on the end of an unreachable defect counts now, as it won't be new when they merge.
+fn Merger.new_length(self, whole: Defect) -> Int {
+  claim result == joint_growth(@trails, whole)
+
+  origins = @trails.filter(trail => trail.now.touches(whole)).map(trail => trail.was)
+  if origins.is_empty() { 0 } else { whole.stretch.length_outside(origins) }
+}
+
+fn own_growth(before: Stretch, now: Stretch) -> Int {
   overlap_mm = max(min(before.to_mm, now.to_mm) - max(before.from_mm, now.from_mm), 0)
   now.to_mm - now.from_mm - overlap_mm
 }

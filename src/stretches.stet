@@ -49,9 +49,40 @@ pub fn covered_length(stretches: [Stretch], end: Millimeters) -> Millimeters {
   total
 }
 
+// Counts the millimeters from `start` to `end` that aren't covered, one at a time.
+pub spec fn count_uncovered(stretches: [Stretch], start: Int, end: Int) -> Int {
+  decreases max(end - start, 0)
+
+  if end <= start { return 0 }
+  count_uncovered(stretches, start, end - 1) + if is_covered(stretches, end - 1) { 0 } else { 1 }
+}
+
 // The length of this stretch that none of the others covers.
 pub fn Stretch.length_outside(self, others: [Stretch]) -> Int {
+  claim result == count_uncovered(others, @from_mm, @to_mm)
+
+  proof count_with_one_more(others, self, max_mm)
   covered_length(others + [self], max_mm) - covered_length(others, max_mm)
+}
+
+proof fn count_with_one_more(stretches: [Stretch], added: Stretch, end: Int) {
+  claim count_covered(stretches + [added], end)
+    == count_covered(stretches, end)
+      + count_uncovered(stretches, added.from_mm, min(end, added.to_mm))
+
+  if end > 0 { count_with_one_more(stretches, added, end - 1) }
+}
+
+pub proof fn same_cover_counts_alike(
+  one: [Stretch],
+  other: [Stretch],
+  start: Millimeters,
+  end: Millimeters,
+) {
+  require every mm: Int { is_covered(one, mm) == is_covered(other, mm) }
+  claim count_uncovered(one, start, end) == count_uncovered(other, start, end)
+
+  if end > start { same_cover_counts_alike(one, other, start, end - 1) }
 }
 
 proof fn count_over_gap(stretches: [Stretch], start: Int, end: Int) {

@@ -1,8 +1,9 @@
 // An inspector's record of one stop, and all that follows from it.
 import error
 import ./condition { Condition, count_rated, Damage, Evidence, Grade, Rating, rating_at }
-import ./events { Event, has_spread_beyond, list_events }
+import ./events { Event, list_events }
 import ./findings { Findings, Mismatch, Register }
+import ./growth { has_grown_beyond }
 import ./layout { Length }
 import ./stretches { is_covered, Millimeters, Stretch }
 
@@ -84,9 +85,9 @@ pub fn Observations.assess(self, register: Register, length_mm: Length) -> Asses
       and @rates(register, length_mm, result.condition)
   }
 
-  claim every limit_mm: Int {
-    if succeeds and has_spread_beyond(register, @findings, limit_mm) {
-      result.has_growth_beyond(limit_mm)
+  claim every limit_mm: Millimeters {
+    if succeeds {
+      result.has_growth_beyond(limit_mm) == has_grown_beyond(register, @findings, limit_mm)
     }
   }
 

@@ -3,7 +3,7 @@ import error
 import server/private_rows { Private }
 import ./access { Viewer }
 import ./defects { Defect }
-import ./events { has_spread_beyond }
+import ./growth { has_grown_beyond }
 import ./sheets { Inspection, Sheet }
 import ./state { State }
 import ./surveys { Observations, Survey }
@@ -84,7 +84,7 @@ pub fn record(
   }
 
   claim if succeeds and viewer.inspection_row(old state, number) is some(inspection) {
-    if has_spread_beyond(
+    if has_grown_beyond(
       viewer.register_before(old state, number, label),
       submission.observations.findings,
       inspection.growth_limit_mm,

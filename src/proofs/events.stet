@@ -1,0 +1,97 @@
+// Lemmas for the proof that the events' growth is what growth.stet says it is.
+part of events
+
+proof fn runs_are_wholes(
+  register: Register,
+  findings: Findings,
+  parts: [Defect],
+  wholes: [Defect],
+) {
+  require every kind: DefectKind {
+    every run: Stretch {
+      findings.show_run(register.defects, kind, run) == is_run(parts, kind, run)
+    }
+  }
+
+  require every whole in wholes { is_run(parts, whole.kind, whole.stretch) }
+  require every part in parts {
+    any whole in wholes { whole.includes(part) }
+  }
+
+  claim every limit_mm: Millimeters {
+    has_run_beyond(register, findings, limit_mm) == any whole in wholes {
+      run_growth(register, findings, whole.kind, whole.stretch) > limit_mm
+    }
+  }
+
+  prove every kind: DefectKind {
+    every run: Stretch {
+      if is_run(parts, kind, run) {
+        any whole in wholes { whole.kind == kind and whole.stretch == run }
+      }
+    }
+  } by {
+    run_is_a_whole(parts, wholes, kind, run)
+  }
+}
+
+proof fn run_is_a_whole(parts: [Defect], wholes: [Defect], kind: DefectKind, run: Stretch) {
+  require is_run(parts, kind, run)
+  require every whole in wholes { is_run(parts, whole.kind, whole.stretch) }
+  require every part in parts {
+    any whole in wholes { whole.includes(part) }
+  }
+
+  claim any whole in wholes { whole.kind == kind and whole.stretch == run }
+
+  prove is_damaged(parts, kind, run.from_mm)
+  prove any whole in wholes { whole.kind == kind and whole.stretch.covers(run.from_mm) }
+}
+
+proof fn trails_lead_to_origins(
+  register: Register,
+  findings: Findings,
+  trails: [Trail],
+  whole: Defect,
+) {
+  require findings.account_for(register.defects)
+  require trails == register.defects
+    .filter(defect => not findings.repaired.has(defect.number))
+    .map(defect => trail_of(defect, findings))
+  claim joint_growth(trails, whole) == run_growth(register, findings, whole.kind, whole.stretch)
+
+  prove every defect in register.defects {
+    is_origin(defect, findings, whole.kind, whole.stretch)
+      == (not findings.repaired.has(defect.number)
+        and trail_of(defect, findings).now.touches(whole))
+  }
+
+  followed = trails.filter(trail => trail.now.touches(whole)).map(trail => trail.was)
+  origins = register.defects
+    .filter(defect => is_origin(defect, findings, whole.kind, whole.stretch))
+    .map(defect => defect.stretch)
+  prove every it in followed { origins.has(it) }
+  prove every defect in register.defects {
+    if is_origin(defect, findings, whole.kind, whole.stretch) { followed.has(defect.stretch) }
+  } by {
+    prove trails.has(trail_of(defect, findings))
+  }
+
+  prove every it in origins { followed.has(it) }
+  same_cover_counts_alike(followed, origins, whole.stretch.from_mm, whole.stretch.to_mm)
+}
+
+proof fn each_whole_is_counted(merger: Merger, events: [Event]) {
+  require every whole in merger.wholes { whole.is_made_of(merger.parts) }
+  require every i, one in merger.wholes {
+    every j, other in merger.wholes { i == j or not one.touches(other) }
+  }
+
+  require every part in merger.parts {
+    any event in events { merger.is_counted_in(event, part) }
+  }
+
+  claim every whole in merger.wholes {
+    any event in events { event.growth_mm >= joint_growth(merger.trails, whole) }
+  }
+}
