@@ -73,6 +73,8 @@ pub fn merge(parts: [Defect]) -> List<Defect> {
 
   claim if parts.all_distinct(part => part.number) { result.all_distinct(whole => whole.number) }
 
+  claim result.size <= parts.size
+
   // Nothing is left to merge.
   claim every i, one in result {
     every j, other in result { i == j or not one.touches(other) }

@@ -126,6 +126,8 @@ pub fn Register.sightings(self, findings: Findings) -> List<Defect> {
       or any it in findings.measured { it.defect == part.number }
   }
 
+  claim result.size
+    == @defects.count(defect => findings.remeasured(defect) is not none) + findings.found.size
   claim if @is_numbered() { result.all_distinct(part => part.number) }
 
   remeasured = @defects.filter_map(defect => findings.remeasured(defect))
@@ -179,6 +181,8 @@ pub fn Register.after(self, findings: Findings) -> Register {
   require findings.mismatch(@defects) is none
   claim result.forgets_nothing(self, findings)
   claim result.has_nothing_else(self, findings)
+  claim result.defects.size
+    <= @defects.count(defect => not findings.repaired.has(defect.number)) + findings.found.size
   claim if @is_numbered() { result.is_numbered() }
 
   // A number that's gone, by a repair or a merge, is never used again.
@@ -209,6 +213,7 @@ pub fn Register.after(self, findings: Findings) -> Register {
     (merged + carried_over).all_distinct(defect => defect.number)
   }
 
+  proof outcomes_are_apart(@defects, findings)
   spec wholes = merged
   defects = (merged + carried_over).sorted_by(defect => defect.number)
   proof merging_keeps_track(parts, wholes, defects)
@@ -228,4 +233,11 @@ proof fn merging_keeps_track(parts: [Defect], wholes: [Defect], defects: [Defect
       }
     }
   }
+}
+
+proof fn outcomes_are_apart(defects: [Defect], findings: Findings) {
+  require every defect in defects { findings.mentions(defect.number) == 1 }
+  claim defects.count(defect => findings.remeasured(defect) is not none)
+      + defects.count(defect => findings.unreachable.has(defect.number))
+    == defects.count(defect => not findings.repaired.has(defect.number))
 }

@@ -69,6 +69,7 @@ pub spec fn Observations.rates(
 // make all of a long fair one severe.
 fn Observations.evidence(self, register: Register) -> Evidence {
   claim every mm: Int { rating_at(result, mm) == @rating_at(register, mm) }
+  claim every length_mm: Int { result.fits(length_mm) == @lie_within(register, length_mm) }
 
   measured = @findings.measured.map(it => Damage { stretch: it.stretch, grade: it.grade })
   found = @findings.found.map(it => Damage { stretch: it.stretch, grade: it.grade })
@@ -76,10 +77,31 @@ fn Observations.evidence(self, register: Register) -> Evidence {
   Evidence { seen: @seen, damage: measured + found, unreachable: unreachable.map(it => it.stretch) }
 }
 
+// Whether every stretch that was sent, and every unreachable defect, ends within the member.
+pub spec fn Observations.lie_within(self, register: Register, length_mm: Int) -> Bool {
+  (every it in @seen { it.to_mm <= length_mm })
+    and (every it in @findings.measured { it.stretch.to_mm <= length_mm })
+    and (every it in @findings.found { it.stretch.to_mm <= length_mm })
+    and (every it in register.defects {
+      it.stretch.to_mm <= length_mm or not @findings.unreachable.has(it.number)
+    })
+}
+
+// A survey that's valid has to be accepted. One that has more defects may be too, if enough merge.
+pub spec fn Observations.are_valid(self, register: Register, length_mm: Int) -> Bool {
+  unrepaired = register.defects.count(defect => not @findings.repaired.has(defect.number))
+  @findings.account_for(register.defects)
+    and @lie_within(register, length_mm)
+    and unrepaired + @findings.found.size <= 500
+}
+
 // `register` has the defects that the member was known to have before this visit.
 pub fn Observations.assess(self, register: Register, length_mm: Length) -> Assessment {
+  claim if @are_valid(register, length_mm) { succeeds }
   claim if succeeds {
     @findings.account_for(register.defects)
+      and @lie_within(register, length_mm)
+      and result.register.has_nothing_else(register, @findings)
       and result.register.forgets_nothing(register, @findings)
       and result.condition.adds_up_to(length_mm)
       and @rates(register, length_mm, result.condition)

@@ -76,20 +76,40 @@ pub fn record(
   submission: Submission,
   now: Moment,
 ) -> List<Text> {
-  claim if succeeds {
-    before = viewer.register_before(old state, number, label)
-    submission.observations.findings.account_for(before.defects)
-      and viewer.survey_row(state, number, label) is some(saved)
-      and saved.assessment.register.forgets_nothing(before, submission.observations.findings)
+  spec known = viewer.register_before(old state, number, label)
+  spec sent = submission.observations
+
+  // A valid survey of any member in an open inspection is accepted, if it has the right revision.
+  claim if viewer.inspection_row(old state, number) is some(inspection)
+      and inspection.closed_at is none
+      and viewer.sheet_row(old state, number, label) is some(sheet)
+      and submission.corrects == (viewer.survey_row(old state, number, label)?.revision else 0)
+      and sent.are_valid(known, sheet.member.length_mm) {
+    succeeds
   }
 
-  claim if succeeds and viewer.inspection_row(old state, number) is some(inspection) {
-    if has_grown_beyond(
-      viewer.register_before(old state, number, label),
-      submission.observations.findings,
-      inspection.growth_limit_mm,
-    ) {
-      are_neighbors_stops(state, viewer, number, label)
+  claim if succeeds {
+    sent.findings.account_for(known.defects)
+      and viewer.survey_row(state, number, label) is some(saved)
+      and saved.observations == sent
+      and saved.assessment.register.forgets_nothing(known, sent.findings)
+      and saved.assessment.register.has_nothing_else(known, sent.findings)
+  }
+
+  // Growth beyond the limit adds the adjoining members, and nothing else changes another's sheet.
+  claim if succeeds {
+    viewer.inspection_row(old state, number) is some(inspection)
+      and if has_grown_beyond(known, sent.findings, inspection.growth_limit_mm) {
+        are_neighbors_stops(state, viewer, number, label)
+      } else {
+        result.is_empty()
+          and state.sheets.differs_only_at(old state.sheets, (viewer.bridge_id(), number, label))
+      }
+  }
+
+  claim every other: Text {
+    if other != label and not state.adjoins(viewer.bridge_id(), label, other) {
+      viewer.sheet_row(state, number, other) == viewer.sheet_row(old state, number, other)
     }
   }
 
@@ -119,13 +139,30 @@ spec fn are_neighbors_stops(state: State, viewer: Viewer, number: Int, label: St
   }
 }
 
+// Whether the only sheets that changed are neighbors', which are now stops and keep their lengths.
+spec fn only_widens(before: State, after: State, viewer: Viewer, number: Int, label: Str) -> Bool {
+  every key: (Text, Int, Text) {
+    identical(after.sheets.row(key), before.sheets.row(key))
+      or (key.0 == viewer.bridge_id()
+        and key.1 == number
+        and before.adjoins(key.0, label, key.2)
+        and viewer.sheet_row(before, number, key.2) is some(was)
+        and viewer.sheet_row(after, number, key.2) is some(now)
+        and now.is_stop()
+        and now.member == was.member
+        and now.condition == was.condition)
+  }
+}
+
 // Nothing takes these stops away again, not even a correction of the survey that added them.
 fn widen(edit state: State, viewer: Viewer, number: Int, label: Str) -> List<Text> {
   claim are_neighbors_stops(state, viewer, number, label)
+  claim only_widens(old state, state, viewer, number, label)
 
   bridge = viewer.bridge_id()
   neighbors = state.adjoining(bridge, label)
   for at, other in neighbors {
+    invariant only_widens(old state, state, viewer, number, label)
     invariant every i in 0..at {
       viewer.sheet_row(state, number, neighbors[i]) is some(sheet) and sheet.is_stop()
     }
