@@ -61,10 +61,18 @@ pub fn Viewer.bridge(self, state: State) -> Bridge {
   @open(state.bridges.get(@bridge_id()) else panic("a crew's bridge exists"))
 }
 
+pub spec fn Viewer.bridge_row(self, state: State) -> Bridge? {
+  (try state.bridges.row(@reader.owner)).read(@reader)
+}
+
 pub fn Viewer.crew(self, state: State) -> List<(Text, Role)> { state.crew_of(@reader) }
 
 pub fn Viewer.member(self, state: State, label: Str) -> Member {
   @open(error.found(state.members.get((@bridge_id(), label))))
+}
+
+pub spec fn Viewer.member_row(self, state: State, label: Str) -> Member? {
+  (try state.members.row((@reader.owner, label))).read(@reader)
 }
 
 pub fn Viewer.inspection(self, state: State, number: Int) -> Inspection {
@@ -77,7 +85,25 @@ pub spec fn Viewer.inspection_row(self, state: State, number: Int) -> Inspection
 
 // Each of an inspection's sheets, with its member's label.
 pub fn Viewer.sheets(self, state: State, number: Int) -> List<(Text, Sheet)> {
+  claim every (label, sheet) in result { @sheet_row(state, number, label) == sheet }
+  claim every label: Text {
+    if state.sheets.row((@reader.owner, number, label)) is not none {
+      result.any(it => it.0 == label)
+    }
+  }
+
+  claim result.all_distinct(it => it.0)
+
   rows = state.sheets.all().under((@bridge_id(), number)).to_list()
+  prove every row in rows { row.0.0 == @reader.owner and row.0.1 == number }
+  prove every j in 0..rows.size {
+    every i in 0..j { rows[i].0 < rows[j].0 }
+  }
+
+  prove every j in 0..rows.size {
+    every i in 0..j { rows[i].0.2 != rows[j].0.2 }
+  }
+
   rows.map(((key, stored)) => (key.2, @open(stored)))
 }
 
@@ -117,9 +143,20 @@ pub spec fn Viewer.was_last_left(
   }
 }
 
+// Whether the member's latest survey before this inspection left any defects.
+pub spec fn Viewer.has_defects_due(self, state: State, number: Int, label: Str) -> Bool {
+  any last: Int {
+    last < number
+      and @survey_row(state, last, label) is some(survey)
+      and survey.assessment.register.defects.size > 0
+      and state.is_unsurveyed(@reader.owner, label, last + 1, number)
+  }
+}
+
 // The defects that a member was known to have when this inspection began.
 pub fn Viewer.register_before(self, state: State, number: Int, label: Str) -> Register {
   claim @was_last_left(state, number, label, result)
+  claim (result.defects.size > 0) == @has_defects_due(state, number, label)
 
   // This skips later surveys by their keys, since a proof can't follow the walk's `before`.
   for row in state.surveys.all().under((@bridge_id(), label)).reversed() {

@@ -1,6 +1,10 @@
 import tasks
 import server/scenarios
-import ./scenes { lead_with_bridge, open_inspection, put_member, route_of, with_server }
+import ./findings { Findings }
+import ./samples { measured, new_crack }
+import ./scenes {
+  inspect, lead_with_bridge, open_inspection, put_member, route_of, survey, with_server,
+}
 
 with scenarios
 
@@ -18,6 +22,21 @@ test "a plan names the members to visit" {
     (ann, bridge) = lead_with_bridge()
     expect ann.post("{bridge}/inspections", `{"members":["G9"]}`).status() == 422
     expect route_of(ann, open_inspection(ann, bridge, ["G2", "D1"])) == "foot: D1; lift: G2"
+  })
+}
+
+test "an inspection opens with the growth limit that the bridge has then" {
+  with_server(() => {
+    (ann, bridge) = lead_with_bridge()
+    first = inspect(ann, bridge, "G3", Findings { found: [new_crack(0, 100)] })
+    expect ann.put(bridge, `{"name":"Mill Road","growth_limit_mm":0}`).status() == 200
+    second = open_inspection(ann, bridge, [])
+    expect [first, second].map(it => ann.get(it).int_at("growth_limit_mm")) == [50, 0]
+
+    worse = Findings { measured: [measured(1, 0, 100, :severe)] }
+    expect survey(ann, second, "G3", worse).json_at("widened_to") == "[]"
+    longer = Findings { measured: [measured(1, 0, 101)] }
+    expect survey(ann, second, "G3", longer, revision: 1).json_at("widened_to") == `["G2"]`
   })
 }
 

@@ -34,16 +34,43 @@ fn inspection_in_progress(state: State, viewer: Viewer, number: Int) -> Inspecti
   inspection
 }
 
+// Whether the member has a new sheet, which is a stop just if it's planned or has known defects.
+spec fn is_drawn_up(state: State, lead: Viewer, number: Int, plan: Set<Text>?, label: Str) -> Bool {
+  sheet = lead.sheet_row(state, number, label) else return false
+  is_planned = if plan is some(labels) { labels.has(label) } else { true }
+  sheet.member == lead.member_row(state, label)
+    and not sheet.is_surveyed()
+    and sheet.is_stop() == (is_planned or lead.has_defects_due(state, number, label))
+}
+
 // Opens the next inspection, and returns its number. With no plan, every member is a stop. One
 // that has known defects is a stop whatever the plan says.
 pub fn begin(edit state: State, lead: Viewer, plan: Set<Text>?, now: Moment) -> Int {
+  spec latest = latest_number(old state, lead)
+  claim succeeds == (latest == 0 or lead.inspection_row(old state, latest)?.closed_at is not none)
+  claim if succeeds {
+    result == latest + 1
+      and lead.inspection_row(state, result) is some(opened)
+      and opened.closed_at is none
+      and opened.growth_limit_mm == lead.bridge_row(state)?.growth_limit_mm
+  }
+
+  claim if succeeds {
+    every label: Text {
+      if lead.member_row(state, label) is not none { is_drawn_up(state, lead, result, plan, label) }
+    }
+  }
+
   check_none_open(state, lead)
   bridge = lead.bridge_id()
   number = latest_number(state, lead) + 1
   inspection = Inspection { growth_limit_mm: lead.bridge(state).growth_limit_mm, opened_at: now }
   state.inspections.insert((bridge, number), Private(bridge, inspection))
 
-  for (_, label) in state.members.all().under(bridge).keys() {
+  keys = state.members.all().under(bridge).keys()
+  for at, (_, label) in keys {
+    invariant every i in 0..at { is_drawn_up(state, lead, number, plan, keys[i].1) }
+
     is_planned = plan.map(labels => labels.has(label)) else true
     sheet = Sheet(lead.member(state, label), is_planned, lead.register_before(state, number, label))
     state.sheets.insert((bridge, number, label), Private(bridge, sheet))
@@ -177,13 +204,16 @@ fn widen(edit state: State, viewer: Viewer, number: Int, label: Str) -> List<Tex
 
 // A stop that nobody could reach still needs a survey, which says that nothing was seen.
 pub fn close(edit state: State, lead: Viewer, number: Int, now: Moment) {
-  claim if succeeds {
-    every label: Text {
-      if lead.sheet_row(state, number, label) is some(sheet) and sheet.is_stop() {
-        sheet.is_surveyed()
-      }
-    }
-  }
+  claim succeeds
+    == (lead.inspection_row(old state, number) is some(opened)
+      and opened.closed_at is none
+      and every label: Text {
+        if lead.sheet_row(state, number, label) is some(sheet) and sheet.is_stop() {
+          sheet.is_surveyed()
+        }
+      })
+
+  claim if succeeds { lead.inspection_row(state, number)?.closed_at == now }
 
   inspection = inspection_in_progress(state, lead, number)
   left =
