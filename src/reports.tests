@@ -1,7 +1,8 @@
 import server/scenarios
-import ./findings { Findings }
+import ./condition { Grade }
+import ./findings { Findings, NewDefect }
 import ./samples { measured, new_crack }
-import ./scenes { inspect, lead_with_bridge, with_server }
+import ./scenes { inspect, lead_with_bridge, open_inspection, survey, with_server }
 
 with scenarios
 
@@ -21,6 +22,35 @@ test "a report totals each member, each span and the bridge" {
     expect report.int_at("totals.length_mm") == 40_000
     expect report.json_at("totals.condition")
       == `{"good_mm":9690,"fair_mm":0,"poor_mm":110,"severe_mm":0,"unseen_mm":30200}`
+  })
+}
+
+// Three cracks, of one, two and three times this length, from fair to severe.
+fn graded_cracks(unit_mm: Int) -> Findings {
+  found = List.filled_by(3, i => NewDefect {
+    ..new_crack(3_000 * i, 3_000 * i + unit_mm * (i + 1)),
+    grade: Grade.all[i],
+  })
+
+  Findings { found }
+}
+
+test "totals have every grade, and follow a correction" {
+  with_server(() => {
+    (ann, bridge) = lead_with_bridge()
+    inspection = open_inspection(ann, bridge, [])
+    for (label, unit_mm) in [("D1", 1), ("G1", 500), ("G2", 100)] {
+      expect survey(ann, inspection, label, graded_cracks(unit_mm)).status() == 200
+    }
+
+    expect survey(ann, inspection, "G1", graded_cracks(10), revision: 1).status() == 200
+    report = ann.get("{inspection}/report")
+    expect report.json_at("spans.0.totals.condition")
+      == `{"good_mm":19934,"fair_mm":11,"poor_mm":22,"severe_mm":33,"unseen_mm":0}`
+    expect report.json_at("spans.1.totals.condition")
+      == `{"good_mm":9400,"fair_mm":100,"poor_mm":200,"severe_mm":300,"unseen_mm":10000}`
+    expect report.json_at("totals.condition")
+      == `{"good_mm":29334,"fair_mm":111,"poor_mm":222,"severe_mm":333,"unseen_mm":10000}`
   })
 }
 
