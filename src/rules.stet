@@ -1,9 +1,70 @@
 // The rules that every change is tested against before it's saved, whichever route made it.
 part of state
 
-fn guard_roles(before: State, after: State, edit tx: Tx) {
-  person = tx.user_id
-  by_lead = after.bridges.all_changes(before.bridges, (id, _, _) => before.may_manage(id, person))
+pub State is saved_state.Stored {
+  keeps_members = true
+
+  // The routes refuse these with their own errors. The rules are for the day that one has a bug.
+  fn rules(before: State, after: State, edit tx: Tx) {
+    // A new table won't compile until it's listed here. Give it a rule.
+    State { bridges: _, crew: _, members: _, links: _, inspections: _, sheets: _, surveys: _ } =
+      after
+
+    kept_by_lead = tx.keeps_rule(
+      "only a lead engineer manages a bridge, its crew and its inspections",
+      is_managed_by_lead(before, after, tx.user_id),
+    )
+    proved require kept_by_lead
+
+    kept_by_crew = tx.keeps_rule(
+      "only a bridge's crew records on it",
+      is_recorded_by_crew(before, after, tx.user_id),
+    )
+    proved require kept_by_crew
+
+    kept_lead = tx.keeps_rule(
+      "whoever changes a crew is still its lead engineer",
+      keeps_lead(before, after, tx.user_id),
+    )
+    proved require kept_lead
+
+    kept_bridges =
+      tx.keeps_rule("a bridge is never removed or given to another", keeps_bridges(before, after))
+    proved require kept_bridges
+
+    kept_mutual =
+      tx.keeps_rule("a member adjoins each one that adjoins it", links_both_ways(before, after))
+    proved require kept_mutual
+
+    kept_members = tx.keeps_rule(
+      "members don't change during an inspection",
+      describes_between_inspections(before, after),
+    )
+    proved require kept_members
+
+    kept_closed =
+      tx.keeps_rule("a closed inspection never changes", leaves_closed_alone(before, after))
+    proved require kept_closed
+
+    kept_widened = tx.keeps_rule(
+      "growth beyond the limit adds the adjoining members",
+      widens_on_growth(before, after),
+    )
+    proved require kept_widened
+
+    kept_stops = tx.keeps_rule("a stop stays on its inspection's route", keeps_stops(before, after))
+    proved require kept_stops
+
+    // This rests on what earlier changes did, so it's checked and not proved.
+    tx.guard_rule(
+      "an inspection only closes once it has revisited every known defect",
+      closes_complete(before, after),
+    )
+  }
+}
+
+fn is_managed_by_lead(before: State, after: State, person: Str) -> Bool {
+  after.bridges.all_changes(before.bridges, (id, _, _) => before.may_manage(id, person))
     and after.crew.all_changes(before.crew, (key, _, _) => before.may_manage(key.0, person))
     and after.members.all_changes(before.members, (key, _, _) => before.may_manage(key.0, person))
     and after.links.all_changes(before.links, (key, _, _) => before.may_manage(key.0, person))
@@ -11,14 +72,6 @@ fn guard_roles(before: State, after: State, edit tx: Tx) {
       before.inspections,
       (key, _, _) => before.may_manage(key.0, person),
     )
-  tx.guard_rule("only a lead engineer manages a bridge, its crew and its inspections", by_lead)
-
-  by_crew = after.sheets.all_changes(before.sheets, (key, _, _) => before.crew.has((key.0, person)))
-    and after.surveys.all_changes(before.surveys, (key, _, _) => before.crew.has((key.0, person)))
-  tx.guard_rule("only a bridge's crew records on it", by_crew)
-
-  has_lead = after.crew.all_changes(before.crew, (key, _, _) => after.role(key.0, person) == :lead)
-  tx.guard_rule("whoever changes a crew is still its lead engineer", has_lead)
 }
 
 // Anyone may set up a bridge that doesn't exist yet.
@@ -26,54 +79,57 @@ fn State.may_manage(self, bridge: Str, person: Str) -> Bool {
   not @bridges.has(bridge) or @role(bridge, person) == :lead
 }
 
-fn guard_description(before: State, after: State, edit tx: Tx) {
-  is_kept = after.bridges.all_changes(before.bridges, (id, _, row) => row?.owner == id)
-  tx.guard_rule("a bridge is never removed or given to another", is_kept)
-
-  is_mutual = after.links.all_changes(before.links, ((id, one, other), _, _) => {
-    after.adjoins(id, one, other) == after.adjoins(id, other, one)
-  })
-
-  tx.guard_rule("a member adjoins each one that adjoins it", is_mutual)
-
-  is_idle = after.members.all_changes(
-    before.members,
-    (key, _, _) => not before.is_inspecting(key.0),
-  ) and after.links.all_changes(before.links, (key, _, _) => not before.is_inspecting(key.0))
-  tx.guard_rule("members don't change during an inspection", is_idle)
+fn is_recorded_by_crew(before: State, after: State, person: Str) -> Bool {
+  after.sheets.all_changes(before.sheets, (key, _, _) => before.crew.has((key.0, person)))
+    and after.surveys.all_changes(before.surveys, (key, _, _) => before.crew.has((key.0, person)))
 }
 
-fn guard_inspections(before: State, after: State, edit tx: Tx) {
-  is_final = after.inspections.all_changes(
-    before.inspections,
-    ((id, n), _, _) => not before.is_closed(id, n),
-  )
+fn keeps_lead(before: State, after: State, person: Str) -> Bool {
+  after.crew.all_changes(before.crew, (key, _, _) => after.role(key.0, person) == :lead)
+}
+
+fn keeps_bridges(before: State, after: State) -> Bool {
+  after.bridges.all_changes(before.bridges, (id, _, row) => row?.owner == id)
+}
+
+fn links_both_ways(before: State, after: State) -> Bool {
+  after.links.all_changes(before.links, ((id, one, other), _, _) => {
+    after.adjoins(id, one, other) == after.adjoins(id, other, one)
+  })
+}
+
+fn describes_between_inspections(before: State, after: State) -> Bool {
+  after.members.all_changes(before.members, (key, _, _) => not before.is_inspecting(key.0))
+    and after.links.all_changes(before.links, (key, _, _) => not before.is_inspecting(key.0))
+}
+
+fn leaves_closed_alone(before: State, after: State) -> Bool {
+  after.inspections.all_changes(before.inspections, ((id, n), _, _) => not before.is_closed(id, n))
     and after.sheets.all_changes(before.sheets, ((id, n, _), _, _) => not before.is_closed(id, n))
     and after.surveys.all_changes(before.surveys, ((id, _, n), _, _) => not before.is_closed(id, n))
-  tx.guard_rule("a closed inspection never changes", is_final)
+}
 
-  is_widened = after.surveys.all_changes(before.surveys, ((id, label, number), _, row) => {
+fn widens_on_growth(before: State, after: State) -> Bool {
+  after.surveys.all_changes(before.surveys, ((id, label, number), _, row) => {
     stored = row else return true
     inspection = after.inspection(id, number) else return false
     not inside(stored).assessment.has_growth_beyond(inspection.growth_limit_mm)
       or after.adjoining(id, label).all(other => after.is_stop(id, number, other))
   })
+}
 
-  tx.guard_rule("growth beyond the limit adds the adjoining members", is_widened)
-
-  stays = after.sheets.all_changes(before.sheets, ((id, number, label), _, _) => {
+fn keeps_stops(before: State, after: State) -> Bool {
+  after.sheets.all_changes(before.sheets, ((id, number, label), _, _) => {
     not before.is_stop(id, number, label)
       or after.is_stop(id, number, label)
       or not after.inspections.has((id, number))
   })
+}
 
-  tx.guard_rule("a stop stays on its inspection's route", stays)
-
-  is_complete = after.inspections.all_changes(before.inspections, ((id, number), _, _) => {
+fn closes_complete(before: State, after: State) -> Bool {
+  after.inspections.all_changes(before.inspections, ((id, number), _, _) => {
     not after.is_closed(id, number) or after.has_revisited_all(id, number)
   })
-
-  tx.guard_rule("an inspection only closes once it has revisited every known defect", is_complete)
 }
 
 // This goes by the surveys, so it doesn't trust the route that was drawn up from them.
@@ -94,7 +150,8 @@ fn State.is_closed(self, bridge: Str, number: Int) -> Bool {
 }
 
 fn State.is_inspecting(self, bridge: Str) -> Bool {
-  @inspection(bridge, @inspections.count_under(bridge)) is some(latest) and latest.is_open()
+  count = @inspections.count_under(bridge)
+  count > 0 and @inspection(bridge, count) is some(latest) and latest.is_open()
 }
 
 fn State.is_stop(self, bridge: Str, number: Int, label: Str) -> Bool {

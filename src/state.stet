@@ -91,24 +91,17 @@ pub fn State.unlink(edit self, bridge: Str, label: Str, other: Str) {
   @links.remove((bridge, other, label))
 }
 
+// Whether each link that has changed is on this bridge, and has changed both ways round.
+pub spec fn State.is_only_relinked(self, before: State, bridge: Str) -> Bool {
+  every key: (Text, Text, Text) {
+    identical(@links.row(key), before.links.row(key))
+      or (key.0 == bridge and @adjoins(key.0, key.1, key.2) == @adjoins(key.0, key.2, key.1))
+  }
+}
+
 // Whether the member has no survey in the inspections from `start` up to, but not including, `end`.
 pub spec fn State.is_unsurveyed(self, bridge: Str, label: Str, start: Int, end: Int) -> Bool {
   every number: Int {
     if start <= number < end { @surveys.row((bridge, label, number)) is none }
-  }
-}
-
-pub State is saved_state.Stored {
-  keeps_members = true
-
-  // The routes refuse these with their own errors. The rules are for the day that one has a bug.
-  fn rules(before: State, after: State, edit tx: Tx) {
-    // A new table won't compile until it's listed here. Give it a rule in rules.stet.
-    State { bridges: _, crew: _, members: _, links: _, inspections: _, sheets: _, surveys: _ } =
-      after
-
-    guard_roles(before, after, edit tx)
-    guard_description(before, after, edit tx)
-    guard_inspections(before, after, edit tx)
   }
 }

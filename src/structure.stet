@@ -115,6 +115,8 @@ fn remove(caller: SignedIn<Text>, request: Request, bridge: Str, label: Label) -
 
 // Makes `adjoins` the whole list of the member's neighbors.
 fn relink(edit state: State, bridge: Str, label: Str, adjoins: [Label]) {
+  claim state.is_only_relinked(old state, bridge)
+
   for other in state.adjoining(bridge, label) { state.unlink(bridge, label, other) }
 
   for at, other in adjoins {

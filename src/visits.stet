@@ -8,12 +8,17 @@ import ./sheets { Inspection, Sheet }
 import ./state { State }
 import ./surveys { Observations, Survey }
 
+type SheetKey = (Text, Int, Text)  // a bridge, an inspection's number and a label
+
 pub fn latest_number(state: State, viewer: Viewer) -> Int {
   state.inspections.count_under(viewer.bridge_id())
 }
 
 // An inspection's route and widening rest on the bridge's description, so that waits for its end.
 pub fn check_none_open(state: State, viewer: Viewer) {
+  spec latest = state.inspections.count_in(:under(viewer.bridge_id()))
+  claim succeeds == (latest == 0 or viewer.inspection_row(state, latest)?.closed_at is not none)
+
   number = latest_number(state, viewer)
   if number > 0 and viewer.inspection(state, number).is_open() {
     fail error.conflict("inspection {number} is still open", code: "inspection_open")
@@ -43,6 +48,17 @@ spec fn is_drawn_up(state: State, lead: Viewer, number: Int, plan: Set<Text>?, l
     and sheet.is_stop() == (is_planned or lead.has_defects_due(state, number, label))
 }
 
+spec fn only_adds_blank_sheets(before: State, after: State, lead: Viewer, number: Int) -> Bool {
+  every key: SheetKey {
+    identical(after.sheets.row(key), before.sheets.row(key))
+      or (key.0 == lead.bridge_id()
+        and key.1 == number
+        and before.sheets.row(key) is none
+        and lead.sheet_row(after, number, key.2) is some(sheet)
+        and not sheet.is_surveyed())
+  }
+}
+
 // Opens the next inspection, and returns its number. With no plan, every member is a stop. One
 // that has known defects is a stop whatever the plan says.
 pub fn begin(edit state: State, lead: Viewer, plan: Set<Text>?, now: Moment) -> Int {
@@ -61,6 +77,13 @@ pub fn begin(edit state: State, lead: Viewer, plan: Set<Text>?, now: Moment) -> 
     }
   }
 
+  claim if succeeds { only_adds_blank_sheets(old state, state, lead, result) }
+  claim if succeeds {
+    key = (lead.bridge_id(), result)
+    (old state).inspections.row(key) is none
+      and state.inspections.differs_only_at(old state.inspections, key)
+  }
+
   check_none_open(state, lead)
   bridge = lead.bridge_id()
   number = latest_number(state, lead) + 1
@@ -69,6 +92,7 @@ pub fn begin(edit state: State, lead: Viewer, plan: Set<Text>?, now: Moment) -> 
 
   keys = state.members.all().under(bridge).keys()
   for at, (_, label) in keys {
+    invariant only_adds_blank_sheets(old state, state, lead, number)
     invariant every i in 0..at { is_drawn_up(state, lead, number, plan, keys[i].1) }
 
     is_planned = plan.map(labels => labels.has(label)) else true
@@ -134,9 +158,30 @@ pub fn record(
       }
   }
 
-  claim every other: Text {
-    if other != label and not state.adjoins(viewer.bridge_id(), label, other) {
-      viewer.sheet_row(state, number, other) == viewer.sheet_row(old state, number, other)
+  // The survey and the member's sheet both get the lengths that follow from what was sent.
+  claim if succeeds {
+    viewer.survey_row(state, number, label) is some(saved)
+      and viewer.sheet_row(state, number, label) is some(sheet)
+      and sheet.member == viewer.sheet_row(old state, number, label)?.member
+      and sheet.condition == saved.assessment.condition
+      and sent.rates(known, sheet.member.length_mm, saved.assessment.condition)
+  }
+
+  // The proofs of the rules in rules.stet need these.
+  claim if succeeds {
+    state.surveys.differs_only_at(old state.surveys, (viewer.bridge_id(), label, number))
+      and viewer.inspection_row(state, number) is some(inspection)
+      and inspection.is_open()
+      and viewer.survey_row(state, number, label) is some(saved)
+      and if saved.assessment.has_growth_beyond(inspection.growth_limit_mm) {
+        are_neighbors_stops(state, viewer, number, label)
+      }
+  }
+
+  claim if succeeds {
+    every key: SheetKey {
+      key == (viewer.bridge_id(), number, label)
+        or is_at_most_widened(old state, state, viewer, number, label, key)
     }
   }
 
@@ -166,30 +211,40 @@ spec fn are_neighbors_stops(state: State, viewer: Viewer, number: Int, label: St
   }
 }
 
-// Whether the only sheets that changed are neighbors', which are now stops and keep their lengths.
-spec fn only_widens(before: State, after: State, viewer: Viewer, number: Int, label: Str) -> Bool {
-  every key: (Text, Int, Text) {
-    identical(after.sheets.row(key), before.sheets.row(key))
-      or (key.0 == viewer.bridge_id()
-        and key.1 == number
-        and before.adjoins(key.0, label, key.2)
-        and viewer.sheet_row(before, number, key.2) is some(was)
-        and viewer.sheet_row(after, number, key.2) is some(now)
-        and now.is_stop()
-        and now.member == was.member
-        and now.condition == was.condition)
-  }
+// Whether this sheet is unchanged, or is a neighbor's that's now a stop and has kept its lengths.
+spec fn is_at_most_widened(
+  before: State,
+  after: State,
+  viewer: Viewer,
+  number: Int,
+  label: Str,
+  key: SheetKey,
+) -> Bool {
+  identical(after.sheets.row(key), before.sheets.row(key))
+    or (key.0 == viewer.bridge_id()
+      and key.1 == number
+      and before.adjoins(key.0, label, key.2)
+      and viewer.sheet_row(before, number, key.2) is some(was)
+      and viewer.sheet_row(after, number, key.2) is some(now)
+      and now.is_stop()
+      and now.member == was.member
+      and now.condition == was.condition)
 }
 
 // Nothing takes these stops away again, not even a correction of the survey that added them.
 fn widen(edit state: State, viewer: Viewer, number: Int, label: Str) -> List<Text> {
   claim are_neighbors_stops(state, viewer, number, label)
-  claim only_widens(old state, state, viewer, number, label)
+  claim every key: SheetKey {
+    is_at_most_widened(old state, state, viewer, number, label, key)
+  }
 
   bridge = viewer.bridge_id()
   neighbors = state.adjoining(bridge, label)
   for at, other in neighbors {
-    invariant only_widens(old state, state, viewer, number, label)
+    invariant every key: SheetKey {
+      is_at_most_widened(old state, state, viewer, number, label, key)
+    }
+
     invariant every i in 0..at {
       viewer.sheet_row(state, number, neighbors[i]) is some(sheet) and sheet.is_stop()
     }
