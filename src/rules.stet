@@ -55,6 +55,18 @@ pub State is saved_state.Stored {
     kept_stops = tx.keeps_rule("a stop stays on its inspection's route", keeps_stops(before, after))
     proved require kept_stops
 
+    kept_lengths = tx.keeps_rule(
+      "a sheet has the lengths that its survey worked out",
+      sheets_match_surveys(before, after),
+    )
+    proved require kept_lengths
+
+    kept_limit = tx.keeps_rule(
+      "an inspection has the growth limit that its bridge had when it opened",
+      keeps_growth_limit(before, after),
+    )
+    proved require kept_limit
+
     // This rests on what earlier changes did, so it's checked and not proved.
     tx.guard_rule(
       "an inspection only closes once it has revisited every known defect",
@@ -123,6 +135,36 @@ fn keeps_stops(before: State, after: State) -> Bool {
     not before.is_stop(id, number, label)
       or after.is_stop(id, number, label)
       or not after.inspections.has((id, number))
+  })
+}
+
+// A report reads the lengths from the sheets, so they mustn't be stale after a correction.
+fn sheets_match_surveys(before: State, after: State) -> Bool {
+  after.surveys.all_changes(before.surveys, ((id, label, number), _, _) => {
+    after.lengths_on_sheet(id, number, label) == after.lengths_surveyed(id, number, label)
+  })
+    and after.sheets.all_changes(before.sheets, ((id, number, label), _, _) => {
+      lengths = after.lengths_on_sheet(id, number, label)
+      lengths == before.lengths_on_sheet(id, number, label)
+        or lengths == after.lengths_surveyed(id, number, label)
+    })
+}
+
+fn State.lengths_on_sheet(self, bridge: Str, number: Int, label: Str) -> Condition? {
+  inside(try @sheets.get((bridge, number, label))).condition
+}
+
+fn State.lengths_surveyed(self, bridge: Str, number: Int, label: Str) -> Condition? {
+  @surveys.read((bridge, label, number), stored => inside(stored).assessment.condition)
+}
+
+fn keeps_growth_limit(before: State, after: State) -> Bool {
+  after.inspections.all_changes(before.inspections, ((id, _), old_row, new_row) => {
+    limit_mm = inside(new_row else return true).growth_limit_mm
+    match old_row {
+      some(was) => limit_mm == inside(was).growth_limit_mm
+      none => before.bridges.get(id) is some(bridge) and limit_mm == inside(bridge).growth_limit_mm
+    }
   })
 }
 

@@ -5,6 +5,7 @@ import json { Json }
 import server/private_rows { Private, Reader }
 import server/saved_state { Tx }
 import server/store { InMemory, Table }
+import ./condition { Condition }
 import ./layout { Member }
 import ./sheets { Inspection, Sheet }
 import ./stretches { Millimeters }

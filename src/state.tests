@@ -6,9 +6,14 @@ import ./surveys { Observations }
 
 const beam = Member { kind: :beam, span: 1, length_mm: 10_000, access: :foot }
 
-fn State.put_inspection(edit self, number: Int, is_closed: Bool) {
+fn State.put_inspection(
+  edit self,
+  number: Int,
+  is_closed: Bool,
+  growth_limit_mm: Millimeters = 50,
+) {
   closed_at = if is_closed { some(Moment.epoch()) } else { none }
-  inspection = Inspection { growth_limit_mm: 50, opened_at: Moment.epoch(), closed_at }
+  inspection = Inspection { growth_limit_mm, opened_at: Moment.epoch(), closed_at }
   @inspections.put(("b", number), Private("b", inspection))
 }
 
@@ -16,7 +21,7 @@ fn State.put_sheet(edit self, number: Int, label: Str, is_stop: Bool) {
   @sheets.put(("b", number, label), Private("b", Sheet(beam, is_stop, Register {})))
 }
 
-// Saves a survey of G1 in which its first crack has grown by this much.
+// Saves a survey of G1 in which its first crack has grown by this much, and its sheet.
 fn State.put_survey(edit self, number: Int, growth_mm: Int) {
   findings = Findings { measured: [measured(1, 100 - growth_mm, 200)], unreachable: [2] }
   observations = Observations { seen: [], findings }
@@ -29,7 +34,15 @@ fn State.put_survey(edit self, number: Int, growth_mm: Int) {
     assessment,
   }
 
+  sheet = Sheet(beam, false, two_cracks).surveyed(assessment)
+  @sheets.put(("b", number, "G1"), Private("b", sheet))
   @surveys.put(("b", "G1", number), Private("b", survey))
+}
+
+fn State.put_survey_alone(edit self, number: Int, growth_mm: Int) {
+  sheets = copy @sheets
+  @put_survey(number, growth_mm)
+  @sheets = sheets
 }
 
 // Ann leads, and Bob inspects. G1 has defects from a closed inspection, and adjoins G2.
@@ -76,7 +89,8 @@ test "only a lead engineer manages a bridge" {
 
 test "only the crew records" {
   expect refusal(inspecting(), "bob", state => state.put_survey(2, 0)) == ""
-  expect refusal(inspecting(), "eve", state => state.put_survey(2, 0)).contains("crew records")
+  expect refusal(inspecting(), "eve", state => state.put_survey_alone(2, 0))
+    .contains("crew records")
   expect refusal(inspecting(), "eve", state => state.put_sheet(2, "G2", true))
     .contains("crew records")
 }
@@ -96,7 +110,7 @@ test "members adjoin both ways, and don't change during an inspection" {
 test "a closed inspection never changes" {
   expect refusal(idle(), "ann", state => state.put_inspection(1, false)).contains("never changes")
   expect refusal(idle(), "ann", state => state.put_sheet(1, "G2", true)).contains("never changes")
-  expect refusal(idle(), "ann", state => state.put_survey(1, 5)).contains("never changes")
+  expect refusal(idle(), "ann", state => state.put_survey_alone(1, 5)).contains("never changes")
 }
 
 test "growth beyond the limit can't be saved without the adjoining members" {
@@ -117,4 +131,21 @@ test "an inspection can't close with a known defect left out" {
   expect refusal(state, "ann", it => it.put_inspection(2, is_closed: true)).contains("revisited")
   state.put_survey(2, 0)
   expect refusal(state, "ann", it => it.put_inspection(2, is_closed: true)) == ""
+}
+
+test "a sheet and its survey can't have different lengths" {
+  var state = inspecting()
+  expect refusal(state, "bob", it => it.put_survey_alone(2, 0)).contains("lengths")
+  state.put_survey(2, 0)
+  expect refusal(state, "bob", it => it.put_survey(2, 5)) == ""
+  expect refusal(state, "bob", it => it.put_survey_alone(2, 5)).contains("lengths")
+  expect refusal(state, "bob", it => it.put_sheet(2, "G1", is_stop: true)).contains("lengths")
+  expect refusal(state, "bob", it => it.surveys.remove(("b", "G1", 2))).contains("lengths")
+}
+
+test "an inspection can't have a growth limit of its own" {
+  for state in [idle(), inspecting()] {
+    expect refusal(state, "ann", it => it.put_inspection(2, false, growth_limit_mm: 51))
+      .contains("growth limit")
+  }
 }
