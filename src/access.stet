@@ -123,40 +123,10 @@ pub spec fn Viewer.survey_row(self, state: State, number: Int, label: Str) -> Su
   (try state.surveys.row((@reader.owner, label, number))).read(@reader)
 }
 
-// Whether `register` is what the member's latest survey before this inspection left, or is empty if
-// it had none.
-pub spec fn Viewer.was_last_left(
-  self,
-  state: State,
-  number: Int,
-  label: Str,
-  register: Register,
-) -> Bool {
-  if state.is_unsurveyed(@reader.owner, label, Int.min_value(), number) {
-    return register == Register {}
-  }
-
-  any last: Int {
-    last < number
-      and @survey_row(state, last, label)?.assessment.register == register
-      and state.is_unsurveyed(@reader.owner, label, last + 1, number)
-  }
-}
-
-// Whether the member's latest survey before this inspection left any defects.
-pub spec fn Viewer.has_defects_due(self, state: State, number: Int, label: Str) -> Bool {
-  any last: Int {
-    last < number
-      and @survey_row(state, last, label) is some(survey)
-      and survey.assessment.register.defects.size > 0
-      and state.is_unsurveyed(@reader.owner, label, last + 1, number)
-  }
-}
-
 // The defects that a member was known to have when this inspection began.
 pub fn Viewer.register_before(self, state: State, number: Int, label: Str) -> Register {
-  claim @was_last_left(state, number, label, result)
-  claim (result.defects.size > 0) == @has_defects_due(state, number, label)
+  claim state.was_last_left(@bridge_id(), number, label, result)
+  claim (result.defects.size > 0) == state.has_defects_due(@bridge_id(), number, label)
 
   // This skips later surveys by their keys, since a proof can't follow the walk's `before`.
   for row in state.surveys.all().under((@bridge_id(), label)).reversed() {

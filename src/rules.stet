@@ -67,6 +67,11 @@ pub State is saved_state.Stored {
     )
     proved require kept_limit
 
+    // This is only proved, since to check it would be to assess each survey twice.
+    if not tx.skips_proof {
+      proved require saves_sound_surveys(before, after)
+    }
+
     // This rests on what earlier changes did, so it's checked and not proved.
     tx.guard_rule(
       "an inspection only closes once it has revisited every known defect",
@@ -121,13 +126,40 @@ fn leaves_closed_alone(before: State, after: State) -> Bool {
     and after.surveys.all_changes(before.surveys, ((id, _, n), _, _) => not before.is_closed(id, n))
 }
 
+// Each survey that's saved starts from the member's last one, and its assessment is right.
+spec fn saves_sound_surveys(before: State, after: State) -> Bool {
+  every key: (Text, Text, Int) {
+    identical(after.surveys.row(key), before.surveys.row(key))
+      or is_sound(before, after, key.0, key.2, key.1)
+  }
+}
+
+spec fn is_sound(before: State, after: State, bridge: Str, number: Int, label: Str) -> Bool {
+  stored = after.surveys.row((bridge, label, number)) else return false
+  sheet = after.sheets.row((bridge, number, label)) else return false
+  survey = inside(stored)
+  any known: Register {
+    before.was_last_left(bridge, number, label, known)
+      and survey.assessment.follows_from(survey.observations, known, inside(sheet).member.length_mm)
+  }
+}
+
+// This can go by the recorded growth, since `saves_sound_surveys` says that it's the true growth.
 fn widens_on_growth(before: State, after: State) -> Bool {
   after.surveys.all_changes(before.surveys, ((id, label, number), _, row) => {
     stored = row else return true
     inspection = after.inspection(id, number) else return false
     not inside(stored).assessment.has_growth_beyond(inspection.growth_limit_mm)
-      or after.adjoining(id, label).all(other => after.is_stop(id, number, other))
+      or after.has_stops_beside(id, number, label)
   })
+}
+
+fn State.has_stops_beside(self, bridge: Str, number: Int, label: Str) -> Bool {
+  claim result == every other: Text {
+    if @adjoins(bridge, label, other) { @is_stop(bridge, number, other) }
+  }
+
+  @adjoining(bridge, label).all(other => @is_stop(bridge, number, other))
 }
 
 fn keeps_stops(before: State, after: State) -> Bool {

@@ -6,6 +6,7 @@ import server/private_rows { Private, Reader }
 import server/saved_state { Tx }
 import server/store { InMemory, Table }
 import ./condition { Condition }
+import ./findings { Register }
 import ./layout { Member }
 import ./sheets { Inspection, Sheet }
 import ./stretches { Millimeters }
@@ -75,6 +76,8 @@ pub fn State.adjoins(self, bridge: Str, label: Str, other: Str) -> Bool {
 }
 
 pub fn State.adjoining(self, bridge: Str, label: Str) -> List<Text> {
+  claim every other: Text { result.has(other) == @adjoins(bridge, label, other) }
+
   @links.all().under((bridge, label)).keys().map(key => key.2)
 }
 
@@ -104,5 +107,37 @@ pub spec fn State.is_only_relinked(self, before: State, bridge: Str) -> Bool {
 pub spec fn State.is_unsurveyed(self, bridge: Str, label: Str, start: Int, end: Int) -> Bool {
   every number: Int {
     if start <= number < end { @surveys.row((bridge, label, number)) is none }
+  }
+}
+
+spec fn State.left_by(self, bridge: Str, number: Int, label: Str) -> Register? {
+  inside(try @surveys.row((bridge, label, number))).assessment.register
+}
+
+// Whether `register` is what the member's latest survey before this inspection left, or is empty if
+// it had none.
+pub spec fn State.was_last_left(
+  self,
+  bridge: Str,
+  number: Int,
+  label: Str,
+  register: Register,
+) -> Bool {
+  if @is_unsurveyed(bridge, label, Int.min_value(), number) { return register == Register {} }
+
+  any last: Int {
+    last < number
+      and @left_by(bridge, last, label) == register
+      and @is_unsurveyed(bridge, label, last + 1, number)
+  }
+}
+
+// Whether the member's latest survey before this inspection left any defects.
+pub spec fn State.has_defects_due(self, bridge: Str, number: Int, label: Str) -> Bool {
+  any last: Int {
+    last < number
+      and @left_by(bridge, last, label) is some(register)
+      and register.defects.size > 0
+      and @is_unsurveyed(bridge, label, last + 1, number)
   }
 }

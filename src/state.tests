@@ -1,6 +1,6 @@
 // These tests break each rule in rules.stet on purpose. The routes never do, so nothing else would
 // notice if one were weakened.
-import ./findings { Findings, Register }
+import ./findings { Findings }
 import ./samples { measured, two_cracks }
 import ./surveys { Observations }
 

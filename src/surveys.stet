@@ -95,23 +95,31 @@ pub spec fn Observations.are_valid(self, register: Register, length_mm: Int) -> 
     and unrepaired + @findings.found.size <= 500
 }
 
+// All that has to be true of a survey that's accepted, given the defects that were `known` before.
+pub spec fn Assessment.follows_from(
+  self,
+  sent: Observations,
+  known: Register,
+  length_mm: Int,
+) -> Bool {
+  opaque
+
+  sent.findings.account_for(known.defects)
+    and sent.lie_within(known, length_mm)
+    and @condition.adds_up_to(length_mm)
+    and sent.rates(known, length_mm, @condition)
+    and @register.forgets_nothing(known, sent.findings)
+    and @register.has_nothing_else(known, sent.findings)
+    and (@register.is_numbered() or not known.is_numbered())
+    and every limit_mm: Millimeters {
+      @has_growth_beyond(limit_mm) == has_grown_beyond(known, sent.findings, limit_mm)
+    }
+}
+
 // `register` has the defects that the member was known to have before this visit.
 pub fn Observations.assess(self, register: Register, length_mm: Length) -> Assessment {
   claim if @are_valid(register, length_mm) { succeeds }
-  claim if succeeds {
-    @findings.account_for(register.defects)
-      and @lie_within(register, length_mm)
-      and result.register.has_nothing_else(register, @findings)
-      and result.register.forgets_nothing(register, @findings)
-      and result.condition.adds_up_to(length_mm)
-      and @rates(register, length_mm, result.condition)
-  }
-
-  claim every limit_mm: Millimeters {
-    if succeeds {
-      result.has_growth_beyond(limit_mm) == has_grown_beyond(register, @findings, limit_mm)
-    }
-  }
+  claim if succeeds { result.follows_from(self, register, length_mm) }
 
   if @findings.mismatch(register.defects) is some(mismatch) { fail refusal(mismatch) }
   evidence = @evidence(register)

@@ -45,7 +45,7 @@ spec fn is_drawn_up(state: State, lead: Viewer, number: Int, plan: Set<Text>?, l
   is_planned = if plan is some(labels) { labels.has(label) } else { true }
   sheet.member == lead.member_row(state, label)
     and not sheet.is_surveyed()
-    and sheet.is_stop() == (is_planned or lead.has_defects_due(state, number, label))
+    and sheet.is_stop() == (is_planned or state.has_defects_due(lead.bridge_id(), number, label))
 }
 
 spec fn only_adds_blank_sheets(before: State, after: State, lead: Viewer, number: Int) -> Bool {
@@ -139,12 +139,15 @@ pub fn record(
     succeeds
   }
 
+  // What was sent is saved, with all that follows from it.
   claim if succeeds {
-    sent.findings.account_for(known.defects)
-      and viewer.survey_row(state, number, label) is some(saved)
+    viewer.survey_row(state, number, label) is some(saved)
+      and viewer.sheet_row(state, number, label) is some(sheet)
       and saved.observations == sent
-      and saved.assessment.register.forgets_nothing(known, sent.findings)
-      and saved.assessment.register.has_nothing_else(known, sent.findings)
+      and saved.assessment.follows_from(sent, known, sheet.member.length_mm)
+      and (old state).was_last_left(viewer.bridge_id(), number, label, known)
+      and sheet.member == viewer.sheet_row(old state, number, label)?.member
+      and sheet.condition == saved.assessment.condition
   }
 
   // Growth beyond the limit adds the adjoining members, and nothing else changes another's sheet.
@@ -156,15 +159,6 @@ pub fn record(
         result.is_empty()
           and state.sheets.differs_only_at(old state.sheets, (viewer.bridge_id(), number, label))
       }
-  }
-
-  // The survey and the member's sheet both get the lengths that follow from what was sent.
-  claim if succeeds {
-    viewer.survey_row(state, number, label) is some(saved)
-      and viewer.sheet_row(state, number, label) is some(sheet)
-      and sheet.member == viewer.sheet_row(old state, number, label)?.member
-      and sheet.condition == saved.assessment.condition
-      and sent.rates(known, sheet.member.length_mm, saved.assessment.condition)
   }
 
   // The proofs of the rules in rules.stet need these.
