@@ -72,7 +72,12 @@ pub State is saved_state.Stored {
       proved require saves_sound_surveys(before, after)
     }
 
-    // This rests on what earlier changes did, so it's checked and not proved.
+    // These two rest on what earlier changes did, so they're checked and not proved.
+    tx.guard_rule(
+      "a member isn't removed, or made too short, while it has defects",
+      keeps_room_for_defects(before, after),
+    )
+
     tx.guard_rule(
       "an inspection only closes once it has revisited every known defect",
       closes_complete(before, after),
@@ -200,6 +205,14 @@ fn keeps_growth_limit(before: State, after: State) -> Bool {
   })
 }
 
+// `closes_complete` only looks at the members that are left, so it wouldn't notice one that's gone.
+fn keeps_room_for_defects(before: State, after: State) -> Bool {
+  after.members.all_changes(before.members, ((id, label), _, row) => {
+    length_mm = row.map(stored => inside(stored).length_mm) else 0
+    after.known_defects(id, label).all(defect => defect.stretch.to_mm <= length_mm)
+  })
+}
+
 fn closes_complete(before: State, after: State) -> Bool {
   after.inspections.all_changes(before.inspections, ((id, number), _, _) => {
     not after.is_closed(id, number) or after.has_revisited_all(id, number)
@@ -209,10 +222,13 @@ fn closes_complete(before: State, after: State) -> Bool {
 // This goes by the surveys, so it doesn't trust the route that was drawn up from them.
 fn State.has_revisited_all(self, bridge: Str, number: Int) -> Bool {
   @members.all().under(bridge).keys().all(((_, label)) => {
-    if @surveys.has((bridge, label, number)) { return true }
-    latest = @surveys.all().under((bridge, label)).reversed().limit(1)
-    latest.all(row => inside(row.value()).assessment.register.defects.is_empty())
+    @surveys.has((bridge, label, number)) or @known_defects(bridge, label).is_empty()
   })
+}
+
+fn State.known_defects(self, bridge: Str, label: Str) -> List<Defect> {
+  latest = @surveys.all().under((bridge, label)).reversed().limit(1)
+  latest.map(row => inside(row.value()).assessment.register.defects).first() else []
 }
 
 fn State.inspection(self, bridge: Str, number: Int) -> Inspection? {

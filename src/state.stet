@@ -6,6 +6,7 @@ import server/private_rows { Private, Reader }
 import server/saved_state { Tx }
 import server/store { InMemory, Table }
 import ./condition { Condition }
+import ./defects { Defect }
 import ./findings { Register }
 import ./layout { Member }
 import ./sheets { Inspection, Sheet }

@@ -17,6 +17,10 @@ fn State.put_inspection(
   @inspections.put(("b", number), Private("b", inspection))
 }
 
+fn State.resize(edit self, label: Str, length_mm: Int) {
+  @members.put(("b", label), Private("b", Member { ..beam, length_mm }))
+}
+
 fn State.put_sheet(edit self, number: Int, label: Str, is_stop: Bool) {
   @sheets.put(("b", number, label), Private("b", Sheet(beam, is_stop, Register {})))
 }
@@ -148,4 +152,13 @@ test "an inspection can't have a growth limit of its own" {
     expect refusal(state, "ann", it => it.put_inspection(2, false, growth_limit_mm: 51))
       .contains("growth limit")
   }
+}
+
+test "a defect can't be lost with its member" {
+  expect refusal(idle(), "ann", it => it.members.remove(("b", "G2"))) == ""
+  expect refusal(idle(), "ann", it => it.members.remove(("b", "G1"))).contains("has defects")
+
+  // G1's second crack ends at 300.
+  expect refusal(idle(), "ann", it => it.resize("G1", 300)) == ""
+  expect refusal(idle(), "ann", it => it.resize("G1", 299)).contains("has defects")
 }
