@@ -5,11 +5,11 @@ import server/http { Created, Reply, Request, Response, SignedIn }
 import server/private_rows { Private }
 import server/saved_state { Tx }
 import server/verbs { Verbs }
-import ./access { Viewer }
+import ./stored/access { Viewer }
 import ./api { check_room, Paging }
-import ./state { Bridge, database, Name, Role, State }
+import ./stored/state { Bridge, database, Name, Role, State }
 import ./stretches { Millimeters }
-import ./visits
+import ./stored/visits
 
 const max_bridges = 10_000  // that one person has added
 const max_crew = 200

@@ -3,11 +3,11 @@ import error
 import json { Json }
 import server/http { Request, SignedIn }
 import server/verbs { Verbs }
-import ./access
+import ./stored/access
 import ./api { PageSize }
 import ./events { Change, Event }
 import ./layout { Label }
-import ./state { database }
+import ./stored/state { database }
 
 pub fn add_routes(edit router: http.Router<Text>) {
   router.read("GET /bridges/:bridge/history", list)

@@ -4,12 +4,12 @@ import format
 import json { Json }
 import server/http { Created, Reply, Request, Response, SignedIn }
 import server/verbs { Verbs }
-import ./access { Viewer }
+import ./stored/access { Viewer }
 import ./api { check_room, Paging }
 import ./layout { Access, Label, MemberKind }
 import ./sheets { Inspection, Sheet }
-import ./state { database, State }
-import ./visits
+import ./stored/state { database, State }
+import ./stored/visits
 
 const max_inspections = 10_000
 

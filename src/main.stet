@@ -10,13 +10,13 @@ import server/http
 import server/members
 import server/private_rows
 import server/saved_state
-import ./access
+import ./stored/access
 import ./accounts
 import ./bridges
 import ./history
 import ./inspections
 import ./reports
-import ./state { database }
+import ./stored/state { database }
 import ./stops
 import ./structure
 

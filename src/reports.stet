@@ -5,12 +5,12 @@ import format
 import json { Json }
 import server/http { Request, SignedIn }
 import server/verbs { Verbs }
-import ./access { Viewer }
+import ./stored/access { Viewer }
 import ./condition { Condition }
 import ./inspections { heading, Heading }
 import ./layout { MemberKind }
 import ./sheets { Sheet }
-import ./state { database, State }
+import ./stored/state { database, State }
 
 pub fn add_routes(edit router: http.Router<Text>) {
   router.read("GET /bridges/:bridge/inspections/:number/report", report)

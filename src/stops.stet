@@ -3,17 +3,17 @@ import format
 import json { Json }
 import server/http { Request, Response, SignedIn }
 import server/verbs { Verbs }
-import ./access { Viewer }
+import ./stored/access { Viewer }
 import ./condition { Condition }
 import ./defects { Defect }
 import ./events { Event }
 import ./findings { Findings, Measurement, NewDefect }
 import ./inspections { stop_line, StopLine }
 import ./layout { Access, Label }
-import ./state { database, State }
+import ./stored/state { database, State }
 import ./stretches { Stretch }
 import ./surveys { max_defects, Observations, Survey }
-import ./visits
+import ./stored/visits
 
 pub fn add_routes(edit router: http.Router<Text>) {
   router.read("GET /bridges/:bridge/inspections/:number/stops/:label", show)

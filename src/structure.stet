@@ -4,11 +4,11 @@ import json { Json }
 import server/http { Request, Response, SignedIn }
 import server/private_rows { Private }
 import server/verbs { Verbs }
-import ./access { Viewer }
+import ./stored/access { Viewer }
 import ./api { check_room, Paging }
 import ./layout { Access, Label, Length, Member, MemberKind, Span }
-import ./state { database, State }
-import ./visits
+import ./stored/state { database, State }
+import ./stored/visits
 
 const max_members = 5_000
 const max_adjoining = 200

@@ -1,9 +1,9 @@
 // Scenes that follow a bridge from one inspection to the next.
 import tasks
 import server/scenarios
-import ./findings { Findings }
-import ./samples { measured, new_crack }
-import ./scenes {
+import ../findings { Findings }
+import ../samples { measured, new_crack }
+import ../scenes {
   close_inspection, inspect, lead_with_bridge, open_inspection, route_of, survey, with_server,
 }
 

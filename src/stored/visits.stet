@@ -2,11 +2,11 @@
 import error
 import server/private_rows { Private }
 import ./access { Viewer }
-import ./defects { Defect }
-import ./growth { has_grown_beyond }
-import ./sheets { Inspection, Sheet }
+import ../defects { Defect }
+import ../growth { has_grown_beyond }
+import ../sheets { Inspection, Sheet }
 import ./state { State }
-import ./surveys { Observations, Survey }
+import ../surveys { Observations, Survey }
 
 type SheetKey = (Text, Int, Text)  // a bridge, an inspection's number and a label
 

@@ -1,8 +1,8 @@
 // These tests break each rule in rules.stet on purpose. The routes never do, so nothing else would
 // notice if one were weakened.
-import ./findings { Findings }
-import ./samples { measured, two_cracks }
-import ./surveys { Observations }
+import ../findings { Findings }
+import ../samples { measured, two_cracks }
+import ../surveys { Observations }
 
 const beam = Member { kind: :beam, span: 1, length_mm: 10_000, access: :foot }
 

@@ -5,13 +5,13 @@ import json { Json }
 import server/private_rows { Private, Reader }
 import server/saved_state { Tx }
 import server/store { InMemory, Table }
-import ./condition { Condition }
-import ./defects { Defect }
-import ./findings { Register }
-import ./layout { Member }
-import ./sheets { Inspection, Sheet }
-import ./stretches { Millimeters }
-import ./surveys { Survey }
+import ../condition { Condition }
+import ../defects { Defect }
+import ../findings { Register }
+import ../layout { Member }
+import ../sheets { Inspection, Sheet }
+import ../stretches { Millimeters }
+import ../surveys { Survey }
 
 pub type Name = Text where 1 <= it.char_count() <= 200
 

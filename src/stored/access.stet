@@ -3,11 +3,11 @@ import error
 import server/http { SignedIn }
 import server/private_rows { Private, Reader }
 import server/saved_state { Tx }
-import ./layout { Member }
-import ./findings { Register }
-import ./sheets { Inspection, Sheet }
+import ../layout { Member }
+import ../findings { Register }
+import ../sheets { Inspection, Sheet }
 import ./state { Bridge, Role, State }
-import ./surveys { Survey }
+import ../surveys { Survey }
 
 pub check Viewer { reader: Reader, pub readonly role: Role }
 
