@@ -2,7 +2,6 @@
 import error
 import json { Json }
 import server/http { Created, Reply, Request, Response, SignedIn }
-import server/private_rows { Private }
 import server/saved_state { Tx }
 import server/verbs { Verbs }
 import ./stored/access { Viewer }
@@ -35,18 +34,16 @@ fn view(state: State, viewer: Viewer) -> BridgeView {
 
 fn create(caller: SignedIn<Text>, request: Request, form: BridgeForm) -> Response {
   database.write(request, caller, (state, tx) => {
-    check_room(state.bridges.count_by(it => it.added_by, tx.user_id), max_bridges, "bridges")
-    id = tx.new_id()
+    check_room(access.count_bridges_added(state, tx), max_bridges, "bridges")
     bridge = Bridge { name: form.name, growth_limit_mm: form.growth_limit_mm, added_by: tx.user_id }
-    state.bridges.insert(id, Private(id, bridge))
-    state.set_role(id, tx.user_id, :lead)
+    id = access.add_bridge(edit state, edit tx, bridge)
     Created(view(state, access.lead_for(state, tx, id))).respond()
   })
 }
 
 fn list(caller: SignedIn<Text>, request: Request, paging: Paging) -> BridgeList {
   database.read(request, state => {
-    page = state.bridges_of(caller.id, paging.from, paging.limit)
+    page = access.bridges_of(state, caller, paging)
     bridges = page.items.map(id => view(state, access.viewer_for(state, caller, id)))
     BridgeList { bridges, next: page.next }
   })
@@ -69,7 +66,7 @@ fn update(caller: SignedIn<Text>, request: Request, bridge: Str, form: BridgeFor
       growth_limit_mm: form.growth_limit_mm,
     }
 
-    state.bridges.put(bridge, Private(bridge, updated))
+    lead.put_bridge(edit state, updated)
     http.json_of(200, view(state, lead))
   })
 }
@@ -99,21 +96,21 @@ fn set_role(
   database.write(request, caller, (state, tx) => {
     lead = access.lead_for(state, tx, bridge)
     person = colleague(tx, name)
-    if state.role(bridge, person) is none {
+    if lead.role_of(state, person) is none {
       check_room(lead.crew(state).size, max_crew, "people in a crew")
     }
 
-    state.set_role(bridge, person, form.role)
+    lead.set_role(edit state, person, form.role)
     http.json_of(200, Person { name, role: form.role })
   })
 }
 
 fn dismiss(caller: SignedIn<Text>, request: Request, bridge: Str, name: Str) -> Response {
   database.write(request, caller, (state, tx) => {
-    _ = access.lead_for(state, tx, bridge)
+    lead = access.lead_for(state, tx, bridge)
     person = colleague(tx, name)
-    _ = error.found(state.role(bridge, person))
-    state.set_role(bridge, person, none)
+    _ = error.found(lead.role_of(state, person))
+    lead.set_role(edit state, person, none)
     tx.withhold_stored_responses(person)
     http.empty(204)
   })

@@ -4,7 +4,7 @@ import json { Json }
 import server/http { Request, SignedIn }
 import server/verbs { Verbs }
 import ./stored/access
-import ./api { PageSize }
+import ./api { PageSize, Paging }
 import ./events { Change, Event }
 import ./layout { Label }
 import ./stored/state { database }
@@ -36,14 +36,9 @@ fn list(caller: SignedIn<Text>, request: Request, bridge: Str, search: Search) -
 
   database.read(request, state => {
     viewer = access.viewer_for(state, caller, bridge)
-    rows = match search.member {
-      some(label) => state.surveys.all().under((bridge, label))
-      none => state.surveys.all().under(bridge)
-    }
-
-    page = rows.page(search.from, search.limit, ((_, member, inspection), stored) => {
+    paging = Paging { from: search.from, limit: search.limit }
+    page = viewer.surveys(state, search.member, paging, (member, inspection, survey) => {
       if viewer.inspection(state, inspection).is_open() { return none }
-      survey = viewer.open(stored)
       matching = survey.assessment.events.filter(event => search.matches(event))
       if matching.is_empty() { return none }
       Visit { member, inspection, recorded_at: survey.recorded_at, events: matching }

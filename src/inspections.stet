@@ -95,7 +95,7 @@ fn open(caller: SignedIn<Text>, request: Request, bridge: Str, plan: Plan) -> Re
   database.write(request, caller, (state, tx) => {
     lead = access.lead_for(state, tx, bridge)
     check_room(visits.latest_number(state, lead), max_inspections, "inspections of a bridge")
-    if plan.members?.find_where(label => not state.members.has((bridge, label))) is some(at) {
+    if plan.members?.find_where(label => not lead.has_member(state, label)) is some(at) {
       fail error.new(422, "members[{at}] isn't a member of this bridge", code: "unknown_member")
     }
 
@@ -109,13 +109,9 @@ data InspectionList is Json { inspections: List<Heading>, next: Text? }
 
 fn list(caller: SignedIn<Text>, request: Request, bridge: Str, paging: Paging) -> InspectionList {
   database.read(request, state => {
-    viewer = access.viewer_for(state, caller, bridge)
-    newest_first = state.inspections.all().under(bridge).reversed()
-    page = newest_first.page(paging.from, paging.limit, ((_, number), stored) => {
-      heading(number, viewer.open(stored))
-    })
-
-    InspectionList { inspections: page.items, next: page.next }
+    page = access.viewer_for(state, caller, bridge).inspections(state, paging)
+    headings = page.items.map(((number, inspection)) => heading(number, inspection))
+    InspectionList { inspections: headings, next: page.next }
   })
 }
 

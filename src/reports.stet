@@ -105,11 +105,7 @@ fn member_lines(state: State, viewer: Viewer, number: Int) -> List<MemberLine> {
   }
 
   viewer.sheets(state, number).map(((label, sheet)) => {
-    unreachable_defects = state.surveys.read((viewer.bridge_id(), label, number), stored => {
-      viewer.open(stored).observations.findings.unreachable.size
-    })
-
-    member_line(label, sheet, unreachable_defects else 0)
+    member_line(label, sheet, viewer.count_unreachable(state, number, label))
   })
 }
 

@@ -2,7 +2,6 @@
 import error
 import json { Json }
 import server/http { Request, Response, SignedIn }
-import server/private_rows { Private }
 import server/verbs { Verbs }
 import ./stored/access { Viewer }
 import ./api { check_room, Paging }
@@ -42,19 +41,14 @@ data MemberList is Json { members: List<MemberView>, next: Text? }
 
 fn view(state: State, viewer: Viewer, label: Str, member: Member) -> MemberView {
   Member { kind, span, length_mm, access: way_in } = member
-  adjoins = state.adjoining(viewer.bridge_id(), label)
+  adjoins = viewer.adjoining(state, label)
   MemberView { member: label, kind, span, length_mm, access: way_in, adjoins }
 }
 
 fn list(caller: SignedIn<Text>, request: Request, bridge: Str, paging: Paging) -> MemberList {
   database.read(request, state => {
     viewer = access.viewer_for(state, caller, bridge)
-    page = state.members.all()
-      .under(bridge)
-      .page(paging.from, paging.limit, ((_, label), stored) => {
-        view(state, viewer, label, viewer.open(stored))
-      })
-
+    page = viewer.members(state, paging, (label, member) => view(state, viewer, label, member))
     MemberList { members: page.items, next: page.next }
   })
 }
@@ -76,9 +70,9 @@ fn describe(
   database.write(request, caller, (state, tx) => {
     lead = access.lead_for(state, tx, bridge)
     visits.check_none_open(state, lead)
-    is_new = not state.members.has((bridge, label))
+    is_new = not lead.has_member(state, label)
     if is_new {
-      check_room(state.members.count_under(bridge), max_members, "members in a bridge")
+      check_room(lead.count_members(state), max_members, "members in a bridge")
     }
 
     if visits.known_defects(state, lead, label).any(it => it.stretch.to_mm > form.length_mm) {
@@ -92,8 +86,8 @@ fn describe(
       access: form.access,
     }
 
-    state.members.put((bridge, label), Private(bridge, member))
-    relink(edit state, bridge, label, form.adjoins)
+    lead.put_member(edit state, label, member)
+    relink(edit state, lead, label, form.adjoins)
     http.json_of(if is_new { 201 } else { 200 }, view(state, lead, label, member))
   })
 }
@@ -107,20 +101,20 @@ fn remove(caller: SignedIn<Text>, request: Request, bridge: Str, label: Label) -
       fail error.conflict("its defects have to be declared repaired first", code: "has_defects")
     }
 
-    relink(edit state, bridge, label, [])
-    state.members.remove((bridge, label))
+    relink(edit state, lead, label, [])
+    lead.remove_member(edit state, label)
     http.empty(204)
   })
 }
 
 // Makes `adjoins` the whole list of the member's neighbors.
-fn relink(edit state: State, bridge: Str, label: Str, adjoins: [Label]) {
-  claim state.is_only_relinked(old state, bridge)
+fn relink(edit state: State, lead: Viewer, label: Str, adjoins: [Label]) {
+  claim state.is_only_relinked(old state, lead.bridge_id())
 
-  for other in state.adjoining(bridge, label) { state.unlink(bridge, label, other) }
+  for other in lead.adjoining(state, label) { lead.unlink(edit state, label, other) }
 
   for at, other in adjoins {
-    if other == label or not state.members.has((bridge, other)) {
+    if other == label or not lead.has_member(state, other) {
       fail error.new(
         422,
         "adjoins[{at}] isn't another member of this bridge",
@@ -128,11 +122,11 @@ fn relink(edit state: State, bridge: Str, label: Str, adjoins: [Label]) {
       )
     }
 
-    if state.adjoins(bridge, label, other) { continue }
+    if lead.adjoins(state, label, other) { continue }
     for end in [label, other] {
-      check_room(state.count_adjoining(bridge, end), max_adjoining, "members that adjoin one")
+      check_room(lead.count_adjoining(state, end), max_adjoining, "members that adjoin one")
     }
 
-    state.link(bridge, label, other)
+    lead.link(edit state, label, other)
   }
 }

@@ -1,8 +1,11 @@
-// Who may do what. A bridge's rows can only be read through a Viewer, and only its crew get one.
+// Who may do what. A route can only reach a bridge's rows, or their keys, through a Viewer, and
+// only the bridge's crew get one.
 import error
 import server/http { SignedIn }
 import server/private_rows { Private, Reader }
 import server/saved_state { Tx }
+import server/store { Page }
+import ../api { Paging }
 import ../layout { Member }
 import ../findings { Register }
 import ../sheets { Inspection, Sheet }
@@ -49,9 +52,28 @@ pub fn lead_for(state: State, tx: Tx, bridge: Str) -> Viewer {
   viewer
 }
 
+// One page of the ids of the bridges whose crews the caller is on.
+pub fn bridges_of(state: State, caller: SignedIn<Text>, paging: Paging) -> Page<Text> {
+  state.bridges_of(caller.id, paging.from, paging.limit)
+}
+
+pub fn count_bridges_added(state: State, tx: Tx) -> Int {
+  state.bridges.count_by(it => it.added_by, tx.user_id)
+}
+
+// Returns the new bridge's id. Whoever adds it is its lead engineer.
+pub fn add_bridge(edit state: State, edit tx: Tx, take bridge: Bridge) -> Text {
+  id = tx.new_id()
+  state.bridges.insert(id, Private(id, bridge))
+  state.set_role(id, tx.user_id, :lead)
+  id
+}
+
+// ## Reading a bridge
+
 pub fn Viewer.bridge_id(self) -> Str { @reader.owner }
 
-pub fn Viewer.open<T>(self, stored: Private<T>) -> read T {
+internal fn Viewer.open<T>(self, stored: Private<T>) -> read T {
   from stored
 
   stored.read(@reader) else panic("a row that's found by a bridge's id belongs to that bridge")
@@ -67,12 +89,48 @@ pub spec fn Viewer.bridge_row(self, state: State) -> Bridge? {
 
 pub fn Viewer.crew(self, state: State) -> List<(Text, Role)> { state.crew_of(@reader) }
 
+pub fn Viewer.role_of(self, state: State, person: Str) -> Role? { state.role(@bridge_id(), person) }
+
+pub fn Viewer.has_member(self, state: State, label: Str) -> Bool {
+  state.members.has((@bridge_id(), label))
+}
+
+pub fn Viewer.count_members(self, state: State) -> Int { state.members.count_under(@bridge_id()) }
+
+pub fn Viewer.members<T: Owned>(
+  self,
+  state: State,
+  paging: Paging,
+  to_item: fn(Text, Member) -> T,
+) -> Page<T> {
+  rows = state.members.all().under(@bridge_id())
+  rows.page(paging.from, paging.limit, ((_, label), stored) => to_item(label, @open(stored)))
+}
+
 pub fn Viewer.member(self, state: State, label: Str) -> Member {
   @open(error.found(state.members.get((@bridge_id(), label))))
 }
 
 pub spec fn Viewer.member_row(self, state: State, label: Str) -> Member? {
   (try state.members.row((@reader.owner, label))).read(@reader)
+}
+
+pub fn Viewer.adjoins(self, state: State, label: Str, other: Str) -> Bool {
+  state.adjoins(@bridge_id(), label, other)
+}
+
+pub fn Viewer.adjoining(self, state: State, label: Str) -> List<Text> {
+  state.adjoining(@bridge_id(), label)
+}
+
+pub fn Viewer.count_adjoining(self, state: State, label: Str) -> Int {
+  state.count_adjoining(@bridge_id(), label)
+}
+
+// One page of the inspections with their numbers, newest first.
+pub fn Viewer.inspections(self, state: State, paging: Paging) -> Page<(Int, Inspection)> {
+  rows = state.inspections.all().under(@bridge_id()).reversed()
+  rows.page(paging.from, paging.limit, ((_, number), stored) => (number, copy @open(stored)))
 }
 
 pub fn Viewer.inspection(self, state: State, number: Int) -> Inspection {
@@ -119,6 +177,35 @@ pub fn Viewer.survey(self, state: State, number: Int, label: Str) -> Survey? {
   @open(try state.surveys.get((@bridge_id(), label, number)))
 }
 
+pub fn Viewer.count_unreachable(self, state: State, number: Int, label: Str) -> Int {
+  count = state.surveys.read((@bridge_id(), label, number), stored => {
+    @open(stored).observations.findings.unreachable.size
+  })
+
+  count else 0
+}
+
+// One page of a member's surveys, or with no label, of every member's. `to_item` is also given the
+// label and the inspection's number, and returns none to leave a survey out.
+pub fn Viewer.surveys<T: Owned>(
+  self,
+  state: State,
+  label: Str?,
+  paging: Paging,
+  to_item: fn(Text, Int, Survey) -> T? fails error.Error,
+) -> Page<T> {
+  rows = match label {
+    some(member) => state.surveys.all().under((@bridge_id(), member))
+    none => state.surveys.all().under(@bridge_id())
+  }
+
+  rows.page(
+    paging.from,
+    paging.limit,
+    ((_, member, number), stored) => to_item(member, number, @open(stored)),
+  )
+}
+
 pub spec fn Viewer.survey_row(self, state: State, number: Int, label: Str) -> Survey? {
   (try state.surveys.row((@reader.owner, label, number))).read(@reader)
 }
@@ -146,4 +233,32 @@ pub fn Viewer.register_before(self, state: State, number: Int, label: Str) -> Re
   }
 
   Register {}
+}
+
+// ## Describing a bridge
+// rules.stet proves that these are only called for a lead engineer.
+
+pub fn Viewer.put_bridge(self, edit state: State, take bridge: Bridge) {
+  state.bridges.put(@bridge_id(), Private(@bridge_id(), bridge))
+}
+
+// None takes the person off the crew.
+pub fn Viewer.set_role(self, edit state: State, person: Str, role: Role?) {
+  state.set_role(@bridge_id(), person, role)
+}
+
+pub fn Viewer.put_member(self, edit state: State, label: Str, member: Member) {
+  state.members.put((@bridge_id(), label), Private(@bridge_id(), member))
+}
+
+pub fn Viewer.remove_member(self, edit state: State, label: Str) {
+  state.members.remove((@bridge_id(), label))
+}
+
+pub fn Viewer.link(self, edit state: State, label: Str, other: Str) {
+  state.link(@bridge_id(), label, other)
+}
+
+pub fn Viewer.unlink(self, edit state: State, label: Str, other: Str) {
+  state.unlink(@bridge_id(), label, other)
 }

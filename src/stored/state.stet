@@ -37,25 +37,28 @@ CrewIndexes is store.Indexes<(Text, Text), Role> {
 // Two members adjoin. The row's key says which.
 data Link {}
 
-// Each key begins with a bridge's id, and that bridge owns the row.
+// Each key begins with a bridge's id, and that bridge owns the row. A key holds labels and account
+// ids, so the tables and their methods stay inside this folder. Routes go through a Viewer.
 pub type State {
-  pub bridges: Table<Text, Private<Bridge>, InMemory, BridgeIndexes> = Table(),
+  internal bridges: Table<Text, Private<Bridge>, InMemory, BridgeIndexes> = Table(),
   crew: Table<(Text, Text), Role, InMemory, CrewIndexes> = Table(),  // by bridge and account
-  pub members: Table<(Text, Text), Private<Member>> = Table(),  // by bridge and label
+  internal members: Table<(Text, Text), Private<Member>> = Table(),  // by bridge and label
   links: Table<(Text, Text, Text), Link> = Table(),  // by bridge and two labels, both ways round
-  pub inspections: Table<(Text, Int), Private<Inspection>> = Table(),  // by bridge and number
-  pub sheets: Table<(Text, Int, Text), Private<Sheet>> = Table(),  // by bridge, number and label
-  pub surveys: Table<(Text, Text, Int), Private<Survey>> = Table(),  // by bridge, label and number
+  internal inspections: Table<(Text, Int), Private<Inspection>> = Table(),  // by bridge and number
+  // by bridge, number and label
+  internal sheets: Table<(Text, Int, Text), Private<Sheet>> = Table(),
+  // by bridge, label and number
+  internal surveys: Table<(Text, Text, Int), Private<Survey>> = Table(),
 }
 
 pub State is store.Tables
 
 pub const database = saved_state.Database<State>.new()
 
-pub fn State.role(self, bridge: Str, person: Str) -> Role? { @crew.get((bridge, person)) }
+internal fn State.role(self, bridge: Str, person: Str) -> Role? { @crew.get((bridge, person)) }
 
 // None takes the person off the crew.
-pub fn State.set_role(edit self, bridge: Str, person: Str, role: Role?) {
+internal fn State.set_role(edit self, bridge: Str, person: Str, role: Role?) {
   match role {
     some(given) => @crew.put((bridge, person), given)
     none => @crew.remove((bridge, person))
@@ -63,35 +66,35 @@ pub fn State.set_role(edit self, bridge: Str, person: Str, role: Role?) {
 }
 
 // Each person's account id and role.
-pub fn State.crew_of(self, reader: Reader) -> List<(Text, Role)> {
+internal fn State.crew_of(self, reader: Reader) -> List<(Text, Role)> {
   @crew.all().under(reader.owner).map(row => (row.key().1, row.value()))
 }
 
 // One page of the ids of the bridges whose crews the person is on.
-pub fn State.bridges_of(self, person: Str, cursor: Str, limit: Int) -> store.Page<Text> {
+internal fn State.bridges_of(self, person: Str, cursor: Str, limit: Int) -> store.Page<Text> {
   @crew.all_with_key(it => it.person, person).page(cursor, limit, ((bridge, _), _) => bridge)
 }
 
-pub fn State.adjoins(self, bridge: Str, label: Str, other: Str) -> Bool {
+internal fn State.adjoins(self, bridge: Str, label: Str, other: Str) -> Bool {
   @links.has((bridge, label, other))
 }
 
-pub fn State.adjoining(self, bridge: Str, label: Str) -> List<Text> {
+internal fn State.adjoining(self, bridge: Str, label: Str) -> List<Text> {
   claim every other: Text { result.has(other) == @adjoins(bridge, label, other) }
 
   @links.all().under((bridge, label)).keys().map(key => key.2)
 }
 
-pub fn State.count_adjoining(self, bridge: Str, label: Str) -> Int {
+internal fn State.count_adjoining(self, bridge: Str, label: Str) -> Int {
   @links.count_under((bridge, label))
 }
 
-pub fn State.link(edit self, bridge: Str, label: Str, other: Str) {
+internal fn State.link(edit self, bridge: Str, label: Str, other: Str) {
   @links.put((bridge, label, other), Link {})
   @links.put((bridge, other, label), Link {})
 }
 
-pub fn State.unlink(edit self, bridge: Str, label: Str, other: Str) {
+internal fn State.unlink(edit self, bridge: Str, label: Str, other: Str) {
   @links.remove((bridge, label, other))
   @links.remove((bridge, other, label))
 }
