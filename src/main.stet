@@ -11,6 +11,7 @@ import server/members
 import server/private_rows
 import server/saved_state
 import ./stored/access
+import ./stored/privacy
 import ./accounts
 import ./bridges
 import ./history

@@ -2,11 +2,12 @@
 import server/access_test { Customer }
 import server/request_search
 import server/scenarios
+import server/two_worlds
 import ./findings { Findings }
 import ./samples { measured, new_crack }
 import ./scenes {
   add_bridge, describe_two_spans, hire_inspector, inspect, lead_with_bridge, route_of,
-  open_inspection, sign_up, survey, with_server,
+  open_inspection, put_member, sign_up, survey, with_server,
 }
 
 with scenarios
@@ -45,6 +46,30 @@ test "each route keeps crews apart" {
   access_test.run(with_server, set_up_customer, [
     :shared_input("/bridges/:bridge/crew/:name", "name"),
   ])
+}
+
+test "an outsider can't tell what members, links or crew a bridge has" {
+  set_time_limit(5m)
+  two_worlds.run(with_server, worlds => {
+    (ann, bob, eve) = (sign_up("ann"), sign_up("bob"), sign_up("eve"))
+    (hidden, own) = (add_bridge(ann), add_bridge(eve))
+    expect put_member(eve, own, "G1", 1, "foot", []).status() == 201
+
+    _ = worlds.secretly(owner: ann, outsiders: [eve], () => {
+      expect put_member(ann, hidden, "G1", 1, "foot", []).status() == 201
+      expect put_member(ann, hidden, "X1", 1, "foot", ["G1"]).status() == 201
+      ann.put("{hidden}/crew/{bob.name}", `{"role":"lead"}`)
+    })
+
+    for bridge in [hidden, own] {
+      _ = put_member(eve, bridge, "G1", 1, "foot", ["X1"])
+      _ = eve.post("{bridge}/inspections", `{"members":["X1"]}`)
+      _ = eve.delete("{bridge}/crew/{bob.name}")
+      _ = eve.get("{bridge}/members?limit=1")
+    }
+
+    _ = eve.get("/bridges?limit=1")
+  })
 }
 
 test "no sequence of requests breaks a rule" (seed: request_search.Seed) {

@@ -54,6 +54,8 @@ pub fn lead_for(state: State, tx: Tx, bridge: Str) -> Viewer {
 
 // One page of the ids of the bridges whose crews the caller is on.
 pub fn bridges_of(state: State, caller: SignedIn<Text>, paging: Paging) -> Page<Text> {
+  claim every id in result.items { state.role(id, caller.id) is not none }
+
   state.bridges_of(caller.id, paging.from, paging.limit)
 }
 
@@ -87,7 +89,14 @@ pub spec fn Viewer.bridge_row(self, state: State) -> Bridge? {
   (try state.bridges.row(@reader.owner)).read(@reader)
 }
 
-pub fn Viewer.crew(self, state: State) -> List<(Text, Role)> { state.crew_of(@reader) }
+pub fn Viewer.crew(self, state: State) -> List<(Text, Role)> {
+  claim every (person, role) in result { state.role(@reader.owner, person) == role }
+  claim every person: Text {
+    if state.role(@reader.owner, person) is not none { result.any(it => it.0 == person) }
+  }
+
+  state.crew_of(@reader)
+}
 
 pub fn Viewer.role_of(self, state: State, person: Str) -> Role? { state.role(@bridge_id(), person) }
 
@@ -95,8 +104,13 @@ pub fn Viewer.has_member(self, state: State, label: Str) -> Bool {
   state.members.has((@bridge_id(), label))
 }
 
-pub fn Viewer.count_members(self, state: State) -> Int { state.members.count_under(@bridge_id()) }
+pub fn Viewer.count_members(self, state: State) -> Int {
+  claim result == state.members.count_in(:under(@bridge_id()))
 
+  state.members.count_under(@bridge_id())
+}
+
+// One page of the members. `to_item` is also given each one's label.
 pub fn Viewer.members<T: Owned>(
   self,
   state: State,
@@ -104,6 +118,8 @@ pub fn Viewer.members<T: Owned>(
   to_item: fn(Text, Member) -> T,
 ) -> Page<T> {
   rows = state.members.all().under(@bridge_id())
+  spec is_own = every key: (Text, Text) { key.0 == @bridge_id() or rows.plan.rows.get(key) is none }
+  stays_on_bridge(proof_only(is_own))
   rows.page(paging.from, paging.limit, ((_, label), stored) => to_item(label, @open(stored)))
 }
 
@@ -124,12 +140,16 @@ pub fn Viewer.adjoining(self, state: State, label: Str) -> List<Text> {
 }
 
 pub fn Viewer.count_adjoining(self, state: State, label: Str) -> Int {
+  claim result == state.links.count_in(:under((@bridge_id(), label)))
+
   state.count_adjoining(@bridge_id(), label)
 }
 
 // One page of the inspections with their numbers, newest first.
 pub fn Viewer.inspections(self, state: State, paging: Paging) -> Page<(Int, Inspection)> {
   rows = state.inspections.all().under(@bridge_id()).reversed()
+  spec is_own = every key: (Text, Int) { key.0 == @bridge_id() or rows.plan.rows.get(key) is none }
+  stays_on_bridge(proof_only(is_own))
   rows.page(paging.from, paging.limit, ((_, number), stored) => (number, copy @open(stored)))
 }
 
@@ -199,6 +219,11 @@ pub fn Viewer.surveys<T: Owned>(
     none => state.surveys.all().under(@bridge_id())
   }
 
+  spec is_own = every key: (Text, Text, Int) {
+    key.0 == @bridge_id() or rows.plan.rows.get(key) is none
+  }
+
+  stays_on_bridge(proof_only(is_own))
   rows.page(
     paging.from,
     paging.limit,
@@ -233,6 +258,12 @@ pub fn Viewer.register_before(self, state: State, number: Int, label: Str) -> Re
   }
 
   Register {}
+}
+
+// Makes a claim of the fact that a walk has no other bridge's rows, so that a page's items and its
+// cursor can't show one.
+fn stays_on_bridge(fact: ProofOnly<Bool>) {
+  proved require fact
 }
 
 // ## Describing a bridge

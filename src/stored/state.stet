@@ -41,9 +41,11 @@ data Link {}
 // ids, so the tables and their methods stay inside this folder. Routes go through a Viewer.
 pub type State {
   internal bridges: Table<Text, Private<Bridge>, InMemory, BridgeIndexes> = Table(),
-  crew: Table<(Text, Text), Role, InMemory, CrewIndexes> = Table(),  // by bridge and account
+  // by bridge and account
+  internal readonly crew: Table<(Text, Text), Role, InMemory, CrewIndexes> = Table(),
   internal members: Table<(Text, Text), Private<Member>> = Table(),  // by bridge and label
-  links: Table<(Text, Text, Text), Link> = Table(),  // by bridge and two labels, both ways round
+  // by bridge and two labels, both ways round
+  internal readonly links: Table<(Text, Text, Text), Link> = Table(),
   internal inspections: Table<(Text, Int), Private<Inspection>> = Table(),  // by bridge and number
   // by bridge, number and label
   internal sheets: Table<(Text, Int, Text), Private<Sheet>> = Table(),
@@ -67,7 +69,7 @@ internal fn State.set_role(edit self, bridge: Str, person: Str, role: Role?) {
 
 // Each person's account id and role.
 internal fn State.crew_of(self, reader: Reader) -> List<(Text, Role)> {
-  @crew.all().under(reader.owner).map(row => (row.key().1, row.value()))
+  @crew.all().under(reader.owner).to_list().map(((key, role)) => (key.1, role))
 }
 
 // One page of the ids of the bridges whose crews the person is on.

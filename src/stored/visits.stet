@@ -11,6 +11,8 @@ import ../surveys { Observations, Survey }
 type SheetKey = (Text, Int, Text)  // a bridge, an inspection's number and a label
 
 pub fn latest_number(state: State, viewer: Viewer) -> Int {
+  claim result == state.inspections.count_in(:under(viewer.bridge_id()))
+
   state.inspections.count_under(viewer.bridge_id())
 }
 
