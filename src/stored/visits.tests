@@ -1,6 +1,7 @@
 // Scenes that follow a bridge from one inspection to the next.
+import json
 import tasks
-import server/scenarios
+import server/scenarios { kill, start, TestClient }
 import ../findings { Findings }
 import ../samples { measured, new_crack }
 import ../scenes {
@@ -154,5 +155,116 @@ test "neighbors that grow at the same time both widen, and both surveys are kept
     expect replies.all(reply => reply.status() == 200)
     expect route_of(ann, second) == "foot: D1; boat: G1 G3; lift: G2"
     expect close_inspection(ann, second).text_at("message") == "stops without a survey: 2"
+  })
+}
+
+// ## A plain model of a bridge whose members each have at most one crack, at their start
+
+const chain = ["D1", "G1", "G2", "G3"]
+
+type Place = Int where 0 <= it < 4
+type Small = Int where 0 <= it <= 3
+type Outcome = grow(Small) | repair | miss | ignore
+data Outing { limit_mm: Small, planned: Place?, surveys: List<(Place, Outcome)>, crashes: Bool }
+
+data ModelCrack { number: Int = 0, length_mm: Int = 0 }  // With no length, there's none now.
+
+data ModelSheet {
+  is_stop: Bool,
+  left: ModelCrack? = none,
+  fair_mm: Int = 0,
+  unseen_mm: Int = 10_000,
+}
+
+// What the inspector sends, and the crack that's left. It's none if they ignore a known crack.
+fn ModelCrack.after(self, outcome: Outcome) -> (Findings, ModelCrack?) {
+  if @length_mm == 0 {
+    if outcome is not :grow(_) { return (Findings {}, self) }
+    return (
+      Findings { found: [new_crack(0, 100)] },
+      ModelCrack { number: @number + 1, length_mm: 100 },
+    )
+  }
+
+  match outcome {
+    :grow(mm) => {
+      length_mm = @length_mm + mm
+      (Findings { measured: [measured(@number, 0, length_mm)] }, ModelCrack { ..self, length_mm })
+    }
+    :repair => (Findings { repaired: [@number] }, ModelCrack { ..self, length_mm: 0 })
+    :miss => (Findings { unreachable: [@number] }, self)
+    :ignore => (Findings {}, none)
+  }
+}
+
+data ModelInspection {
+  path: Text,
+  limit_mm: Int,
+  known: List<ModelCrack>,
+  sheets: List<ModelSheet>,
+}
+
+// Sends a survey to the server, and makes the same change in the model.
+fn ModelInspection.send(
+  edit self,
+  client: TestClient,
+  at: Int,
+  outcome: Outcome,
+  edit revision: Int,
+) {
+  known = @known[at]
+  (findings, after) = known.after(outcome)
+  status = survey(client, @path, chain[at], findings, revision).status()
+  expect status == if after is none { 422 } else { 200 }
+  left = after else return
+
+  revision += 1
+  unseen_mm = if outcome is :miss { left.length_mm } else { 0 }
+  @sheets[at] = ModelSheet { is_stop: true, left, fair_mm: left.length_mm - unseen_mm, unseen_mm }
+  if known.length_mm > 0 and left.length_mm - known.length_mm > @limit_mm {
+    for other in max(at - 1, 0)..=min(at + 1, 3) { @sheets[other].is_stop = true }
+  }
+}
+
+fn ModelInspection.compare(self, client: TestClient) {
+  (route, report) = (route_of(client, @path), client.get("{@path}/report"))
+  for at, sheet in @sheets {
+    expect route.contains(chain[at]) == sheet.is_stop
+    line = "spans.{at / 2}.members.{at % 2}.condition"
+    expect report.int_at("{line}.fair_mm") == sheet.fair_mm
+    expect report.int_at("{line}.unseen_mm") == sheet.unseen_mm
+  }
+}
+
+test "routes and reports agree with the model, over several inspections" (outings: [Outing; 4]) {
+  set_time_limit(2m)
+  with_server(() => {
+    (ann, bridge) = lead_with_bridge()
+    var known = List.filled(4, ModelCrack {}), closed = List<ModelInspection>()
+    for Outing { limit_mm, planned, surveys: sent, crashes } in outings {
+      form = json.object().put("name", "B").put("growth_limit_mm", limit_mm).finish()
+      expect ann.put(bridge, form).status() == 200
+      path = open_inspection(ann, bridge, if planned is some(at) { [chain[at]] } else { [] })
+      blank =
+        List.filled_by(4, at => ModelSheet { is_stop: planned == at or known[at].length_mm > 0 })
+      var model = ModelInspection { path, limit_mm, known, sheets: blank }, revisions = [0; 4]
+      for (at, outcome) in sent.first_items(6) { model.send(ann, at, outcome, edit revisions[at]) }
+      if crashes {
+        kill()
+        start([])
+      }
+
+      model.compare(ann)
+      while model.sheets.find_where(it => it.is_stop and it.left is none) is some(at) {
+        expect close_inspection(ann, path).text_at("error") == "stops_left"
+        model.send(ann, at, :grow(2), edit revisions[at])
+      }
+
+      expect close_inspection(ann, path).status() == 200
+      known = List.filled_by(4, at => model.sheets[at].left else model.known[at])
+      closed.push(model)
+    }
+
+    for model in closed { model.compare(ann) }
   })
 }
