@@ -3,7 +3,7 @@ import server/access_test { Customer }
 import server/request_search
 import server/scenarios
 import server/two_worlds
-import ./findings { Findings }
+import ./findings { Findings, NewDefect }
 import ./samples { measured, new_crack }
 import ./scenes {
   add_bridge, describe_two_spans, hire_inspector, inspect, lead_with_bridge, route_of,
@@ -19,10 +19,21 @@ fn set_up_customer(name: Str) -> Customer {
   inspector = hire_inspector(lead, bridge, "{name}-inspector")
   spare = hire_inspector(lead, bridge, "{name}-spare")
   describe_two_spans(lead, bridge)
-  _ = inspect(lead, bridge, "G1", Findings { found: [new_crack(100, 200), new_crack(300, 400)] })
+  rust = NewDefect { ..new_crack(0, 50), kind: :corrosion, grade: :severe }
+  cracks = List.filled_by(5, i => new_crack(200 * i, 200 * i + 100))
+  _ = inspect(lead, bridge, "G1", Findings { found: cracks })
+  expect lead.get("{bridge}/history?member=G1&defect=1").int_at("history.size") == 1
+
   second = open_inspection(lead, bridge, [])
-  findings = Findings { measured: [measured(1, 100, 210)], unreachable: [2] }
+  findings = Findings {
+    measured: [measured(1, 0, 110, :poor)],
+    repaired: [2, 3],
+    unreachable: [4, 5],
+    found: [rust],
+  }
+
   expect survey(inspector, second, "G1", findings).status() == 200
+  expect inspector.put("{second}/stops/G2", `{"seen":[],"note":"No lift"}`).status() == 200
 
   // Some routes only work between inspections, and some only before the first survey.
   describe_two_spans(lead, add_bridge(lead))

@@ -40,6 +40,23 @@ test "a member can only adjoin another that exists, and a refusal changes nothin
   })
 }
 
+test "a 201st neighbor is refused from either end, and never just left out" {
+  set_time_limit(2m)
+  with_server(() => {
+    ann = sign_up("ann")
+    bridge = add_bridge(ann)
+    labels = List.filled_by(201, i => "G{i}")
+    for label in labels {
+      expect put_member(ann, bridge, label, 1, "foot", []).status() == 201
+    }
+
+    expect put_member(ann, bridge, "D1", 1, "foot", labels).text_at("error") == "over_quota"
+    expect put_member(ann, bridge, "D1", 1, "foot", labels[..200]).int_at("adjoins.size") == 200
+    expect put_member(ann, bridge, "G200", 1, "foot", ["D1"]).text_at("error") == "over_quota"
+    expect put_member(ann, bridge, "G0", 1, "boat", ["D1"]).status() == 200
+  })
+}
+
 test "members are listed in pages" {
   with_server(() => {
     ann = sign_up("ann")
