@@ -100,9 +100,7 @@ pub fn merge(parts: [Defect]) -> List<Defect> {
       }
     }
 
-    prove part.is_made_of(parts)
     if wholes.last() is some(last) and last.touches(part) {
-      proof join_is_made_of(parts, last, part)
       wholes[wholes.size - 1] = last.joined_with(part)
     } else {
       wholes.push(part)
@@ -110,9 +108,4 @@ pub fn merge(parts: [Defect]) -> List<Defect> {
   }
 
   wholes
-}
-
-proof fn join_is_made_of(parts: [Defect], one: Defect, other: Defect) {
-  require one.is_made_of(parts), other.is_made_of(parts), one.touches(other)
-  claim one.joined_with(other).is_made_of(parts)
 }

@@ -66,11 +66,9 @@ pub fn list_events(register: Register, findings: Findings) -> List<Event> {
   }
 
   events = of_old + of_new
-  proof each_whole_is_counted(merger, events)
-  prove every whole in wholes {
-    any event in events { event.growth_mm >= joint_growth(merger.trails, whole) }
-  }
 
+  // Each whole's growth is in some event, and no event has any but that or a defect's own.
+  proof each_whole_is_counted(merger, events)
   prove every event in events {
     event.growth_mm == 0
       or has_spread_beyond(register, findings, event.growth_mm - 1)

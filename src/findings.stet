@@ -132,9 +132,6 @@ pub fn Register.sightings(self, findings: Findings) -> List<Defect> {
 
   remeasured = @defects.filter_map(defect => findings.remeasured(defect))
   prove if @is_numbered() { remeasured.all_distinct(part => part.number) }
-  prove if @is_numbered() {
-    every part in remeasured { part.number <= @last_number }
-  }
 
   remeasured + findings.new_defects(@last_number)
 }

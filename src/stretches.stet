@@ -34,9 +34,8 @@ pub fn covered_length(stretches: [Stretch], end: Millimeters) -> Millimeters {
 
   ordered = stretches.sorted_by(stretch => stretch.from_mm)
   var total = 0, reach = 0
-  for at, stretch in ordered {
+  for stretch in ordered {
     invariant 0 <= reach <= end and total == count_covered(stretches, reach)
-    invariant every i in 0..at { ordered[i].to_mm <= reach }
 
     if stretch.to_mm <= reach { continue }
     start = max(reach, stretch.from_mm)

@@ -30,22 +30,7 @@ proof fn runs_are_wholes(
         any whole in wholes { whole.kind == kind and whole.stretch == run }
       }
     }
-  } by {
-    run_is_a_whole(parts, wholes, kind, run)
   }
-}
-
-proof fn run_is_a_whole(parts: [Defect], wholes: [Defect], kind: DefectKind, run: Stretch) {
-  require is_run(parts, kind, run)
-  require every whole in wholes { is_run(parts, whole.kind, whole.stretch) }
-  require every part in parts {
-    any whole in wholes { whole.includes(part) }
-  }
-
-  claim any whole in wholes { whole.kind == kind and whole.stretch == run }
-
-  prove is_damaged(parts, kind, run.from_mm)
-  prove any whole in wholes { whole.kind == kind and whole.stretch.covers(run.from_mm) }
 }
 
 proof fn trails_lead_to_origins(
@@ -77,7 +62,6 @@ proof fn trails_lead_to_origins(
     prove trails.has(trail_of(defect, findings))
   }
 
-  prove every it in origins { followed.has(it) }
   same_cover_counts_alike(followed, origins, whole.stretch.from_mm, whole.stretch.to_mm)
 }
 

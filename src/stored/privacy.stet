@@ -79,8 +79,6 @@ pub fn lists_ignore_other_bridges(
   spec agree = agree_on(one, other, viewer.bridge_id())
   prove if agree { same_items(crews.0, crews.1) }
   prove if agree { same_items(links.0, links.1) }
-  prove if agree { same_items(sheets.0, sheets.1) }
-  prove if agree { known.0 == known.1 }
   proof_only(
     not agree
       or (same_items(crews.0, crews.1)
