@@ -20,16 +20,18 @@ fn set_up_customer(name: Str) -> Customer {
   spare = hire_inspector(lead, bridge, "{name}-spare")
   describe_two_spans(lead, bridge)
   rust = NewDefect { ..new_crack(0, 50), kind: :corrosion, grade: :severe }
-  cracks = List.filled_by(5, i => new_crack(200 * i, 200 * i + 100))
+  cracks = List.filled_by(6, i => new_crack(200 * i, 200 * i + 100))
   _ = inspect(lead, bridge, "G1", Findings { found: cracks })
-  expect lead.get("{bridge}/history?member=G1&defect=1").int_at("history.size") == 1
+  for person in [lead, inspector] {
+    expect person.get("{bridge}/history?member=G1&defect=1").int_at("history.size") == 1
+  }
 
   second = open_inspection(lead, bridge, [])
   findings = Findings {
-    measured: [measured(1, 0, 110, :poor)],
+    measured: [measured(1, 0, 110, :poor), measured(6, 1_000, 1_100, :severe)],
     repaired: [2, 3],
     unreachable: [4, 5],
-    found: [rust],
+    found: [rust, NewDefect { ..rust, grade: :poor }],
   }
 
   expect survey(inspector, second, "G1", findings).status() == 200

@@ -1,5 +1,6 @@
 // Scenes that follow a bridge from one inspection to the next.
 import json
+import random
 import tasks
 import server/scenarios { kill, start, TestClient }
 import ../findings { Findings }
@@ -162,10 +163,18 @@ test "neighbors that grow at the same time both widen, and both surveys are kept
 
 const chain = ["D1", "G1", "G2", "G3"]
 
-type Place = Int where 0 <= it < 4
-type Small = Int where 0 <= it <= 3
-type Outcome = grow(Small) | repair | miss | ignore
-data Outing { limit_mm: Small, planned: Place?, surveys: List<(Place, Outcome)>, crashes: Bool }
+type Outcome = grow(Int) | repair | miss | ignore
+
+const outcomes: List<Outcome> = [
+  :grow(0),
+  :grow(1),
+  :grow(2),
+  :grow(3),
+  :repair,
+  :repair,
+  :miss,
+  :ignore,
+]
 
 data ModelCrack { number: Int = 0, length_mm: Int = 0 }  // With no length, there's none now.
 
@@ -214,16 +223,17 @@ fn ModelInspection.send(
 ) {
   known = @known[at]
   (findings, after) = known.after(outcome)
-  status = survey(client, @path, chain[at], findings, revision).status()
-  expect status == if after is none { 422 } else { 200 }
+  reply = survey(client, @path, chain[at], findings, revision)
+  expect reply.status() == if after is none { 422 } else { 200 }
   left = after else return
 
   revision += 1
   unseen_mm = if outcome is :miss { left.length_mm } else { 0 }
   @sheets[at] = ModelSheet { is_stop: true, left, fair_mm: left.length_mm - unseen_mm, unseen_mm }
-  if known.length_mm > 0 and left.length_mm - known.length_mm > @limit_mm {
-    for other in max(at - 1, 0)..=min(at + 1, 3) { @sheets[other].is_stop = true }
-  }
+  has_grown = known.length_mm > 0 and left.length_mm - known.length_mm > @limit_mm
+  widened = [at - 1, at + 1].filter(other => has_grown and 0 <= other < chain.size)
+  expect reply.json_at("widened_to") == json.encode(widened.map(other => chain[other]))
+  for other in widened { @sheets[other].is_stop = true }
 }
 
 fn ModelInspection.compare(self, client: TestClient) {
@@ -236,20 +246,27 @@ fn ModelInspection.compare(self, client: TestClient) {
   }
 }
 
-test "routes and reports agree with the model, over several inspections" (outings: [Outing; 4]) {
+// The steps come from a seed, since generated lists of them are too short to widen often.
+test "routes and reports agree with the model, over several inspections" (seed: u64) {
   set_time_limit(2m)
   with_server(() => {
     (ann, bridge) = lead_with_bridge()
     var known = List.filled(4, ModelCrack {}), closed = List<ModelInspection>()
-    for Outing { limit_mm, planned, surveys: sent, crashes } in outings {
+    var rng = random.new(seed)
+    for _ in 0..12 {
+      (limit_mm, planned) = (rng.below(3), rng.below(4))
       form = json.object().put("name", "B").put("growth_limit_mm", limit_mm).finish()
       expect ann.put(bridge, form).status() == 200
-      path = open_inspection(ann, bridge, if planned is some(at) { [chain[at]] } else { [] })
+      path = open_inspection(ann, bridge, [chain[planned]])
       blank =
         List.filled_by(4, at => ModelSheet { is_stop: planned == at or known[at].length_mm > 0 })
       var model = ModelInspection { path, limit_mm, known, sheets: blank }, revisions = [0; 4]
-      for (at, outcome) in sent.first_items(6) { model.send(ann, at, outcome, edit revisions[at]) }
-      if crashes {
+      for _ in 0..rng.below(6) {
+        at = rng.below(4)
+        model.send(ann, at, outcomes[rng.below(outcomes.size)], edit revisions[at])
+      }
+
+      if rng.below(6) == 0 {
         kill()
         start([])
       }
@@ -257,7 +274,7 @@ test "routes and reports agree with the model, over several inspections" (outing
       model.compare(ann)
       while model.sheets.find_where(it => it.is_stop and it.left is none) is some(at) {
         expect close_inspection(ann, path).text_at("error") == "stops_left"
-        model.send(ann, at, :grow(2), edit revisions[at])
+        model.send(ann, at, outcomes[rng.below(outcomes.size)], edit revisions[at])
       }
 
       expect close_inspection(ann, path).status() == 200
