@@ -109,6 +109,12 @@ fn remove(caller: SignedIn<Text>, request: Request, bridge: Str, label: Label) -
 
 // Makes `adjoins` the whole list of the member's neighbors.
 fn relink(edit state: State, lead: Viewer, label: Str, adjoins: [Label]) {
+  claim if succeeds {
+    every other: Text {
+      lead.adjoins(state, label, other) == adjoins.any(it => it == other)
+    }
+  }
+
   claim state.is_only_relinked(old state, lead.bridge_id())
 
   for other in lead.adjoining(state, label) { lead.unlink(edit state, label, other) }

@@ -1,10 +1,11 @@
-// The rules that every change is tested against before it's saved, whichever route made it.
+// The rules that every change has to keep, whichever route made it.
 part of state
 
 pub State is saved_state.Stored {
   keeps_members = true
 
-  // The routes refuse these with their own errors. The rules are for the day that one has a bug.
+  // The routes refuse these with their own errors. Each `keeps_rule` is proved for every route, and
+  // is also checked before a change is saved.
   fn rules(before: State, after: State, edit tx: Tx) {
     // A new table won't compile until it's listed here. Give it a rule.
     State { bridges: _, crew: _, members: _, links: _, inspections: _, sheets: _, surveys: _ } =

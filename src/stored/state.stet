@@ -57,7 +57,12 @@ pub State is store.Tables
 
 pub const database = saved_state.Database<State>.new()
 
-internal fn State.role(self, bridge: Str, person: Str) -> Role? { @crew.get((bridge, person)) }
+internal fn State.role(self, bridge: Str, person: Str) -> Role? {
+  // The rules and the routes both call this, so only this claim would notice a mistake in it.
+  claim result == @crew.row((bridge, person))
+
+  @crew.get((bridge, person))
+}
 
 // None takes the person off the crew.
 internal fn State.set_role(edit self, bridge: Str, person: Str, role: Role?) {

@@ -79,6 +79,7 @@ pub fn begin(edit state: State, lead: Viewer, plan: Set<Text>?, now: Moment) -> 
     }
   }
 
+  // The proofs of the rules in rules.stet need these.
   claim if succeeds { only_adds_blank_sheets(old state, state, lead, result) }
   claim if succeeds {
     key = (lead.bridge_id(), result)
