@@ -14,7 +14,7 @@
   with those two roles. Anyone who can reach the service may sign up and add bridges of their own.
 
 ## Rules that must always hold
-1. A member's graded and unseen lengths add up to its full length.
+1. A member's graded and unseen lengths add up to its full length, as do a span's and a bridge's.
 2. No millimeter is counted twice, and where defects overlap, it takes the worse grade.
 3. Every old defect is measured, declared repaired or marked unreachable before an inspection closes.
 4. A defect is never forgotten. Until it's declared repaired, it comes back at the next visit, by

@@ -70,23 +70,47 @@ finer rules and the limits.
 
 ## How it's checked
 **Proved**
-- Each member's graded and unseen lengths in a report add up to its full length.
-- Each length that a survey works out is the number of millimeters in that grade, where each takes
-  the worst grade that lies over it. Gathering the survey's stretches for that count, and adding
-  members up into spans, are only tested.
-- A survey is only accepted if each old defect is exactly one of measured, repaired and unreachable.
-  It then leaves every new or unrepaired defect for the next visit, by itself or inside a merged one.
-  Looking up the last visit's defects is only tested, and so is accepting a good survey.
-- When a survey measures an old defect as having spread beyond the limit, every adjoining member
-  becomes a stop. Growth that comes from merging, or from a new defect, is only tested.
-- An inspection only closes when every stop has a survey.
-- A route can only look inside a bridge's members, inspections and surveys for someone on its crew.
-  That leaves out members' labels, which ones adjoin and who is on the crew, whose privacy is tested.
+- **Lengths.** Each length that a survey works out is the number of millimeters in that grade, where
+  each takes the worst grade that the inspector recorded over it.
+- **Reports.** Each member of an inspection is listed once, with the lengths from its survey as last
+  corrected, or as all unseen if it has none. A span's totals are the sums of its members', and the
+  bridge's are the sums of its spans'. At each level, graded and unseen lengths add up to the whole.
+- **Opening.** An inspection takes the bridge's growth limit, and keeps it. Its first stops are just
+  the members that are planned or have known defects. No stop is taken off its route.
+- **Old defects.** A stop shows the defects that the member's latest earlier survey left. A survey is
+  only saved if each is exactly one of measured, repaired and unreachable.
+- **The next visit** gets every new or unrepaired defect, by itself or inside a merged one, and
+  nothing else. So a repaired defect is gone, and a survey never gives two defects one number.
+- **Widening.** Growth beyond the limit makes every adjoining member a stop, whether one defect
+  spread, several merged, or a new one was recorded on the end of an old one. Without such growth, a
+  survey adds no other stop. src/growth.stet defines growth.
+- **Good work is accepted.** A survey of an open inspection is, if it has the right revision, accounts
+  for the old defects, lies on its member, and has at most 500 new and unrepaired defects. An open
+  inspection closes if, and only if, every stop has a survey.
+- **No route** can change a closed inspection, or members during an open one. Only the crew records on
+  a bridge, only a lead manages it, and it always keeps a lead.
+- **Privacy.** A route can only reach a bridge's rows, labels, links and crew for someone on that
+  crew. Anyone else gets the same 404, whatever is stored. What a route looks up, lists or counts for
+  one bridge comes from that bridge alone.
 
-**Checked on every change, before it's saved.** A closed inspection never changes. None closes with a
-known defect left out. Recorded growth beyond the limit has its adjoining members on the route, and
-no stop leaves it. Only the crew records, and only a lead manages the bridge.
+**Where the proofs stop**
+- They take the store and sign-in on trust, and say nothing of a call that panics.
+- They begin once a request has been read, and end before the reply is written as JSON. That each
+  handler passes on what was sent, and that a valid request gets through all of it, is only tested.
+- The rules about saved data cover each change, and don't look again at rows that are already saved.
+- For privacy, the compiler keeps routes away from the tables, and the claims cover the reads that
+  src/stored/ offers today. That one bridge makes no difference to another's writes, the order of its
+  lists or where its pages end is only tested. Timing isn't covered, and account names aren't secret.
 
-**Only tested.** Merging, growth and the history's events, against a model that looks at each
-millimeter. The order of stops. Inspectors who act at once, and crashes and disk faults during a
-survey. The largest bridge and survey, on the built program.
+**Checked on every change, before it's saved, but not proved.** No inspection closes with a known
+defect left out. No member is removed, or made too short, while it has defects.
+
+**Only tested**
+- The history's events with their exact growth, and a merged defect's exact number and grade, against
+  a model that looks at each millimeter.
+- Routes and reports over a dozen inspections with restarts, against a plain model.
+- An outsider's replies, byte for byte, with and without another bridge's members, links and crew.
+- The order of stops, the history's filters, and the limits on neighbors and defects. Refusing too
+  many bridges, crew, members or inspections uses the same code as for neighbors, but has no test.
+- Inspectors who act at once, and crashes and disk faults during a survey.
+- The largest bridge and survey, on the built program.
