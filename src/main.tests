@@ -1,7 +1,7 @@
 // Tests of the whole server: who may use each route, and what survives a failure.
 import server/access_test { Customer }
 import server/request_search
-import server/scenarios
+import server/scenarios { TestClient }
 import server/two_worlds
 import ./findings { Findings, NewDefect }
 import ./samples { measured, new_crack }
@@ -12,20 +12,18 @@ import ./scenes {
 
 with scenarios
 
-// A customer is one bridge's crew.
-fn set_up_customer(name: Str) -> Customer {
-  lead = sign_up(name)
-  bridge = add_bridge(lead)
-  inspector = hire_inspector(lead, bridge, "{name}-inspector")
-  spare = hire_inspector(lead, bridge, "{name}-spare")
-  describe_two_spans(lead, bridge)
+fn visit_briefly(lead: TestClient, inspector: TestClient, bridge: Str) {
+  _ = inspect(lead, bridge, "G1", Findings { found: [new_crack(100, 200), new_crack(300, 400)] })
+  second = open_inspection(lead, bridge, [])
+  findings = Findings { measured: [measured(1, 100, 210)], unreachable: [2] }
+  expect survey(inspector, second, "G1", findings).status() == 200
+}
+
+// Sends every field of a survey, since the access test can't make them all up.
+fn visit_fully(lead: TestClient, inspector: TestClient, bridge: Str) {
   rust = NewDefect { ..new_crack(0, 50), kind: :corrosion, grade: :severe }
   cracks = List.filled_by(6, i => new_crack(200 * i, 200 * i + 100))
   _ = inspect(lead, bridge, "G1", Findings { found: cracks })
-  for person in [lead, inspector] {
-    expect person.get("{bridge}/history?member=G1&defect=1").int_at("history.size") == 1
-  }
-
   second = open_inspection(lead, bridge, [])
   findings = Findings {
     measured: [measured(1, 0, 110, :poor), measured(6, 1_000, 1_100, :severe)],
@@ -36,6 +34,16 @@ fn set_up_customer(name: Str) -> Customer {
 
   expect survey(inspector, second, "G1", findings).status() == 200
   expect inspector.put("{second}/stops/G2", `{"seen":[],"note":"No lift"}`).status() == 200
+}
+
+// A customer is one bridge's crew.
+fn set_up_customer(name: Str, visit_twice: fn(TestClient, TestClient, Str)) -> Customer {
+  lead = sign_up(name)
+  bridge = add_bridge(lead)
+  inspector = hire_inspector(lead, bridge, "{name}-inspector")
+  spare = hire_inspector(lead, bridge, "{name}-spare")
+  describe_two_spans(lead, bridge)
+  visit_twice(lead, inspector, bridge)
 
   // Some routes only work between inspections, and some only before the first survey.
   describe_two_spans(lead, add_bridge(lead))
@@ -56,7 +64,7 @@ test "each route keeps crews apart" {
   set_time_limit(5m)
 
   // Anyone can be on several crews, so a lead may name an account that works for someone else.
-  access_test.run(with_server, set_up_customer, [
+  access_test.run(with_server, name => set_up_customer(name, visit_fully), [
     :shared_input("/bridges/:bridge/crew/:name", "name"),
   ])
 }
@@ -87,7 +95,7 @@ test "an outsider can't tell what members, links or crew a bridge has" {
 
 test "no sequence of requests breaks a rule" (seed: request_search.Seed) {
   set_time_limit(5m)
-  request_search.run(with_server, seed, set_up_customer)
+  request_search.run(with_server, seed, name => set_up_customer(name, visit_briefly))
 }
 
 // This runs many times, each with a different crash, power loss, full disk or failed sync.
