@@ -76,7 +76,9 @@ finer rules and the limits.
   corrected, or as all unseen if it has none. A span's totals are the sums of its members', and the
   bridge's are the sums of its spans'. At each level, graded and unseen lengths add up to the whole.
 - **Opening.** An inspection takes the bridge's growth limit, and keeps it. Its first stops are just
-  the members that are planned or have known defects. No stop is taken off its route.
+  the members that are planned or have known defects.
+- **The route** shows every stop and nothing else, in one group for each kind of access. No stop is
+  ever taken off it.
 - **Old defects.** A stop shows the defects that the member's latest earlier survey left. A survey is
   only saved if each is exactly one of measured, repaired and unreachable.
 - **The next visit** gets every new or unrepaired defect, by itself or inside a merged one, and

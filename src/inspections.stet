@@ -72,21 +72,66 @@ pub fn stop_line(label: Str, sheet: Sheet) -> StopLine {
 data Leg { access: Access, stops: List<StopLine> }
 data RouteView is Json { heading: format.Flat<Heading>, route: List<Leg> }
 
+// Whether it has just the stops that are reached its way.
+spec fn Leg.is_drawn_from(self, stops: [(Text, Sheet)]) -> Bool {
+  (every (label, sheet) in stops {
+    sheet.member.access != @access or any line in @stops { line.member == label }
+  })
+    and (every line in @stops {
+      any (label, sheet) in stops { line.member == label and sheet.member.access == @access }
+    })
+}
+
+fn leg_by(way_in: Access, stops: [(Text, Sheet)]) -> Leg {
+  claim result.access == way_in and result.is_drawn_from(stops)
+
+  reached = stops.filter(((_, sheet)) => sheet.member.access == way_in)
+  lines = reached.map(((label, sheet)) => stop_line(label, sheet))
+  Leg { access: way_in, stops: lines.sorted_by(line => line.span) }
+}
+
 // Groups the stops by access, so that a boat or a lift is only needed once. Each group goes span by
 // span.
 fn route_view(state: State, viewer: Viewer, number: Int) -> RouteView {
+  claim succeeds == (viewer.inspection_row(state, number) is not none)
+
+  // The crew is shown every stop, and nothing else, under the way that it's reached.
+  claim if succeeds {
+    every label: Text {
+      if viewer.sheet_row(state, number, label) is some(sheet) and sheet.is_stop() {
+        any leg in result.route {
+          any line in leg.stops { line.member == label }
+        }
+      }
+    }
+  }
+
+  claim if succeeds {
+    result.route.all_distinct(leg => leg.access) and every leg in result.route {
+      every line in leg.stops {
+        viewer.sheet_row(state, number, line.member) is some(sheet)
+          and sheet.is_stop()
+          and sheet.member.access == leg.access
+      }
+    }
+  }
+
   inspection = viewer.inspection(state, number)
   stops = viewer.sheets(state, number).filter(((_, sheet)) => sheet.is_stop())
-  legs = Access.all.map(way_in => {
-    reached = stops.filter(((_, sheet)) => sheet.member.access == way_in)
-    lines = reached.map(((label, sheet)) => stop_line(label, sheet))
-    Leg { access: way_in, stops: lines.sorted_by(line => line.span) }
-  })
-
-  RouteView {
-    heading: format.Flat(heading(number, inspection)),
-    route: legs.filter(leg => not leg.stops.is_empty()),
+  legs = Access.all.map(way_in => leg_by(way_in, stops))
+  prove every way_in: Access {
+    any leg in legs { leg.access == way_in and leg.is_drawn_from(stops) }
   }
+
+  route = legs.filter(leg => not leg.stops.is_empty())
+  prove every leg in route { leg.is_drawn_from(stops) }
+  prove every stop in stops {
+    any leg in route {
+      any line in leg.stops { line.member == stop.0 }
+    }
+  }
+
+  RouteView { heading: format.Flat(heading(number, inspection)), route }
 }
 
 data Plan is Json { members: List<Label>? }
