@@ -112,7 +112,7 @@ defect left out. No member is removed, or made too short, while it has defects.
   a model that looks at each millimeter.
 - Routes and reports over a dozen inspections with restarts, against a plain model.
 - An outsider's replies, byte for byte, with and without another bridge's members, links and crew.
-- The order of stops, the history's filters, and the limits on neighbors and defects. Refusing too
-  many bridges, crew, members or inspections uses the same code as for neighbors, but has no test.
+- The order of stops, the history's filters, and the limits on bridges, crew, members, neighbors,
+  inspections and defects.
 - Inspectors who act at once, and crashes and disk faults during a survey.
 - The largest bridge and survey, on the built program.

@@ -1,5 +1,5 @@
 import tasks
-import server/scenarios { anonymous }
+import server/scenarios { anonymous, wait }
 import ./scenes { add_bridge, hire_inspector, sign_up, with_server }
 
 with scenarios
@@ -45,5 +45,23 @@ test "a bridge keeps a lead engineer, even if two dismiss each other at once" {
     })
 
     expect [first.status(), second.status()].sorted() == [204, 404]
+  })
+}
+
+test "a full crew takes nobody new, but its roles can still change" {
+  set_time_limit(2m)
+  with_server(() => {
+    ann = sign_up("ann")
+    bridge = add_bridge(ann)
+    for number in 1..200 {
+      _ = hire_inspector(ann, bridge, "bob{number}")
+      wait(10m)  // Sign-ups from one address are limited.
+    }
+
+    _ = sign_up("eve")
+    expect ann.put("{bridge}/crew/eve", `{"role":"inspector"}`).text_at("error") == "over_quota"
+    expect ann.put("{bridge}/crew/bob1", `{"role":"lead"}`).status() == 200
+    expect ann.delete("{bridge}/crew/bob1").status() == 204
+    expect ann.put("{bridge}/crew/eve", `{"role":"inspector"}`).status() == 200
   })
 }

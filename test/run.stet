@@ -1,16 +1,19 @@
 // Runs the largest bridge and the largest survey through the built server, on real sockets and
-// files. It starts in an empty folder, with the program's path in PROGRAM, a free port in PORT, and
-// its address in URL.
+// files, and goes one past each large limit. It starts in an empty folder, with the program's path
+// in PROGRAM, a free port in PORT, and its address in URL.
 import exec
 import json { Json }
 import settings
 import tasks
 import web
 
+const bridge_count = 10_000
+const inspection_count = 10_000
 const member_count = 5_000
 const neighbor_count = 200
 const defect_count = 500
 const length_mm = 100_000_000
+const bridge_form = `{"name":"Long Viaduct","growth_limit_mm":50}`
 
 data Joined is Json { token: Text }
 data Bridge is Json { id: Text }
@@ -32,6 +35,15 @@ fn send(api: web.Client, method: Str, path: Url, body: Str = "") -> json.Doc {
   request = web.Request { method, body: :bytes("application/json", copy body.bytes) }
   json.parse(api.request(path, request).body)
 }
+
+fn expect_over_quota(api: web.Client, method: Str, path: Url, body: Str) {
+  request = web.Request { method, body: :bytes("application/json", copy body.bytes) }
+  :response(reply) = api.send(path, request) else panic("the server didn't answer")
+  if reply.status != 409 { panic("it went past a limit") }
+  if json.parse(reply.body).at("error").text() != "over_quota" { panic("it's the wrong refusal") }
+}
+
+fn add_bridge(api: web.Client) -> Text { api.post_json<Bridge>("/bridges", bridge_form).id }
 
 // The longest that a label can be.
 fn label(index: Int) -> Text { index.zero_pad(40) }
@@ -96,20 +108,41 @@ fn check_report(api: web.Client, bridge: Str) {
   if lengths != [1_000_000, 0, 750_000, 750_000, unseen_mm] { panic("the report is wrong") }
 }
 
+fn fill_inspections(api: web.Client, bridge: Str) {
+  for number in 1..=inspection_count {
+    _ = send(api, "POST", "/bridges/{bridge}/inspections", `{}`)
+    _ = send(api, "POST", "/bridges/{bridge}/inspections/{number}/close")
+  }
+
+  expect_over_quota(api, "POST", "/bridges/{bridge}/inspections", `{}`)
+}
+
+fn fill_bridges(api: web.Client, already_added: Int) {
+  _ = tasks.map_index(20, task => {
+    for _ in (already_added + task)..bridge_count by 20 { _ = add_bridge(api) }
+  })
+
+  expect_over_quota(api, "POST", "/bridges", bridge_form)
+}
+
 fn main() {
   url = settings.url("URL") else panic("URL isn't set")
   var api = web.Client { site: web.site(url) }, server = start()
   token = api.post_json<Joined>("/join", `{"name":"ann","password":"a long password"}`).token
   api.auth = web.bearer_from_secret(copy token, url)
-  bridge = api.post_json<Bridge>("/bridges", `{"name":"Long Viaduct","growth_limit_mm":50}`).id
+  bridge = add_bridge(api)
 
   _ = tasks.map_index(20, task => {
     for index in task..member_count by 20 { describe(api, bridge, index, []) }
   })
 
+  joint = `{"kind":"joint","span":1,"length_mm":1,"access":"foot","adjoins":[]}`
+  expect_over_quota(api, "PUT", "/bridges/{bridge}/members/J1", joint)
   describe(api, bridge, 0, List.filled_by(neighbor_count, i => label(i + 1)))
   first_visit(api, bridge)
   second_visit(api, bridge)
+  fill_inspections(api, add_bridge(api))
+  fill_bridges(api, already_added: 2)
 
   // It's all really on the disk.
   _ = exec.stop(server, :kill, 0s)
