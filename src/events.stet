@@ -67,8 +67,10 @@ pub fn list_events(register: Register, findings: Findings) -> List<Event> {
 
   events = of_old + of_new
 
-  // Each whole's growth is in some event, and no event has any but that or a defect's own.
+  // Each whole's growth is in some event.
   proof each_whole_is_counted(merger, events)
+
+  // No event has any growth but a whole's or a defect's own.
   prove every event in events {
     event.growth_mm == 0
       or has_spread_beyond(register, findings, event.growth_mm - 1)
