@@ -139,6 +139,18 @@ test "growth that's recorded as a new defect on the end of an old one widens too
   })
 }
 
+test "growth at the two ends of an unreachable defect adds up" {
+  with_server(() => {
+    (ann, bridge) = lead_with_bridge()
+    _ = inspect(ann, bridge, "G3", Findings { found: [new_crack(100, 200)] })
+    second = open_inspection(ann, bridge, [])
+    at_limit = Findings { unreachable: [1], found: [new_crack(75, 100), new_crack(200, 225)] }
+    expect survey(ann, second, "G3", at_limit).json_at("widened_to") == "[]"
+    beyond = Findings { unreachable: [1], found: [new_crack(75, 100), new_crack(200, 226)] }
+    expect survey(ann, second, "G3", beyond, revision: 1).json_at("widened_to") == `["G2"]`
+  })
+}
+
 test "neighbors that grow at the same time both widen, and both surveys are kept" {
   with_server(() => {
     (ann, bridge) = lead_with_bridge()
