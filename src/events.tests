@@ -70,3 +70,31 @@ test "new defects that overlap are found as one" {
   expect events.map(event => (event.change, event.merged_into)) == [(:found, none), (:merged, 1)]
   expect events[0].after == crack(1, 0, 20).damage()
 }
+
+// What's at one millimeter of a member.
+type Spot = sound | old_crack | hidden_crack | new_crack
+
+fn most_growth(register: Register, findings: Findings) -> Int {
+  list_events(register, findings).map(event => event.growth_mm).max() else 0
+}
+
+// Growth that's missed now is missed for good, as the next visit starts from what this one saw.
+test "failing to reach a defect hides none of the growth that was seen" (spots: [Spot; 16]) {
+  var register = Register { last_number: spots.size }, sent = Findings {}, if_reached = Findings {}
+  for mm, spot in spots {
+    match spot {
+      :sound => {}
+      :old_crack => sent.measured.push(measured(mm + 1, mm, mm + 1))
+      :hidden_crack => sent.unreachable.push(mm + 1)
+      :new_crack => sent.found.push(new_crack(mm, mm + 1))
+    }
+
+    if spot is :old_crack | :hidden_crack {
+      register.defects.push(crack(mm + 1, mm, mm + 1))
+      if_reached.measured.push(measured(mm + 1, mm, mm + 1))
+    }
+  }
+
+  if_reached.found = sent.found
+  expect most_growth(register, sent) == most_growth(register, if_reached)
+}

@@ -102,6 +102,25 @@ pub spec fn Findings.show_run(self, old_defects: [Defect], kind: DefectKind, run
     and not @show_damage(old_defects, kind, run.to_mm)
 }
 
+// Whether they saw this kind of damage at this millimeter, or couldn't reach a defect that's there.
+spec fn Findings.leave_damage(self, old_defects: [Defect], kind: DefectKind, mm: Int) -> Bool {
+  @show_damage(old_defects, kind, mm) or any defect in old_defects {
+    @unreachable.has(defect.number) and defect.kind == kind and defect.stretch.covers(mm)
+  }
+}
+
+// Like `show_run`, but the run goes on through the defects that couldn't be reached.
+pub spec fn Findings.leave_run(
+  self,
+  old_defects: [Defect],
+  kind: DefectKind,
+  run: Stretch,
+) -> Bool {
+  (every mm in run.from_mm..run.to_mm { @leave_damage(old_defects, kind, mm) })
+    and not @leave_damage(old_defects, kind, run.from_mm - 1)
+    and not @leave_damage(old_defects, kind, run.to_mm)
+}
+
 // The defects that the inspector saw, old and new, before any are merged.
 pub fn Register.sightings(self, findings: Findings) -> List<Defect> {
   claim every new in findings.found { is_tracked(result, new.kind, new.stretch, new.grade) }

@@ -54,6 +54,20 @@ pub spec fn has_run_beyond(register: Register, findings: Findings, limit_mm: Int
   }
 }
 
+// Whether the damage that runs through some unreachable defect has grown by more than `limit_mm`,
+// taking both of that defect's ends together.
+pub spec fn has_run_through_beyond(register: Register, findings: Findings, limit_mm: Int) -> Bool {
+  any defect in register.defects {
+    findings.unreachable.has(defect.number) and any run: Stretch {
+      findings.leave_run(register.defects, defect.kind, run)
+        and meets(defect.stretch, run)
+        and run_growth(register, findings, defect.kind, run) > limit_mm
+    }
+  }
+}
+
 pub spec fn has_grown_beyond(register: Register, findings: Findings, limit_mm: Int) -> Bool {
-  has_spread_beyond(register, findings, limit_mm) or has_run_beyond(register, findings, limit_mm)
+  has_spread_beyond(register, findings, limit_mm)
+    or has_run_beyond(register, findings, limit_mm)
+    or has_run_through_beyond(register, findings, limit_mm)
 }
