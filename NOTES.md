@@ -29,6 +29,7 @@
 - Defects of one kind on one member merge when they overlap or meet. The whole takes the oldest number
   and the worst grade, but that visit's lengths use each part's own grade.
 - An unreachable defect stays as it was last measured, and doesn't merge until it's measured again.
+  Its `growth_mm` is the new damage that runs on from it, at both ends together.
 - Each member numbers its own defects. A new one's number is final once its inspection closes.
 - Widening goes one member out from each that grew. A neighbor that already has a survey is marked in
   `widened_by`, and needn't be surveyed again. A correction never takes a stop away.

@@ -84,8 +84,9 @@ finer rules and the limits.
 - **The next visit** gets every new or unrepaired defect, by itself or inside a merged one, and
   nothing else. So a repaired defect is gone, and a survey never gives two defects one number.
 - **Widening.** Growth beyond the limit makes every adjoining member a stop, whether one defect
-  spread, several merged, or a new one was recorded on the end of an old one. Without such growth, a
-  survey adds no other stop. src/growth.stet defines growth.
+  spread, several merged, or a new one was recorded on the end of an old one. Growth at a defect's two
+  ends adds up, even if it's unreachable. Without such growth, a survey adds no other stop.
+  src/growth.stet defines growth.
 - **Good work is accepted.** A survey of an open inspection is, if it has the right revision, accounts
   for the old defects, lies on its member, and has at most 500 new and unrepaired defects. An open
   inspection closes if, and only if, every stop has a survey.

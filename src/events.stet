@@ -6,7 +6,8 @@ import ./condition { Damage }
 import ./defects { Defect, DefectKind, is_damaged, is_run, merge }
 import ./findings { Findings, Register }
 import ./growth {
-  has_grown_beyond, has_run_beyond, has_spread_beyond, is_origin, run_growth, spread,
+  has_grown_beyond, has_run_beyond, has_run_through_beyond, has_spread_beyond, is_origin,
+  run_growth, spread,
 }
 import ./stretches { count_uncovered, Millimeters, same_cover_counts_alike, Stretch }
 
@@ -14,7 +15,8 @@ import ./stretches { count_uncovered, Millimeters, same_cover_counts_alike, Stre
 pub type Change = found | measured | grew | merged | repaired | unreachable
 
 // When defects merge, the oldest lists the others in `absorbed`, and its `after` is the whole. Each
-// of the others has `merged_into`, and its own measurement as `after`.
+// of the others has `merged_into`, and its own measurement as `after`. An unreachable defect's
+// growth is that of all the damage that runs on from it.
 pub data Event {
   defect: Int,
   kind: DefectKind,
@@ -38,16 +40,18 @@ pub fn list_events(register: Register, findings: Findings) -> List<Event> {
 
   parts = register.sightings(findings)
   merger = Merger { trails: list_trails(register, findings), parts, wholes: merge(parts) }
-  of_old = register.defects.map(defect => match findings.remeasured(defect) {
-    some(now) => merger.event(defect.damage(), now)
-    none => Event {
-      defect: defect.number,
-      kind: defect.kind,
-      change: if findings.repaired.has(defect.number) { :repaired } else { :unreachable },
-      before: defect.damage(),
+  runs = register.runs(findings)
+  of_old = register.defects.map(defect => {
+    if findings.unreachable.has(defect.number) {
+      unmeasured(defect, :unreachable, merger.growth_through(defect, runs))
+    } else if findings.remeasured(defect) is some(now) {
+      merger.event(defect.damage(), now)
+    } else {
+      unmeasured(defect, :repaired, growth_mm: 0)
     }
   })
 
+  proof each_unreachable_is_counted(register, findings, merger.trails, runs, of_old)
   found = findings.new_defects(register.last_number)
   of_new = found.map(defect => merger.event(none, defect))
   spec wholes = merger.wholes
@@ -70,10 +74,11 @@ pub fn list_events(register: Register, findings: Findings) -> List<Event> {
   // Each whole's growth is in some event.
   proof each_whole_is_counted(merger, events)
 
-  // No event has any growth but a whole's or a defect's own.
+  // No event has any growth but a defect's own, a run's through an unreachable one, or a whole's.
   prove every event in events {
     event.growth_mm == 0
       or has_spread_beyond(register, findings, event.growth_mm - 1)
+      or has_run_through_beyond(register, findings, event.growth_mm - 1)
       or any whole in wholes { event.growth_mm == joint_growth(merger.trails, whole) }
   }
 
@@ -85,6 +90,10 @@ pub fn list_events(register: Register, findings: Findings) -> List<Event> {
 
   proof runs_are_wholes(register, findings, parts, wholes)
   events
+}
+
+fn unmeasured(defect: Defect, change: Change, growth_mm: Int) -> Event {
+  Event { defect: defect.number, kind: defect.kind, change, before: defect.damage(), growth_mm }
 }
 
 // An old defect that wasn't repaired. If it was unreachable, `now` is where it was.
@@ -158,6 +167,21 @@ fn Merger.new_length(self, whole: Defect) -> Int {
 
   origins = @trails.filter(trail => trail.now.touches(whole)).map(trail => trail.was)
   if origins.is_empty() { 0 } else { whole.stretch.length_outside(origins) }
+}
+
+spec fn is_growth_through(trails: [Trail], runs: [Defect], defect: Defect, growth_mm: Int) -> Bool {
+  opaque
+  any run in runs {
+    run.includes(defect) and growth_mm == joint_growth(trails, run)
+  }
+}
+
+// An unreachable defect merges with nothing, so no whole has the growth at both of its ends.
+fn Merger.growth_through(self, unreachable: Defect, runs: [Defect]) -> Int {
+  claim is_growth_through(@trails, runs, unreachable, result)
+
+  run = runs.first_where(it => it.includes(unreachable)) else panic("each defect is in a run")
+  @new_length(run)
 }
 
 fn own_growth(before: Stretch, now: Stretch) -> Int {

@@ -21,7 +21,7 @@ test "a defect that wasn't measured, or is new and stands alone, hasn't grown" {
 
 test "a new crack that runs on from an unreachable one is growth" {
   expect changes(Findings { repaired: [1], unreachable: [2], found: [new_crack(0, 900)] })
-    == [(:repaired, 0), (:unreachable, 0), (:found, 830)]
+    == [(:repaired, 0), (:unreachable, 830), (:found, 830)]
 }
 
 test "two defects that grow together count the whole gap" {

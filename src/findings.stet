@@ -155,6 +155,31 @@ pub fn Register.sightings(self, findings: Findings) -> List<Defect> {
   remeasured + findings.new_defects(@last_number)
 }
 
+// The defects that couldn't be reached, as they were last measured.
+fn Register.out_of_reach(self, findings: Findings) -> List<Defect> {
+  @defects.filter(defect => findings.unreachable.has(defect.number))
+}
+
+// What the defects would merge into, if the unreachable ones are still as they were.
+pub fn Register.runs(self, findings: Findings) -> List<Defect> {
+  proved require findings.account_for(@defects)
+  claim every run in result { findings.leave_run(@defects, run.kind, run.stretch) }
+  claim every defect in @defects {
+    if findings.unreachable.has(defect.number) {
+      any run in result { run.includes(defect) }
+    }
+  }
+
+  parts = @sightings(findings) + @out_of_reach(findings)
+  prove every kind: DefectKind {
+    every mm: Int {
+      is_damaged(parts, kind, mm) == findings.leave_damage(@defects, kind, mm)
+    }
+  }
+
+  merge(parts)
+}
+
 // Whether `defects` has one of this kind that takes in the stretch, at this grade or worse.
 pub spec fn is_tracked(
   defects: [Defect],
@@ -211,7 +236,7 @@ pub fn Register.after(self, findings: Findings) -> Register {
 
   parts = @sightings(findings)
   merged = merge(parts)
-  carried_over = @defects.filter(defect => findings.unreachable.has(defect.number))
+  carried_over = @out_of_reach(findings)
   prove every whole in merged {
     @last_number < whole.number <= @last_number + findings.found.size
       or any it in findings.measured { it.defect == whole.number }

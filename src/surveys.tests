@@ -112,7 +112,14 @@ fn check_against_model(before: Register, observations: Observations, assessment:
 
   var remaining = copy missed, changes = List<(Int, Change, Int)>()
   for number in sent.repaired { changes.push((number, :repaired, 0)) }
-  for number in sent.unreachable { changes.push((number, :unreachable, 0)) }
+  for known in missed {
+    run = model_run(sighted + missed, known)
+    parts =
+      (sighted + missed).filter(it => it.kind == known.kind and holds(run, it.stretch.from_mm))
+    old_parts = before.defects.filter(was => parts.any(it => it.number == was.number))
+    changes.push((known.number, :unreachable, model_growth(run, old_parts)))
+  }
+
   for part in sighted {
     run = model_run(sighted, part)
     parts = sighted.filter(it => it.kind == part.kind and holds(run, it.stretch.from_mm))

@@ -79,3 +79,40 @@ proof fn each_whole_is_counted(merger: Merger, events: [Event]) {
     any event in events { event.growth_mm >= joint_growth(merger.trails, whole) }
   }
 }
+
+proof fn each_unreachable_is_counted(
+  register: Register,
+  findings: Findings,
+  trails: [Trail],
+  runs: [Defect],
+  events: [Event],
+) {
+  require every run in runs { findings.leave_run(register.defects, run.kind, run.stretch) }
+  require every run in runs {
+    joint_growth(trails, run) == run_growth(register, findings, run.kind, run.stretch)
+  }
+
+  require events.size == register.defects.size
+  require every at, defect in register.defects {
+    if findings.unreachable.has(defect.number) {
+      is_growth_through(trails, runs, defect, events[at].growth_mm)
+    }
+  }
+
+  claim every limit_mm: Millimeters {
+    if has_run_through_beyond(register, findings, limit_mm) {
+      events.any(event => event.growth_mm > limit_mm)
+    }
+  }
+
+  // Two runs that meet are the same run.
+  prove every run in runs {
+    every other: Stretch {
+      if findings.leave_run(register.defects, run.kind, other)
+          and other.from_mm <= run.stretch.to_mm
+          and run.stretch.from_mm <= other.to_mm {
+        other == run.stretch
+      }
+    }
+  }
+}
