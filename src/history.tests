@@ -1,7 +1,9 @@
 import server/scenarios { TestClient }
 import ./findings { Findings }
 import ./samples { measured, new_crack }
-import ./scenes { inspect, lead_with_bridge, open_inspection, put_member, survey, with_server }
+import ./scenes {
+  add_bridge, inspect, lead_with_bridge, open_inspection, put_member, sign_up, survey, with_server,
+}
 
 with scenarios
 
@@ -57,5 +59,21 @@ test "a member that's replaced keeps its history, and its defects' numbers go on
     _ = inspect(ann, bridge, "G3", Findings { found: [new_crack(0, 100)] })
     expect story(ann, "{bridge}/history?member=G3")
       == ["G3 visit 1: 1 found", "G3 visit 2: 1 repaired", "G3 visit 3: 2 found"]
+  })
+}
+
+test "a crack that ran on while it was unreachable is listed as having grown" {
+  with_server(() => {
+    ann = sign_up("ann")
+    bridge = add_bridge(ann)
+    expect put_member(ann, bridge, "G1", 1, "boat", []).status() == 201
+    _ = inspect(ann, bridge, "G1", Findings { found: [new_crack(100, 200)] })
+    _ = inspect(ann, bridge, "G1", Findings { unreachable: [1], found: [new_crack(200, 900)] })
+    _ = inspect(ann, bridge, "G1", Findings {
+      measured: [measured(1, 100, 200), measured(2, 200, 900)],
+    })
+
+    expect story(ann, "{bridge}/history?change=grew")
+      == ["G1 visit 2: 1 unreachable", "G1 visit 2: 2 found"]
   })
 }
