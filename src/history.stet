@@ -8,6 +8,8 @@ import ./api { PageSize, Paging }
 import ./events { Change, Event }
 import ./layout { Label }
 import ./stored/state { database }
+import ./stretches { Millimeters }
+import ./surveys { Assessment }
 
 pub fn add_routes(edit router: http.Router<Text>) {
   router.read("GET /bridges/:bridge/history", list)
@@ -25,6 +27,17 @@ fn Search.matches(self, event: Event) -> Bool {
   (@defect is none or @defect == event.defect) and (@change.is_empty() or @change.has(event.change))
 }
 
+fn Search.events_in(self, assessment: Assessment) -> List<Event> {
+  // Whoever asks what grew is shown any growth that could widen an inspection.
+  claim if @defect is none and @change.has(:grew) {
+    every limit_mm: Millimeters {
+      result.any(event => event.growth_mm > limit_mm) == assessment.has_growth_beyond(limit_mm)
+    }
+  }
+
+  assessment.events.filter(event => @matches(event))
+}
+
 data Visit { member: Text, inspection: Int, recorded_at: Moment, events: List<Event> }
 data History is Json { history: List<Visit>, next: Text? }
 
@@ -39,7 +52,7 @@ fn list(caller: SignedIn<Text>, request: Request, bridge: Str, search: Search) -
     paging = Paging { from: search.from, limit: search.limit }
     page = viewer.surveys(state, search.member, paging, (member, inspection, survey) => {
       if viewer.inspection(state, inspection).is_open() { return none }
-      matching = survey.assessment.events.filter(event => search.matches(event))
+      matching = search.events_in(survey.assessment)
       if matching.is_empty() { return none }
       Visit { member, inspection, recorded_at: survey.recorded_at, events: matching }
     })
