@@ -62,7 +62,8 @@ yours. The rest are under `/bridges/:id`. A bridge's whole crew can read them.
 A survey has `seen`, and may have `found`, `measured`, `repaired`, `unreachable` and a `note`.
 `repaired` and `unreachable` are lists of defect numbers. To correct a survey, send all of it again
 with its current `revision`. A `change` is `found`, `measured`, `grew`, `merged`, `repaired` or
-`unreachable`.
+`unreachable`. Filtering by `grew` gives every event that has some `growth_mm`, such as that of a
+defect that grew and then merged. A defect is `merged` when an older one absorbs it.
 
 A list with more pages has `next`, which you pass as `?from=`. An error has a code in `error`, and a
 `message`. A write that repeats an `idempotency-key` header gets the first reply. NOTES.md has the
@@ -87,6 +88,8 @@ finer rules and the limits.
   spread, several merged, or a new one was recorded on the end of an old one. Growth at a defect's two
   ends adds up, even if it's unreachable. Without such growth, a survey adds no other stop.
   src/growth.stet defines growth.
+- **The history's `grew` filter** hides no growth that could widen an inspection. Finding the surveys
+  to filter is only tested.
 - **Good work is accepted.** A survey of an open inspection is, if it has the right revision, accounts
   for the old defects, lies on its member, and has at most 500 new and unrepaired defects. An open
   inspection closes if, and only if, every stop has a survey.
@@ -113,7 +116,7 @@ defect left out. No member is removed, or made too short, while it has defects.
   a model that looks at each millimeter.
 - Routes and reports over a dozen inspections with restarts, against a plain model.
 - An outsider's replies, byte for byte, with and without another bridge's members, links and crew.
-- The order of stops, the history's filters, and the limits on bridges, crew, members, neighbors,
-  inspections and defects.
+- The order of stops, the history's other filters, and the limits on bridges, crew, members,
+  neighbors, inspections and defects.
 - Inspectors who act at once, and crashes and disk faults during a survey.
 - The largest bridge and survey, on the built program.

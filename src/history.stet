@@ -24,7 +24,8 @@ data Search is http.Query {
 }
 
 fn Search.matches(self, event: Event) -> Bool {
-  (@defect is none or @defect == event.defect) and (@change.is_empty() or @change.has(event.change))
+  has_change = @change.has(event.change) or (@change.has(:grew) and event.growth_mm > 0)
+  (@defect is none or @defect == event.defect) and (@change.is_empty() or has_change)
 }
 
 fn Search.events_in(self, assessment: Assessment) -> List<Event> {

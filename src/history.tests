@@ -38,7 +38,7 @@ test "the history follows defects as they grow, merge and are repaired" {
     ]
 
     expect story(ann, "{bridge}/history?change=grew&change=repaired")
-      == ["G1 visit 2: 1 grew", "G1 visit 3: 1 repaired"]
+      == ["G1 visit 2: 1 grew", "G1 visit 2: 2 merged", "G1 visit 3: 1 repaired"]
     expect story(ann, "{bridge}/history?member=G1&defect=2")
       == ["G1 visit 1: 2 found", "G1 visit 2: 2 merged"]
     expect ann.get("{bridge}/history?change=merged").int_at("history.0.events.0.merged_into") == 1
