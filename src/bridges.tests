@@ -34,6 +34,17 @@ test "an inspector sees a bridge only while on its crew, and can't manage it" {
   })
 }
 
+test "being dismissed from a stranger's bridge doesn't spoil a retry" {
+  with_server(() => {
+    (ann, eve) = (sign_up("ann").with_header("idempotency-key", "bridge-1"), sign_up("eve"))
+    first = ann.post("/bridges", renamed)
+    other = add_bridge(eve)
+    expect eve.put("{other}/crew/ann", `{"role":"inspector"}`).status() == 200
+    expect eve.delete("{other}/crew/ann").status() == 204
+    expect ann.post("/bridges", renamed).body == first.body
+  })
+}
+
 test "a bridge keeps a lead engineer, even if two dismiss each other at once" {
   with_server(() => {
     (ann, bo) = (sign_up("ann"), sign_up("bob"))
