@@ -8,3 +8,5 @@ limits src/main.stet
   may edit ($DATA or data) including $MORE_DATA
   // So that no change is left out of the proofs of the store's rules.
   nobody may use saved_state.Tx.skip_proof
+  // It acts on a whole account, so one bridge's lead would reach that person's work on the others.
+  nobody may use saved_state.Tx.withhold_stored_responses

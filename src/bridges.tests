@@ -1,5 +1,5 @@
 import tasks
-import server/scenarios { anonymous, wait }
+import server/scenarios { anonymous, TestClient, wait }
 import ./scenes { add_bridge, hire_inspector, sign_up, with_server }
 
 with scenarios
@@ -42,6 +42,43 @@ test "being dismissed from a stranger's bridge doesn't spoil a retry" {
     expect eve.put("{other}/crew/ann", `{"role":"inspector"}`).status() == 200
     expect eve.delete("{other}/crew/ann").status() == 204
     expect ann.post("/bridges", renamed).body == first.body
+  })
+}
+
+// Every kind of write to a bridge, in an order in which they all succeed.
+const writes: List<(Text, Text, Text)> = [
+  ("PUT", "", renamed),
+  ("PUT", "/crew/cat", `{"role":"inspector"}`),
+  ("DELETE", "/crew/cat", ""),
+  ("PUT", "/members/G1", `{"kind":"beam","span":1,"length_mm":9,"access":"foot","adjoins":[]}`),
+  ("POST", "/inspections", `{}`),
+  ("DELETE", "/inspections/1", ""),
+  ("POST", "/inspections", `{}`),
+  ("PUT", "/inspections/1/stops/G1", `{"seen":[]}`),
+  ("POST", "/inspections/1/close", ""),
+  ("DELETE", "/members/G1", ""),
+]
+
+// Each write has the same key whenever it's sent.
+fn send_writes(client: TestClient, bridge: Str) -> List<scenarios.Reply> {
+  List.filled_by(writes.size, at => {
+    (method, path, body) = writes[at]
+    client.with_header("idempotency-key", "{bridge}-{at}").call(method, "{bridge}{path}", body)
+  })
+}
+
+test "a dismissal ends a person's retries on that bridge, and on no other" {
+  with_server(() => {
+    (ann, bob, _) = (sign_up("ann"), sign_up("bob"), sign_up("cat"))
+    (kept, lost) = (add_bridge(bob), add_bridge(ann))
+    expect ann.put("{lost}/crew/bob", `{"role":"lead"}`).status() == 200
+    first = send_writes(bob, kept)
+    expect (first + send_writes(bob, lost)).all(reply => reply.status() is 200 | 201 | 204)
+
+    expect ann.delete("{lost}/crew/bob").status() == 204
+    expect send_writes(bob, kept).map(it => (it.status(), it.body))
+      == first.map(it => (it.status(), it.body))
+    expect send_writes(bob, lost).all(reply => reply.status() == 404)
   })
 }
 
