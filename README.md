@@ -66,8 +66,8 @@ with its current `revision`. A `change` is `found`, `measured`, `grew`, `merged`
 defect that grew and then merged. A defect is `merged` when an older one absorbs it.
 
 A list with more pages has `next`, which you pass as `?from=`. An error has a code in `error`, and a
-`message`. A write that repeats an `idempotency-key` header gets the first reply. NOTES.md has the
-finer rules and the limits.
+`message`. A write that repeats an `idempotency-key` header within a day gets the first reply, as long
+as you're still on that bridge's crew. NOTES.md has the finer rules and the limits.
 
 ## How it's checked
 **Proved**

@@ -54,7 +54,7 @@ fn show(caller: SignedIn<Text>, request: Request, bridge: Str) -> BridgeView {
 }
 
 fn update(caller: SignedIn<Text>, request: Request, bridge: Str, form: BridgeForm) -> Response {
-  database.write(request, caller, (state, tx) => {
+  access.write(request, caller, bridge, (state, tx) => {
     lead = access.lead_for(state, tx, bridge)
     if form.growth_limit_mm != lead.bridge(state).growth_limit_mm {
       visits.check_none_open(state, lead)
@@ -93,7 +93,7 @@ fn set_role(
   name: Str,
   form: RoleForm,
 ) -> Response {
-  database.write(request, caller, (state, tx) => {
+  access.write(request, caller, bridge, (state, tx) => {
     lead = access.lead_for(state, tx, bridge)
     person = colleague(tx, name)
     if lead.role_of(state, person) is none {
@@ -106,12 +106,11 @@ fn set_role(
 }
 
 fn dismiss(caller: SignedIn<Text>, request: Request, bridge: Str, name: Str) -> Response {
-  database.write(request, caller, (state, tx) => {
+  access.write(request, caller, bridge, (state, tx) => {
     lead = access.lead_for(state, tx, bridge)
     person = colleague(tx, name)
     _ = error.found(lead.role_of(state, person))
     lead.set_role(edit state, person, none)
-    tx.withhold_stored_responses(person)
     http.empty(204)
   })
 }

@@ -137,7 +137,7 @@ fn route_view(state: State, viewer: Viewer, number: Int) -> RouteView {
 data Plan is Json { members: List<Label>? }
 
 fn open(caller: SignedIn<Text>, request: Request, bridge: Str, plan: Plan) -> Response {
-  database.write(request, caller, (state, tx) => {
+  access.write(request, caller, bridge, (state, tx) => {
     lead = access.lead_for(state, tx, bridge)
     check_room(visits.latest_number(state, lead), max_inspections, "inspections of a bridge")
     if plan.members?.find_where(label => not lead.has_member(state, label)) is some(at) {
@@ -168,14 +168,14 @@ fn show(caller: SignedIn<Text>, request: Request, bridge: Str, number: Int) -> R
 }
 
 fn cancel(caller: SignedIn<Text>, request: Request, bridge: Str, number: Int) -> Response {
-  database.write(request, caller, (state, tx) => {
+  access.write(request, caller, bridge, (state, tx) => {
     visits.cancel(edit state, access.lead_for(state, tx, bridge), number)
     http.empty(204)
   })
 }
 
 fn close(caller: SignedIn<Text>, request: Request, bridge: Str, number: Int) -> Response {
-  database.write(request, caller, (state, tx) => {
+  access.write(request, caller, bridge, (state, tx) => {
     lead = access.lead_for(state, tx, bridge)
     visits.close(edit state, lead, number, tx.now)
     http.json_of(200, heading(number, lead.inspection(state, number)))

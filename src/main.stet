@@ -29,6 +29,9 @@ claim never uses private_rows.read_as except [
   state.State.rules,
 ]
 
+// No route skips the check that keeps a bridge's stored replies to its crew.
+claim never uses saved_state.Database.write except [access.write, bridges.create]
+
 fn add_routes(edit router: http.Router<Text>) {
   accounts.add_routes(edit router)
   bridges.add_routes(edit router)

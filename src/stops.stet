@@ -116,7 +116,7 @@ fn record(
     note,
   }
 
-  database.write(request, caller, (state, tx) => {
+  access.write(request, caller, bridge, (state, tx) => {
     viewer = access.writer_for(state, tx, bridge)
     account = tx.members.get(tx.user_id) else panic("accounts are never removed")
     submission = visits.Submission { observations, corrects: revision, inspector: account.name }

@@ -67,7 +67,7 @@ fn describe(
   label: Label,
   form: MemberForm,
 ) -> Response {
-  database.write(request, caller, (state, tx) => {
+  access.write(request, caller, bridge, (state, tx) => {
     lead = access.lead_for(state, tx, bridge)
     visits.check_none_open(state, lead)
     is_new = not lead.has_member(state, label)
@@ -93,7 +93,7 @@ fn describe(
 }
 
 fn remove(caller: SignedIn<Text>, request: Request, bridge: Str, label: Label) -> Response {
-  database.write(request, caller, (state, tx) => {
+  access.write(request, caller, bridge, (state, tx) => {
     lead = access.lead_for(state, tx, bridge)
     visits.check_none_open(state, lead)
     _ = lead.member(state, label)

@@ -1,7 +1,7 @@
 // Who may do what. A route can only reach a bridge's rows, or their keys, through a Viewer, and
 // only the bridge's crew get one.
 import error
-import server/http { SignedIn }
+import server/http { Request, Response, SignedIn }
 import server/private_rows { Private, Reader }
 import server/saved_state { Tx }
 import server/store { Page }
@@ -9,7 +9,7 @@ import ../api { Paging }
 import ../layout { Member }
 import ../findings { Register }
 import ../sheets { Inspection, Sheet }
-import ./state { Bridge, Role, State }
+import ./state { Bridge, database, Role, State }
 import ../surveys { Survey }
 
 pub check Viewer { reader: Reader, pub readonly role: Role }
@@ -50,6 +50,18 @@ pub fn lead_for(state: State, tx: Tx, bridge: Str) -> Viewer {
   }
 
   viewer
+}
+
+// Makes a route's change to a bridge. A repeat gets its stored reply without running `change`, so
+// someone who has left the crew since then has to be refused first.
+pub fn write(
+  request: Request,
+  caller: SignedIn<Text>,
+  bridge: Str,
+  change: saved_state.Edit<State, Response>,
+) -> Response {
+  _ = viewer_for(database.state(), caller, bridge)
+  database.write(request, caller, change)
 }
 
 // One page of the ids of the bridges whose crews the caller is on.
