@@ -115,6 +115,15 @@ fn relink(edit state: State, lead: Viewer, label: Str, adjoins: [Label]) {
     }
   }
 
+  // No two other members lose their link, or growth in one would no longer add the other.
+  claim every one: Text {
+    every other: Text {
+      one == label
+        or other == label
+        or lead.adjoins(state, one, other) == lead.adjoins(old state, one, other)
+    }
+  }
+
   claim state.is_only_relinked(old state, lead.bridge_id())
 
   for other in lead.adjoining(state, label) { lead.unlink(edit state, label, other) }
