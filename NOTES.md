@@ -1,6 +1,12 @@
 # Notes
 
 ## Open questions about the spec
+- **Who may sign up, and how much may they store?** Here anyone who can reach the service may, and
+  nothing limits an account's total. So one stranger can fill the server's memory, and other crews'
+  surveys are then refused. Each inspection of 5,000 members takes 0.3 MB for good, even with no
+  stops. Sign-up could be by invitation, with a quota. Until then, let only trusted people reach it.
+- **Must someone agree to join a crew?** The spec names a lead engineer and inspectors, so each bridge
+  has a crew with those two roles. A lead can add any account, and that person can't leave by themselves.
 - **What is growth?** Here it's the length that a defect covers now and didn't at its last
   measurement, so one that spreads at one end and recedes at the other has still grown. The limit
   applies to each visit, and a worse grade alone isn't growth. Should slow growth add up over visits?
@@ -9,9 +15,12 @@
   even if the old one is unreachable. A new defect that stands alone doesn't, however long it is.
   Should it?
 - **What grade has an unreachable defect?** Here its stretch is unseen, except where a defect that
-  was measured on this visit lies over it. It could keep its last grade instead.
-- **Who uses the service?** The spec names a lead engineer and inspectors, so each bridge has a crew
-  with those two roles. Anyone who can reach the service may sign up and add bridges of their own.
+  was measured on this visit lies over it. So an unreachable severe crack under fair corrosion is
+  reported as fair. It could keep its last grade instead.
+- **Is a failed repair growth?** If a 100 mm crack is declared repaired, and a 900 mm one is found in
+  its place on the same visit, that's a new defect and adds no neighbors. Should it add them?
+- **Must a repair be seen?** Here a defect can be declared repaired outside `seen`. Its stretch is
+  then unseen, and no later inspection has to go back to it. It could stay due until it's seen.
 
 ## Rules that must always hold
 1. A member's graded and unseen lengths add up to its full length, as do a span's and a bridge's.
@@ -37,13 +46,13 @@
 - Any member can be surveyed in an open inspection, and so becomes a stop.
 - Stops go by foot, then boat, then lift, and within each by span and then label.
 - A bridge has one open inspection at a time. Its members and growth limit can't change meanwhile.
+- A canceled inspection's number is given to the next one.
 - An open inspection's report shows the surveys so far. The history has only closed inspections.
 - Adjoining is mutual. A member's `adjoins` replaces all of its links, and names members that exist.
 - A member with known defects can't be removed, or made too short for them. A removed member keeps
   its history, which goes on if its label is used again.
 - A label is 1 to 40 ASCII letters, digits, `-` or `_`, and case matters.
-- A lead can add any account to a crew, but can't change their own role. Bridges and accounts are
-  never deleted.
+- A lead can't change their own role. Bridges and accounts are never deleted.
 - Limits: 10,000 bridges added by one person; for a bridge, 200 crew, 5,000 members and 10,000
   inspections; for a member, 100 km, 200 neighbors and 500 known defects; for a survey, 500 items in
   each list and a note of 2,000 characters.

@@ -9,6 +9,7 @@ condition grade without counting overlaps twice.
     tmp/main
 
 It listens on 127.0.0.1:8080 and keeps its data in data/. `HOST`, `PORT` and `DATA` change those.
+Anyone who can reach it can sign up and fill its memory, so keep it to people that you trust.
 
 ## Two visits
 Positions are whole millimeters from a member's start. A defect is a `crack` or `corrosion`, and is
@@ -118,5 +119,6 @@ defect left out. No member is removed, or made too short, while it has defects.
 - An outsider's replies, byte for byte, with and without another bridge's members, links and crew.
 - The order of stops, the history's other filters, and the limits on bridges, crew, members,
   neighbors, inspections and defects.
+- Retries after a dismissal, on that bridge and on others.
 - Inspectors who act at once, and crashes and disk faults during a survey.
 - The largest bridge and survey, on the built program.
