@@ -5,15 +5,6 @@
   nothing limits an account's total. So one stranger can fill the server's memory, and other crews'
   surveys are then refused. Each inspection of 5,000 members takes 0.3 MB for good, even with no
   stops. Sign-up could be by invitation, with a quota. Until then, let only trusted people reach it.
-- **Must someone agree to join a crew?** The spec names a lead engineer and inspectors, so each bridge
-  has a crew with those two roles. A lead can add any account, and that person can't leave by themselves.
-- **What is growth?** Here it's the length that a defect covers now and didn't at its last
-  measurement, so one that spreads at one end and recedes at the other has still grown. The limit
-  applies to each visit, and a worse grade alone isn't growth. Should slow growth add up over visits?
-- **Is merging growth?** When defects merge, growth is the new length that none of them covered, or
-  any one's own measured growth if that's more. So a "new" crack on the end of an old one counts,
-  even if the old one is unreachable. A new defect that stands alone doesn't, however long it is.
-  Should it?
 - **What grade has an unreachable defect?** Here its stretch is unseen, except where a defect that
   was measured on this visit lies over it. So an unreachable severe crack under fair corrosion is
   reported as fair. It could keep its last grade instead.
@@ -33,8 +24,14 @@
 7. Only a bridge's crew can see it or record on it, and only a lead engineer can describe it.
 
 ## Other rules
-- A member that an inspection didn't survey is all unseen in its report. Older grades aren't carried over.
+- A member that an inspection didn't survey is all unseen in its report. Older grades aren't
+  carried over, and nor is an unreachable defect's last grade.
 - A defect is graded wherever it's measured, even outside `seen`. A repair is good only inside `seen`.
+- Growth is the length that a defect covers now and didn't at its last measurement, so one that spreads
+  at one end and recedes at the other has still grown. The limit applies to each visit.
+- A worse grade isn't growth. Nor is a new defect that stands alone, however long it is.
+- When defects merge, growth is the new length that none of them covered, or any one's own measured
+  growth if that's more. So a "new" crack on the end of an old one counts.
 - Defects of one kind on one member merge when they overlap or meet. The whole takes the oldest number
   and the worst grade, but that visit's lengths use each part's own grade.
 - An unreachable defect stays as it was last measured, and doesn't merge until it's measured again.
@@ -52,6 +49,7 @@
 - A member with known defects can't be removed, or made too short for them. A removed member keeps
   its history, which goes on if its label is used again.
 - A label is 1 to 40 ASCII letters, digits, `-` or `_`, and case matters.
+- A lead adds and removes crew without their consent, and only a lead can take someone off a crew.
 - A lead can't change their own role. Bridges and accounts are never deleted.
 - Limits: 10,000 bridges added by one person; for a bridge, 200 crew, 5,000 members and 10,000
   inspections; for a member, 100 km, 200 neighbors and 500 known defects; for a survey, 500 items in
