@@ -15,8 +15,12 @@ pub fn crack(
   Defect { number, kind: :crack, stretch: between(from_mm, to_mm), grade }
 }
 
-pub fn new_crack(from_mm: Millimeters, to_mm: Millimeters) -> NewDefect {
-  NewDefect { kind: :crack, stretch: between(from_mm, to_mm), grade: :fair }
+pub fn new_crack(from_mm: Millimeters, to_mm: Millimeters, grade: Grade = :fair) -> NewDefect {
+  NewDefect { kind: :crack, stretch: between(from_mm, to_mm), grade }
+}
+
+pub fn new_corrosion(from_mm: Millimeters, to_mm: Millimeters, grade: Grade = :fair) -> NewDefect {
+  NewDefect { kind: :corrosion, stretch: between(from_mm, to_mm), grade }
 }
 
 pub fn measured(

@@ -4,6 +4,7 @@ import server/scenarios { Reply, TestClient, anonymous, as_user }
 import ./findings { Findings }
 import ./main
 import ./samples { between }
+import ./stretches { Stretch }
 
 pub fn with_server(scene: fn()) { scenarios.run(main.main, scene) }
 
@@ -78,16 +79,17 @@ pub fn route_of(client: TestClient, inspection: Str) -> Text {
   legs.join("; ")
 }
 
-// Records these findings at a stop, all of whose 10 m were seen.
+// Records these findings at a stop. All of its 10 m were seen, unless `seen` says otherwise.
 pub fn survey(
   client: TestClient,
   inspection: Str,
   label: Str,
   findings: Findings = Findings {},
   revision: Int = 0,
+  seen: List<Stretch> = [between(0, 10_000)],
 ) -> Reply {
   body = json.object()
-    .put("seen", [between(0, 10_000)])
+    .put("seen", seen)
     .put("revision", revision)
     .put("measured", findings.measured)
     .put("repaired", findings.repaired)

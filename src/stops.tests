@@ -1,7 +1,11 @@
 import tasks
-import server/scenarios
-import ./samples { new_crack }
-import ./scenes { hire_inspector, lead_with_bridge, open_inspection, route_of, survey, with_server }
+import server/scenarios { Reply, TestClient }
+import ./events { Change }
+import ./samples { between, measured, new_corrosion, new_crack }
+import ./scenes {
+  add_bridge, close_inspection, hire_inspector, inspect, lead_with_bridge, open_inspection,
+  put_member, route_of, sign_up, survey, with_server,
+}
 
 with scenarios
 
@@ -63,5 +67,91 @@ test "of two inspectors at one stop, the second has to correct the first" {
     corrected = survey(ann, inspection, "G1", Findings { found: [new_crack(0, 20)] }, revision: 1)
     expect corrected.int_at("survey.revision") == 2 and corrected.int_at("survey.events.size") == 1
     expect corrected.int_at("survey.condition.fair_mm") == 20
+  })
+}
+
+// ## A second visit to G1, which is 12 m long and adjoins D1
+
+type Revisit { lead: TestClient, bridge: Text, inspection: Text }
+
+// Adds a bridge, finds `before` on G1 in its first inspection, and opens its second.
+fn revisit(lead: TestClient, before: List<NewDefect>) -> Revisit {
+  bridge = add_bridge(lead)
+  expect put_member(lead, bridge, "D1", 1, "foot", []).status() == 201
+  beam = `{"kind":"beam","span":1,"length_mm":12000,"access":"boat","adjoins":["D1"]}`
+  expect lead.put("{bridge}/members/G1", beam).status() == 201
+  _ = inspect(lead, bridge, "G1", Findings { found: before })
+  Revisit { lead, bridge, inspection: open_inspection(lead, bridge, []) }
+}
+
+fn Revisit.send(self, findings: Findings, seen: List<Stretch> = [between(0, 12_000)]) -> Reply {
+  survey(@lead, @inspection, "G1", findings, seen: seen)
+}
+
+// Each event's defect, change and growth.
+fn changes_at(reply: Reply, path: Str = "survey.events") -> List<(Int, Change, Int)> {
+  events = json.decode<List<Event>>(reply.json_at(path)) catch _ { panic("they're events") }
+  events.map(event => (event.defect, event.change, event.growth_mm))
+}
+
+fn has_lengths(reply: Reply, lengths: Condition, path: Str = "survey.condition") -> Bool {
+  reply.json_at(path) == json.encode(lengths)
+}
+
+test "damage that passes a repaired crack's tips is growth, and the crack is still gone" {
+  with_server(() => {
+    ann = sign_up("ann")
+    visit = revisit(ann, [new_crack(1_000, 1_400)])
+    reply = visit.send(Findings { repaired: [1], found: [new_crack(900, 2_000)] })
+    expect changes_at(reply) == [(1, :repaired, 700), (2, :found, 0)]
+    expect reply.json_at("widened_to") == `["D1"]`
+    expect has_lengths(reply, Condition { good_mm: 10_900, fair_mm: 1_100 })
+
+    expect survey(ann, visit.inspection, "D1").status() == 200
+    expect close_inspection(ann, visit.inspection).status() == 200
+    grew = ann.get("{visit.bridge}/history?change=grew")
+    expect grew.int_at("history.size") == 1
+    expect changes_at(grew, "history.0.events") == [(1, :repaired, 700)]
+    third = ann.get("{open_inspection(ann, visit.bridge, [])}/stops/G1")
+    expect third.int_at("old_defects.size") == 1 and third.int_at("old_defects.0.number") == 2
+  })
+}
+
+test "a repaired crack's two ends add up, for cracks that meet it" {
+  with_server(() => {
+    ann = sign_up("ann")
+    cases: List<(List<NewDefect>, Int, Text)> = [
+      ([new_crack(975, 1_000), new_crack(1_400, 1_425)], 50, "[]"),
+      ([new_crack(975, 1_000), new_crack(1_400, 1_426)], 51, `["D1"]`),
+      ([new_crack(1_401, 3_000)], 0, "[]"),
+      ([new_corrosion(900, 2_000)], 0, "[]"),
+    ]
+
+    for (found, growth_mm, widened_to) in cases {
+      reply = revisit(ann, [new_crack(1_000, 1_400)]).send(Findings { repaired: [1], found })
+      expect changes_at(reply)[0] == (1, :repaired, growth_mm)
+      expect reply.json_at("widened_to") == widened_to
+    }
+  })
+}
+
+test "damage that passes the old tip of a crack that's measured shorter is growth" {
+  with_server(() => {
+    reply = revisit(sign_up("ann"), [new_crack(1_000, 5_000)])
+      .send(Findings { measured: [measured(1, 1_000, 2_000)], found: [new_crack(4_000, 5_500)] })
+
+    expect changes_at(reply) == [(1, :grew, 500), (2, :found, 0)]
+    expect reply.json_at("survey.events.0.after.stretch") == json.encode(between(1_000, 2_000))
+    expect reply.json_at("widened_to") == `["D1"]`
+    expect has_lengths(reply, Condition { good_mm: 9_500, fair_mm: 2_500 })
+  })
+}
+
+test "the oldest of two repaired cracks shows the growth that joins them" {
+  with_server(() => {
+    visit = revisit(sign_up("ann"), [new_crack(1_000, 1_400), new_crack(1_430, 1_800)])
+    reply = visit.send(Findings { repaired: [1, 2], found: [new_crack(1_300, 1_830)] })
+    expect changes_at(reply) == [(1, :repaired, 60), (2, :repaired, 0), (3, :found, 0)]
+    expect reply.json_at("widened_to") == `["D1"]`
   })
 }
