@@ -6,7 +6,7 @@ import ./condition { Damage }
 import ./defects { Defect, DefectKind, is_damaged, is_run, merge }
 import ./findings { Findings, Register }
 import ./growth {
-  has_grown_beyond, has_run_beyond, has_run_through_beyond, has_spread_beyond, is_origin,
+  has_grown_beyond, has_run_beyond, has_run_on_beyond, has_run_through_beyond, has_spread_beyond, is_origin,
   run_growth, spread,
 }
 import ./stretches { count_uncovered, Millimeters, same_cover_counts_alike, Stretch }
@@ -36,6 +36,12 @@ pub fn list_events(register: Register, findings: Findings) -> List<Event> {
   claim every limit_mm: Millimeters {
     result.any(event => event.growth_mm > limit_mm)
       == has_grown_beyond(register, findings, limit_mm)
+  }
+
+  claim every limit_mm: Millimeters {
+    if has_run_on_beyond(register, findings, limit_mm) {
+      result.any(event => event.growth_mm > limit_mm)
+    }
   }
 
   parts = register.sightings(findings)

@@ -87,7 +87,7 @@ pub fn Findings.new_defects(self, last_number: Int) -> List<Defect> {
 }
 
 // Whether the inspector saw this kind of damage at this millimeter, in an old defect or a new one.
-spec fn Findings.show_damage(self, old_defects: [Defect], kind: DefectKind, mm: Int) -> Bool {
+pub spec fn Findings.show_damage(self, old_defects: [Defect], kind: DefectKind, mm: Int) -> Bool {
   (any new in @found { new.kind == kind and new.stretch.covers(mm) })
     or (any defect in old_defects {
       defect.kind == kind
@@ -119,6 +119,23 @@ pub spec fn Findings.leave_run(
   (every mm in run.from_mm..run.to_mm { @leave_damage(old_defects, kind, mm) })
     and not @leave_damage(old_defects, kind, run.from_mm - 1)
     and not @leave_damage(old_defects, kind, run.to_mm)
+}
+
+// Whether they saw this kind of damage at this millimeter, or any old defect was last measured there.
+spec fn Findings.recall_damage(self, old_defects: [Defect], kind: DefectKind, mm: Int) -> Bool {
+  @show_damage(old_defects, kind, mm) or is_damaged(old_defects, kind, mm)
+}
+
+// Like `show_run`, but the run goes on through every old defect, whatever became of it.
+pub spec fn Findings.show_extent(
+  self,
+  old_defects: [Defect],
+  kind: DefectKind,
+  run: Stretch,
+) -> Bool {
+  (every mm in run.from_mm..run.to_mm { @recall_damage(old_defects, kind, mm) })
+    and not @recall_damage(old_defects, kind, run.from_mm - 1)
+    and not @recall_damage(old_defects, kind, run.to_mm)
 }
 
 // The defects that the inspector saw, old and new, before any are merged.

@@ -1,6 +1,6 @@
 // What counts as growth, in terms of what the inspector sent. This is only for claims, and
 // events.stet has the code that works it out.
-import ./defects { Defect, DefectKind }
+import ./defects { Defect, DefectKind, is_damaged }
 import ./findings { Findings, Register }
 import ./stretches { count_uncovered, Stretch }
 
@@ -66,8 +66,48 @@ pub spec fn has_run_through_beyond(register: Register, findings: Findings, limit
   }
 }
 
+// The millimeters in a run that no old defect of its kind used to cover.
+pub spec fn extent_growth(register: Register, kind: DefectKind, run: Stretch) -> Int {
+  alike = register.defects.filter(defect => defect.kind == kind)
+  count_uncovered(alike.map(defect => defect.stretch), run.from_mm, run.to_mm)
+}
+
+// Whether the damage around some old defect's last stretch has grown by more than `limit_mm`. This
+// doesn't ask whether that defect is now measured, repaired or unreachable.
+pub spec fn has_extended_beyond(register: Register, findings: Findings, limit_mm: Int) -> Bool {
+  any defect in register.defects {
+    any run: Stretch {
+      findings.show_extent(register.defects, defect.kind, run)
+        and meets(defect.stretch, run)
+        and extent_growth(register, defect.kind, run) > limit_mm
+    }
+  }
+}
+
 pub spec fn has_grown_beyond(register: Register, findings: Findings, limit_mm: Int) -> Bool {
   has_spread_beyond(register, findings, limit_mm)
     or has_run_beyond(register, findings, limit_mm)
     or has_run_through_beyond(register, findings, limit_mm)
+    or has_extended_beyond(register, findings, limit_mm)
+}
+
+// Whether fresh damage was seen all the way from this old defect's tips to the ends of `reach`.
+pub spec fn runs_on(register: Register, findings: Findings, defect: Defect, reach: Stretch) -> Bool {
+  reach.from_mm <= defect.stretch.from_mm
+    and defect.stretch.to_mm <= reach.to_mm
+    and every mm in reach.from_mm..reach.to_mm {
+      defect.stretch.covers(mm)
+        or (findings.show_damage(register.defects, defect.kind, mm)
+          and not is_damaged(register.defects, defect.kind, mm))
+    }
+}
+
+// What must never go unnoticed, however growth is defined above: fresh damage that runs on from an
+// old defect by more than `limit_mm`.
+pub spec fn has_run_on_beyond(register: Register, findings: Findings, limit_mm: Int) -> Bool {
+  any defect in register.defects {
+    any reach: Stretch {
+      runs_on(register, findings, defect, reach) and spread(defect.stretch, reach) > limit_mm
+    }
+  }
 }

@@ -3,7 +3,7 @@ import error
 import ./condition { Condition, count_rated, Damage, Evidence, Grade, Rating, rating_at }
 import ./events { Event, list_events }
 import ./findings { Findings, Mismatch, Register }
-import ./growth { has_grown_beyond }
+import ./growth { has_grown_beyond, has_run_on_beyond }
 import ./layout { Length }
 import ./stretches { is_covered, Millimeters, Stretch }
 
@@ -113,6 +113,7 @@ pub spec fn Assessment.follows_from(
     and (@register.is_numbered() or not known.is_numbered())
     and every limit_mm: Millimeters {
       @has_growth_beyond(limit_mm) == has_grown_beyond(known, sent.findings, limit_mm)
+        and (@has_growth_beyond(limit_mm) or not has_run_on_beyond(known, sent.findings, limit_mm))
     }
 }
 

@@ -149,6 +149,15 @@ fn check_against_model(before: Register, observations: Observations, assessment:
     changes.push((part.number, change, growth_mm))
   }
 
+  for edit (number, change, growth_mm) in changes {
+    known = before.defects.first_where(it => it.number == number) else continue
+    alike = before.defects.filter(it => it.kind == known.kind)
+    run = model_run(sighted + alike, known)
+    if alike.any(it => it.number < number and holds(run, it.stretch.from_mm)) { continue }
+    growth_mm = max(growth_mm, model_growth(run, alike))
+    if growth_mm > 0 and change is :measured { change = :grew }
+  }
+
   expect assessment.register.defects == remaining.sorted_by(it => it.number)
   expect assessment.events.map(it => (it.defect, it.change, it.growth_mm))
     == changes.sorted_by(it => it.0)
