@@ -8,8 +8,6 @@
 - **What grade has an unreachable defect?** Here its stretch is unseen, except where a defect that
   was measured on this visit lies over it. So an unreachable severe crack under fair corrosion is
   reported as fair. It could keep its last grade instead.
-- **Is a failed repair growth?** If a 100 mm crack is declared repaired, and a 900 mm one is found in
-  its place on the same visit, that's a new defect and adds no neighbors. Should it add them?
 - **Must a repair be seen?** Here a defect can be declared repaired outside `seen`. Its stretch is
   then unseen, and no later inspection has to go back to it. It could stay due until it's seen.
 
@@ -19,7 +17,8 @@
 3. Every old defect is measured, declared repaired or marked unreachable before an inspection closes.
 4. A defect is never forgotten. Until it's declared repaired, it comes back at the next visit, by
    itself or as part of the defect that it merged into.
-5. Growth beyond the engineer's limit always adds the adjoining members to the inspection.
+5. Growth beyond the engineer's limit always adds the adjoining members to the inspection. That
+   includes damage that runs on from an old defect of its kind, whatever the survey says of that defect.
 6. What a closed inspection found never changes.
 7. Only a bridge's crew can see it or record on it, and only a lead engineer can describe it.
 
@@ -32,10 +31,14 @@
 - A worse grade isn't growth. Nor is a new defect that stands alone, however long it is.
 - When defects merge, growth is the new length that none of them covered, or any one's own measured
   growth if that's more. So a "new" crack on the end of an old one counts.
+- Old defects as last measured, even repaired or unreachable ones, form runs with the damage of their
+  kind that a survey measures and finds. In a run with an old defect's last stretch, the length that no
+  old defect covered is growth. The lowest-numbered of those defects shows it as `growth_mm`, unless
+  another rule gives it more. That turns `measured` into `grew`, and any other `change` stays.
 - Defects of one kind on one member merge when they overlap or meet. The whole takes the oldest number
   and the worst grade, but that visit's lengths use each part's own grade.
 - An unreachable defect stays as it was last measured, and doesn't merge until it's measured again.
-  Its `growth_mm` is the new damage that runs on from it, at both ends together.
+  Its `growth_mm` is at least the new damage that runs on from it, at both ends together.
 - Each member numbers its own defects. A new one's number is final once its inspection closes.
 - Widening goes one member out from each that grew. A neighbor that already has a survey is marked in
   `widened_by`, and needn't be surveyed again. A correction never takes a stop away.

@@ -64,7 +64,8 @@ A survey has `seen`, and may have `found`, `measured`, `repaired`, `unreachable`
 `repaired` and `unreachable` are lists of defect numbers. To correct a survey, send all of it again
 with its current `revision`. A `change` is `found`, `measured`, `grew`, `merged`, `repaired` or
 `unreachable`. Filtering by `grew` gives every event that has some `growth_mm`, such as that of a
-defect that grew and then merged. A defect is `merged` when an older one absorbs it.
+defect that grew and then merged, or of a repaired one whose old tip new damage has passed. A defect
+is `merged` when an older one absorbs it.
 
 A list with more pages has `next`, which you pass as `?from=`. An error has a code in `error`, and a
 `message`. A write that repeats an `idempotency-key` header within a day gets the first reply, as long
@@ -86,9 +87,10 @@ as you're still on that bridge's crew. NOTES.md has the finer rules and the limi
 - **The next visit** gets every new or unrepaired defect, by itself or inside a merged one, and
   nothing else. So a repaired defect is gone, and a survey never gives two defects one number.
 - **Widening.** Growth beyond the limit makes every adjoining member a stop, whether one defect
-  spread, several merged, or a new one was recorded on the end of an old one. Growth at a defect's two
-  ends adds up, even if it's unreachable. Without such growth, a survey adds no other stop.
-  src/growth.stet defines growth.
+  spread, several merged, or a new one was recorded on the end of an old one. Fresh damage that runs on
+  from an old defect's tips counts in full, with both ends added up, whether that defect is measured,
+  repaired or unreachable. Without such growth, a survey adds no other stop. src/growth.stet defines
+  growth.
 - **The history's `grew` filter** hides no growth that could widen an inspection. Finding the surveys
   to filter is only tested.
 - **Good work is accepted.** A survey of an open inspection is, if it has the right revision, accounts

@@ -6,10 +6,10 @@ import ./condition { Damage }
 import ./defects { Defect, DefectKind, is_damaged, is_run, merge }
 import ./findings { Findings, Register }
 import ./growth {
-  has_grown_beyond, has_run_beyond, has_run_on_beyond, has_run_through_beyond, has_spread_beyond, is_origin,
-  run_growth, spread,
+  extent_growth, has_extended_beyond, has_grown_beyond, has_moved_beyond, runs_on, has_run_beyond,
+  has_run_on_beyond, has_run_through_beyond, has_spread_beyond, is_origin, run_growth, spread,
 }
-import ./stretches { count_uncovered, Millimeters, same_cover_counts_alike, Stretch }
+import ./stretches { count_around, count_uncovered, Millimeters, same_cover_counts_alike, Stretch }
 
 // `measured` is for an old defect that neither grew nor merged into another.
 pub type Change = found | measured | grew | merged | repaired | unreachable
@@ -42,6 +42,45 @@ pub fn list_events(register: Register, findings: Findings) -> List<Event> {
     if has_run_on_beyond(register, findings, limit_mm) {
       result.any(event => event.growth_mm > limit_mm)
     }
+  }
+
+  var events = follow_outcomes(register, findings)
+
+  // Damage may also pass the old tips of a defect that's repaired, or is measured somewhere else.
+  extents = register.extents(findings)
+  for at, extent in extents {
+    invariant every limit_mm: Millimeters {
+      events.any(event => event.growth_mm > limit_mm)
+        == (has_moved_beyond(register, findings, limit_mm)
+          or any i in 0..at { has_outgrown(register, extents[i], limit_mm) })
+    }
+
+    origins = register.defects.filter(defect => defect.touches(extent))
+    oldest = origins.min_by(defect => defect.number) else continue
+    proof origins_cover_extent(register, extent, origins.map(defect => defect.stretch))
+    growth_mm = extent.stretch.length_outside(origins.map(defect => defect.stretch))
+    place = events.find_where(it => it.defect == oldest.number) else panic("each has an event")
+    events[place] = events[place].with_growth(growth_mm)
+  }
+
+  proof extents_are_runs(register, findings, extents)
+  proof running_on_extends(register, findings, extents)
+  events
+}
+
+// This event, with at least this much growth.
+fn Event.with_growth(self, at_least_mm: Int) -> Event {
+  growth_mm = max(@growth_mm, at_least_mm)
+  change: Change = if @change is :measured and growth_mm > 0 { :grew } else { @change }
+  Event { ..self, change, growth_mm }
+}
+
+// The events, with just the growth that comes from where the survey says each old defect is now.
+fn follow_outcomes(register: Register, findings: Findings) -> List<Event> {
+  proved require findings.account_for(register.defects)
+  claim every limit_mm: Millimeters {
+    result.any(event => event.growth_mm > limit_mm)
+      == has_moved_beyond(register, findings, limit_mm)
   }
 
   parts = register.sightings(findings)

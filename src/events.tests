@@ -15,13 +15,23 @@ test "growth is the length that a defect didn't cover before" {
 }
 
 test "a defect that wasn't measured, or is new and stands alone, hasn't grown" {
-  expect changes(Findings { repaired: [1], unreachable: [2], found: [new_crack(0, 229)] })
+  expect changes(Findings { repaired: [1], unreachable: [2], found: [new_crack(201, 229)] })
     == [(:repaired, 0), (:unreachable, 0), (:found, 0)]
+}
+
+test "a new crack that runs on from a repaired one is growth" {
+  expect changes(Findings { repaired: [1], unreachable: [2], found: [new_crack(0, 229)] })
+    == [(:repaired, 129), (:unreachable, 0), (:found, 0)]
+}
+
+test "the growth past an old tip goes to the defect that was there, and not one that's moved in" {
+  expect changes(Findings { measured: [measured(1, 290, 310)], repaired: [2] })
+    == [(:grew, 20), (:repaired, 10)]
 }
 
 test "a new crack that runs on from an unreachable one is growth" {
   expect changes(Findings { repaired: [1], unreachable: [2], found: [new_crack(0, 900)] })
-    == [(:repaired, 0), (:unreachable, 830), (:found, 830)]
+    == [(:repaired, 730), (:unreachable, 830), (:found, 830)]
 }
 
 test "two defects that grow together count the whole gap" {
@@ -62,7 +72,7 @@ test "spreading into a repair is growth" {
     found: [new_crack(100, 230)],
   }
 
-  expect changes(findings) == [(:repaired, 0), (:grew, 130), (:merged, 0)]
+  expect changes(findings) == [(:repaired, 30), (:grew, 130), (:merged, 0)]
 }
 
 test "new defects that overlap are found as one" {

@@ -121,7 +121,8 @@ pub spec fn Findings.leave_run(
     and not @leave_damage(old_defects, kind, run.to_mm)
 }
 
-// Whether they saw this kind of damage at this millimeter, or any old defect was last measured there.
+// Whether they saw this kind of damage at this millimeter, or any old defect was last measured
+// there.
 spec fn Findings.recall_damage(self, old_defects: [Defect], kind: DefectKind, mm: Int) -> Bool {
   @show_damage(old_defects, kind, mm) or is_damaged(old_defects, kind, mm)
 }
@@ -191,6 +192,24 @@ pub fn Register.runs(self, findings: Findings) -> List<Defect> {
   prove every kind: DefectKind {
     every mm: Int {
       is_damaged(parts, kind, mm) == findings.leave_damage(@defects, kind, mm)
+    }
+  }
+
+  merge(parts)
+}
+
+// What the old defects' last stretches and the damage that was seen would merge into.
+pub fn Register.extents(self, findings: Findings) -> List<Defect> {
+  proved require findings.account_for(@defects)
+  claim every extent in result { findings.show_extent(@defects, extent.kind, extent.stretch) }
+  claim every defect in @defects {
+    any extent in result { extent.includes(defect) }
+  }
+
+  parts = @sightings(findings) + @defects
+  prove every kind: DefectKind {
+    every mm: Int {
+      is_damaged(parts, kind, mm) == findings.recall_damage(@defects, kind, mm)
     }
   }
 

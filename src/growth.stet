@@ -66,6 +66,13 @@ pub spec fn has_run_through_beyond(register: Register, findings: Findings, limit
   }
 }
 
+// The three kinds of growth that go by where the survey says each old defect is now.
+pub spec fn has_moved_beyond(register: Register, findings: Findings, limit_mm: Int) -> Bool {
+  has_spread_beyond(register, findings, limit_mm)
+    or has_run_beyond(register, findings, limit_mm)
+    or has_run_through_beyond(register, findings, limit_mm)
+}
+
 // The millimeters in a run that no old defect of its kind used to cover.
 pub spec fn extent_growth(register: Register, kind: DefectKind, run: Stretch) -> Int {
   alike = register.defects.filter(defect => defect.kind == kind)
@@ -85,14 +92,17 @@ pub spec fn has_extended_beyond(register: Register, findings: Findings, limit_mm
 }
 
 pub spec fn has_grown_beyond(register: Register, findings: Findings, limit_mm: Int) -> Bool {
-  has_spread_beyond(register, findings, limit_mm)
-    or has_run_beyond(register, findings, limit_mm)
-    or has_run_through_beyond(register, findings, limit_mm)
+  has_moved_beyond(register, findings, limit_mm)
     or has_extended_beyond(register, findings, limit_mm)
 }
 
 // Whether fresh damage was seen all the way from this old defect's tips to the ends of `reach`.
-pub spec fn runs_on(register: Register, findings: Findings, defect: Defect, reach: Stretch) -> Bool {
+pub spec fn runs_on(
+  register: Register,
+  findings: Findings,
+  defect: Defect,
+  reach: Stretch,
+) -> Bool {
   reach.from_mm <= defect.stretch.from_mm
     and defect.stretch.to_mm <= reach.to_mm
     and every mm in reach.from_mm..reach.to_mm {

@@ -78,10 +78,30 @@ pub proof fn same_cover_counts_alike(
   start: Millimeters,
   end: Millimeters,
 ) {
-  require every mm: Int { is_covered(one, mm) == is_covered(other, mm) }
+  require every mm in start..end { is_covered(one, mm) == is_covered(other, mm) }
   claim count_uncovered(one, start, end) == count_uncovered(other, start, end)
 
   if end > start { same_cover_counts_alike(one, other, start, end - 1) }
+}
+
+// If just `old_part` is covered inside `reach`, all the rest of it counts in any range around it.
+pub proof fn count_around(
+  stretches: [Stretch],
+  old_part: Stretch,
+  reach: Stretch,
+  start: Millimeters,
+  end: Millimeters,
+) {
+  require start <= reach.from_mm <= old_part.from_mm and old_part.to_mm <= reach.to_mm
+  require every mm in reach.from_mm..reach.to_mm {
+    old_part.covers(mm) or not is_covered(stretches, mm)
+  }
+
+  claim count_uncovered(stretches, start, end)
+    >= max(min(end, old_part.from_mm) - reach.from_mm, 0)
+      + max(min(end, reach.to_mm) - old_part.to_mm, 0)
+
+  if end > start { count_around(stretches, old_part, reach, start, end - 1) }
 }
 
 proof fn count_over_gap(stretches: [Stretch], start: Int, end: Int) {
