@@ -155,3 +155,27 @@ test "the oldest of two repaired cracks shows the growth that joins them" {
     expect reply.json_at("widened_to") == `["D1"]`
   })
 }
+
+test "a repair is refused unless all of the defect was seen" {
+  with_server(() => {
+    ann = sign_up("ann")
+    visit = revisit(ann, [new_crack(1_000, 1_400, :severe)])
+    repair = Findings { repaired: [1] }
+    too_little: List<List<Stretch>> = [
+      [],
+      [between(0, 1_399)],
+      [between(0, 1_200), between(1_201, 12_000)],
+    ]
+    for seen in too_little {
+      refused = visit.send(repair, seen)
+      expect refused.status() == 422 and refused.text_at("error") == "repair_unseen"
+      expect refused.text_at("message")
+        == "defect 1 can't be declared repaired unless all of it was seen, but it can be marked unreachable instead"
+      expect ann.get("{visit.inspection}/stops/G1").json_at("is_surveyed") == "false"
+    }
+
+    accepted = visit.send(repair, [between(1_200, 1_400), between(0, 1_200)])
+    expect accepted.status() == 200
+    expect has_lengths(accepted, Condition { good_mm: 1_400, unseen_mm: 10_600 })
+  })
+}

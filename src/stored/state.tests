@@ -1,8 +1,12 @@
 // These tests break each rule in rules.stet on purpose. The routes never do, so nothing else would
 // notice if one were weakened.
+import error
+import ./access
+import ../events { list_events }
 import ../findings { Findings }
 import ../samples { measured, two_cracks }
-import ../surveys { Observations }
+import ../surveys { Assessment, Observations }
+import ./visits
 
 const beam = Member { kind: :beam, span: 1, length_mm: 10_000, access: :foot }
 
@@ -161,4 +165,28 @@ test "a defect can't be lost with its member" {
   // G1's second crack ends at 300.
   expect refusal(idle(), "ann", it => it.resize("G1", 300)) == ""
   expect refusal(idle(), "ann", it => it.resize("G1", 299)).contains("has defects")
+}
+
+// Earlier versions saved such surveys, so this one is put together by hand.
+test "a saved repair that nobody saw can't be sent again, and its inspection still closes" {
+  var state = inspecting()
+  (tx, now) = (saved_state.fake_tx("ann", Moment.epoch()), Moment.epoch())
+  lead = access.lead_for(state, tx, "b")
+  observations = Observations { seen: [], findings: Findings { repaired: [1, 2] } }
+  assessment = Assessment {
+    condition: Condition { unseen_mm: 10_000 },
+    events: list_events(two_cracks, observations.findings),
+    register: Register { last_number: 2 },
+  }
+
+  saved = Survey { revision: 1, inspector: "bob", recorded_at: now, observations, assessment }
+  state.sheets.put(("b", 2, "G1"), Private("b", Sheet(beam, true, two_cracks).surveyed(assessment)))
+  state.surveys.put(("b", "G1", 2), Private("b", saved))
+
+  again = visits.Submission { observations, corrects: 1, inspector: "ann" }
+  expect visits.record(edit state, lead, 2, "G1", again, now) fails error.Error { status: 422, .. }
+  expect refusal(state, "ann", it => it.put_inspection(2, is_closed: true)) == ""
+  visits.close(edit state, lead, 2, now)
+  expect lead.survey(state, 2, "G1") == saved
+  expect lead.sheet(state, 2, "G1").condition == Condition { unseen_mm: 10_000 }
 }
