@@ -87,11 +87,21 @@ pub spec fn Observations.lie_within(self, register: Register, length_mm: Int) ->
     })
 }
 
+// Whether every millimeter of each defect that's declared repaired was seen.
+spec fn Observations.see_repairs(self, register: Register) -> Bool {
+  every defect in register.defects {
+    if @findings.repaired.has(defect.number) {
+      every mm in defect.stretch.from_mm..defect.stretch.to_mm { is_covered(@seen, mm) }
+    }
+  }
+}
+
 // A survey that's valid has to be accepted. One that has more defects may be too, if enough merge.
 pub spec fn Observations.are_valid(self, register: Register, length_mm: Int) -> Bool {
   unrepaired = register.defects.count(defect => not @findings.repaired.has(defect.number))
   @findings.account_for(register.defects)
     and @lie_within(register, length_mm)
+    and @see_repairs(register)
     and unrepaired + @findings.found.size <= 500
 }
 
@@ -106,6 +116,7 @@ pub spec fn Assessment.follows_from(
 
   sent.findings.account_for(known.defects)
     and sent.lie_within(known, length_mm)
+    and sent.see_repairs(known)
     and @condition.adds_up_to(length_mm)
     and sent.rates(known, length_mm, @condition)
     and @register.forgets_nothing(known, sent.findings)

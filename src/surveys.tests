@@ -166,7 +166,18 @@ fn check_against_model(before: Register, observations: Observations, assessment:
 test "each visit's lengths, defects and events agree with the model" (trips: List<Trip>) {
   var register = Register {}
   for trip in trips.first_items(8) {
-    observations = trip.observations(register.defects)
+    var observations = trip.observations(register.defects)
+
+    // An inspector whose repair is refused goes back and looks at it.
+    for known in register.defects.filter(it => observations.findings.repaired.has(it.number)) {
+      unseen_mm = count_where(
+        mm => holds(known.stretch, mm) and not observations.seen.any(it => holds(it, mm))
+      )
+      if unseen_mm == 0 { continue }
+      expect observations.assess(register, length) fails error.Error { status: 422, .. }
+      observations.seen.push(known.stretch)
+    }
+
     assessment = observations.assess(register, length)
     check_against_model(register, observations, assessment)
     register = assessment.register
