@@ -8,8 +8,6 @@
 - **What grade has an unreachable defect?** Here its stretch is unseen, except where a defect that
   was measured on this visit lies over it. So an unreachable severe crack under fair corrosion is
   reported as fair. It could keep its last grade instead.
-- **Must a repair be seen?** Here a defect can be declared repaired outside `seen`. Its stretch is
-  then unseen, and no later inspection has to go back to it. It could stay due until it's seen.
 
 ## Rules that must always hold
 1. A member's graded and unseen lengths add up to its full length, as do a span's and a bridge's.
@@ -21,11 +19,14 @@
    includes damage that runs on from an old defect of its kind, whatever the survey says of that defect.
 6. What a closed inspection found never changes.
 7. Only a bridge's crew can see it or record on it, and only a lead engineer can describe it.
+8. A new survey never takes a defect as repaired unless `seen` covers all of its last stretch.
 
 ## Other rules
 - A member that an inspection didn't survey is all unseen in its report. Older grades aren't
   carried over, and nor is an unreachable defect's last grade.
-- A defect is graded wherever it's measured, even outside `seen`. A repair is good only inside `seen`.
+- A defect is graded wherever it's measured, even outside `seen`.
+- A saved survey keeps its answers when the rules change, and its inspection can still close. A
+  correction follows today's rules.
 - Growth is the length that a defect covers now and didn't at its last measurement, so one that spreads
   at one end and recedes at the other has still grown. The limit applies to each visit.
 - A worse grade isn't growth. Nor is a new defect that stands alone, however long it is.

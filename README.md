@@ -61,11 +61,13 @@ yours. The rest are under `/bridges/:id`. A bridge's whole crew can read them.
 | `GET /history` | | What happened to each defect. Filter by `member`, `defect` and `change` |
 
 A survey has `seen`, and may have `found`, `measured`, `repaired`, `unreachable` and a `note`.
-`repaired` and `unreachable` are lists of defect numbers. To correct a survey, send all of it again
-with its current `revision`. A `change` is `found`, `measured`, `grew`, `merged`, `repaired` or
-`unreachable`. Filtering by `grew` gives every event that has some `growth_mm`, such as that of a
-defect that grew and then merged, or of a repaired one whose old tip new damage has passed. A defect
-is `merged` when an older one absorbs it.
+`repaired` and `unreachable` are lists of defect numbers. A repair gets 422 unless `seen` covers the
+defect's whole last stretch. To correct a survey, send all of it again with its current `revision`.
+
+In the history, a `change` is `found`, `measured`, `grew`, `merged`, `repaired` or `unreachable`.
+Filtering by `grew` gives every event that has some `growth_mm`, such as that of a defect that grew
+and then merged, or of a repaired one whose old tip new damage has passed. A defect is `merged` when
+an older one absorbs it.
 
 A list with more pages has `next`, which you pass as `?from=`. An error has a code in `error`, and a
 `message`. A write that repeats an `idempotency-key` header within a day gets the first reply, as long
@@ -83,7 +85,8 @@ as you're still on that bridge's crew. NOTES.md has the finer rules and the limi
 - **The route** shows every stop and nothing else, in one group for each kind of access. No stop is
   ever taken off it.
 - **Old defects.** A stop shows the defects that the member's latest earlier survey left. A survey is
-  only saved if each is exactly one of measured, repaired and unreachable.
+  only saved if each is exactly one of measured, repaired and unreachable, and if every millimeter of
+  each repaired one was seen.
 - **The next visit** gets every new or unrepaired defect, by itself or inside a merged one, and
   nothing else. So a repaired defect is gone, and a survey never gives two defects one number.
 - **Widening.** Growth beyond the limit makes every adjoining member a stop, whether one defect
@@ -94,8 +97,8 @@ as you're still on that bridge's crew. NOTES.md has the finer rules and the limi
 - **The history's `grew` filter** hides no growth that could widen an inspection. Finding the surveys
   to filter is only tested.
 - **Good work is accepted.** A survey of an open inspection is, if it has the right revision, accounts
-  for the old defects, lies on its member, and has at most 500 new and unrepaired defects. An open
-  inspection closes if, and only if, every stop has a survey.
+  for the old defects, saw its repairs, lies on its member, and has at most 500 new and unrepaired
+  defects. An open inspection closes if, and only if, every stop has a survey.
 - **No route** can change a closed inspection, or members during an open one. Only the crew records on
   a bridge, only a lead manages it, and it always keeps a lead.
 - **Privacy.** A route can only reach a bridge's rows, labels, links and crew for someone on that

@@ -96,6 +96,18 @@ spec fn Observations.see_repairs(self, register: Register) -> Bool {
   }
 }
 
+// The number of a defect that's declared repaired, though some of its last stretch wasn't seen.
+fn Observations.first_unseen_repair(self, register: Register) -> Int? {
+  claim (result is none) == @see_repairs(register)
+  claim if result is some(number) { @findings.repaired.has(number) }
+
+  unseen = register.defects.first_where(defect => {
+    @findings.repaired.has(defect.number) and not defect.stretch.is_covered_by(@seen)
+  })
+
+  unseen?.number
+}
+
 // A survey that's valid has to be accepted. One that has more defects may be too, if enough merge.
 pub spec fn Observations.are_valid(self, register: Register, length_mm: Int) -> Bool {
   unrepaired = register.defects.count(defect => not @findings.repaired.has(defect.number))
@@ -137,6 +149,14 @@ pub fn Observations.assess(self, register: Register, length_mm: Length) -> Asses
   evidence = @evidence(register)
   if not evidence.fits(length_mm) {
     fail error.new(422, "a stretch runs past the member's end at {length_mm} mm", code: "past_end")
+  }
+
+  if @first_unseen_repair(register) is some(number) {
+    fail error.new(
+      422,
+      "defect {number} can't be declared repaired unless all of it was seen, but it can be marked unreachable instead",
+      code: "repair_unseen",
+    )
   }
 
   after = register.after(@findings)
