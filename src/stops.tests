@@ -1,5 +1,6 @@
 import tasks
 import server/scenarios { Reply, TestClient }
+import ./condition { Grade }
 import ./events { Change }
 import ./samples { between, measured, new_corrosion, new_crack }
 import ./scenes {
@@ -177,5 +178,27 @@ test "a repair is refused unless all of the defect was seen" {
     accepted = visit.send(repair, [between(1_200, 1_400), between(0, 1_200)])
     expect accepted.status() == 200
     expect has_lengths(accepted, Condition { good_mm: 1_400, unseen_mm: 10_600 })
+  })
+}
+
+test "an unreachable crack is unseen under milder corrosion, in the survey and the report" {
+  with_server(() => {
+    ann = sign_up("ann")
+    partly_unseen = Condition { good_mm: 10_000, fair_mm: 1_600, unseen_mm: 400 }
+    cases: List<(Grade, Grade, Condition)> = [
+      (:severe, :fair, partly_unseen),
+      (:poor, :fair, partly_unseen),
+      (:poor, :poor, Condition { good_mm: 10_000, poor_mm: 2_000 }),
+      (:poor, :severe, Condition { good_mm: 10_000, severe_mm: 2_000 }),
+    ]
+
+    for (crack_grade, corrosion_grade, lengths) in cases {
+      visit = revisit(ann, [new_crack(1_000, 1_400, crack_grade)])
+      findings = Findings { unreachable: [1], found: [new_corrosion(0, 2_000, corrosion_grade)] }
+      expect has_lengths(visit.send(findings), lengths)
+      report = ann.get("{visit.inspection}/report")
+      expect report.text_at("spans.0.members.1.member") == "G1"
+      expect has_lengths(report, lengths, "spans.0.members.1.condition")
+    }
   })
 }
