@@ -1,6 +1,7 @@
 // An inspector's record of one stop, and all that follows from it.
 import error
 import ./condition { Condition, count_rated, Damage, Evidence, Grade, Rating, rating_at }
+import ./defects { Defect }
 import ./events { Event, list_events }
 import ./findings { Findings, Mismatch, Register }
 import ./growth { has_grown_beyond, has_run_on_beyond }
@@ -33,16 +34,35 @@ spec fn Observations.has_damage(self, grade: Grade, mm: Int) -> Bool {
     or (any it in @findings.found { it.grade == grade and it.stretch.covers(mm) })
 }
 
+spec fn Observations.is_out_of_reach(self, defect: Defect, mm: Int) -> Bool {
+  @findings.unreachable.has(defect.number) and defect.stretch.covers(mm)
+}
+
+spec fn is_better(rating: Rating, than: Grade) -> Bool {
+  match than {
+    :fair => rating is :good
+    :poor => rating is :good | :fair
+    :severe => rating is :good | :fair | :poor
+  }
+}
+
 // The rule for a single millimeter, straight from what the inspector sent.
 spec fn Observations.rating_at(self, register: Register, mm: Int) -> Rating {
+  // A defect that nobody reached is never reported as better than it last was.
+  claim every defect in register.defects {
+    if @is_out_of_reach(defect, mm) { not is_better(result, defect.grade) }
+  }
+
+  is_in_doubt = any defect in register.defects {
+    @is_out_of_reach(defect, mm)
+      and not (any grade: Grade { Int(grade) >= Int(defect.grade) and @has_damage(grade, mm) })
+  }
+
+  if is_in_doubt { return :unseen }
   if @has_damage(:severe, mm) { return :severe }
   if @has_damage(:poor, mm) { return :poor }
   if @has_damage(:fair, mm) { return :fair }
-  is_out_of_reach = any it in register.defects {
-    @findings.unreachable.has(it.number) and it.stretch.covers(mm)
-  }
-
-  if is_covered(@seen, mm) and not is_out_of_reach { :good } else { :unseen }
+  if is_covered(@seen, mm) { :good } else { :unseen }
 }
 
 spec fn Observations.count_rated(self, register: Register, rating: Rating, end: Int) -> Int {

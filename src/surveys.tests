@@ -1,6 +1,6 @@
 // Follows a short member through several visits, beside a model that looks at each millimeter.
 import ./condition { Grade }
-import ./defects { Defect, DefectKind }
+import ./defects { DefectKind }
 import ./events { Change }
 import ./findings { Measurement, NewDefect }
 import ./samples { between, measured, new_crack }
@@ -73,14 +73,16 @@ fn model_condition(sighted: [Defect], missed: [Defect], seen: [Stretch]) -> Cond
   var lengths = Condition {}
   for mm in 0..length {
     grades = sighted.filter(it => holds(it.stretch, mm)).map(it => it.grade)
-    is_clear = seen.any(it => holds(it, mm)) and not missed.any(it => holds(it.stretch, mm))
-    if grades.has(:severe) {
+    hidden = missed.filter(it => holds(it.stretch, mm))
+    if not hidden.all(it => grades.any(grade => Int(grade) >= Int(it.grade))) {
+      lengths.unseen_mm += 1
+    } else if grades.has(:severe) {
       lengths.severe_mm += 1
     } else if grades.has(:poor) {
       lengths.poor_mm += 1
     } else if grades.has(:fair) {
       lengths.fair_mm += 1
-    } else if is_clear {
+    } else if seen.any(it => holds(it, mm)) {
       lengths.good_mm += 1
     } else {
       lengths.unseen_mm += 1
