@@ -5,9 +5,6 @@
   nothing limits an account's total. So one stranger can fill the server's memory, and other crews'
   surveys are then refused. Each inspection of 5,000 members takes 0.3 MB for good, even with no
   stops. Sign-up could be by invitation, with a quota. Until then, let only trusted people reach it.
-- **What grade has an unreachable defect?** Here its stretch is unseen, except where a defect that
-  was measured on this visit lies over it. So an unreachable severe crack under fair corrosion is
-  reported as fair. It could keep its last grade instead.
 
 ## Rules that must always hold
 1. A member's graded and unseen lengths add up to its full length, as do a span's and a bridge's.
@@ -20,10 +17,13 @@
 6. What a closed inspection found never changes.
 7. Only a bridge's crew can see it or record on it, and only a lead engineer can describe it.
 8. A new survey never takes a defect as repaired unless `seen` covers all of its last stretch.
+9. A new survey never grades an unreachable defect's stretch as better than its last grade.
 
 ## Other rules
 - A member that an inspection didn't survey is all unseen in its report. Older grades aren't
   carried over, and nor is an unreachable defect's last grade.
+- A millimeter under unreachable defects is unseen, unless the survey grades it at least as badly as
+  the last grade of every one of them, of either kind.
 - A defect is graded wherever it's measured, even outside `seen`.
 - A saved survey keeps its answers when the rules change, and its inspection can still close. A
   correction follows today's rules.

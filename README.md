@@ -76,7 +76,8 @@ as you're still on that bridge's crew. NOTES.md has the finer rules and the limi
 ## How it's checked
 **Proved**
 - **Lengths.** Each length that a survey works out is the number of millimeters in that grade, where
-  each takes the worst grade that the inspector recorded over it.
+  each takes the worst grade that the inspector recorded over it. Under an unreachable defect, it's
+  unseen unless that grade is at least as bad as the defect's last, so it's never reported as better.
 - **Reports.** Each member of an inspection is listed once, with the lengths from its survey as last
   corrected, or as all unseen if it has none. A span's totals are the sums of its members', and the
   bridge's are the sums of its spans'. At each level, graded and unseen lengths add up to the whole.

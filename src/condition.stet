@@ -23,30 +23,32 @@ pub Condition is Json
 pub data Evidence {
   seen: List<Stretch>,
   damage: List<Damage>,
-  unreachable: List<Stretch>,  // where the old defects that couldn't be reached were last measured
+  unreachable: List<Damage>,  // the old defects that couldn't be reached, as last measured
 }
 
 pub fn Evidence.fits(self, length_mm: Int) -> Bool {
   @seen.all(stretch => stretch.to_mm <= length_mm)
     and @damage.all(damage => damage.stretch.to_mm <= length_mm)
-    and @unreachable.all(stretch => stretch.to_mm <= length_mm)
+    and @unreachable.all(damage => damage.stretch.to_mm <= length_mm)
 }
 
 pub type Rating = good | fair | poor | severe | unseen
 
-spec fn has_damage(evidence: Evidence, grade: Grade, mm: Int) -> Bool {
-  any damage in evidence.damage {
-    damage.grade == grade and damage.stretch.from_mm <= mm < damage.stretch.to_mm
+spec fn has_grade(damage: [Damage], grade: Grade, mm: Int) -> Bool {
+  any it in damage {
+    it.grade == grade and it.stretch.from_mm <= mm < it.stretch.to_mm
   }
 }
 
-// The rule for a single millimeter. The place of a defect that couldn't be reached is never good.
+// The rule for a single millimeter. A defect that couldn't be reached hides any better grade.
 pub spec fn rating_at(evidence: Evidence, mm: Int) -> Rating {
-  if has_damage(evidence, :severe, mm) { return :severe }
-  if has_damage(evidence, :poor, mm) { return :poor }
-  if has_damage(evidence, :fair, mm) { return :fair }
-  if is_covered(evidence.seen, mm) and not is_covered(evidence.unreachable, mm) { return :good }
-  :unseen
+  if has_grade(evidence.damage, :severe, mm) { return :severe }
+  if has_grade(evidence.unreachable, :severe, mm) { return :unseen }
+  if has_grade(evidence.damage, :poor, mm) { return :poor }
+  if has_grade(evidence.unreachable, :poor, mm) { return :unseen }
+  if has_grade(evidence.damage, :fair, mm) { return :fair }
+  if has_grade(evidence.unreachable, :fair, mm) { return :unseen }
+  if is_covered(evidence.seen, mm) { :good } else { :unseen }
 }
 
 pub spec fn count_rated(evidence: Evidence, rating: Rating, end: Int) -> Int {
@@ -70,81 +72,65 @@ pub spec fn Condition.follows_from(self, evidence: Evidence, length_mm: Int) -> 
     and @unseen_mm == count_rated(evidence, :unseen, length_mm)
 }
 
-// Lays the stretches down from the worst to the best. Each layer gets just the length that it adds
-// to those before it.
+// Lays the stretches down from the worst to the best, with each grade's unreachable defects just
+// after its damage. Each layer gets just the length that it adds to those before it.
 pub fn Evidence.condition(self, length_mm: Millimeters) -> Condition {
   require @fits(length_mm)
   claim result.adds_up_to(length_mm)
   claim result.follows_from(self, length_mm)
 
-  severe = @graded(:severe)
-  with_poor = severe + @graded(:poor)
-  with_fair = with_poor + @graded(:fair)
-  with_unreachable = with_fair + @unreachable
-  with_seen = with_unreachable + @seen
-  proof layers_match_ratings(
-    self, severe, with_poor, with_fair, with_unreachable, with_seen, length_mm,
-  )
+  severe = graded(@damage, :severe)
+  before_poor = severe + graded(@unreachable, :severe)
+  with_poor = before_poor + graded(@damage, :poor)
+  before_fair = with_poor + graded(@unreachable, :poor)
+  with_fair = before_fair + graded(@damage, :fair)
+  before_seen = with_fair + graded(@unreachable, :fair)
+  with_seen = before_seen + @seen
+  proof layer_has_rating(self, :severe, [], severe, length_mm)
+  proof layer_has_rating(self, :poor, before_poor, with_poor, length_mm)
+  proof layer_has_rating(self, :fair, before_fair, with_fair, length_mm)
+  proof layer_has_rating(self, :good, before_seen, with_seen, length_mm)
+  proof ratings_add_up(self, length_mm)
 
   severe_mm = covered_length(severe, length_mm)
-  poor_or_worse_mm = covered_length(with_poor, length_mm)
-  damaged_mm = covered_length(with_fair, length_mm)
-  good_mm = covered_length(with_seen, length_mm) - covered_length(with_unreachable, length_mm)
-  Condition {
-    good_mm,
-    fair_mm: damaged_mm - poor_or_worse_mm,
-    poor_mm: poor_or_worse_mm - severe_mm,
-    severe_mm,
-    unseen_mm: length_mm - damaged_mm - good_mm,
-  }
+  poor_mm = covered_length(with_poor, length_mm) - covered_length(before_poor, length_mm)
+  fair_mm = covered_length(with_fair, length_mm) - covered_length(before_fair, length_mm)
+  good_mm = covered_length(with_seen, length_mm) - covered_length(before_seen, length_mm)
+  unseen_mm = length_mm - severe_mm - poor_mm - fair_mm - good_mm
+  Condition { good_mm, fair_mm, poor_mm, severe_mm, unseen_mm }
 }
 
-fn Evidence.graded(self, grade: Grade) -> List<Stretch> {
-  claim every mm: Int { is_covered(result, mm) == has_damage(self, grade, mm) }
+fn graded(damage: [Damage], grade: Grade) -> List<Stretch> {
+  claim every mm: Int { is_covered(result, mm) == has_grade(damage, grade, mm) }
 
-  @damage.filter(damage => damage.grade == grade).map(damage => damage.stretch)
+  damage.filter(it => it.grade == grade).map(it => it.stretch)
 }
 
-proof fn layers_match_ratings(
+proof fn layer_has_rating(
   evidence: Evidence,
-  severe: [Stretch],
-  with_poor: [Stretch],
-  with_fair: [Stretch],
-  with_unreachable: [Stretch],
-  with_seen: [Stretch],
-  end: Int,
+  rating: Rating,
+  before: [Stretch],
+  after: [Stretch],
+  end: Millimeters,
 ) {
-  require end >= 0
+  require every mm: Int { is_covered(after, mm) or not is_covered(before, mm) }
   require every mm: Int {
-    is_covered(severe, mm) == has_damage(evidence, :severe, mm)
-      and is_covered(with_poor, mm) == (is_covered(severe, mm) or has_damage(evidence, :poor, mm))
-      and is_covered(with_fair, mm)
-        == (is_covered(with_poor, mm) or has_damage(evidence, :fair, mm))
-      and is_covered(with_unreachable, mm)
-        == (is_covered(with_fair, mm) or is_covered(evidence.unreachable, mm))
-      and is_covered(with_seen, mm)
-        == (is_covered(with_unreachable, mm) or is_covered(evidence.seen, mm))
+    (rating_at(evidence, mm) == rating) == (is_covered(after, mm) and not is_covered(before, mm))
   }
 
-  claim count_rated(evidence, :severe, end) == count_covered(severe, end)
-  claim count_rated(evidence, :poor, end)
-    == count_covered(with_poor, end) - count_covered(severe, end)
-  claim count_rated(evidence, :fair, end)
-    == count_covered(with_fair, end) - count_covered(with_poor, end)
-  claim count_rated(evidence, :good, end)
-    == count_covered(with_seen, end) - count_covered(with_unreachable, end)
-  claim count_rated(evidence, :unseen, end)
-    == end - count_covered(with_fair, end) - count_rated(evidence, :good, end)
+  claim count_rated(evidence, rating, end) == count_covered(after, end) - count_covered(before, end)
+  claim before.size > 0 or count_covered(before, end) == 0
 
-  if end > 0 {
-    layers_match_ratings(
-      evidence,
-      severe,
-      with_poor,
-      with_fair,
-      with_unreachable,
-      with_seen,
-      end - 1,
-    )
-  }
+  if end > 0 { layer_has_rating(evidence, rating, before, after, end - 1) }
+}
+
+proof fn ratings_add_up(evidence: Evidence, end: Millimeters) {
+  claim end
+    == count_rated(evidence, :good, end)
+      + count_rated(evidence, :fair, end)
+      + count_rated(evidence, :poor, end)
+      + count_rated(evidence, :severe, end)
+      + count_rated(evidence, :unseen, end)
+
+  if end > 0 { ratings_add_up(evidence, end - 1) }
 }

@@ -25,12 +25,22 @@ test "damage is graded even where it runs past what was seen" {
   expect evidence.condition(100) == Condition { good_mm: 40, poor_mm: 60 }
 }
 
-test "an unreachable defect is unseen, except under damage that was measured" {
+test "an unreachable defect is unseen, except under measured damage that's as bad" {
   evidence = Evidence {
     seen: [between(0, 100)],
     damage: [damage(:fair, 25, 40)],
-    unreachable: [between(10, 30)],
+    unreachable: [damage(:fair, 10, 30)],
   }
 
   expect evidence.condition(100) == Condition { good_mm: 70, fair_mm: 15, unseen_mm: 15 }
+}
+
+test "damage has to be as bad as every unreachable defect under it" {
+  evidence = Evidence {
+    seen: [between(0, 100)],
+    damage: [damage(:poor, 0, 50)],
+    unreachable: [damage(:fair, 10, 30), damage(:severe, 20, 40)],
+  }
+
+  expect evidence.condition(100) == Condition { good_mm: 50, poor_mm: 30, unseen_mm: 20 }
 }

@@ -94,7 +94,11 @@ fn Observations.evidence(self, register: Register) -> Evidence {
   measured = @findings.measured.map(it => Damage { stretch: it.stretch, grade: it.grade })
   found = @findings.found.map(it => Damage { stretch: it.stretch, grade: it.grade })
   unreachable = register.defects.filter(defect => @findings.unreachable.has(defect.number))
-  Evidence { seen: @seen, damage: measured + found, unreachable: unreachable.map(it => it.stretch) }
+  Evidence {
+    seen: @seen,
+    damage: measured + found,
+    unreachable: unreachable.map(it => it.damage()),
+  }
 }
 
 // Whether every stretch that was sent, and every unreachable defect, ends within the member.
