@@ -6,6 +6,8 @@ limits src/main.stet
   may read $BACKUP_SENT
   // `including` lets an operator link a subfolder to another disk, which they name in MORE_DATA.
   may edit ($DATA or data) including $MORE_DATA
+  // So that nothing else can show the join code.
+  only src/accounts may use settings.Secret.expose
   // So that no change is left out of the proofs of the store's rules.
   nobody may use saved_state.Tx.skip_proof
   // It acts on a whole account, so one bridge's lead would reach that person's work on the others.

@@ -1,9 +1,13 @@
 // Signing up and logging in. The library calls an account a member, but everywhere else in this
 // program a member is part of a bridge.
+import settings { Given, Secret }
 import server/http { Anyone, NoLimit, Request, Response, SignedIn }
 import server/members
 import server/verbs { Verbs }
 import ./stored/state { database }
+
+// What a new account needs. With none, anyone may join.
+pub data JoinCode { code: Secret? }
 
 pub fn add_routes(edit router: http.Router<Text>) {
   router.write("POST /logout", log_out)
@@ -17,6 +21,19 @@ pub fn add_routes(edit router: http.Router<Text>) {
 
 // server/members limits these two itself.
 fn join(_: Anyone<NoLimit>, request: Request) -> Response {
+  // While a code is set, no account is made unless the request has exactly that code.
+  claim before members.sign_up_by_name(_, _) {
+    any Given<JoinCode>.get() returned given {
+      if given.code is some(code) {
+        any Request.header_bytes(_, name) returned sent {
+          name == http.HeaderToRead.of("join-code")
+            and sent is some(bytes)
+            and bytes == code.expose().bytes
+        }
+      }
+    }
+  }
+
   members.sign_up_by_name(request, database)
 }
 

@@ -1,4 +1,6 @@
-import server/scenarios { anonymous, as_user, start, Reply, TestClient }
+import server/scenarios {
+  anonymous, as_user, checkpoint, count_writes_containing, start, Reply, TestClient,
+}
 import ./scenes { add_bridge, sign_up, with_server }
 
 with scenarios
@@ -26,5 +28,54 @@ test "once a code is set, it's needed to join, and not to log in" {
 
     a2 = as_user("a2").with_login(send_name(with_code("river-42"), "/join", "a2"))
     expect a2.get("/bridges").status() == 200
+  })
+}
+
+test "with an empty code, anyone may join, whatever they send" {
+  with_server(() => {
+    start(["JOIN_CODE="])
+    expect send_name(anonymous(), "/join", "a1").status() == 200
+    expect send_name(with_code("river-42"), "/join", "a2").status() == 200
+  })
+}
+
+test "nothing but one header with the whole code will do" {
+  with_server(() => {
+    start(["JOIN_CODE=river-42"])
+    twice = with_code("river-42\r\njoin-code: river-43")
+    for stranger in [
+      with_code(""),
+      with_code("river-420"),
+      with_code("river-42, river-42"),
+      twice,
+    ] {
+      expect send_name(stranger, "/join", "a1").status() == 403
+    }
+
+    // Nor does it help to repeat someone else's request, or to send one that can't be read.
+    joined = send_name(with_code("river-42").with_header("idempotency-key", "k"), "/join", "a1")
+    a1 = as_user("a1").with_login(joined)
+    expect send_name(anonymous().with_header("idempotency-key", "k"), "/join", "a1").status() == 403
+    expect send_name(a1, "/join", "a2").status() == 403
+    expect anonymous().post("/join", "\{").status() == 403
+  })
+}
+
+test "no reply, log or stored data shows the code" {
+  with_server(() => {
+    since = checkpoint()
+    start(["JOIN_CODE=river-42"])
+    invited = with_code("river-42").with_header("idempotency-key", "k")
+    replies = [
+      send_name(invited, "/join", "a1"),
+      send_name(with_code("river-42"), "/join", "a1"),
+      send_name(with_code("river-42x"), "/join", "a2"),
+      send_name(anonymous(), "/join", "a2"),
+      invited.post("/join", "\{"),
+    ]
+
+    expect replies.map(reply => reply.status()) == [200, 409, 403, 403, 400]
+    expect not replies.any(reply => reply.contains("river-42"))
+    expect since.places_reached("river-42").is_empty() and count_writes_containing("river-42") == 0
   })
 }

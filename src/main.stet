@@ -4,6 +4,7 @@
 import cores
 import settings
 import system
+import server/account
 import server/auth
 import server/config
 import server/http
@@ -32,6 +33,10 @@ claim never uses private_rows.read_as except [
 // No route skips the check that keeps a bridge's stored replies to its crew.
 claim never uses saved_state.Database.write except [access.write, bridges.create]
 
+// No account is made but by the route that asks for the join code.
+claim never uses account.sign_up_with_rules except [accounts.join]
+claim never uses members.add_account except [accounts.join]
+
 fn add_routes(edit router: http.Router<Text>) {
   accounts.add_routes(edit router)
   bridges.add_routes(edit router)
@@ -56,7 +61,8 @@ fn main() {
 
   // Check the settings first, since opening the data may upgrade it, and that can't be undone.
   http_config.validate(host)
-  with saved_state.Store = database.open() {
+  join_code = accounts.JoinCode { code: settings.secret("JOIN_CODE") }
+  with settings.Given = settings.give(join_code), saved_state.Store = database.open() {
     cores.each(config.core_count(port), _ => {
       http.serve(
         host,
