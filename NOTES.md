@@ -1,10 +1,8 @@
 # Notes
 
 ## Open questions about the spec
-- **Who may sign up, and how much may they store?** Here anyone who can reach the service may, and
-  nothing limits an account's total. So one stranger can fill the server's memory, and other crews'
-  surveys are then refused. Each inspection of 5,000 members takes 0.3 MB for good, even with no
-  stops. Sign-up could be by invitation, with a quota. Until then, let only trusted people reach it.
+- **Should wrong join codes be slowed down?** Here each gets 403, however many are tried, so a short
+  code can be guessed. README.md says to use a long random one.
 
 ## Rules that must always hold
 1. A member's graded and unseen lengths add up to its full length, as do a span's and a bridge's.
@@ -18,6 +16,7 @@
 7. Only a bridge's crew can see it or record on it, and only a lead engineer can describe it.
 8. A new survey never takes a defect as repaired unless `seen` covers all of its last stretch.
 9. A new survey never grades an unreachable defect's stretch as better than its last grade.
+10. While a join code is set, no account is made without it. No reply, log or stored data shows it.
 
 ## Other rules
 - A member that an inspection didn't survey is all unseen in its report. Older grades aren't
@@ -53,6 +52,7 @@
 - A member with known defects can't be removed, or made too short for them. A removed member keeps
   its history, which goes on if its label is used again.
 - A label is 1 to 40 ASCII letters, digits, `-` or `_`, and case matters.
+- Without the right join code, a sign-up gets the same 403 whether or not its name is taken.
 - A lead adds and removes crew without their consent, and only a lead can take someone off a crew.
 - A lead can't change their own role. Bridges and accounts are never deleted.
 - Limits: 10,000 bridges added by one person; for a bridge, 200 crew, 5,000 members and 10,000

@@ -9,7 +9,19 @@ condition grade without counting overlaps twice.
     tmp/main
 
 It listens on 127.0.0.1:8080 and keeps its data in data/. `HOST`, `PORT` and `DATA` change those.
-Anyone who can reach it can sign up and fill its memory, so keep it to people that you trust.
+
+Anyone who can reach it can sign up, unless you start it with a `JOIN_CODE` that isn't empty:
+
+    export JOIN_CODE=$(openssl rand -hex 16)  # Give this to your crews.
+    tmp/main
+
+`POST /join` then answers 403 unless its `join-code` header is exactly that value:
+
+    curl 127.0.0.1:8080/join -H "join-code: $JOIN_CODE" --json '{"name":"ann","password":"a long password"}'
+
+Choose a long random code, since guesses aren't limited, and put no space at either end, since a
+header can't carry that. Existing accounts log in and work without it. There's no quota, so anyone
+with an account can still fill the server, and other crews' surveys are then refused.
 
 ## Two visits
 Positions are whole millimeters from a member's start. A defect is a `crack` or `corrosion`, and is
@@ -102,6 +114,9 @@ as you're still on that bridge's crew. NOTES.md has the finer rules and the limi
   defects. An open inspection closes if, and only if, every stop has a survey.
 - **No route** can change a closed inspection, or members during an open one. Only the crew records on
   a bridge, only a lead manages it, and it always keeps a lead.
+- **Sign-up.** While a code is set, `POST /join` only makes an account for a request that has that
+  code, and no other route signs anyone up by name and password. That `JOIN_CODE` sets the code, and
+  that the right one is let in, is only tested.
 - **Privacy.** A route can only reach a bridge's rows, labels, links and crew for someone on that
   crew. Anyone else gets the same 404, whatever is stored. What a route looks up, lists or counts for
   one bridge comes from that bridge alone.
@@ -119,12 +134,14 @@ as you're still on that bridge's crew. NOTES.md has the finer rules and the limi
 defect left out. No member is removed, or made too short, while it has defects.
 
 **Only tested**
-- The history's events with their exact growth, and a merged defect's exact number and grade, against
-  a model that looks at each millimeter.
+- The history's events with their exact growth and which defect shows it, and a merged defect's exact
+  number and grade, against a model that looks at each millimeter.
 - Routes and reports over a dozen inspections with restarts, against a plain model.
 - An outsider's replies, byte for byte, with and without another bridge's members, links and crew.
 - The order of stops, the history's other filters, and the limits on bridges, crew, members,
   neighbors, inspections and defects.
+- That no reply, log or stored data shows the join code.
+- That a repair which an earlier version saved unseen stays as it was, and its inspection still closes.
 - Retries after a dismissal, on that bridge and on others.
 - Inspectors who act at once, and crashes and disk faults during a survey.
 - The largest bridge and survey, on the built program.

@@ -1,6 +1,8 @@
 // Signing up and logging in. The library calls an account a member, but everywhere else in this
 // program a member is part of a bridge.
+import error
 import settings { Given, Secret }
+import sha256
 import server/http { Anyone, NoLimit, Request, Response, SignedIn }
 import server/members
 import server/verbs { Verbs }
@@ -19,6 +21,17 @@ pub fn add_routes(edit router: http.Router<Text>) {
   })
 }
 
+fn check_code(request: Request) {
+  code = Given<JoinCode>.get().code else return
+
+  // A header that's sent twice can't be read, so it isn't the code.
+  sent = request.header_bytes("join-code") catch _ { none }
+  is_right = sent is some(bytes) and sha256.constant_time_eq(code.expose(), bytes)
+  if not is_right {
+    fail error.forbidden("send the right join-code header to sign up", code: "wrong_join_code")
+  }
+}
+
 // server/members limits these two itself.
 fn join(_: Anyone<NoLimit>, request: Request) -> Response {
   // While a code is set, no account is made unless the request has exactly that code.
@@ -34,6 +47,8 @@ fn join(_: Anyone<NoLimit>, request: Request) -> Response {
     }
   }
 
+  // This comes first, so that a stranger doesn't learn which names are taken.
+  check_code(request)
   members.sign_up_by_name(request, database)
 }
 
