@@ -78,10 +78,23 @@ fn first_visit(api: web.Client, bridge: Str) {
   _ = send(api, "POST", "/bridges/{bridge}/inspections/1/close")
 }
 
+// Every crack is declared repaired, and a new one runs 2 m past its old tip.
+fn fail_repairs(api: web.Client, bridge: Str) {
+  body = json.object()
+    .put("seen", stretches(0, 5_000))
+    .put("repaired", List.filled_by(defect_count, i => i + 1))
+    .put("found", cracks(500, 3_000))
+    .finish()
+  stop = send(api, "PUT", "/bridges/{bridge}/inspections/2/stops/{label(0)}", body)
+  last_repair = stop.at("survey").at("events").item(defect_count - 1)
+  if last_repair.at("growth_mm").int() != 2_000 { panic("a repair hid growth") }
+}
+
 // Every crack grows, and merges with a new one.
 fn second_visit(api: web.Client, bridge: Str) {
   plan = json.object().put("members", List.filled_by(member_count, i => label(i))).finish()
   _ = send(api, "POST", "/bridges/{bridge}/inspections", plan)
+  fail_repairs(api, bridge)
   grown = stretches(0, 2_000)
   measured = List.filled_by(defect_count, i => Measurement {
     defect: i + 1,
@@ -91,6 +104,7 @@ fn second_visit(api: web.Client, bridge: Str) {
 
   body = json.object()
     .put("seen", stretches(0, 5_000))
+    .put("revision", 1)
     .put("measured", measured)
     .put("found", cracks(1_500, 3_000))
     .put("note", "橋".repeat(2_000))
