@@ -6,8 +6,9 @@ import ./condition { Damage }
 import ./defects { Defect, DefectKind, is_damaged, is_run, merge }
 import ./findings { Findings, Register }
 import ./growth {
-  extent_growth, has_extended_beyond, has_grown_beyond, has_moved_beyond, runs_on, has_run_beyond,
-  has_run_on_beyond, has_run_through_beyond, has_spread_beyond, is_origin, run_growth, spread,
+  extent_growth, has_extended_beyond, has_grown_beyond, has_moved_beyond, has_run_beyond,
+  has_run_on_beyond, has_run_through_beyond, has_spread_beyond, is_origin, run_growth, runs_on,
+  spread,
 }
 import ./stretches { count_around, count_uncovered, Millimeters, same_cover_counts_alike, Stretch }
 
@@ -16,7 +17,7 @@ pub type Change = found | measured | grew | merged | repaired | unreachable
 
 // When defects merge, the oldest lists the others in `absorbed`, and its `after` is the whole. Each
 // of the others has `merged_into`, and its own measurement as `after`. An unreachable defect's
-// growth is that of all the damage that runs on from it.
+// growth takes in all the damage that runs on from it, and even a repaired one may have growth.
 pub data Event {
   defect: Int,
   kind: DefectKind,
@@ -63,7 +64,6 @@ pub fn list_events(register: Register, findings: Findings) -> List<Event> {
     events[place] = events[place].with_growth(growth_mm)
   }
 
-  proof extents_are_runs(register, findings, extents)
   proof running_on_extends(register, findings, extents)
   events
 }

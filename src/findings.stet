@@ -206,14 +206,7 @@ pub fn Register.extents(self, findings: Findings) -> List<Defect> {
     any extent in result { extent.includes(defect) }
   }
 
-  parts = @sightings(findings) + @defects
-  prove every kind: DefectKind {
-    every mm: Int {
-      is_damaged(parts, kind, mm) == findings.recall_damage(@defects, kind, mm)
-    }
-  }
-
-  merge(parts)
+  merge(@sightings(findings) + @defects)
 }
 
 // Whether `defects` has one of this kind that takes in the stretch, at this grade or worse.

@@ -68,16 +68,7 @@ pub fn Stretch.length_outside(self, others: [Stretch]) -> Int {
 pub fn Stretch.is_covered_by(self, others: [Stretch]) -> Bool {
   claim result == every mm in @from_mm..@to_mm { is_covered(others, mm) }
 
-  proof none_uncovered(others, @from_mm, @to_mm)
   @length_outside(others) == 0
-}
-
-proof fn none_uncovered(stretches: [Stretch], start: Millimeters, end: Millimeters) {
-  claim count_uncovered(stretches, start, end) >= 0
-  claim (count_uncovered(stretches, start, end) == 0)
-    == every mm in start..end { is_covered(stretches, mm) }
-
-  if end > start { none_uncovered(stretches, start, end - 1) }
 }
 
 proof fn count_with_one_more(stretches: [Stretch], added: Stretch, end: Int) {

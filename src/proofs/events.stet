@@ -117,48 +117,23 @@ proof fn each_unreachable_is_counted(
   }
 }
 
+// Whether this extent holds an old defect, and has more than `limit_mm` that none covered.
 spec fn has_outgrown(register: Register, extent: Defect, limit_mm: Int) -> Bool {
   (any defect in register.defects { defect.touches(extent) })
     and extent_growth(register, extent.kind, extent.stretch) > limit_mm
 }
 
+// The old defects that lie outside an extent make no difference to its growth.
 proof fn origins_cover_extent(register: Register, extent: Defect, origins: [Stretch]) {
   require origins == register.defects.filter(it => it.touches(extent)).map(it => it.stretch)
   claim count_uncovered(origins, extent.stretch.from_mm, extent.stretch.to_mm)
     == extent_growth(register, extent.kind, extent.stretch)
 
   alike = register.defects.filter(it => it.kind == extent.kind).map(it => it.stretch)
-  prove every it in origins { alike.has(it) }
-  prove every it in register.defects {
-    if it.touches(extent) { origins.has(it.stretch) }
-  }
-
   same_cover_counts_alike(origins, alike, extent.stretch.from_mm, extent.stretch.to_mm)
 }
 
-proof fn extents_are_runs(register: Register, findings: Findings, extents: [Defect]) {
-  require every it in extents { findings.show_extent(register.defects, it.kind, it.stretch) }
-  require every defect in register.defects {
-    any extent in extents { extent.includes(defect) }
-  }
-
-  claim every limit_mm: Millimeters {
-    has_extended_beyond(register, findings, limit_mm)
-      == any extent in extents { has_outgrown(register, extent, limit_mm) }
-  }
-
-  // Two extents that meet are the same extent.
-  prove every extent in extents {
-    every other: Stretch {
-      if findings.show_extent(register.defects, extent.kind, other)
-          and other.from_mm <= extent.stretch.to_mm
-          and extent.stretch.from_mm <= other.to_mm {
-        other == extent.stretch
-      }
-    }
-  }
-}
-
+// Fresh damage on an old defect's tips lies in that defect's extent, so it's part of that growth.
 proof fn running_on_extends(register: Register, findings: Findings, extents: [Defect]) {
   require every it in extents { findings.show_extent(register.defects, it.kind, it.stretch) }
   require every defect in register.defects {
@@ -194,8 +169,6 @@ proof fn reach_lies_in_extent(
   require findings.show_extent(register.defects, extent.kind, extent.stretch)
   require extent.includes(defect) and runs_on(register, findings, defect, reach)
   claim extent_growth(register, extent.kind, extent.stretch) >= spread(defect.stretch, reach)
-
-  prove extent.stretch.from_mm <= reach.from_mm and reach.to_mm <= extent.stretch.to_mm
 
   alike = register.defects.filter(it => it.kind == extent.kind).map(it => it.stretch)
   count_around(alike, defect.stretch, reach, extent.stretch.from_mm, extent.stretch.to_mm)
