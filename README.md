@@ -15,13 +15,10 @@ Anyone who can reach it can sign up, unless you start it with a `JOIN_CODE` that
     export JOIN_CODE=$(openssl rand -hex 16)  # Give this to your crews.
     tmp/main
 
-`POST /join` then answers 403 unless its `join-code` header is exactly that value:
-
-    curl 127.0.0.1:8080/join -H "join-code: $JOIN_CODE" --json '{"name":"ann","password":"a long password"}'
-
-Choose a long random code, since guesses aren't limited, and put no space at either end, since a
-header can't carry that. Existing accounts log in and work without it. There's no quota, so anyone
-with an account can still fill the server, and other crews' surveys are then refused.
+`POST /join` then answers 403 unless its `join-code` header is exactly that value. Choose a long
+random code, since guesses aren't limited, and put no space at either end, since a header can't carry
+that. Existing accounts log in and work without it. There's no quota, so anyone with an account can
+still fill the server, and other crews' surveys are then refused.
 
 ## Two visits
 Positions are whole millimeters from a member's start. A defect is a `crack` or `corrosion`, and is
@@ -29,7 +26,8 @@ Positions are whole millimeters from a member's start. A defect is a `crack` or 
 
 ```sh
 field() { sed -E "s/.*\"$1\":\"([^\"]*)\".*/\1/"; }
-token=$(curl -s 127.0.0.1:8080/join --json '{"name":"ann","password":"a long password"}' | field token)
+token=$(curl -s 127.0.0.1:8080/join -H "join-code: $JOIN_CODE" \
+  --json '{"name":"ann","password":"a long password"}' | field token)
 api() { curl -s -w '\n' -H "Authorization: Bearer $token" -X "$1" "127.0.0.1:8080$2" --json "$3"; }
 
 # The lead engineer describes the bridge.
