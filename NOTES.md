@@ -1,8 +1,7 @@
 # Notes
 
 ## Open questions about the spec
-- **Should wrong join codes be slowed down?** Here each gets 403, however many are tried, so a short
-  code can be guessed. README.md says to use a long random one.
+None.
 
 ## Rules that must always hold
 1. A member's graded and unseen lengths add up to its full length, as do a span's and a bridge's.
@@ -17,6 +16,11 @@
 8. A new survey never takes a defect as repaired unless `seen` covers all of its last stretch.
 9. A new survey never grades an unreachable defect's stretch as better than its last grade.
 10. While a join code is set, no account is made without it. No reply, log or stored data shows it.
+11. A member's standing lengths add up to its full length, as do a span's and a bridge's.
+12. A standing grade only gets better where a closed survey graded that millimeter, and a known
+    defect's stretch never stands as good or unseen.
+13. An inspection opened with `overdue_since` leaves out no member that has an overdue millimeter.
+14. A stop's `overdue` never changes once its inspection has opened.
 
 ## Other rules
 - A member that an inspection didn't survey is all unseen in its report. Older grades aren't
@@ -26,6 +30,20 @@
 - A defect is graded wherever it's measured, even outside `seen`.
 - A saved survey keeps its answers when the rules change, and its inspection can still close. A
   correction follows today's rules.
+- A millimeter's standing grade starts `unseen`, with `last_seen` 0, and follows its member's surveys
+  in closed inspections, oldest first. One that grades it gives it that grade, better or worse, and its
+  inspection's number as `last_seen`. One that leaves it unseen changes neither, except that worse
+  damage measured or found there worsens the grade.
+- Standing grades follow today's rules, even for a survey that an earlier version saved. So a repair
+  that nobody saw leaves its stretch standing as damaged, though the defect is no longer listed.
+- Standing grades go by label and position, and are shown for today's members, lengths and spans. So
+  they come back if a member is made longer again, or its label is used again.
+- A millimeter is overdue since inspection N if its `last_seen` is below N. N is a whole number from 1
+  up, even one that no inspection has yet. Anything else gets 400, even a null or an empty value.
+- With `overdue_since`, the planned stops are the members that have an overdue millimeter and those in
+  `members`, and leaving out `members` names none. What the crew doesn't see stays overdue.
+- The list of defects has those that closed inspections have left: the worst grade first, and then by
+  label and number. A merged defect has the `found_in` and `first_stretch` of the number that it kept.
 - Growth is the length that a defect covers now and didn't at its last measurement, so one that spreads
   at one end and recedes at the other has still grown. The limit applies to each visit.
 - A worse grade isn't growth. Nor is a new defect that stands alone, however long it is.
@@ -53,6 +71,7 @@
   its history, which goes on if its label is used again.
 - A label is 1 to 40 ASCII letters, digits, `-` or `_`, and case matters.
 - Without the right join code, a sign-up gets the same 403 whether or not its name is taken.
+- Wrong join codes aren't slowed down. Each gets 403, however many are tried.
 - A lead adds and removes crew without their consent, and only a lead can take someone off a crew.
 - A lead can't change their own role. Bridges and accounts are never deleted.
 - Limits: 10,000 bridges added by one person; for a bridge, 200 crew, 5,000 members and 10,000
