@@ -1,7 +1,7 @@
 // Stretches along a member, and how much length they cover between them.
 import json { Json }
 
-const max_mm = 100_000_000  // 100 km
+pub const max_mm = 100_000_000  // 100 km
 
 pub type Millimeters = Int where 0 <= it <= max_mm
 
