@@ -34,7 +34,7 @@ pub fn Evidence.fits(self, length_mm: Int) -> Bool {
 
 pub type Rating = good | fair | poor | severe | unseen
 
-spec fn has_grade(damage: [Damage], grade: Grade, mm: Int) -> Bool {
+pub spec fn has_grade(damage: [Damage], grade: Grade, mm: Int) -> Bool {
   any it in damage {
     it.grade == grade and it.stretch.from_mm <= mm < it.stretch.to_mm
   }
@@ -100,7 +100,7 @@ pub fn Evidence.condition(self, length_mm: Millimeters) -> Condition {
   Condition { good_mm, fair_mm, poor_mm, severe_mm, unseen_mm }
 }
 
-fn graded(damage: [Damage], grade: Grade) -> List<Stretch> {
+pub fn graded(damage: [Damage], grade: Grade) -> List<Stretch> {
   claim every mm: Int { is_covered(result, mm) == has_grade(damage, grade, mm) }
 
   damage.filter(it => it.grade == grade).map(it => it.stretch)

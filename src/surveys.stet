@@ -1,6 +1,6 @@
 // An inspector's record of one stop, and all that follows from it.
 import error
-import ./condition { Condition, count_rated, Damage, Evidence, Grade, Rating, rating_at }
+import ./condition { Condition, count_rated, Damage, Evidence, Grade, has_grade, Rating, rating_at }
 import ./defects { Defect }
 import ./events { Event, list_events }
 import ./findings { Findings, Mismatch, Register }
@@ -29,7 +29,7 @@ pub data Survey {
   assessment: Assessment,
 }
 
-spec fn Observations.has_damage(self, grade: Grade, mm: Int) -> Bool {
+pub spec fn Observations.has_damage(self, grade: Grade, mm: Int) -> Bool {
   (any it in @findings.measured { it.grade == grade and it.stretch.covers(mm) })
     or (any it in @findings.found { it.grade == grade and it.stretch.covers(mm) })
 }
@@ -47,7 +47,7 @@ spec fn is_better(rating: Rating, than: Grade) -> Bool {
 }
 
 // The rule for a single millimeter, straight from what the inspector sent.
-spec fn Observations.rating_at(self, register: Register, mm: Int) -> Rating {
+pub spec fn Observations.rating_at(self, register: Register, mm: Int) -> Rating {
   // A defect that nobody reached is never reported as better than it last was.
   claim every defect in register.defects {
     if @is_out_of_reach(defect, mm) { not is_better(result, defect.grade) }
@@ -87,8 +87,14 @@ pub spec fn Observations.rates(
 
 // Grades come from each measurement, and not from the merged defects, or a short severe crack would
 // make all of a long fair one severe.
-fn Observations.evidence(self, register: Register) -> Evidence {
+pub fn Observations.evidence(self, register: Register) -> Evidence {
   claim every mm: Int { rating_at(result, mm) == @rating_at(register, mm) }
+  claim every grade: Grade {
+    every mm: Int {
+      has_grade(result.damage, grade, mm) == @has_damage(grade, mm)
+    }
+  }
+
   claim every length_mm: Int { result.fits(length_mm) == @lie_within(register, length_mm) }
 
   measured = @findings.measured.map(it => Damage { stretch: it.stretch, grade: it.grade })

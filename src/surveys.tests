@@ -4,6 +4,7 @@ import ./defects { DefectKind }
 import ./events { Change }
 import ./findings { Measurement, NewDefect }
 import ./samples { between, measured, new_crack }
+import ./standing { Standing, Strip }
 
 const length = 24
 
@@ -69,27 +70,28 @@ fn model_sightings(before: Register, sent: Findings) -> List<Defect> {
   sighted
 }
 
-fn model_condition(sighted: [Defect], missed: [Defect], seen: [Stretch]) -> Condition {
-  var lengths = Condition {}
-  for mm in 0..length {
-    grades = sighted.filter(it => holds(it.stretch, mm)).map(it => it.grade)
-    hidden = missed.filter(it => holds(it.stretch, mm))
-    if not hidden.all(it => grades.any(grade => Int(grade) >= Int(it.grade))) {
-      lengths.unseen_mm += 1
-    } else if grades.has(:severe) {
-      lengths.severe_mm += 1
-    } else if grades.has(:poor) {
-      lengths.poor_mm += 1
-    } else if grades.has(:fair) {
-      lengths.fair_mm += 1
-    } else if seen.any(it => holds(it, mm)) {
-      lengths.good_mm += 1
-    } else {
-      lengths.unseen_mm += 1
-    }
-  }
+fn model_damage(sighted: [Defect], mm: Int) -> Rating? {
+  grades = sighted.filter(it => holds(it.stretch, mm)).map(it => it.grade)
+  if grades.has(:severe) { return :severe }
+  if grades.has(:poor) { return :poor }
+  if grades.has(:fair) { :fair } else { none }
+}
 
-  lengths
+fn model_rating(sighted: [Defect], missed: [Defect], seen: [Stretch], mm: Int) -> Rating {
+  grades = sighted.filter(it => holds(it.stretch, mm)).map(it => it.grade)
+  hidden = missed.filter(it => holds(it.stretch, mm))
+  if not hidden.all(it => grades.any(grade => Int(grade) >= Int(it.grade))) { return :unseen }
+  model_damage(sighted, mm) else if seen.any(it => holds(it, mm)) { :good } else { :unseen }
+}
+
+fn model_lengths(rating_of: fn(Int) -> Rating) -> Condition {
+  Condition {
+    good_mm: count_where(mm => rating_of(mm) is :good),
+    fair_mm: count_where(mm => rating_of(mm) is :fair),
+    poor_mm: count_where(mm => rating_of(mm) is :poor),
+    severe_mm: count_where(mm => rating_of(mm) is :severe),
+    unseen_mm: count_where(mm => rating_of(mm) is :unseen),
+  }
 }
 
 // The unbroken run of one kind of damage that this defect lies in.
@@ -110,7 +112,8 @@ fn check_against_model(before: Register, observations: Observations, assessment:
   sent = observations.findings
   sighted = model_sightings(before, sent)
   missed = before.defects.filter(it => sent.unreachable.has(it.number))
-  expect assessment.condition == model_condition(sighted, missed, observations.seen)
+  expect assessment.condition
+    == model_lengths(mm => model_rating(sighted, missed, observations.seen, mm))
 
   var remaining = copy missed, changes = List<(Int, Change, Int)>()
   for number in sent.repaired { changes.push((number, :repaired, 0)) }
@@ -165,9 +168,35 @@ fn check_against_model(before: Register, observations: Observations, assessment:
     == changes.sorted_by(it => it.0)
 }
 
-test "each visit's lengths, defects and events agree with the model" (trips: List<Trip>) {
-  var register = Register {}
-  for trip in trips.first_items(8) {
+fn model_standings(edit standings: [Standing], before: Register, sent: Observations, number: Int) {
+  best_first: [Rating] = [:unseen, :good, :fair, :poor, :severe]
+  sighted = model_sightings(before, sent.findings)
+  missed = before.defects.filter(it => sent.findings.unreachable.has(it.number))
+  for mm, edit standing in standings {
+    grade = model_rating(sighted, missed, sent.seen, mm)
+    if grade is not :unseen {
+      standing = Standing { grade, last_seen: number }
+    } else if model_damage(sighted, mm) is some(damage) {
+      standing.grade = best_first.last_where(it => it == damage or it == standing.grade) else damage
+    }
+  }
+}
+
+fn check_strip(strip: Strip, standings: [Standing]) {
+  by_mm = strip.runs.flat_map(run => {
+    List.filled(run.stretch.to_mm - run.stretch.from_mm, run.standing)
+  })
+
+  expect by_mm == standings
+  expect strip.runs.size == standings.chunks_by(standing => standing).size
+}
+
+test "each visit's lengths, defects, events and standing grades agree with the model" (
+  trips: List<Trip>,
+) {
+  var register = Register {}, strip = Strip.unseen(length)
+  var standings = [Standing { grade: :unseen, last_seen: 0 }; length]
+  for at, trip in trips.first_items(8) {
     var observations = trip.observations(register.defects)
 
     // An inspector whose repair is refused goes back and looks at it.
@@ -182,6 +211,9 @@ test "each visit's lengths, defects and events agree with the model" (trips: Lis
 
     assessment = observations.assess(register, length)
     check_against_model(register, observations, assessment)
+    strip = strip.after_survey(observations, register, at + 1)
+    model_standings(edit standings, register, observations, at + 1)
+    check_strip(strip, standings)
     register = assessment.register
   }
 }

@@ -1,0 +1,216 @@
+// The grade that each millimeter of a member stands at, as one survey follows another.
+import ./condition { Damage, Evidence, Grade, graded, has_grade, Rating }
+import ./cover { Cover }
+import ./findings { Register }
+import ./layout { Length }
+import ./stretches { is_covered, max_mm, Millimeters, Stretch }
+import ./surveys { Observations }
+
+// `last_seen` is the number of the latest inspection that graded the millimeter.
+pub data Standing { grade: Rating, last_seen: Int }
+
+pub const never_seen = Standing { grade: :unseen, last_seen: 0 }
+
+// The rule for a single millimeter, straight from what was sent in inspection `number`. `known` has
+// the defects that the inspector was shown.
+pub spec fn Standing.after_survey(
+  self,
+  sent: Observations,
+  known: Register,
+  number: Int,
+  mm: Int,
+) -> Standing {
+  rating = sent.rating_at(known, mm)
+  if rating is not :unseen { return Standing { grade: rating, last_seen: number } }
+  if @grade is :severe or sent.has_damage(:severe, mm) {
+    return Standing { ..self, grade: :severe }
+  }
+
+  if @grade is :poor or sent.has_damage(:poor, mm) { return Standing { ..self, grade: :poor } }
+  if sent.has_damage(:fair, mm) { Standing { ..self, grade: :fair } } else { self }
+}
+
+// ## What a survey says of one place
+
+// How bad some damage is, from 0 for none to 3 for severe.
+type Severity = Int where 0 <= it <= 3
+
+table severity(rating: Rating) -> Severity {
+  :good or :unseen => 0
+  :fair            => 1
+  :poor            => 2
+  :severe          => 3
+}
+
+// `damage` is the worst that was measured or found there, and `unreachable` is the worst last grade
+// of the defects there that nobody reached. Each is good if there's none.
+data Look { is_seen: Bool, damage: Rating, unreachable: Rating }
+
+fn Standing.after_look(self, look: Look, number: Int) -> Standing {
+  is_graded = (look.is_seen or look.damage is not :good)
+    and severity(look.damage) >= severity(look.unreachable)
+  if is_graded { return Standing { grade: look.damage, last_seen: number } }
+  if severity(look.damage) > severity(@grade) {
+    Standing { ..self, grade: look.damage }
+  } else {
+    self
+  }
+}
+
+data Layers { fair: Cover, poor: Cover, severe: Cover }
+
+fn Layers.new(damage: [Damage]) -> Layers {
+  claim every mm: Int { result.worst_at(mm) == worst_of(damage, mm) }
+
+  Layers {
+    fair: Cover(graded(damage, :fair)),
+    poor: Cover(graded(damage, :poor)),
+    severe: Cover(graded(damage, :severe)),
+  }
+}
+
+spec fn worst_of(damage: [Damage], mm: Int) -> Rating {
+  if has_grade(damage, :severe, mm) { return :severe }
+  if has_grade(damage, :poor, mm) { return :poor }
+  if has_grade(damage, :fair, mm) { :fair } else { :good }
+}
+
+spec fn Layers.worst_at(self, mm: Int) -> Rating {
+  if is_covered(@severe.stretches, mm) { return :severe }
+  if is_covered(@poor.stretches, mm) { return :poor }
+  if is_covered(@fair.stretches, mm) { :fair } else { :good }
+}
+
+// The worst grade at `start`, and a place up to which that stays the same.
+fn Layers.look_from(self, start: Millimeters) -> (Rating, Millimeters) {
+  proved require start < max_mm
+  claim start < result.1 and every mm in start..result.1 { @worst_at(mm) == result.0 }
+
+  (is_severe, severe_end) = @severe.look_from(start)
+  if is_severe { return (:severe, severe_end) }
+  (is_poor, poor_end) = @poor.look_from(start)
+  if is_poor { return (:poor, min(severe_end, poor_end)) }
+  (is_fair, fair_end) = @fair.look_from(start)
+  (if is_fair { :fair } else { :good }, min(min(severe_end, poor_end), fair_end))
+}
+
+// A survey's evidence, laid out so that it can be read from one end of the member to the other.
+data Chart { seen: Cover, damage: Layers, unreachable: Layers }
+
+fn Chart.new(sent: Observations, known: Register) -> Chart {
+  claim every mm: Int {
+    every standing: Standing {
+      every number: Int {
+        standing.after_look(result.look_at(mm), number)
+          == standing.after_survey(sent, known, number, mm)
+      }
+    }
+  }
+
+  Evidence { seen, damage, unreachable } = sent.evidence(known)
+  Chart { seen: Cover(seen), damage: Layers(damage), unreachable: Layers(unreachable) }
+}
+
+spec fn Chart.look_at(self, mm: Int) -> Look {
+  Look {
+    is_seen: is_covered(@seen.stretches, mm),
+    damage: @damage.worst_at(mm),
+    unreachable: @unreachable.worst_at(mm),
+  }
+}
+
+// What the survey says at `start`, and a place up to which that stays the same.
+fn Chart.look_from(self, start: Millimeters) -> (Look, Millimeters) {
+  proved require start < max_mm
+  claim start < result.1 and every mm in start..result.1 { @look_at(mm) == result.0 }
+
+  (is_seen, seen_end) = @seen.look_from(start)
+  (damage, damage_end) = @damage.look_from(start)
+  (unreachable, unreachable_end) = @unreachable.look_from(start)
+  (Look { is_seen, damage, unreachable }, min(min(seen_end, damage_end), unreachable_end))
+}
+
+// ## A whole member
+
+pub data Run { stretch: Stretch, standing: Standing }
+
+// The runs go from 0 to `length_mm`, end to end, and no two neighbors are alike.
+pub type Strip { pub readonly runs: List<Run> = [], pub readonly length_mm: Millimeters = 0 }
+  claim (@runs.first()?.stretch.from_mm else 0) == 0
+  claim (@runs.last()?.stretch.to_mm else 0) == @length_mm
+  claim every i in 1..@runs.size {
+    @runs[i - 1].stretch.to_mm == @runs[i].stretch.from_mm
+      and @runs[i - 1].standing != @runs[i].standing
+  }
+
+spec fn Strip.has(self, mm: Int, standing: Standing) -> Bool {
+  any run in @runs { run.stretch.covers(mm) and run.standing == standing }
+}
+
+// A member that has had no survey.
+pub fn Strip.unseen(length_mm: Length) -> Strip {
+  claim result.length_mm == length_mm and every run in result.runs { run.standing == never_seen }
+
+  Strip {
+    runs: [Run { stretch: Stretch { from_mm: 0, to_mm: length_mm }, standing: never_seen }],
+    length_mm,
+  }
+}
+
+fn Strip.extend(edit self, to_mm: Millimeters, standing: Standing) {
+  proved require @length_mm < to_mm
+  claim @length_mm == to_mm
+  claim every run in @runs {
+    every mm in run.stretch.from_mm..run.stretch.to_mm {
+      if mm < old @length_mm { (old self).has(mm, run.standing) } else { run.standing == standing }
+    }
+  }
+
+  if @runs.last() is some(last) and last.standing == standing {
+    @runs[@runs.size - 1].stretch = Stretch { ..last.stretch, to_mm }
+  } else {
+    @runs.push(Run { stretch: Stretch { from_mm: @length_mm, to_mm }, standing })
+  }
+
+  @length_mm = to_mm
+}
+
+// Whether each millimeter is what the survey makes of that millimeter in `before`.
+pub spec fn Strip.follows(
+  self,
+  before: Strip,
+  sent: Observations,
+  known: Register,
+  number: Int,
+) -> Bool {
+  every run in @runs {
+    every mm in run.stretch.from_mm..run.stretch.to_mm {
+      any was in before.runs {
+        was.stretch.covers(mm)
+          and run.standing == was.standing.after_survey(sent, known, number, mm)
+      }
+    }
+  }
+}
+
+// What the survey says past the strip's end is left out, as the member may be shorter now.
+pub fn Strip.after_survey(self, sent: Observations, known: Register, number: Int) -> Strip {
+  claim result.length_mm == @length_mm and result.follows(self, sent, known, number)
+
+  chart = Chart(sent, known)
+  var after = Strip {}
+  for at, run in @runs {
+    invariant after.length_mm == if at == 0 { 0 } else { @runs[at - 1].stretch.to_mm }
+    invariant after.follows(self, sent, known, number)
+
+    while after.length_mm < run.stretch.to_mm {
+      invariant run.stretch.from_mm <= after.length_mm <= run.stretch.to_mm
+      invariant after.follows(self, sent, known, number)
+
+      (look, end) = chart.look_from(after.length_mm)
+      after.extend(min(end, run.stretch.to_mm), run.standing.after_look(look, number))
+    }
+  }
+
+  after
+}
