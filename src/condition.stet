@@ -33,6 +33,7 @@ pub fn Evidence.fits(self, length_mm: Int) -> Bool {
 }
 
 pub type Rating = good | fair | poor | severe | unseen
+pub Rating is Json
 
 pub spec fn has_grade(damage: [Damage], grade: Grade, mm: Int) -> Bool {
   any it in damage {

@@ -17,6 +17,7 @@ import ./accounts
 import ./bridges
 import ./history
 import ./inspections
+import ./overview
 import ./reports
 import ./stored/state { database }
 import ./stops
@@ -45,6 +46,7 @@ fn add_routes(edit router: http.Router<Text>) {
   stops.add_routes(edit router)
   reports.add_routes(edit router)
   history.add_routes(edit router)
+  overview.add_routes(edit router)
   router.health("/healthz", () => true)
 }
 

@@ -47,7 +47,9 @@ fn set_up_customer(name: Str, visit_twice: fn(TestClient, TestClient, Str)) -> C
 
   // Some routes only work between inspections, and some only before the first survey.
   describe_two_spans(lead, add_bridge(lead))
-  _ = open_inspection(lead, add_bridge(lead), [])
+  bare = add_bridge(lead)
+  expect lead.delete(open_inspection(lead, bare, [])).status() == 204
+  _ = open_inspection(lead, bare, [])
   Customer {
     people: [lead, inspector],
     refused: [

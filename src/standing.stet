@@ -1,4 +1,5 @@
 // The grade that each millimeter of a member stands at, as one survey follows another.
+import json { Json }
 import ./condition { Damage, Evidence, Grade, graded, has_grade, Rating }
 import ./cover { Cover }
 import ./findings { Register }
@@ -8,6 +9,7 @@ import ./surveys { Observations }
 
 // `last_seen` is the number of the latest inspection that graded the millimeter.
 pub data Standing { grade: Rating, last_seen: Int }
+pub Standing is Json
 
 pub const never_seen = Standing { grade: :unseen, last_seen: 0 }
 

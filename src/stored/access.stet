@@ -209,6 +209,32 @@ pub fn Viewer.survey(self, state: State, number: Int, label: Str) -> Survey? {
   @open(try state.surveys.get((@bridge_id(), label, number)))
 }
 
+// The numbers of the inspections that surveyed the member, from 1 up to `as_of`.
+pub fn Viewer.surveyed_in(self, state: State, label: Str, as_of: Int) -> List<Int> {
+  claim every number: Int {
+    result.has(number)
+      == (1 <= number <= as_of and state.surveys.row((@reader.owner, label, number)) is not none)
+  }
+
+  claim every j in 0..result.size {
+    every i in 0..j { result[i] < result[j] }
+  }
+
+  keys = state.surveys.all().under((@bridge_id(), label)).keys()
+  prove every key in keys { key.0 == @reader.owner and key.1 == label }
+  prove every j in 0..keys.size {
+    every i in 0..j { keys[i] < keys[j] }
+  }
+
+  numbers = keys.map(key => key.2)
+  prove every j in 0..numbers.size {
+    every i in 0..j { numbers[i] < numbers[j] }
+  }
+
+  prove every number in numbers { state.surveys.row((@reader.owner, label, number)) is not none }
+  numbers.filter(number => 1 <= number <= as_of)
+}
+
 pub fn Viewer.count_unreachable(self, state: State, number: Int, label: Str) -> Int {
   count = state.surveys.read((@bridge_id(), label, number), stored => {
     @open(stored).observations.findings.unreachable.size

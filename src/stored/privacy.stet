@@ -76,6 +76,7 @@ pub fn lists_ignore_other_bridges(
   links = (viewer.adjoining(one, label), viewer.adjoining(other, label))
   sheets = (viewer.sheets(one, number), viewer.sheets(other, number))
   known = (viewer.register_before(one, number, label), viewer.register_before(other, number, label))
+  visits = (viewer.surveyed_in(one, label, number), viewer.surveyed_in(other, label, number))
   spec agree = agree_on(one, other, viewer.bridge_id())
   prove if agree { same_items(crews.0, crews.1) }
   prove if agree { same_items(links.0, links.1) }
@@ -84,6 +85,7 @@ pub fn lists_ignore_other_bridges(
       or (same_items(crews.0, crews.1)
         and same_items(links.0, links.1)
         and same_items(sheets.0, sheets.1)
+        and same_items(visits.0, visits.1)
         and known.0 == known.1)
   )
 }

@@ -4,7 +4,8 @@ import error
 import ./access
 import ../events { list_events }
 import ../findings { Findings }
-import ../samples { measured, two_cracks }
+import ../lookback
+import ../samples { between, measured, new_crack, two_cracks }
 import ../surveys { Assessment, Observations }
 import ./visits
 
@@ -189,4 +190,45 @@ test "a saved repair that nobody saw can't be sent again, and its inspection sti
   visits.close(edit state, lead, 2, now)
   expect lead.survey(state, 2, "G1") == saved
   expect lead.sheet(state, 2, "G1").condition == Condition { unseen_mm: 10_000 }
+}
+
+// G1 is all seen in inspection 1, with a severe crack. In inspection 2, an earlier version saved
+// that crack as repaired, with nothing seen.
+fn repaired_unseen() -> State {
+  var state = idle()
+  state.resize("G1", 12_000)
+  state.put_inspection(2, is_closed: true)
+  crack = new_crack(1_000, 1_400, :severe)
+  found = Observations { seen: [between(0, 12_000)], findings: Findings { found: [crack] } }
+  assessment = found.assess(Register {}, 12_000) catch _ { panic("the survey is complete") }
+  first = Survey {
+    revision: 1,
+    inspector: "bob",
+    recorded_at: Moment.epoch(),
+    observations: found,
+    assessment,
+  }
+
+  repair = Findings { repaired: [1] }
+  second = Survey {
+    ..first,
+    observations: Observations { seen: [], findings: repair },
+    assessment: Assessment {
+      condition: Condition { unseen_mm: 12_000 },
+      events: list_events(first.assessment.register, repair),
+      register: Register { last_number: 1 },
+    },
+  }
+
+  state.surveys.put(("b", "G1", 1), Private("b", first))
+  state.surveys.put(("b", "G1", 2), Private("b", second))
+  state
+}
+
+test "a saved repair that nobody saw leaves the damage standing" {
+  state = repaired_unseen()
+  lead = access.lead_for(state, saved_state.fake_tx("ann", Moment.epoch()), "b")
+  runs = lookback.strip_of(state, lead, "G1", 12_000, visits.latest_closed(state, lead)).runs
+  expect runs.map(run => (run.stretch.to_mm, run.standing.grade.name, run.standing.last_seen))
+    == [(1_000, "good", 1), (1_400, "severe", 1), (12_000, "good", 1)]
 }

@@ -16,6 +16,18 @@ pub fn latest_number(state: State, viewer: Viewer) -> Int {
   state.inspections.count_under(viewer.bridge_id())
 }
 
+// The number of the latest closed inspection, or 0. Only the latest of all can be open.
+pub fn latest_closed(state: State, viewer: Viewer) -> Size {
+  spec latest = state.inspections.count_in(:under(viewer.bridge_id()))
+  spec is_idle = latest == 0 or viewer.inspection_row(state, latest)?.closed_at is not none
+  claim if succeeds {
+    result == if is_idle { latest } else { latest - 1 }
+  }
+
+  number = latest_number(state, viewer)
+  if number > 0 and viewer.inspection(state, number).is_open() { number - 1 } else { number }
+}
+
 // An inspection's route and widening rest on the bridge's description, so that waits for its end.
 pub fn check_none_open(state: State, viewer: Viewer) {
   spec latest = state.inspections.count_in(:under(viewer.bridge_id()))
