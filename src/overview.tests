@@ -1,7 +1,7 @@
 import server/scenarios { kill, start }
 import ./mill_road { MillRoad }
 import ./samples { between }
-import ./scenes { hire_inspector, sign_up, with_server }
+import ./scenes { add_bridge, hire_inspector, sign_up, with_server }
 
 with scenarios
 
@@ -76,5 +76,116 @@ test "grades go by label and position, whatever is done to a member meanwhile" {
     kill()
     start([])
     expect stretches_of(bridge, "G2") == ["0-500 good 3", "500-8000 good 1", "8000-9000 unseen 0"]
+  })
+}
+
+fn view_of(bridge: MillRoad, query: Str = "") -> BridgeView {
+  reply = bridge.lead.get("{bridge.path}/condition{query}")
+  json.decode_strict<BridgeView>(reply.body) catch _ { panic("the reply is a bridge's condition") }
+}
+
+test "the whole crew can see the bridge, which is unseen and overdue until an inspection closes" {
+  with_server(() => {
+    bridge = MillRoad()
+    bob = hire_inspector(bridge.lead, bridge.path, "bob")
+    before = bob.get("{bridge.path}/condition")
+    expect before.int_at("as_of") == 0
+    expect before.json_at("totals")
+      == `{"length_mm":32000,"condition":{"good_mm":0,"fair_mm":0,"poor_mm":0,"severe_mm":0,"unseen_mm":32000},"overdue_mm":32000}`
+    expect before.json_at("spans.1.members")
+      == `[{"member":"G2","kind":"beam","span":2,"length_mm":8000,"condition":{"good_mm":0,"fair_mm":0,"poor_mm":0,"severe_mm":0,"unseen_mm":8000},"overdue_mm":8000}]`
+    expect sign_up("eve").get("{bridge.path}/condition").status() == 404
+
+    first = bridge.begin_first_visit()
+    expect bob.get("{bridge.path}/condition").body == before.body
+    bridge.close(first)
+    after = view_of(bridge)
+    expect after.as_of == 1 and after.totals.overdue_mm == 11_000
+    expect after.totals.condition
+      == Condition { good_mm: 20_100, fair_mm: 500, severe_mm: 400, unseen_mm: 11_000 }
+  })
+}
+
+test "a follow-up leaves the rest of the bridge standing, and overdue" {
+  with_server(() => {
+    bridge = MillRoad()
+    bridge.visit_twice()
+    expect bridge.lead.get("{bridge.path}/inspections/2/report")
+        .int_at("totals.condition.severe_mm")
+      == 0
+
+    view = view_of(bridge, "?since=2")
+    expect view.totals.condition
+      == Condition { good_mm: 19_855, fair_mm: 745, severe_mm: 400, unseen_mm: 11_000 }
+    expect view.spans.flat_map(span => span.members.map(line => line.lengths.value.overdue_mm))
+      == [11_455, 10_400, 8_000]
+    expect view.spans.map(span => span.totals.overdue_mm) == [21_855, 8_000]
+    expect view.totals.overdue_mm == 29_855
+  })
+}
+
+test "since is any whole number from 1 up" {
+  with_server(() => {
+    bridge = MillRoad()
+    bridge.visit_twice()
+    expect view_of(bridge, "?since=1") == view_of(bridge)
+    expect view_of(bridge, "?since=9000000000").totals.overdue_mm == 32_000
+    for since in ["0", "-1", "1.5", "two", ""] {
+      expect bridge.lead.get("{bridge.path}/condition?since={since}").status() == 400
+    }
+  })
+}
+
+test "the totals are of today's members, at today's lengths" {
+  with_server(() => {
+    bridge = MillRoad()
+    bridge.visit_twice()
+    bridge.finish_third_visit(bridge.open([]))
+    expect view_of(bridge).totals == Totals {
+      length_mm: 32_000,
+      condition: Condition { good_mm: 23_055, fair_mm: 545, poor_mm: 400, unseen_mm: 8_000 },
+      overdue_mm: 8_000,
+    }
+
+    bridge.rebuild()
+    kill()
+    start([])
+    view = view_of(bridge)
+    expect view.spans.map(span => (span.span, span.totals)) == [(1, view.totals)]
+    expect view.totals == Totals {
+      length_mm: 19_000,
+      condition: Condition { good_mm: 17_055, fair_mm: 545, poor_mm: 400, unseen_mm: 1_000 },
+      overdue_mm: 1_000,
+    }
+
+    expect bridge.lead.get("{bridge.path}/condition/G2").status() == 404
+  })
+}
+
+test "members go by today's span and then by label, and a bridge may have none" {
+  with_server(() => {
+    bridge = MillRoad()
+    bridge.visit_twice()
+    bridge.describe("D1", "deck", 10, 12_000, [])
+    bridge.describe("A1", "joint", 2, 100, [])
+    spans = view_of(bridge).spans
+    expect spans.map(span => "{span.span}: {span.members.map(line => line.member).join(" ")}")
+      == ["1: G1", "2: A1 G2", "10: D1"]
+
+    bare = view_of(MillRoad { ..bridge, path: add_bridge(bridge.lead) })
+    expect bare.spans.is_empty() and bare.totals.length_mm == 0
+  })
+}
+
+test "another bridge with the same labels makes no difference" {
+  with_server(() => {
+    (own, other) = (MillRoad(), MillRoad("bob"))
+    own.miss_merged_crack()
+    paths = ["condition?since=2", "condition/G1", "condition/X1"]
+    before = paths.map(path => own.lead.get("{own.path}/{path}").body)
+    other.describe("X1", "joint", 1, 100, [])
+    other.visit_twice()
+    other.finish_third_visit(other.open([]))
+    expect paths.map(path => own.lead.get("{own.path}/{path}").body) == before
   })
 }

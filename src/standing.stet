@@ -1,6 +1,8 @@
 // The grade that each millimeter of a member stands at, as one survey follows another.
+part proofs/standing
+
 import json { Json }
-import ./condition { Damage, Evidence, Grade, graded, has_grade, Rating }
+import ./condition { Condition, Damage, Evidence, Grade, graded, has_grade, Rating }
 import ./cover { Cover }
 import ./findings { Register }
 import ./layout { Length }
@@ -215,4 +217,69 @@ pub fn Strip.after_survey(self, sent: Observations, known: Register, number: Int
   }
 
   after
+}
+
+// ## Lengths
+
+// The number of an inspection, which needn't have been opened yet.
+pub type Since = Int where 1 <= it
+
+pub fn Standing.is_overdue(self, since: Since) -> Bool { @last_seen < since }
+
+pub data Totals { length_mm: Int, condition: Condition, overdue_mm: Int }
+pub Totals is Json
+
+// Whether each length is the number of millimeters that stand that way.
+pub spec fn Totals.counts(self, strip: Strip, since: Int) -> Bool {
+  @condition.good_mm == strip.count_graded(:good, @length_mm)
+    and @condition.fair_mm == strip.count_graded(:fair, @length_mm)
+    and @condition.poor_mm == strip.count_graded(:poor, @length_mm)
+    and @condition.severe_mm == strip.count_graded(:severe, @length_mm)
+    and @condition.unseen_mm == strip.count_graded(:unseen, @length_mm)
+    and @overdue_mm == strip.count_overdue(since, @length_mm)
+}
+
+spec fn Strip.count_graded(self, grade: Rating, end: Int) -> Int {
+  if end <= 0 { return 0 }
+  @count_graded(grade, end - 1) + if @at(end - 1).grade == grade { 1 } else { 0 }
+}
+
+spec fn Strip.count_overdue(self, since: Int, end: Int) -> Int {
+  if end <= 0 { return 0 }
+  @count_overdue(since, end - 1) + if @at(end - 1).last_seen < since { 1 } else { 0 }
+}
+
+// The standing of a millimeter that's on the strip.
+pub spec fn Strip.at(self, mm: Int) -> Standing {
+  claim if 0 <= mm < @length_mm { @has(mm, result) }
+
+  @runs.first_where(run => mm < run.stretch.to_mm)?.standing else never_seen
+}
+
+pub fn Strip.totals(self, since: Since) -> Totals {
+  claim result.length_mm == @length_mm and result.condition.adds_up_to(@length_mm)
+  claim result.counts(self, since)
+
+  var totals = Totals { length_mm: 0, condition: Condition {}, overdue_mm: 0 }
+  for at, run in @runs {
+    invariant totals.length_mm == if at == 0 { 0 } else { @runs[at - 1].stretch.to_mm }
+    invariant totals.condition.adds_up_to(totals.length_mm)
+    invariant totals.counts(self, since)
+
+    proof runs_are_in_order(self, at)
+    prove every mm in run.stretch.from_mm..run.stretch.to_mm { @at(mm) == run.standing }
+    proof count_over_run(self, run.stretch.from_mm, run.stretch.to_mm, run.standing, since)
+    run_mm = run.stretch.to_mm - run.stretch.from_mm
+    totals.length_mm += run_mm
+    if run.standing.is_overdue(since) { totals.overdue_mm += run_mm }
+    match run.standing.grade {
+      :good => totals.condition.good_mm += run_mm
+      :fair => totals.condition.fair_mm += run_mm
+      :poor => totals.condition.poor_mm += run_mm
+      :severe => totals.condition.severe_mm += run_mm
+      :unseen => totals.condition.unseen_mm += run_mm
+    }
+  }
+
+  totals
 }

@@ -188,6 +188,9 @@ fn check_strip(strip: Strip, standings: [Standing]) {
   })
 
   expect by_mm == standings
+  totals = strip.totals(since: 3)
+  expect totals.condition == model_lengths(mm => standings[mm].grade)
+  expect totals.overdue_mm == count_where(mm => standings[mm].last_seen < 3)
   expect strip.runs.size == standings.chunks_by(standing => standing).size
 }
 

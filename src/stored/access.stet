@@ -135,6 +135,28 @@ pub fn Viewer.members<T: Owned>(
   rows.page(paging.from, paging.limit, ((_, label), stored) => to_item(label, @open(stored)))
 }
 
+// Every member with its label, in the order of the labels.
+pub fn Viewer.all_members(self, state: State) -> List<(Text, Member)> {
+  claim every (label, member) in result { @member_row(state, label) == member }
+  claim every label: Text {
+    if state.members.row((@reader.owner, label)) is not none { result.any(it => it.0 == label) }
+  }
+
+  claim result.all_distinct(it => it.0)
+
+  rows = state.members.all().under(@bridge_id()).to_list()
+  prove every row in rows { row.0.0 == @reader.owner }
+  prove every j in 0..rows.size {
+    every i in 0..j { rows[i].0 < rows[j].0 }
+  }
+
+  prove every j in 0..rows.size {
+    every i in 0..j { rows[i].0.1 != rows[j].0.1 }
+  }
+
+  rows.map(((key, stored)) => (key.1, @open(stored)))
+}
+
 pub fn Viewer.member(self, state: State, label: Str) -> Member {
   @open(error.found(state.members.get((@bridge_id(), label))))
 }
@@ -231,7 +253,10 @@ pub fn Viewer.surveyed_in(self, state: State, label: Str, as_of: Int) -> List<In
     every i in 0..j { numbers[i] < numbers[j] }
   }
 
-  prove every number in numbers { state.surveys.row((@reader.owner, label, number)) is not none }
+  prove every number in numbers {
+    state.surveys.row((@reader.owner, label, number)) is not none
+  }
+
   numbers.filter(number => 1 <= number <= as_of)
 }
 

@@ -73,6 +73,7 @@ pub fn lists_ignore_other_bridges(
   claim result
 
   crews = (viewer.crew(one), viewer.crew(other))
+  members = (viewer.all_members(one), viewer.all_members(other))
   links = (viewer.adjoining(one, label), viewer.adjoining(other, label))
   sheets = (viewer.sheets(one, number), viewer.sheets(other, number))
   known = (viewer.register_before(one, number, label), viewer.register_before(other, number, label))
@@ -83,6 +84,7 @@ pub fn lists_ignore_other_bridges(
   proof_only(
     not agree
       or (same_items(crews.0, crews.1)
+        and same_items(members.0, members.1)
         and same_items(links.0, links.1)
         and same_items(sheets.0, sheets.1)
         and same_items(visits.0, visits.1)

@@ -1,0 +1,25 @@
+// Lemmas for the proof that adding up a strip's runs counts each millimeter once.
+part of standing
+
+proof fn runs_are_in_order(strip: Strip, at: Int) {
+  require 0 <= at < strip.runs.size
+  claim every i in 0..at {
+    strip.runs[i].stretch.to_mm <= strip.runs[at].stretch.from_mm
+  }
+
+  if at > 0 { runs_are_in_order(strip, at - 1) }
+}
+
+proof fn count_over_run(strip: Strip, start: Int, end: Int, standing: Standing, since: Int) {
+  require 0 <= start <= end
+  require every mm in start..end { strip.at(mm) == standing }
+  claim every grade: Rating {
+    strip.count_graded(grade, end)
+      == strip.count_graded(grade, start) + if standing.grade == grade { end - start } else { 0 }
+  }
+
+  claim strip.count_overdue(since, end)
+    == strip.count_overdue(since, start) + if standing.last_seen < since { end - start } else { 0 }
+
+  if start < end { count_over_run(strip, start, end - 1, standing, since) }
+}
