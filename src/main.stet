@@ -14,6 +14,7 @@ import server/saved_state
 import ./stored/access
 import ./stored/privacy
 import ./accounts
+import ./backlog
 import ./bridges
 import ./history
 import ./inspections
@@ -47,6 +48,7 @@ fn add_routes(edit router: http.Router<Text>) {
   reports.add_routes(edit router)
   history.add_routes(edit router)
   overview.add_routes(edit router)
+  backlog.add_routes(edit router)
   router.health("/healthz", () => true)
 }
 

@@ -181,7 +181,7 @@ test "another bridge with the same labels makes no difference" {
   with_server(() => {
     (own, other) = (MillRoad(), MillRoad("bob"))
     own.miss_merged_crack()
-    paths = ["condition?since=2", "condition/G1", "condition/X1"]
+    paths = ["condition?since=2", "condition/G1", "condition/X1", "defects"]
     before = paths.map(path => own.lead.get("{own.path}/{path}").body)
     other.describe("X1", "joint", 1, 100, [])
     other.visit_twice()

@@ -2,6 +2,8 @@
 // notice if one were weakened.
 import error
 import ./access
+import ../api { Paging }
+import ../backlog
 import ../events { list_events }
 import ../findings { Findings }
 import ../lookback
@@ -225,10 +227,11 @@ fn repaired_unseen() -> State {
   state
 }
 
-test "a saved repair that nobody saw leaves the damage standing" {
+test "a saved repair that nobody saw leaves the damage standing, but lists no defect" {
   state = repaired_unseen()
   lead = access.lead_for(state, saved_state.fake_tx("ann", Moment.epoch()), "b")
   runs = lookback.strip_of(state, lead, "G1", 12_000, visits.latest_closed(state, lead)).runs
   expect runs.map(run => (run.stretch.to_mm, run.standing.grade.name, run.standing.last_seen))
     == [(1_000, "good", 1), (1_400, "severe", 1), (12_000, "good", 1)]
+  expect backlog.page(state, lead, Paging {}).defects.is_empty()
 }

@@ -1,0 +1,143 @@
+import server/scenarios
+import ./findings { Findings }
+import ./mill_road { MillRoad }
+import ./samples { measured, new_crack }
+import ./scenes { hire_inspector, sign_up, with_server }
+
+with scenarios
+
+fn get_page(bridge: MillRoad, query: Str = "") -> DefectList {
+  reply = bridge.lead.get("{bridge.path}/defects{query}")
+  json.decode_strict<DefectList>(reply.body) catch _ { panic("the reply is a list of defects") }
+}
+
+// Each defect in short, as in "D1 1 fair 0-545, 0-500 in 1, measured in 2".
+fn DefectList.described(self) -> List<Text> {
+  @defects.map(line => {
+    (defect, past) = (line.defect.value, line.past.value)
+    now = "{defect.grade.name} {defect.stretch.from_mm}-{defect.stretch.to_mm}"
+    first = "{past.first_stretch.from_mm}-{past.first_stretch.to_mm} in {past.found_in}"
+    "{line.member} {defect.number} {now}, {first}, measured in {past.measured_in}"
+  })
+}
+
+fn DefectList.names(self) -> Text {
+  @defects.map(line => "{line.member}/{line.defect.value.number}").join(" ")
+}
+
+// The names on each page, from the first to the last.
+fn all_pages(bridge: MillRoad, limit: Int) -> List<Text> {
+  var pages = List<Text>(), cursor = ""
+  loop {
+    reply = get_page(bridge, "?limit={limit}&from={cursor}")
+    pages.push(reply.names())
+    cursor = reply.next else return pages
+  }
+}
+
+test "the whole crew can list the defects, once their inspection has closed" {
+  with_server(() => {
+    bridge = MillRoad()
+    bob = hire_inspector(bridge.lead, bridge.path, "bob")
+    expect bob.get("{bridge.path}/defects").body == `{"defects":[]}`
+    expect sign_up("eve").get("{bridge.path}/defects").status() == 404
+
+    first = bridge.begin_first_visit()
+    expect bob.get("{bridge.path}/defects").body == `{"defects":[]}`
+    bridge.close(first)
+    expect bob.get("{bridge.path}/defects").json_at("defects.1")
+      == `{"member":"D1","number":1,"kind":"corrosion","stretch":{"from_mm":0,"to_mm":500},"grade":"fair","found_in":1,"first_stretch":{"from_mm":0,"to_mm":500},"measured_in":1}`
+  })
+}
+
+test "the list shows slow creep, and defects that nobody reaches" {
+  with_server(() => {
+    bridge = MillRoad()
+    bridge.visit_twice()
+    expect get_page(bridge).described() == [
+      "G1 1 severe 1000-1400, 1000-1400 in 1, measured in 1",
+      "D1 1 fair 0-545, 0-500 in 1, measured in 2",
+      "G1 2 fair 1200-1600, 1200-1600 in 2, measured in 2",
+    ]
+
+    expect all_pages(bridge, limit: 1) == ["G1/1", "D1/1", "G1/2"]
+
+    before = get_page(bridge)
+    third = bridge.open([])
+    bridge.record(third, "G2", [], Findings { found: [new_crack(0, 10)] })
+    bridge.record(third, "D1", [], Findings { measured: [measured(1, 0, 550, :severe)] })
+    expect get_page(bridge) == before
+  })
+}
+
+test "a repaired defect leaves the list, and a cursor that points at it still works" {
+  with_server(() => {
+    bridge = MillRoad()
+    bridge.visit_twice()
+    cursor = get_page(bridge, "?limit=1").next else ""
+    bridge.finish_third_visit(bridge.open([]))
+    expect get_page(bridge, "?from={cursor}").described() == [
+      "G1 2 poor 1200-1600, 1200-1600 in 2, measured in 3",
+      "D1 1 fair 0-300, 0-500 in 1, measured in 3",
+    ]
+  })
+}
+
+test "a merged defect has the past of the number that it kept" {
+  with_server(() => {
+    bridge = MillRoad()
+    bridge.miss_merged_crack()
+    expect get_page(bridge).described() == [
+      "G1 1 severe 0-5100, 0-5100 in 1, measured in 1",
+      "G1 3 poor 0-2000, 0-2000 in 2, measured in 2",
+    ]
+
+    third = bridge.open([])
+    bridge.record(third, "G1", [], Findings {
+      measured: [measured(1, 0, 5_100)],
+      unreachable: [3],
+      found: [new_crack(5_100, 5_120)],
+    })
+
+    bridge.close(third)
+    expect get_page(bridge).described() == [
+      "G1 3 poor 0-2000, 0-2000 in 2, measured in 2",
+      "G1 1 fair 0-5120, 0-5100 in 1, measured in 3",
+    ]
+  })
+}
+
+test "pages of any size go by grade, then label, then number" {
+  with_server(() => {
+    bridge = MillRoad()
+    first = bridge.open([])
+    for (label, count) in [("G2", 2), ("G1", 11), ("D1", 3)] {
+      found = List.filled_by(count, i => new_crack(20 * i, 20 * i + 10, Grade.all[i % 3]))
+      bridge.record(first, label, [], Findings { found })
+    }
+
+    bridge.close(first)
+    severe = "D1/3 G1/3 G1/6 G1/9"
+    poor = "D1/2 G1/2 G1/5 G1/8 G1/11 G2/2"
+    fair = "D1/1 G1/1 G1/4 G1/7 G1/10 G2/1"
+    for limit in 1..=17 {
+      pages = all_pages(bridge, limit)
+      expect pages.join(" ") == "{severe} {poor} {fair}" and pages.size == 16.ceil_div(limit)
+    }
+  })
+}
+
+test "any other cursor gets the first page, as in the other lists" {
+  with_server(() => {
+    (bridge, other) = (MillRoad(), MillRoad("bob"))
+    bridge.visit_twice()
+    other.visit_twice()
+    foreign = get_page(other, "?limit=1").next else ""
+    own = get_page(bridge, "?limit=1").next else ""
+    for cursor in [foreign, "zz", "{own}x", "{own}.1", own.replace("severe", "good")] {
+      expect get_page(bridge, "?from={cursor}") == get_page(bridge)
+    }
+
+    expect bridge.lead.get("{bridge.path}/defects?limit=0").status() == 400
+  })
+}
