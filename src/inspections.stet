@@ -8,6 +8,7 @@ import ./stored/access { Viewer }
 import ./api { check_room, Paging }
 import ./layout { Access, Label, MemberKind }
 import ./sheets { Inspection, Sheet }
+import ./standing { Since }
 import ./stored/state { database, State }
 import ./stored/visits
 
@@ -134,18 +135,22 @@ fn route_view(state: State, viewer: Viewer, number: Int) -> RouteView {
   RouteView { heading: format.Flat(heading(number, inspection)), route }
 }
 
-data Plan is Json { members: List<Label>? }
+// `overdue_since` tells a null from a missing field, so that a null can be refused.
+data PlanForm is Json { members: List<Label>?, overdue_since: Since?? }
 
-fn open(caller: SignedIn<Text>, request: Request, bridge: Str, plan: Plan) -> Response {
+fn open(caller: SignedIn<Text>, request: Request, bridge: Str, form: PlanForm) -> Response {
+  overdue_since =
+    form.overdue_since.map(it => error.check_field("overdue_since", it, "can't be null"))
   access.write(request, caller, bridge, (state, tx) => {
     lead = access.lead_for(state, tx, bridge)
     check_room(visits.latest_number(state, lead), max_inspections, "inspections of a bridge")
-    if plan.members?.find_where(label => not lead.has_member(state, label)) is some(at) {
+    if form.members?.find_where(label => not lead.has_member(state, label)) is some(at) {
       fail error.new(422, "members[{at}] isn't a member of this bridge", code: "unknown_member")
     }
 
-    number =
-      visits.begin(edit state, lead, plan.members.map(labels => Set<Text>.of(labels)), tx.now)
+    plan = visits.Plan { members: form.members.map(labels => Set<Text>.of(labels)), overdue_since }
+
+    number = visits.begin(edit state, lead, plan, tx.now)
     Created(route_view(state, lead, number)).respond()
   })
 }

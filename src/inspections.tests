@@ -1,10 +1,13 @@
+import json
 import tasks
-import server/scenarios
+import server/scenarios { kill, start }
 import ./findings { Findings }
-import ./samples { measured, new_crack }
+import ./mill_road { MillRoad }
+import ./samples { between, measured, new_crack }
 import ./scenes {
   inspect, lead_with_bridge, open_inspection, put_member, route_of, survey, with_server,
 }
+import ./stretches { Stretch }
 
 with scenarios
 
@@ -64,5 +67,110 @@ test "members and the growth limit can't change while an inspection is open" {
     expect ann.delete(inspection).status() == 204
     expect ann.get(inspection).status() == 404
     expect put_member(ann, bridge, "G1", 1, "boat", []).status() == 200
+  })
+}
+
+fn open_with(bridge: MillRoad, body: Str) -> Text {
+  opened = bridge.lead.post("{bridge.path}/inspections", body)
+  expect opened.status() == 201 and not opened.contains("overdue")
+  "{bridge.path}/inspections/{opened.int_at("inspection")}"
+}
+
+// Whether each member is planned, and what's overdue there, as in "G1 planned 0-10 20-30".
+fn plans_of(bridge: MillRoad, inspection: Str) -> List<Text> {
+  ["D1", "G1", "G2"].map(label => {
+    stop = bridge.lead.get("{inspection}/stops/{label}")
+    overdue = json.decode<List<Stretch>>(stop.json_at("overdue")) catch _ { panic("it's a list") }
+    planned = if stop.json_at("is_planned") == "true" { " planned" } else { "" }
+    "{label}{planned}{overdue.map(it => " {it.from_mm}-{it.to_mm}").join("")}"
+  })
+}
+
+test "every member that has an overdue millimeter is planned, and its stop says where to look" {
+  with_server(() => {
+    bridge = MillRoad()
+    bridge.visit_twice()
+    third = open_with(bridge, `{"overdue_since":2}`)
+    expect plans_of(bridge, third)
+      == ["D1 planned 545-12000", "G1 planned 1000-1400 2000-12000", "G2 planned 0-8000"]
+
+    expect bridge.lead.delete(third).status() == 204
+    expect open_with(bridge, `{"overdue_since":1}`) == third
+    expect plans_of(bridge, third) == ["D1", "G1 planned 9000-12000", "G2 planned 0-8000"]
+    expect route_of(bridge.lead, third) == "foot: D1 G1 G2"
+  })
+}
+
+test "a stop's overdue stretches never change, and what the crew didn't see stays overdue" {
+  with_server(() => {
+    bridge = MillRoad()
+    bridge.visit_twice()
+    third = open_with(bridge, `{"overdue_since":1}`)
+    before = plans_of(bridge, third)
+    bridge.finish_third_visit(third)
+    fourth = open_with(bridge, `{"overdue_since":1}`)
+    expect plans_of(bridge, fourth) == ["D1", "G1", "G2 planned 0-8000"]
+    expect bridge.lead.delete(fourth).status() == 204
+
+    bridge.rebuild()
+    kill()
+    start([])
+    expect plans_of(bridge, third) == before
+  })
+}
+
+test "named members are planned as well, and an overdue plan names none unless it says so" {
+  with_server(() => {
+    bridge = MillRoad()
+    first = open_with(bridge, `{}`)
+    expect plans_of(bridge, first) == ["D1 planned", "G1 planned", "G2 planned"]
+    bridge.record(first, "D1", [between(0, 12_000)])
+    bridge.record(first, "G1", [between(0, 12_000)])
+    bridge.record(first, "G2", [between(0, 7_999)])
+    bridge.close(first)
+
+    for (body, route) in [
+      (`{"overdue_since":1}`, "foot: G2"),
+      (`{"overdue_since":1,"members":["D1"]}`, "foot: D1 G2"),
+      (`{"overdue_since":9000000000,"members":[]}`, "foot: D1 G1 G2"),
+      (`{"members":["D1"]}`, "foot: D1"),
+    ] {
+      second = open_with(bridge, body)
+      expect route_of(bridge.lead, second) == route
+      expect bridge.lead.delete(second).status() == 204
+    }
+
+    second = open_with(bridge, `{"overdue_since":1,"members":["D1"]}`)
+    expect plans_of(bridge, second) == ["D1 planned", "G1", "G2 planned 7999-8000"]
+    expect survey(bridge.lead, second, "G2", seen: [between(0, 8_000)]).json_at("overdue")
+      == `[{"from_mm":7999,"to_mm":8000}]`
+  })
+}
+
+test "overdue_since is a whole number from 1 up, and anything else opens nothing" {
+  with_server(() => {
+    (ann, bridge) = lead_with_bridge()
+    for since in ["0", "-1", "1.5", `"1"`, "true", "null"] {
+      expect ann.post("{bridge}/inspections", "\{\"overdue_since\":{since}}").status() == 400
+    }
+
+    expect ann.get("{bridge}/inspections").int_at("inspections.size") == 0
+  })
+}
+
+test "a plan that races the last inspection's close is refused, or counts that inspection" {
+  with_server(() => {
+    bridge = MillRoad()
+    first = bridge.begin_first_visit()
+    (_, opened) = simulate(only: [], () => {
+      tasks.all(
+        () => bridge.close(first),
+        () => bridge.lead.post("{bridge.path}/inspections", `{"overdue_since":1}`),
+      )
+    })
+
+    if opened.status() == 409 { return }
+    expect plans_of(bridge, "{bridge.path}/inspections/2")
+      == ["D1", "G1 planned 9000-12000", "G2 planned 0-8000"]
   })
 }

@@ -1,10 +1,12 @@
 // What a member's surveys add up to, as of some inspection. Nothing here is saved, so it follows
 // today's rules even for the surveys of an earlier version.
 import ./stored/access { Viewer }
+import ./cover { are_apart }
 import ./findings { Register }
 import ./layout { Length }
-import ./standing { never_seen, Standing, Strip }
+import ./standing { never_seen, Since, Standing, Strip }
 import ./stored/state { State }
+import ./stretches { is_covered, Stretch }
 
 // The defects that the member's latest survey left, of those up to inspection `as_of`.
 pub spec fn register_at(state: State, viewer: Viewer, label: Str, as_of: Int) -> Register {
@@ -50,6 +52,42 @@ pub fn strip_of(state: State, viewer: Viewer, label: Str, length_mm: Length, as_
 
   proof nothing_changes_between_surveys(state, viewer, label, numbers.last() else 0, as_of)
   strip
+}
+
+// Whether these are just the member's overdue stretches, in order, and joined where they meet.
+pub spec fn are_overdue(
+  stretches: [Stretch],
+  state: State,
+  viewer: Viewer,
+  label: Str,
+  as_of: Int,
+  since: Int,
+) -> Bool {
+  member = viewer.member_row(state, label) else return false
+  are_apart(stretches) and every mm: Int {
+    is_covered(stretches, mm)
+      == (0 <= mm < member.length_mm
+        and standing_at(state, viewer, label, as_of, mm).last_seen < since)
+  }
+}
+
+// Each member's overdue stretches, by its label.
+pub fn overdue_by_member(
+  state: State,
+  viewer: Viewer,
+  as_of: Size,
+  since: Since,
+) -> Map<Text, List<Stretch>> {
+  claim every label: Text {
+    if viewer.member_row(state, label) is not none {
+      result.get(label) is some(stretches)
+        and are_overdue(stretches, state, viewer, label, as_of, since)
+    }
+  }
+
+  Map.of(viewer.all_members(state), ((label, member)) => {
+    (label, strip_of(state, viewer, label, member.length_mm, as_of).overdue(since))
+  })
 }
 
 proof fn nothing_changes_between_surveys(

@@ -3,7 +3,7 @@ import server/store
 import ./condition { Condition }
 import ./findings { Register }
 import ./layout { Member }
-import ./stretches { Millimeters }
+import ./stretches { Millimeters, Stretch }
 import ./surveys { Assessment }
 
 // A bridge's inspections are numbered from 1, and only the latest can be open.
@@ -19,6 +19,7 @@ pub type Sheet {
   pub readonly defects_due: Size,             // how many defects it was known to have
   pub readonly widened_by: List<Text> = [],   // the neighbors whose defects grew beyond the limit
   pub readonly condition: Condition? = none,  // from the member's survey, once it has one
+  pub readonly overdue: List<Stretch> = [],   // when the inspection opened, if it planned for that
 }
   claim if @condition is some(it) {
     it.good_mm + it.fair_mm + it.poor_mm + it.severe_mm + it.unseen_mm == @member.length_mm
@@ -27,10 +28,15 @@ pub type Sheet {
 pub Sheet is store.Row
 pub Sheet is Equal
 
-pub fn Sheet.new(member: Member, is_planned: Bool, register: Register) -> Sheet {
+pub fn Sheet.new(
+  member: Member,
+  is_planned: Bool,
+  register: Register,
+  take overdue: List<Stretch> = [],
+) -> Sheet {
   claim result.is_stop() == (is_planned or not register.defects.is_empty())
 
-  Sheet { member, is_planned, defects_due: register.defects.size }
+  Sheet { member, is_planned, defects_due: register.defects.size, overdue }
 }
 
 pub fn Sheet.is_surveyed(self) -> Bool { @condition is not none }

@@ -3,7 +3,7 @@ part proofs/standing
 
 import json { Json }
 import ./condition { Condition, Damage, Evidence, Grade, graded, has_grade, Rating }
-import ./cover { Cover }
+import ./cover { are_apart, Cover }
 import ./findings { Register }
 import ./layout { Length }
 import ./stretches { is_covered, max_mm, Millimeters, Stretch }
@@ -224,7 +224,7 @@ pub fn Strip.after_survey(self, sent: Observations, known: Register, number: Int
 // The number of an inspection, which needn't have been opened yet.
 pub type Since = Int where 1 <= it
 
-pub fn Standing.is_overdue(self, since: Since) -> Bool { @last_seen < since }
+fn Standing.is_overdue(self, since: Since) -> Bool { @last_seen < since }
 
 pub data Totals { length_mm: Int, condition: Condition, overdue_mm: Int }
 pub Totals is Json
@@ -282,4 +282,15 @@ pub fn Strip.totals(self, since: Since) -> Totals {
   }
 
   totals
+}
+
+// The overdue stretches, in order, and joined where they meet.
+pub fn Strip.overdue(self, since: Since) -> List<Stretch> {
+  claim are_apart(result)
+  claim every mm: Int {
+    is_covered(result, mm)
+      == any run in @runs { run.stretch.covers(mm) and run.standing.last_seen < since }
+  }
+
+  Cover(@runs.filter(run => run.standing.is_overdue(since)).map(run => run.stretch)).stretches
 }

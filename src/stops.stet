@@ -55,6 +55,7 @@ data StopView is Json {
   line: format.Flat<StopLine>,
   access: Access,
   old_defects: List<Defect>,
+  overdue: List<Stretch>,
   survey: SurveyView?,
 }
 
@@ -77,11 +78,16 @@ fn view(state: State, viewer: Viewer, number: Int, label: Str) -> StopView {
     result.old_defects == viewer.register_before(state, number, label).defects
   }
 
+  claim if succeeds {
+    viewer.sheet_row(state, number, label)?.overdue == result.overdue
+  }
+
   sheet = viewer.sheet(state, number, label)
   StopView {
     line: format.Flat(stop_line(label, sheet)),
     access: sheet.member.access,
     old_defects: viewer.register_before(state, number, label).defects,
+    overdue: sheet.overdue,
     survey: viewer.survey(state, number, label).map(survey => survey_view(survey)),
   }
 }

@@ -191,6 +191,11 @@ fn check_strip(strip: Strip, standings: [Standing]) {
   totals = strip.totals(since: 3)
   expect totals.condition == model_lengths(mm => standings[mm].grade)
   expect totals.overdue_mm == count_where(mm => standings[mm].last_seen < 3)
+  overdue = strip.overdue(since: 3)
+  for mm, standing in standings {
+    expect overdue.any(it => holds(it, mm)) == (standing.last_seen < 3)
+  }
+
   expect strip.runs.size == standings.chunks_by(standing => standing).size
 }
 

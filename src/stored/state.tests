@@ -222,6 +222,7 @@ fn repaired_unseen() -> State {
     },
   }
 
+  state.put_sheet(2, "G1", is_stop: true)
   state.surveys.put(("b", "G1", 1), Private("b", first))
   state.surveys.put(("b", "G1", 2), Private("b", second))
   state
@@ -234,4 +235,5 @@ test "a saved repair that nobody saw leaves the damage standing, but lists no de
   expect runs.map(run => (run.stretch.to_mm, run.standing.grade.name, run.standing.last_seen))
     == [(1_000, "good", 1), (1_400, "severe", 1), (12_000, "good", 1)]
   expect backlog.page(state, lead, Paging {}).defects.is_empty()
+  expect lead.sheet(state, 2, "G1").overdue.is_empty()
 }

@@ -4,8 +4,11 @@ import server/private_rows { Private }
 import ./access { Viewer }
 import ../defects { Defect }
 import ../growth { has_grown_beyond }
+import ../lookback
 import ../sheets { Inspection, Sheet }
+import ../standing { Since }
 import ./state { State }
+import ../stretches { Stretch }
 import ../surveys { Observations, Survey }
 
 type SheetKey = (Text, Int, Text)  // a bridge, an inspection's number and a label
@@ -53,12 +56,19 @@ fn inspection_in_progress(state: State, viewer: Viewer, number: Int) -> Inspecti
   inspection
 }
 
+// An inspection plans to visit the `members`, and any that has a millimeter that's overdue. With
+// neither field, it plans to visit them all.
+pub data Plan { members: Set<Text>?, overdue_since: Since? }
+
 // Whether the member has a new sheet, which is a stop just if it's planned or has known defects.
-spec fn is_drawn_up(state: State, lead: Viewer, number: Int, plan: Set<Text>?, label: Str) -> Bool {
+spec fn is_drawn_up(state: State, lead: Viewer, number: Int, plan: Plan, label: Str) -> Bool {
   sheet = lead.sheet_row(state, number, label) else return false
-  is_planned = if plan is some(labels) { labels.has(label) } else { true }
+  is_planned = (plan.members is none and plan.overdue_since is none)
+    or (plan.members is some(labels) and labels.has(label))
+    or sheet.overdue.size > 0
   sheet.member == lead.member_row(state, label)
     and not sheet.is_surveyed()
+    and sheet.is_planned == is_planned
     and sheet.is_stop() == (is_planned or state.has_defects_due(lead.bridge_id(), number, label))
 }
 
@@ -73,9 +83,9 @@ spec fn only_adds_blank_sheets(before: State, after: State, lead: Viewer, number
   }
 }
 
-// Opens the next inspection, and returns its number. With no plan, every member is a stop. One
-// that has known defects is a stop whatever the plan says.
-pub fn begin(edit state: State, lead: Viewer, plan: Set<Text>?, now: Moment) -> Int {
+// Opens the next inspection, and returns its number. A member that has known defects is a stop
+// whatever the plan says.
+pub fn begin(edit state: State, lead: Viewer, plan: Plan, now: Moment) -> Int {
   spec latest = latest_number(old state, lead)
   claim succeeds == (latest == 0 or lead.inspection_row(old state, latest)?.closed_at is not none)
   claim if succeeds {
@@ -91,6 +101,28 @@ pub fn begin(edit state: State, lead: Viewer, plan: Set<Text>?, now: Moment) -> 
     }
   }
 
+  // Each sheet has just what's overdue, and has nothing unless the plan asked for that.
+  claim if succeeds {
+    every label: Text {
+      if lead.member_row(state, label) is not none {
+        lead.sheet_row(state, result, label) is some(sheet) and match plan.overdue_since {
+          some(since) => lookback.are_overdue(sheet.overdue, old state, lead, label, latest, since)
+          none => sheet.overdue.is_empty()
+        }
+      }
+    }
+  }
+
+  // No member with an overdue millimeter is left out.
+  claim if succeeds and plan.overdue_since is some(since) {
+    every label: Text {
+      every mm in 0..(lead.member_row(state, label)?.length_mm else 0) {
+        lookback.standing_at(old state, lead, label, latest, mm).last_seen >= since
+          or (lead.sheet_row(state, result, label) is some(sheet) and sheet.is_stop())
+      }
+    }
+  }
+
   // The proofs of the rules in rules.stet need these.
   claim if succeeds { only_adds_blank_sheets(old state, state, lead, result) }
   claim if succeeds {
@@ -102,6 +134,11 @@ pub fn begin(edit state: State, lead: Viewer, plan: Set<Text>?, now: Moment) -> 
   check_none_open(state, lead)
   bridge = lead.bridge_id()
   number = latest_number(state, lead) + 1
+  overdue_by_member = match plan.overdue_since {
+    some(since) => lookback.overdue_by_member(state, lead, number - 1, since)
+    none => Map<Text, List<Stretch>>()
+  }
+
   inspection = Inspection { growth_limit_mm: lead.bridge(state).growth_limit_mm, opened_at: now }
   state.inspections.insert((bridge, number), Private(bridge, inspection))
 
@@ -109,9 +146,15 @@ pub fn begin(edit state: State, lead: Viewer, plan: Set<Text>?, now: Moment) -> 
   for at, (_, label) in keys {
     invariant only_adds_blank_sheets(old state, state, lead, number)
     invariant every i in 0..at { is_drawn_up(state, lead, number, plan, keys[i].1) }
+    invariant every i in 0..at {
+      lead.sheet_row(state, number, keys[i].1)?.overdue
+        == (overdue_by_member.get(keys[i].1) else [])
+    }
 
-    is_planned = plan.map(labels => labels.has(label)) else true
-    sheet = Sheet(lead.member(state, label), is_planned, lead.register_before(state, number, label))
+    overdue = overdue_by_member.get(label) else []
+    is_named = plan.members?.has(label) else (plan.overdue_since is none)
+    known = lead.register_before(state, number, label)
+    sheet = Sheet(lead.member(state, label), is_named or not overdue.is_empty(), known, overdue)
     state.sheets.insert((bridge, number, label), Private(bridge, sheet))
   }
 
