@@ -202,16 +202,22 @@ pub fn Strip.after_survey(self, sent: Observations, known: Register, number: Int
   claim result.length_mm == @length_mm and result.follows(self, sent, known, number)
 
   chart = Chart(sent, known)
-  var after = Strip {}
+  var after = Strip {}, ahead = chart.look_from(0)
+  after.runs.reserve(@runs.size)
   for at, run in @runs {
     invariant after.length_mm == if at == 0 { 0 } else { @runs[at - 1].stretch.to_mm }
     invariant after.follows(self, sent, known, number)
+    invariant after.length_mm <= ahead.1
+      and every mm in after.length_mm..ahead.1 { chart.look_at(mm) == ahead.0 }
 
     while after.length_mm < run.stretch.to_mm {
       invariant run.stretch.from_mm <= after.length_mm <= run.stretch.to_mm
       invariant after.follows(self, sent, known, number)
+      invariant after.length_mm <= ahead.1
+        and every mm in after.length_mm..ahead.1 { chart.look_at(mm) == ahead.0 }
 
-      (look, end) = chart.look_from(after.length_mm)
+      if after.length_mm == ahead.1 { ahead = chart.look_from(after.length_mm) }
+      (look, end) = ahead
       after.extend(min(end, run.stretch.to_mm), run.standing.after_look(look, number))
     }
   }
