@@ -59,6 +59,12 @@ fn describe(api: web.Client, bridge: Str, index: Int, adjoins: List<Text>) {
   _ = send(api, "PUT", "/bridges/{bridge}/members/{label(index)}", body)
 }
 
+fn describe_all(api: web.Client, bridge: Str) {
+  _ = tasks.map_index(20, task => {
+    for index in task..member_count by 20 { describe(api, bridge, index, []) }
+  })
+}
+
 // One stretch for each defect, at these offsets into its own 200 m.
 fn stretches(from_mm: Int, to_mm: Int) -> List<Stretch> {
   List.filled_by(defect_count, i => Stretch {
@@ -122,6 +128,69 @@ fn check_report(api: web.Client, bridge: Str) {
   if lengths != [1_000_000, 0, 750_000, 750_000, unseen_mm] { panic("the report is wrong") }
 }
 
+const visit_count = 10
+const cracks_each = 5
+
+// Each visit sees another kilometer of every member, whose cracks creep by 1 mm.
+fn survey_all(api: web.Client, bridge: Str, number: Int) {
+  _ = send(api, "POST", "/bridges/{bridge}/inspections", `{}`)
+  seen: List<Stretch> = [Stretch { from_mm: number * 1_000_000, to_mm: (number + 1) * 1_000_000 }]
+  found = copy cracks(0, 1_000 + number)[..cracks_each]
+  measured = List.filled_by(cracks_each, i => Measurement {
+    defect: i + 1,
+    stretch: found[i].stretch,
+    grade: "fair",
+  })
+
+  form = json.object().put("seen", seen)
+  body =
+    (if number == 1 { form.put("found", found) } else { form.put("measured", measured) }).finish()
+  _ = tasks.map_index(20, task => {
+    for index in task..member_count by 20 {
+      _ = send(api, "PUT", "/bridges/{bridge}/inspections/{number}/stops/{label(index)}", body)
+    }
+  })
+
+  _ = send(api, "POST", "/bridges/{bridge}/inspections/{number}/close")
+}
+
+fn in_two_seconds<E>(call: fn() -> json.Doc fails E) -> json.Doc {
+  started = Clock.monotonic()
+  reply = call()
+  if Clock.monotonic() - started > 2s { panic("it took over two seconds") }
+  reply
+}
+
+fn get_quickly(api: web.Client, path: Url) -> json.Doc {
+  in_two_seconds(() => json.parse(api.get(path).body))
+}
+
+// The largest bridge, with each member surveyed in ten inspections.
+fn check_standing(api: web.Client, bridge: Str) {
+  describe_all(api, bridge)
+  for number in 1..=visit_count { survey_all(api, bridge, number) }
+
+  totals = get_quickly(api, "/bridges/{bridge}/condition?since=6")
+  overdue_mm = member_count * (length_mm - 5_000_000 - cracks_each * 1_010)
+  if totals.at("totals").at("overdue_mm").int() != overdue_mm { panic("the total is wrong") }
+  member = get_quickly(api, "/bridges/{bridge}/condition/{label(0)}")
+  if member.at("stretches").item(0).at("last_seen").int() != visit_count {
+    panic("a visit is lost")
+  }
+
+  defects = get_quickly(api, "/bridges/{bridge}/defects?limit=200")
+  if defects.at("defects").item(199).at("member").text() != label(39) { panic("the list is wrong") }
+
+  _ = in_two_seconds(
+    () => send(api, "POST", "/bridges/{bridge}/inspections", `{"overdue_since":6}`)
+  )
+  stop = get_quickly(api, "/bridges/{bridge}/inspections/11/stops/{label(member_count - 1)}")
+  overdue = stop.at("overdue").decode<List<Stretch>>()
+  if overdue.last() != Stretch { from_mm: 11_000_000, to_mm: length_mm } {
+    panic("the plan is wrong")
+  }
+}
+
 fn fill_inspections(api: web.Client, bridge: Str) {
   for number in 1..=inspection_count {
     _ = send(api, "POST", "/bridges/{bridge}/inspections", `{}`)
@@ -145,10 +214,7 @@ fn main() {
   token = api.post_json<Joined>("/join", `{"name":"ann","password":"a long password"}`).token
   api.auth = web.bearer_from_secret(copy token, url)
   bridge = add_bridge(api)
-
-  _ = tasks.map_index(20, task => {
-    for index in task..member_count by 20 { describe(api, bridge, index, []) }
-  })
+  describe_all(api, bridge)
 
   joint = `{"kind":"joint","span":1,"length_mm":1,"access":"foot","adjoins":[]}`
   expect_over_quota(api, "PUT", "/bridges/{bridge}/members/J1", joint)
@@ -156,7 +222,8 @@ fn main() {
   first_visit(api, bridge)
   second_visit(api, bridge)
   fill_inspections(api, add_bridge(api))
-  fill_bridges(api, already_added: 2)
+  check_standing(api, add_bridge(api))
+  fill_bridges(api, already_added: 3)
 
   // It's all really on the disk.
   _ = exec.stop(server, :kill, 0s)
