@@ -85,9 +85,25 @@ pub fn overdue_by_member(
     }
   }
 
-  Map.of(viewer.all_members(state), ((label, member)) => {
-    (label, strip_of(state, viewer, label, member.length_mm, as_of).overdue(since))
-  })
+  members = viewer.all_members(state)
+  var by_member = Map<Text, List<Stretch>>()
+  for at, (label, member) in members {
+    invariant every i in 0..at {
+      by_member.get(members[i].0) is some(stretches)
+        and are_overdue(stretches, state, viewer, members[i].0, as_of, since)
+    }
+
+    strip = strip_of(state, viewer, label, member.length_mm, as_of)
+    stretches = strip.overdue(since)
+    prove every mm in 0..member.length_mm {
+      strip.at(mm) == standing_at(state, viewer, label, as_of, mm)
+    }
+
+    prove are_overdue(stretches, state, viewer, label, as_of, since)
+    by_member[label] = stretches
+  }
+
+  by_member
 }
 
 proof fn nothing_changes_between_surveys(

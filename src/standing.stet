@@ -272,8 +272,7 @@ pub fn Strip.totals(self, since: Since) -> Totals {
     invariant totals.condition.adds_up_to(totals.length_mm)
     invariant totals.counts(self, since)
 
-    proof runs_are_in_order(self, at)
-    prove every mm in run.stretch.from_mm..run.stretch.to_mm { @at(mm) == run.standing }
+    proof each_run_is_alone(self)
     proof count_over_run(self, run.stretch.from_mm, run.stretch.to_mm, run.standing, since)
     run_mm = run.stretch.to_mm - run.stretch.from_mm
     totals.length_mm += run_mm
@@ -294,9 +293,9 @@ pub fn Strip.totals(self, since: Since) -> Totals {
 pub fn Strip.overdue(self, since: Since) -> List<Stretch> {
   claim are_apart(result)
   claim every mm: Int {
-    is_covered(result, mm)
-      == any run in @runs { run.stretch.covers(mm) and run.standing.last_seen < since }
+    is_covered(result, mm) == (0 <= mm < @length_mm and @at(mm).last_seen < since)
   }
 
+  proof each_run_is_alone(self)
   Cover(@runs.filter(run => run.standing.is_overdue(since)).map(run => run.stretch)).stretches
 }

@@ -1,6 +1,19 @@
 // Lemmas for the proof that adding up a strip's runs counts each millimeter once.
 part of standing
 
+proof fn each_run_is_alone(strip: Strip) {
+  claim every run in strip.runs {
+    run.stretch.to_mm <= strip.length_mm
+      and every mm in run.stretch.from_mm..run.stretch.to_mm { strip.at(mm) == run.standing }
+  }
+
+  prove every j in 0..strip.runs.size {
+    every i in 0..j { strip.runs[i].stretch.to_mm <= strip.runs[j].stretch.from_mm }
+  } by {
+    runs_are_in_order(strip, j)
+  }
+}
+
 proof fn runs_are_in_order(strip: Strip, at: Int) {
   require 0 <= at < strip.runs.size
   claim every i in 0..at {

@@ -56,6 +56,10 @@ pub State is saved_state.Stored {
     kept_stops = tx.keeps_rule("a stop stays on its inspection's route", keeps_stops(before, after))
     proved require kept_stops
 
+    kept_overdue =
+      tx.keeps_rule("a stop's overdue stretches never change", keeps_overdue(before, after))
+    proved require kept_overdue
+
     kept_lengths = tx.keeps_rule(
       "a sheet has the lengths that its survey worked out",
       sheets_match_surveys(before, after),
@@ -173,6 +177,12 @@ fn keeps_stops(before: State, after: State) -> Bool {
     not before.is_stop(id, number, label)
       or after.is_stop(id, number, label)
       or not after.inspections.has((id, number))
+  })
+}
+
+fn keeps_overdue(before: State, after: State) -> Bool {
+  after.sheets.all_changes(before.sheets, (_, old_row, new_row) => {
+    inside(old_row else return true).overdue == inside(new_row else return true).overdue
   })
 }
 

@@ -137,6 +137,14 @@ test "a stop stays on the route" {
   expect refusal(inspecting(), "ann", state => state.put_sheet(2, "G1", false)).contains("stays")
 }
 
+test "a stop's overdue stretches never change" {
+  overdue = Private("b", Sheet(beam, true, Register {}, [between(0, 10)]))
+  var state = inspecting()
+  expect refusal(state, "ann", it => it.sheets.put(("b", 2, "G1"), overdue)).contains("overdue")
+  state.sheets.put(("b", 2, "G1"), overdue)
+  expect refusal(state, "ann", it => it.put_sheet(2, "G1", is_stop: true)).contains("overdue")
+}
+
 test "an inspection can't close with a known defect left out" {
   var state = inspecting()
   expect refusal(state, "ann", it => it.put_inspection(2, is_closed: true)).contains("revisited")

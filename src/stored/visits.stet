@@ -205,6 +205,7 @@ pub fn record(
       and saved.assessment.follows_from(sent, known, sheet.member.length_mm)
       and (old state).was_last_left(viewer.bridge_id(), number, label, known)
       and sheet.member == viewer.sheet_row(old state, number, label)?.member
+      and sheet.overdue == viewer.sheet_row(old state, number, label)?.overdue
       and sheet.condition == saved.assessment.condition
   }
 
@@ -263,7 +264,7 @@ spec fn are_neighbors_stops(state: State, viewer: Viewer, number: Int, label: St
   }
 }
 
-// Whether this sheet is unchanged, or is a neighbor's that's now a stop and has kept its lengths.
+// Whether this sheet is unchanged, or is a neighbor's that's now a stop and has kept the rest.
 spec fn is_at_most_widened(
   before: State,
   after: State,
@@ -280,7 +281,8 @@ spec fn is_at_most_widened(
       and viewer.sheet_row(after, number, key.2) is some(now)
       and now.is_stop()
       and now.member == was.member
-      and now.condition == was.condition)
+      and now.condition == was.condition
+      and now.overdue == was.overdue)
 }
 
 // Nothing takes these stops away again, not even a correction of the survey that added them.
