@@ -1,6 +1,9 @@
 // What a member's surveys add up to, as of some inspection. Nothing here is saved, so it follows
 // today's rules even for the surveys of an earlier version.
+part proofs/lookback
+
 import ./stored/access { Viewer }
+import ./condition { Grade, Rating }
 import ./cover { are_apart }
 import ./findings { Register }
 import ./layout { Length }
@@ -106,24 +109,60 @@ pub fn overdue_by_member(
   by_member
 }
 
-proof fn nothing_changes_between_surveys(
+// ## What must never happen
+
+spec fn is_damage(grade: Rating) -> Bool { grade is :fair | :poor | :severe }
+
+spec fn is_better(grade: Rating, than: Rating) -> Bool {
+  match than {
+    :good => false
+    :unseen => grade is :good
+    :fair => not is_damage(grade)
+    :poor => grade is not :poor and grade is not :severe
+    :severe => grade is not :severe
+  }
+}
+
+// No grade gets better, and nothing stops being overdue, unless somebody looked at that millimeter
+// in that inspection, and their survey gave it that grade.
+pub proof fn only_a_survey_improves(
   state: State,
   viewer: Viewer,
   label: Str,
-  start: Size,
-  end: Size,
+  number: Size,
+  mm: Int,
 ) {
-  require start <= end
-  require every number: Int {
-    if start < number <= end { viewer.survey_row(state, number, label) is none }
+  spec was = standing_at(state, viewer, label, number - 1, mm)
+  spec now = standing_at(state, viewer, label, number, mm)
+  claim if is_better(now.grade, was.grade) or now.last_seen != was.last_seen {
+    viewer.survey_row(state, number, label) is some(survey)
+      and now.grade is not :unseen
+      and now.grade
+        == survey.observations.rating_at(register_at(state, viewer, label, number - 1), mm)
+      and (is_covered(survey.observations.seen, mm)
+        or any grade: Grade { survey.observations.has_damage(grade, mm) })
+  }
+}
+
+// A known defect's stretch never stands as good or unseen. The requirement is part of what
+// rules.stet proves of each survey as it's saved.
+pub proof fn known_defects_stand_as_damage(state: State, viewer: Viewer, label: Str, as_of: Size) {
+  require every number in 1..=as_of {
+    if viewer.survey_row(state, number, label) is some(survey) {
+      survey.assessment.register.has_nothing_else(
+        register_at(state, viewer, label, number - 1),
+        survey.observations.findings,
+      )
+    }
   }
 
-  claim register_at(state, viewer, label, end) == register_at(state, viewer, label, start)
-  claim every mm: Int {
-    standing_at(state, viewer, label, end, mm) == standing_at(state, viewer, label, start, mm)
+  claim every defect in register_at(state, viewer, label, as_of).defects {
+    every mm in defect.stretch.from_mm..defect.stretch.to_mm {
+      is_damage(standing_at(state, viewer, label, as_of, mm).grade)
+    }
   }
 
-  if start < end {
-    nothing_changes_between_surveys(state, viewer, label, start, end - 1)
+  if as_of > 0 {
+    known_defects_stand_as_damage(state, viewer, label, as_of - 1)
   }
 }
