@@ -258,20 +258,71 @@ fn ModelInspection.compare(self, client: TestClient) {
   }
 }
 
+// The latest closed inspections that surveyed a member, and that found and measured its crack.
+data ModelPast { surveyed_in: Int = 0, found_in: Int = 0, measured_in: Int = 0 }
+
+fn ModelPast.after(self, known: ModelCrack, sheet: ModelSheet, number: Int) -> ModelPast {
+  left = sheet.left else return self
+  ModelPast {
+    surveyed_in: number,
+    found_in: if left.number == known.number { @found_in } else { number },
+    measured_in: if sheet.fair_mm > 0 { number } else { @measured_in },
+  }
+}
+
+// A survey sees all of its member but a crack that's out of reach, so what's overdue starts at 0.
+fn ModelPast.overdue_mm(self, crack: ModelCrack, since: Int) -> Int {
+  if @surveyed_in < since { 10_000 } else if @measured_in < since { crack.length_mm } else { 0 }
+}
+
+fn compare_standing(
+  client: TestClient,
+  bridge: Str,
+  known: [ModelCrack],
+  pasts: [ModelPast],
+  since: Int,
+) {
+  (view, list) = (client.get("{bridge}/condition?since={since}"), client.get("{bridge}/defects"))
+  var listed = 0
+  for at, past in pasts {
+    line = "spans.{at / 2}.members.{at % 2}"
+    expect view.int_at("{line}.condition.fair_mm") == known[at].length_mm
+    expect view.int_at("{line}.condition.unseen_mm")
+      == if past.surveyed_in == 0 { 10_000 } else { 0 }
+    expect view.int_at("{line}.overdue_mm") == past.overdue_mm(known[at], since)
+    if known[at].length_mm == 0 { continue }
+
+    fields = ["number", "first_stretch.to_mm", "found_in", "measured_in"]
+    expect list.text_at("defects.{listed}.member") == chain[at]
+    expect fields.map(field => list.int_at("defects.{listed}.{field}"))
+      == [known[at].number, 100, past.found_in, past.measured_in]
+    listed += 1
+  }
+
+  expect list.int_at("defects.size") == listed
+}
+
 // The steps come from a seed, since generated lists of them are too short to widen often.
-test "routes and reports agree with the model, over several inspections" (seed: u64) {
+test "routes, reports and standings agree with the model, over several inspections" (seed: u64) {
   set_time_limit(2m)
   with_server(() => {
     (ann, bridge) = lead_with_bridge()
     var known = List.filled(4, ModelCrack {}), closed = List<ModelInspection>()
-    var rng = random.new(seed)
-    for _ in 0..12 {
+    var pasts = List.filled(4, ModelPast {}), rng = random.new(seed)
+    for number in 1..=12 {
       (limit_mm, planned) = (rng.below(3), rng.below(4))
       form = json.object().put("name", "B").put("growth_limit_mm", limit_mm).finish()
       expect ann.put(bridge, form).status() == 200
-      path = open_inspection(ann, bridge, [chain[planned]])
-      blank =
-        List.filled_by(4, at => ModelSheet { is_stop: planned == at or known[at].length_mm > 0 })
+      (since, plans_overdue) = (1 + rng.below(number), rng.below(3) == 0)
+      var plan = json.object().put("members", [chain[planned]])
+      if plans_overdue { plan = plan.put("overdue_since", since) }
+      expect ann.post("{bridge}/inspections", plan.finish()).status() == 201
+      path = "{bridge}/inspections/{number}"
+      blank = List.filled_by(4, at => {
+        is_overdue = plans_overdue and pasts[at].overdue_mm(known[at], since) > 0
+        ModelSheet { is_stop: planned == at or is_overdue or known[at].length_mm > 0 }
+      })
+
       var model = ModelInspection { path, limit_mm, known, sheets: blank }, revisions = [0; 4]
       for _ in 0..rng.below(6) {
         at = rng.below(4)
@@ -284,12 +335,14 @@ test "routes and reports agree with the model, over several inspections" (seed: 
       }
 
       model.compare(ann)
+      compare_standing(ann, bridge, known, pasts, since)
       while model.sheets.find_where(it => it.is_stop and it.left is none) is some(at) {
         expect close_inspection(ann, path).text_at("error") == "stops_left"
         model.send(ann, at, outcomes[rng.below(outcomes.size)], edit revisions[at])
       }
 
       expect close_inspection(ann, path).status() == 200
+      for at, edit past in pasts { past = past.after(known[at], model.sheets[at], number) }
       known = List.filled_by(4, at => model.sheets[at].left else model.known[at])
       closed.push(model)
     }
