@@ -39,7 +39,8 @@ None.
 - Standing grades go by label and position, and are shown for today's members, lengths and spans. So
   they come back if a member is made longer again, or its label is used again.
 - A millimeter is overdue since inspection N if its `last_seen` is below N. N is a whole number from 1
-  up, even one that no inspection has yet. Anything else gets 400, even a null or an empty value.
+  up, even one that no inspection has yet. Anything else gets 400, even a null, an empty value or a
+  number beyond 64 bits.
 - With `overdue_since`, the planned stops are the members that have an overdue millimeter and those in
   `members`, and leaving out `members` names none. What the crew doesn't see stays overdue.
 - The list of defects has those that closed inspections have left: the worst grade first, and then by

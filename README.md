@@ -2,7 +2,8 @@
 
 An HTTP service for bridge inspections. It brings every known crack and patch of corrosion back at
 the next visit, adds the adjoining members when one has grown, and totals each member's length by
-condition grade without counting overlaps twice.
+condition grade without counting overlaps twice. It shows the bridge as it stands after all of its
+inspections, and plans a visit for what is overdue.
 
 ## Running it
     stet build
@@ -53,6 +54,26 @@ api GET $bridge/inspections/2/report  # G1 has 8400 mm good, 600 poor and 3000 u
 api GET "$bridge/history?change=grew"
 ```
 
+## The bridge as it stands
+A report covers one visit. A millimeter's *standing grade* comes from all of the closed inspections:
+it's the last grade that a survey gave it, or that of worse damage found there since. Its `last_seen`
+is the inspection that last graded it, or 0, and it's *overdue since* inspection N if that's below N.
+
+```sh
+api GET $bridge/condition/G1         # 0-1000 good, 1000-1600 poor and 1600-9000 good, last seen in 2,
+                                     # and 9000-12000 good, last seen in 1.
+api GET "$bridge/condition?since=2"  # 23400 mm good and 600 poor, of which 3000 are overdue.
+api GET $bridge/defects              # G1's crack, at 1000-1600. It was found in 1, at 1000-1400.
+
+# The third visit plans for whatever the second didn't see.
+api POST $bridge/inspections '{"overdue_since":2}'
+api GET $bridge/inspections/3/stops/G1  # Its `overdue` is 9000-12000.
+```
+
+With 5,000 members, each surveyed ten times, these take about 0.1 s if each member has one defect,
+and about 1 s if each has 50 defects and 500 separate gaps. With three times that, `/condition` takes
+4 s, and a plan that would have to save all 7 million gaps gets 413.
+
 ## Routes
 Sign up with `POST /join` or log in with `POST /login`, and send the token as above. `POST /logout`
 ends the session. `POST /bridges` adds a bridge, with you as its lead, and `GET /bridges` lists
@@ -63,12 +84,15 @@ yours. The rest are under `/bridges/:id`. A bridge's whole crew can read them.
 | `GET`, `PUT` the bridge itself | lead | Its `name` and `growth_limit_mm` |
 | `GET /crew`; `PUT`, `DELETE /crew/:name` | lead | An account's `role`: `lead` or `inspector` |
 | `GET /members`; `GET`, `PUT`, `DELETE /members/:label` | lead | A `beam`, `joint` or `deck`, reached by `foot`, `boat` or `lift` |
-| `GET`, `POST /inspections` | lead | Opens one. Leave out `members` to visit them all |
+| `GET`, `POST /inspections` | lead | Opens one, for its `members` and whatever is `overdue_since` an inspection. With neither, it visits them all |
 | `GET`, `DELETE /inspections/:n` | lead | Its stops, grouped by access. `DELETE` cancels one that has no surveys |
-| `GET`, `PUT /inspections/:n/stops/:label` | crew | The member's `old_defects`, and its survey |
+| `GET`, `PUT /inspections/:n/stops/:label` | crew | The member's `old_defects`, what was `overdue` if the plan asked, and its survey |
 | `POST /inspections/:n/close` | lead | Closes it, once every stop has a survey |
 | `GET /inspections/:n/report` | | Lengths in each grade, by member, by span and in all |
 | `GET /history` | | What happened to each defect. Filter by `member`, `defect` and `change` |
+| `GET /condition` | | Standing lengths `as_of` the latest closed inspection, by member, by span and in all. `overdue_mm` goes by `since`, which is 1 if left out |
+| `GET /condition/:label` | | A member's `stretches`, each with its standing `grade` and `last_seen` |
+| `GET /defects` | | The defects left for the next visit, worst first, with `found_in`, `first_stretch` and `measured_in` |
 
 A survey has `seen`, and may have `found`, `measured`, `repaired`, `unreachable` and a `note`.
 `repaired` and `unreachable` are lists of defect numbers. A repair gets 422 unless `seen` covers the
@@ -91,8 +115,20 @@ as you're still on that bridge's crew. NOTES.md has the finer rules and the limi
 - **Reports.** Each member of an inspection is listed once, with the lengths from its survey as last
   corrected, or as all unseen if it has none. A span's totals are the sums of its members', and the
   bridge's are the sums of its spans'. At each level, graded and unseen lengths add up to the whole.
+- **Standing grades.** A member's stretches run from 0 to its end, with no two neighbors alike, and
+  each millimeter has the grade and `last_seen` that its surveys give it, oldest first. A grade only
+  gets better, and `last_seen` only changes, where a survey graded that millimeter. A known defect's
+  stretch never stands as good or unseen, given that each saved survey left only the defects that it
+  should have ("The next visit", below).
+- **Standing lengths.** Each of today's members has one line, under its span, which counts its
+  millimeters in each standing grade and those that are overdue. A span's totals and the bridge's are
+  the sums of their members'. At each level, the lengths add up to the whole. That the routes go by
+  the latest closed inspection, and put these pieces together, is only tested.
 - **Opening.** An inspection takes the bridge's growth limit, and keeps it. Its first stops are just
   the members that are planned or have known defects.
+- **Overdue plans.** With `overdue_since`, the planned members are just those that are named or have an
+  overdue millimeter. A stop shows exactly the stretches that were overdue then, in order and joined,
+  or none without the option. No route can change them.
 - **The route** shows every stop and nothing else, in one group for each kind of access. No stop is
   ever taken off it.
 - **Old defects.** A stop shows the defects that the member's latest earlier survey left. A survey is
@@ -134,12 +170,16 @@ defect left out. No member is removed, or made too short, while it has defects.
 **Only tested**
 - The history's events with their exact growth and which defect shows it, and a merged defect's exact
   number and grade, against a model that looks at each millimeter.
-- Routes and reports over a dozen inspections with restarts, against a plain model.
+- Routes, reports, standing lengths and overdue plans over a dozen inspections with restarts, against
+  a plain model.
+- The list of defects: what's in it, its order, its pages and each defect's past.
 - An outsider's replies, byte for byte, with and without another bridge's members, links and crew.
-- The order of stops, the history's other filters, and the limits on bridges, crew, members,
-  neighbors, inspections and defects.
+- The order of stops, spans and members, the history's other filters, and the limits on bridges, crew,
+  members, neighbors, inspections and defects.
 - That no reply, log or stored data shows the join code.
 - That a repair which an earlier version saved unseen stays as it was, and its inspection still closes.
+  Its damage still stands.
 - Retries after a dismissal, on that bridge and on others.
 - Inspectors who act at once, and crashes and disk faults during a survey.
-- The largest bridge and survey, on the built program.
+- The largest bridge and survey, on the built program. So is that the standing routes and an overdue
+  plan answer within two seconds, for 5,000 members with five defects and ten surveys each.
