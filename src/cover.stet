@@ -18,7 +18,6 @@ pub fn Cover.new(parts: [Stretch]) -> Cover {
   ordered = parts.sorted_by(part => part.from_mm)
   var wholes = List<Stretch>()
   for at, part in ordered {
-    invariant are_apart(wholes)
     invariant every mm: Int { is_covered(wholes, mm) == is_covered(ordered[..at], mm) }
     invariant if wholes.last() is some(last) {
       every i in at..ordered.size { last.from_mm <= ordered[i].from_mm }

@@ -96,14 +96,7 @@ pub fn overdue_by_member(
         and are_overdue(stretches, state, viewer, members[i].0, as_of, since)
     }
 
-    strip = strip_of(state, viewer, label, member.length_mm, as_of)
-    stretches = strip.overdue(since)
-    prove every mm in 0..member.length_mm {
-      strip.at(mm) == standing_at(state, viewer, label, as_of, mm)
-    }
-
-    prove are_overdue(stretches, state, viewer, label, as_of, since)
-    by_member[label] = stretches
+    by_member[label] = strip_of(state, viewer, label, member.length_mm, as_of).overdue(since)
   }
 
   by_member

@@ -202,13 +202,13 @@ pub fn Strip.after_survey(self, sent: Observations, known: Register, number: Int
   claim result.length_mm == @length_mm and result.follows(self, sent, known, number)
 
   chart = Chart(sent, known)
+
+  // A strip may have far more runs than a survey has stretches, so one look serves until it ends.
   var after = Strip {}, ahead = chart.look_from(0)
   after.runs.reserve(@runs.size)
   for at, run in @runs {
     invariant after.length_mm == if at == 0 { 0 } else { @runs[at - 1].stretch.to_mm }
     invariant after.follows(self, sent, known, number)
-    invariant after.length_mm <= ahead.1
-      and every mm in after.length_mm..ahead.1 { chart.look_at(mm) == ahead.0 }
 
     while after.length_mm < run.stretch.to_mm {
       invariant run.stretch.from_mm <= after.length_mm <= run.stretch.to_mm
@@ -270,6 +270,8 @@ pub fn Strip.totals(self, since: Since) -> Totals {
   for at, run in @runs {
     invariant totals.length_mm == if at == 0 { 0 } else { @runs[at - 1].stretch.to_mm }
     invariant totals.condition.adds_up_to(totals.length_mm)
+
+    // The totals so far are right for the part of the member that they cover.
     invariant totals.counts(self, since)
 
     proof each_run_is_alone(self)

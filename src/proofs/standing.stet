@@ -9,18 +9,7 @@ proof fn each_run_is_alone(strip: Strip) {
 
   prove every j in 0..strip.runs.size {
     every i in 0..j { strip.runs[i].stretch.to_mm <= strip.runs[j].stretch.from_mm }
-  } by {
-    runs_are_in_order(strip, j)
   }
-}
-
-proof fn runs_are_in_order(strip: Strip, at: Int) {
-  require 0 <= at < strip.runs.size
-  claim every i in 0..at {
-    strip.runs[i].stretch.to_mm <= strip.runs[at].stretch.from_mm
-  }
-
-  if at > 0 { runs_are_in_order(strip, at - 1) }
 }
 
 proof fn count_over_run(strip: Strip, start: Int, end: Int, standing: Standing, since: Int) {

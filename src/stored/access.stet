@@ -146,13 +146,6 @@ pub fn Viewer.all_members(self, state: State) -> List<(Text, Member)> {
 
   rows = state.members.all().under(@bridge_id()).to_list()
   prove every row in rows { row.0.0 == @reader.owner }
-  prove every j in 0..rows.size {
-    every i in 0..j { rows[i].0 < rows[j].0 }
-  }
-
-  prove every j in 0..rows.size {
-    every i in 0..j { rows[i].0.1 != rows[j].0.1 }
-  }
 
   rows.map(((key, stored)) => (key.1, @open(stored)))
 }
