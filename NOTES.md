@@ -1,7 +1,11 @@
 # Notes
 
 ## Open questions about the spec
-None.
+- Should a lead be able to drop a stop that `overdue_since` planned, as when the lift doesn't turn up?
+  Rule 13 says that no such member is left out, so it gets 409. The lead can cancel and plan by
+  `members` while there are no surveys, and after that the stop needs a survey with nothing seen.
+- Should a lead be able to drop a stop that growth added, once a correction has taken that growth
+  back? Rule 5 says that growth always adds it, and a correction doesn't undo that, so it gets 409.
 
 ## Rules that must always hold
 1. A member's graded and unseen lengths add up to its full length, as do a span's and a bridge's.
@@ -21,6 +25,8 @@ None.
     defect's stretch never stands as good or unseen.
 13. An inspection opened with `overdue_since` leaves out no member that has an overdue millimeter.
 14. A stop's `overdue` never changes once its inspection has opened.
+15. A stop only leaves a route when a lead drops that very stop, or cancels the inspection.
+16. A drop never removes or changes a survey.
 
 ## Other rules
 - A member that an inspection didn't survey is all unseen in its report. Older grades aren't
@@ -61,8 +67,14 @@ None.
 - Each member numbers its own defects. A new one's number is final once its inspection closes.
 - Widening goes one member out from each that grew. A neighbor that already has a survey is marked in
   `widened_by`, and needn't be surveyed again. A correction never takes a stop away.
-- A stop that can't be reached still needs a survey, with nothing `seen` and its defects unreachable.
+- A stop can't be dropped if it has a survey, has known defects (rules 3 and 4), is marked in
+  `widened_by` (rule 5) or has `overdue` stretches (rule 13), even if it was also planned by name.
+- A stop that can't be reached or dropped still needs a survey, with nothing `seen` and its defects
+  unreachable.
 - Any member can be surveyed in an open inspection, and so becomes a stop.
+- A drop is for one inspection. The member becomes a stop again, though not a planned one, if it's
+  surveyed or a neighbor grows beyond the limit.
+- In a closed inspection, a drop gets 409 even for an unknown member, or one that isn't a stop.
 - Stops go by foot, then boat, then lift, and within each by span and then label.
 - A bridge has one open inspection at a time. Its members and growth limit can't change meanwhile.
 - A canceled inspection's number is given to the next one.
