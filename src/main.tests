@@ -6,7 +6,7 @@ import server/two_worlds
 import ./findings { Findings, NewDefect }
 import ./samples { measured, new_crack }
 import ./scenes {
-  add_bridge, describe_two_spans, hire_inspector, inspect, lead_with_bridge, route_of,
+  add_bridge, describe_two_spans, drop_stop, hire_inspector, inspect, lead_with_bridge, route_of,
   open_inspection, put_member, sign_up, survey, with_server,
 }
 
@@ -14,7 +14,7 @@ with scenarios
 
 fn visit_briefly(lead: TestClient, inspector: TestClient, bridge: Str) {
   _ = inspect(lead, bridge, "G1", Findings { found: [new_crack(100, 200), new_crack(300, 400)] })
-  second = open_inspection(lead, bridge, [])
+  second = open_inspection(lead, bridge, ["G3"])
   findings = Findings { measured: [measured(1, 100, 210)], unreachable: [2] }
   expect survey(inspector, second, "G1", findings).status() == 200
 }
@@ -24,7 +24,7 @@ fn visit_fully(lead: TestClient, inspector: TestClient, bridge: Str) {
   rust = NewDefect { ..new_crack(0, 50), kind: :corrosion, grade: :severe }
   cracks = List.filled_by(6, i => new_crack(200 * i, 200 * i + 100))
   _ = inspect(lead, bridge, "G1", Findings { found: cracks })
-  second = open_inspection(lead, bridge, [])
+  second = open_inspection(lead, bridge, ["G3"])
   findings = Findings {
     measured: [measured(1, 0, 110, :poor), measured(6, 1_000, 1_100, :severe)],
     repaired: [2, 3],
@@ -44,6 +44,7 @@ fn set_up_customer(name: Str, visit_twice: fn(TestClient, TestClient, Str)) -> C
   spare = hire_inspector(lead, bridge, "{name}-spare")
   describe_two_spans(lead, bridge)
   visit_twice(lead, inspector, bridge)
+  expect drop_stop(lead, "{bridge}/inspections/2", "G3").status() == 204
 
   // Some routes only work between inspections, and some only before the first survey.
   describe_two_spans(lead, add_bridge(lead))
@@ -57,6 +58,7 @@ fn set_up_customer(name: Str, visit_twice: fn(TestClient, TestClient, Str)) -> C
         inspector,
         "POST PUT DELETE /bridges/:bridge/* except /bridges/:bridge/inspections/:number/stops/:label",
       ),
+      (inspector, "DELETE /bridges/:bridge/inspections/:number/stops/:label"),
     ],
     leavers: [(spare, lead.new_request("DELETE", "{bridge}/crew/{name}-spare", ""))],
   }

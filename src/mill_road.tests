@@ -24,12 +24,13 @@ pub fn MillRoad.describe(
   span: Int,
   length_mm: Int,
   adjoins: List<Text>,
+  access: Str = "foot",
 ) {
   body = json.object()
     .put("kind", kind)
     .put("span", span)
     .put("length_mm", length_mm)
-    .put("access", "foot")
+    .put("access", access)
     .put("adjoins", adjoins)
     .finish()
   expect @lead.put("{@path}/members/{label}", body).status() is 200 | 201

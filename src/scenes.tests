@@ -99,6 +99,10 @@ pub fn survey(
   client.put("{inspection}/stops/{label}", body)
 }
 
+pub fn drop_stop(lead: TestClient, inspection: Str, label: Str) -> Reply {
+  lead.delete("{inspection}/stops/{label}")
+}
+
 pub fn close_inspection(lead: TestClient, inspection: Str) -> Reply {
   lead.post("{inspection}/close", "")
 }

@@ -45,6 +45,16 @@ pub fn Sheet.is_stop(self) -> Bool {
   @is_planned or @defects_due > 0 or not @widened_by.is_empty() or @is_surveyed()
 }
 
+// Whether it's a stop for more than the lead's choice, and so can't be dropped.
+pub fn Sheet.is_required(self) -> Bool {
+  @is_surveyed()
+    or @defects_due > 0
+    or not @widened_by.is_empty()
+    or (@is_planned and not @overdue.is_empty())
+}
+
+pub fn Sheet.dropped(self) -> Sheet { Sheet { ..self, is_planned: false } }
+
 pub fn Sheet.surveyed(self, assessment: Assessment) -> Sheet {
   proved require assessment.condition.adds_up_to(@member.length_mm)
 

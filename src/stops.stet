@@ -1,4 +1,4 @@
-// The routes that an inspector uses at a stop.
+// The routes for one stop, which the crew surveys or a lead drops.
 import format
 import json { Json }
 import server/http { Request, Response, SignedIn }
@@ -20,6 +20,8 @@ pub fn add_routes(edit router: http.Router<Text>) {
   router.with(http.Options { max_body: 1 << 19 }, group => {
     group.write("PUT /bridges/:bridge/inspections/:number/stops/:label", record)
   })
+
+  router.write("DELETE /bridges/:bridge/inspections/:number/stops/:label", drop)
 }
 
 type Stretches = List<Stretch> where it.size <= max_defects
@@ -131,5 +133,18 @@ fn record(
       stop: format.Flat(view(state, viewer, number, label)),
       widened_to,
     })
+  })
+}
+
+fn drop(
+  caller: SignedIn<Text>,
+  request: Request,
+  bridge: Str,
+  number: Int,
+  label: Label,
+) -> Response {
+  access.write(request, caller, bridge, (state, tx) => {
+    visits.drop_stop(edit state, access.lead_for(state, tx, bridge), number, label)
+    http.empty(204)
   })
 }

@@ -53,7 +53,10 @@ pub State is saved_state.Stored {
     )
     proved require kept_widened
 
-    kept_stops = tx.keeps_rule("a stop stays on its inspection's route", keeps_stops(before, after))
+    kept_stops = tx.keeps_rule(
+      "a stop stays on its inspection's route unless a lead engineer drops it",
+      keeps_stops(before, after, tx.user_id),
+    )
     proved require kept_stops
 
     kept_overdue =
@@ -65,6 +68,10 @@ pub State is saved_state.Stored {
       sheets_match_surveys(before, after),
     )
     proved require kept_lengths
+
+    kept_required =
+      tx.keeps_rule("a required stop is never dropped", keeps_required_stops(before, after))
+    proved require kept_required
 
     kept_limit = tx.keeps_rule(
       "an inspection has the growth limit that its bridge had when it opened",
@@ -172,10 +179,20 @@ fn State.has_stops_beside(self, bridge: Str, number: Int, label: Str) -> Bool {
   @adjoining(bridge, label).all(other => @is_stop(bridge, number, other))
 }
 
-fn keeps_stops(before: State, after: State) -> Bool {
-  after.sheets.all_changes(before.sheets, ((id, number, label), _, _) => {
+// A dropped stop keeps its sheet, since the report lists the member from that.
+fn keeps_stops(before: State, after: State, person: Str) -> Bool {
+  after.sheets.all_changes(before.sheets, ((id, number, label), _, new_row) => {
     not before.is_stop(id, number, label)
       or after.is_stop(id, number, label)
+      or not after.inspections.has((id, number))
+      or (before.role(id, person) == :lead and new_row is not none)
+  })
+}
+
+fn keeps_required_stops(before: State, after: State) -> Bool {
+  after.sheets.all_changes(before.sheets, ((id, number, label), _, _) => {
+    not before.is_required(id, number, label)
+      or after.is_required(id, number, label)
       or not after.inspections.has((id, number))
   })
 }
@@ -257,6 +274,10 @@ fn State.is_inspecting(self, bridge: Str) -> Bool {
 
 fn State.is_stop(self, bridge: Str, number: Int, label: Str) -> Bool {
   @sheets.get((bridge, number, label)) is some(stored) and inside(stored).is_stop()
+}
+
+fn State.is_required(self, bridge: Str, number: Int, label: Str) -> Bool {
+  @sheets.get((bridge, number, label)) is some(stored) and inside(stored).is_required()
 }
 
 // A claim in main.stet keeps this from being used by anything but the rules.

@@ -133,8 +133,39 @@ test "growth beyond the limit can't be saved without the adjoining members" {
   }) == ""
 }
 
-test "a stop stays on the route" {
-  expect refusal(inspecting(), "ann", state => state.put_sheet(2, "G1", false)).contains("stays")
+test "a stop stays on the route unless a lead engineer drops it, and then keeps its sheet" {
+  expect refusal(inspecting(), "ann", state => state.put_sheet(2, "G1", false)) == ""
+  expect refusal(inspecting(), "bob", state => state.put_sheet(2, "G1", false)).contains("stays")
+  expect refusal(inspecting(), "ann", state => state.sheets.remove(("b", 2, "G1")))
+    .contains("stays")
+}
+
+test "a required stop is never dropped, nor left as one that could be" {
+  planned = Sheet(beam, true, Register {})
+  overdue = Sheet(beam, true, Register {}, [between(0, 10)])
+  cases: List<(Sheet, Sheet)> = [
+    (Sheet(beam, true, two_cracks), planned),
+    (Sheet(beam, true, two_cracks), planned.dropped()),
+    (planned.widened("G2"), planned),
+    (planned.widened("G2"), planned.dropped()),
+    (overdue, overdue.dropped()),
+  ]
+
+  for (was, now) in cases {
+    var state = inspecting()
+    state.sheets.put(("b", 2, "G1"), Private("b", was))
+    expect refusal(state, "ann", it => it.sheets.put(("b", 2, "G1"), Private("b", now)))
+      .contains("required")
+  }
+}
+
+test "a stop can't be dropped along with its survey" {
+  var state = inspecting()
+  state.put_survey(2, 0)
+  expect refusal(state, "ann", it => {
+    it.surveys.remove(("b", "G1", 2))
+    it.put_sheet(2, "G1", is_stop: false)
+  }).contains("required")
 }
 
 test "a stop's overdue stretches never change" {

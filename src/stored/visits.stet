@@ -172,6 +172,45 @@ pub fn cancel(edit state: State, lead: Viewer, number: Int) {
   state.inspections.remove((lead.bridge_id(), number))
 }
 
+// Takes a stop off the route. Its sheet stays, so the member is still reported, and a survey or a
+// neighbor's growth makes it a stop again.
+pub fn drop_stop(edit state: State, lead: Viewer, number: Int, label: Str) {
+  _ = inspection_in_progress(state, lead, number)
+  sheet = lead.sheet(state, number, label)
+  if not sheet.is_stop() { fail error.not_found() }
+  check_droppable(sheet)
+
+  bridge = lead.bridge_id()
+  state.sheets.put((bridge, number, label), Private(bridge, sheet.dropped()))
+}
+
+fn check_droppable(stop: Sheet) {
+  if stop.is_surveyed() {
+    fail error.conflict("this stop can't be dropped, since it has a survey", code: "has_survey")
+  }
+
+  if stop.defects_due > 0 {
+    fail error.conflict(
+      "this stop can't be dropped, since its known defects must be measured, declared repaired or marked unreachable",
+      code: "has_defects",
+    )
+  }
+
+  if not stop.widened_by.is_empty() {
+    fail error.conflict(
+      "this stop can't be dropped, since a defect on an adjoining member grew beyond the limit",
+      code: "widened",
+    )
+  }
+
+  if not stop.overdue.is_empty() {
+    fail error.conflict(
+      "this stop can't be dropped, since it's overdue and the inspection was opened for all that is",
+      code: "overdue",
+    )
+  }
+}
+
 // `corrects` is the revision of the survey that the inspector means to replace, or 0 for none.
 pub data Submission { observations: Observations, corrects: Int, inspector: Text }
 
@@ -311,7 +350,7 @@ fn widen(edit state: State, viewer: Viewer, number: Int, label: Str) -> List<Tex
   neighbors
 }
 
-// A stop that nobody could reach still needs a survey, which says that nothing was seen.
+// A stop that nobody could reach has to be dropped, or have a survey that says nothing was seen.
 pub fn close(edit state: State, lead: Viewer, number: Int, now: Moment) {
   claim succeeds
     == (lead.inspection_row(old state, number) is some(opened)

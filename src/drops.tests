@@ -1,0 +1,195 @@
+// Scenes in which a lead drops a stop from the route.
+import json
+import server/scenarios { kill, Reply, start, TestClient }
+import ./condition { Condition }
+import ./findings { Findings }
+import ./mill_road { MillRoad }
+import ./samples { between, measured, new_crack }
+import ./scenes {
+  close_inspection, drop_stop, hire_inspector, inspect, lead_with_bridge, open_inspection, route_of,
+  sign_up, survey, with_server,
+}
+
+with scenarios
+
+// D1 is reached by foot, G1 by boat and G2 by lift. Returns the bridge and its first inspection,
+// which planned them all and has dropped G2.
+fn without_lift() -> (MillRoad, Text) {
+  bridge = MillRoad()
+  bridge.describe("G1", "beam", 1, 12_000, ["D1"], "boat")
+  bridge.describe("G2", "beam", 2, 8_000, [], "lift")
+  expect bridge.lead.post("{bridge.path}/inspections", `{}`).status() == 201
+  first = "{bridge.path}/inspections/1"
+  expect drop_stop(bridge.lead, first, "G2").status() == 204
+  (bridge, first)
+}
+
+// Goes on to survey D1, drop G1 and close.
+fn after_deck_alone() -> (MillRoad, Text) {
+  (bridge, first) = without_lift()
+  bridge.record(first, "D1", [between(0, 12_000)])
+  expect drop_stop(bridge.lead, first, "G1").status() == 204
+  bridge.close(first)
+  (bridge, first)
+}
+
+// Which of `is_planned` and `is_surveyed` are true.
+fn flags_of(stop: Reply) -> List<Text> {
+  flags: List<Text> = ["is_planned", "is_surveyed"]
+  flags.filter(flag => stop.json_at(flag) == "true")
+}
+
+fn has_totals(reply: Reply, lengths: Condition) -> Bool {
+  reply.json_at("totals.condition") == json.encode(lengths)
+}
+
+// The error code of a drop that gets 409, and changes neither the route nor the stop.
+fn refusal_of(lead: TestClient, inspection: Str, label: Str) -> Text {
+  paths = [inspection, "{inspection}/stops/{label}"]
+  before = paths.map(path => lead.get(path).body)
+  refused = drop_stop(lead, inspection, label)
+  expect refused.status() == 409
+  expect paths.map(path => lead.get(path).body) == before
+  refused.text_at("error")
+}
+
+test "a dropped stop leaves the route with its empty group, even after a restart" {
+  with_server(() => {
+    (bridge, first) = without_lift()
+    for _ in 0..2 {
+      expect route_of(bridge.lead, first) == "foot: D1; boat: G1"
+      expect flags_of(bridge.lead.get("{first}/stops/G2")).is_empty()
+      kill()
+      start([])
+    }
+  })
+}
+
+test "only a lead can drop, and only what is a stop now" {
+  with_server(() => {
+    (bridge, first) = without_lift()
+    ann = bridge.lead
+    expect drop_stop(ann, first, "G2").status() == 404
+    expect drop_stop(ann, first, "X9").status() == 404
+    expect drop_stop(ann, "{bridge.path}/inspections/9", "G1").status() == 404
+    expect drop_stop(hire_inspector(ann, bridge.path, "bob"), first, "G1").status() == 403
+    expect drop_stop(sign_up("eve"), first, "G1").status() == 404
+    expect route_of(ann, first) == "foot: D1; boat: G1"
+  })
+}
+
+test "a stop that has a survey can't be dropped, and closing waits for the other stops" {
+  with_server(() => {
+    (bridge, first) = without_lift()
+    ann = bridge.lead
+    bridge.record(first, "D1", [between(0, 12_000)])
+    expect refusal_of(ann, first, "D1") == "has_survey"
+    expect drop_stop(ann, first, "D1").text_at("message")
+      == "this stop can't be dropped, since it has a survey"
+    expect ann.get("{first}/stops/D1").int_at("survey.revision") == 1
+    expect close_inspection(ann, first).text_at("message") == "stops without a survey: 1"
+  })
+}
+
+test "dropped members are reported as unseen and stay overdue, and closing ends all drops" {
+  with_server(() => {
+    (bridge, first) = after_deck_alone()
+    ann = bridge.lead
+    expect route_of(ann, first) == "foot: D1"
+    report = ann.get("{first}/report")
+    expect has_totals(report, Condition { good_mm: 12_000, unseen_mm: 20_000 })
+    lines = ["spans.0.members.0", "spans.0.members.1", "spans.1.members.0"]
+    expect lines.map(line => report.text_at("{line}.member")) == ["D1", "G1", "G2"]
+    expect lines.map(line => report.json_at("{line}.is_surveyed")) == ["true", "false", "false"]
+    expect ann.get("{bridge.path}/condition").int_at("totals.overdue_mm") == 20_000
+    for label in ["D1", "G1", "X9"] { expect refusal_of(ann, first, label) == "inspection_closed" }
+  })
+}
+
+test "a dropped member that's surveyed is a stop again, though not a planned one" {
+  with_server(() => {
+    (bridge, _) = after_deck_alone()
+    ann = bridge.lead
+    bob = hire_inspector(ann, bridge.path, "bob")
+    second = bridge.open(["G1", "G2"])
+    expect drop_stop(ann, second, "G2").status() == 204
+    expect survey(bob, second, "G2", seen: [between(0, 8_000)]).status() == 200
+    expect route_of(ann, second) == "boat: G1; lift: G2"
+    expect flags_of(ann.get("{second}/stops/G2")) == ["is_surveyed"]
+
+    expect drop_stop(ann, second, "G1").status() == 204
+    bridge.close(second)
+    expect has_totals(ann.get("{second}/report"), Condition { good_mm: 8_000, unseen_mm: 24_000 })
+    expect has_totals(ann.get("{bridge.path}/condition"), Condition {
+      good_mm: 20_000,
+      unseen_mm: 12_000,
+    })
+  })
+}
+
+test "the last stop can be dropped, for that inspection alone, and keeps its standing grades" {
+  with_server(() => {
+    (bridge, _) = after_deck_alone()
+    ann = bridge.lead
+    bridge.close(bridge.open([]))
+    third = bridge.open(["D1"])
+    expect drop_stop(ann, third, "D1").status() == 204
+    expect ann.get(third).json_at("route") == "[]"
+    expect ann.delete(third).status() == 204
+
+    expect bridge.open(["D1"]) == third
+    expect flags_of(ann.get("{third}/stops/D1")) == ["is_planned"]
+    expect drop_stop(ann, third, "D1").status() == 204
+    bridge.close(third)
+    expect ann.get("{bridge.path}/condition/D1").json_at("stretches")
+      == `[{"from_mm":0,"to_mm":12000,"grade":"good","last_seen":1}]`
+  })
+}
+
+// ## Where a drop meets the rules that must always hold
+
+test "a stop that has known defects can't be dropped, until they've been repaired" {
+  with_server(() => {
+    (ann, bridge) = lead_with_bridge()
+    _ = inspect(ann, bridge, "G1", Findings { found: [new_crack(100, 200)] })
+    plans: List<List<Text>> = [[], ["G1"]]
+    for plan in plans {
+      second = open_inspection(ann, bridge, plan)
+      expect refusal_of(ann, second, "G1") == "has_defects"
+      expect ann.delete(second).status() == 204
+    }
+
+    _ = inspect(ann, bridge, "G1", Findings { repaired: [1] })
+    expect drop_stop(ann, open_inspection(ann, bridge, ["G1"]), "G1").status() == 204
+  })
+}
+
+test "growth brings a dropped neighbor back, and then no neighbor can be dropped" {
+  with_server(() => {
+    (ann, bridge) = lead_with_bridge()
+    _ = inspect(ann, bridge, "G1", Findings { found: [new_crack(100, 200)] })
+    second = open_inspection(ann, bridge, ["D1", "G2"])
+    expect drop_stop(ann, second, "D1").status() == 204
+    expect survey(ann, second, "G1", Findings { measured: [measured(1, 100, 251)] }).status() == 200
+    expect route_of(ann, second) == "foot: D1; boat: G1; lift: G2"
+    expect flags_of(ann.get("{second}/stops/D1")).is_empty()
+    for label in ["D1", "G2"] { expect refusal_of(ann, second, label) == "widened" }
+
+    unchanged = Findings { measured: [measured(1, 100, 200)] }
+    expect survey(ann, second, "G1", unchanged, revision: 1).status() == 200
+    for label in ["D1", "G2"] { expect refusal_of(ann, second, label) == "widened" }
+  })
+}
+
+test "an overdue plan keeps each overdue stop, and can drop one that was only named" {
+  with_server(() => {
+    (bridge, _) = after_deck_alone()
+    ann = bridge.lead
+    plan = `{"overdue_since":1,"members":["D1","G1"]}`
+    expect ann.post("{bridge.path}/inspections", plan).status() == 201
+    second = "{bridge.path}/inspections/2"
+    for label in ["G1", "G2"] { expect refusal_of(ann, second, label) == "overdue" }
+    expect drop_stop(ann, second, "D1").status() == 204
+    expect route_of(ann, second) == "boat: G1; lift: G2"
+  })
+}
