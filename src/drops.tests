@@ -1,5 +1,6 @@
 // Scenes in which a lead drops a stop from the route.
 import json
+import tasks
 import server/scenarios { kill, Reply, start, TestClient }
 import ./condition { Condition }
 import ./findings { Findings }
@@ -191,5 +192,53 @@ test "an overdue plan keeps each overdue stop, and can drop one that was only na
     for label in ["G1", "G2"] { expect refusal_of(ann, second, label) == "overdue" }
     expect drop_stop(ann, second, "D1").status() == 204
     expect route_of(ann, second) == "boat: G1; lift: G2"
+  })
+}
+
+// ## Races and failures
+
+test "a drop that races a survey never loses it" {
+  with_server(() => {
+    (ann, bridge) = lead_with_bridge()
+    bob = hire_inspector(ann, bridge, "bob")
+    first = open_inspection(ann, bridge, ["G1"])
+    (dropped, surveyed) = simulate(only: [], () => {
+      tasks.all(() => drop_stop(ann, first, "G1"), () => survey(bob, first, "G1"))
+    })
+
+    expect surveyed.status() == 200 and dropped.status() is 204 | 409
+    stop = ann.get("{first}/stops/G1")
+    expect stop.int_at("survey.revision") == 1 and route_of(ann, first) == "boat: G1"
+    expect flags_of(stop).has("is_planned") == (dropped.status() == 409)
+  })
+}
+
+test "a drop that races a neighbor's growth leaves the stop on the route" {
+  with_server(() => {
+    (ann, bridge) = lead_with_bridge()
+    _ = inspect(ann, bridge, "G3", Findings { found: [new_crack(100, 200)] })
+    second = open_inspection(ann, bridge, ["G2"])
+    grown = Findings { measured: [measured(1, 100, 251)] }
+    (dropped, surveyed) = simulate(only: [], () => {
+      tasks.all(() => drop_stop(ann, second, "G2"), () => survey(ann, second, "G3", grown))
+    })
+
+    expect surveyed.status() == 200 and dropped.status() is 204 | 409
+    expect route_of(ann, second) == "boat: G3; lift: G2"
+    expect flags_of(ann.get("{second}/stops/G2")).has("is_planned") == (dropped.status() == 409)
+  })
+}
+
+test "whatever fails, a drop that was answered is kept, and a retry is safe" {
+  set_time_limit(2m)
+  with_server(() => {
+    (ann, bridge) = lead_with_bridge()
+    first = open_inspection(ann, bridge, ["D1", "G1", "G3"])
+    sender = ann.with_header("idempotency-key", "drop-1")
+    reply = simulate(() => drop_stop(sender, first, "G1"))
+    if reply.end is :status(204) { expect route_of(ann, first) == "foot: D1; boat: G3" }
+
+    expect drop_stop(sender, first, "G1").status() == 204
+    expect route_of(ann, first) == "foot: D1; boat: G3"
   })
 }

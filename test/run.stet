@@ -119,6 +119,16 @@ fn second_visit(api: web.Client, bridge: Str) {
   if stop.at("widened_to").decode<List<Text>>().size != neighbor_count { panic("it didn't widen") }
 }
 
+// The stop that's dropped, of the 5,000 that the second visit planned.
+fn last_stop(bridge: Str) -> Url {
+  "/bridges/{bridge}/inspections/2/stops/{label(member_count - 1)}"
+}
+
+fn check_dropped(api: web.Client, bridge: Str) {
+  stop = json.parse(api.get(last_stop(bridge)).body)
+  if stop.at("is_planned").bool() { panic("the drop is lost") }
+}
+
 fn check_report(api: web.Client, bridge: Str) {
   report = json.parse(api.get("/bridges/{bridge}/inspections/2/report").body)
   lengths = ["good_mm", "fair_mm", "poor_mm", "severe_mm", "unseen_mm"].map(
@@ -221,6 +231,7 @@ fn main() {
   describe(api, bridge, 0, List.filled_by(neighbor_count, i => label(i + 1)))
   first_visit(api, bridge)
   second_visit(api, bridge)
+  _ = api.request(last_stop(bridge), web.Request { method: "DELETE" })
   fill_inspections(api, add_bridge(api))
   check_standing(api, add_bridge(api))
   fill_bridges(api, already_added: 3)
@@ -229,5 +240,6 @@ fn main() {
   _ = exec.stop(server, :kill, 0s)
   server = start()
   check_report(api, bridge)
+  check_dropped(api, bridge)
   if exec.stop(server, :term, 10s) is not :exited(0) { panic("the server didn't stop cleanly") }
 }

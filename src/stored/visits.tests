@@ -192,6 +192,7 @@ data ModelCrack { number: Int = 0, length_mm: Int = 0 }  // With no length, ther
 
 data ModelSheet {
   is_stop: Bool,
+  must_stay: Bool = false,  // for its known crack, for growth beside it, or as it's overdue
   left: ModelCrack? = none,
   fair_mm: Int = 0,
   unseen_mm: Int = 10_000,
@@ -245,7 +246,19 @@ fn ModelInspection.send(
   has_grown = known.length_mm > 0 and left.length_mm - known.length_mm > @limit_mm
   widened = [at - 1, at + 1].filter(other => has_grown and 0 <= other < chain.size)
   expect reply.json_at("widened_to") == json.encode(widened.map(other => chain[other]))
-  for other in widened { @sheets[other].is_stop = true }
+  for other in widened {
+    @sheets[other].is_stop = true
+    @sheets[other].must_stay = true
+  }
+}
+
+// Asks the server to drop a stop, and makes the same change in the model.
+fn ModelInspection.drop(edit self, client: TestClient, at: Int) {
+  edit sheet = @sheets[at]
+  is_refused = sheet.must_stay or sheet.left is not none
+  status = if not sheet.is_stop { 404 } else if is_refused { 409 } else { 204 }
+  expect scenes.drop_stop(client, @path, chain[at]).status() == status
+  if status == 204 { sheet.is_stop = false }
 }
 
 fn ModelInspection.compare(self, client: TestClient) {
@@ -320,13 +333,16 @@ test "routes, reports and standings agree with the model, over several inspectio
       path = "{bridge}/inspections/{number}"
       blank = List.filled_by(4, at => {
         is_overdue = plans_overdue and pasts[at].overdue_mm(known[at], since) > 0
-        ModelSheet { is_stop: planned == at or is_overdue or known[at].length_mm > 0 }
+        must_stay = is_overdue or known[at].length_mm > 0
+        ModelSheet { is_stop: planned == at or must_stay, must_stay }
       })
 
       var model = ModelInspection { path, limit_mm, known, sheets: blank }, revisions = [0; 4]
+      if rng.below(2) == 0 { model.drop(ann, planned) }
       for _ in 0..rng.below(6) {
         at = rng.below(4)
         model.send(ann, at, outcomes[rng.below(outcomes.size)], edit revisions[at])
+        model.drop(ann, rng.below(4))
       }
 
       if rng.below(6) == 0 {
