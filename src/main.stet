@@ -13,6 +13,7 @@ import server/private_rows
 import server/saved_state
 import ./stored/access
 import ./stored/privacy
+import ./stored/visits
 import ./accounts
 import ./backlog
 import ./bridges
@@ -20,6 +21,7 @@ import ./history
 import ./inspections
 import ./overview
 import ./reports
+import ./sheets
 import ./stored/state { database }
 import ./stops
 import ./structure
@@ -34,6 +36,11 @@ claim never uses private_rows.read_as except [
 
 // No route skips the check that keeps a bridge's stored replies to its crew.
 claim never uses saved_state.Database.write except [access.write, bridges.create]
+
+// Only the route that drops a stop can unplan one, and no sheet is drawn up afresh in its place.
+claim never uses sheets.Sheet.dropped except [visits.drop_stop]
+claim never uses visits.drop_stop except [stops.drop]
+claim never uses sheets.Sheet.new except [visits.begin]
 
 // No account is made but by the route that asks for the join code.
 claim never uses account.sign_up_with_rules except [accounts.join]

@@ -47,6 +47,8 @@ pub fn Sheet.is_stop(self) -> Bool {
 
 // Whether it's a stop for more than the lead's choice, and so can't be dropped.
 pub fn Sheet.is_required(self) -> Bool {
+  claim if result { @is_stop() }
+
   @is_surveyed()
     or @defects_due > 0
     or not @widened_by.is_empty()
@@ -62,7 +64,7 @@ pub fn Sheet.surveyed(self, assessment: Assessment) -> Sheet {
 }
 
 pub fn Sheet.widened(self, by: Str) -> Sheet {
-  claim result.is_stop()
+  claim result.is_required()
 
   var labels = copy @widened_by
   labels.push_unique(by)

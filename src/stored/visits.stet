@@ -60,16 +60,19 @@ fn inspection_in_progress(state: State, viewer: Viewer, number: Int) -> Inspecti
 // neither field, it plans to visit them all.
 pub data Plan { members: Set<Text>?, overdue_since: Since? }
 
-// Whether the member has a new sheet, which is a stop just if it's planned or has known defects.
+// Whether the member has a new sheet, which is a stop just if it's planned or has known defects,
+// and a required one just if it's overdue or has them.
 spec fn is_drawn_up(state: State, lead: Viewer, number: Int, plan: Plan, label: Str) -> Bool {
   sheet = lead.sheet_row(state, number, label) else return false
   is_planned = (plan.members is none and plan.overdue_since is none)
     or (plan.members is some(labels) and labels.has(label))
     or sheet.overdue.size > 0
+  has_defects = state.has_defects_due(lead.bridge_id(), number, label)
   sheet.member == lead.member_row(state, label)
     and not sheet.is_surveyed()
     and sheet.is_planned == is_planned
-    and sheet.is_stop() == (is_planned or state.has_defects_due(lead.bridge_id(), number, label))
+    and sheet.is_stop() == (is_planned or has_defects)
+    and sheet.is_required() == (sheet.overdue.size > 0 or has_defects)
 }
 
 spec fn only_adds_blank_sheets(before: State, after: State, lead: Viewer, number: Int) -> Bool {
@@ -118,7 +121,7 @@ pub fn begin(edit state: State, lead: Viewer, plan: Plan, now: Moment) -> Int {
     every label: Text {
       every mm in 0..(lead.member_row(state, label)?.length_mm else 0) {
         lookback.standing_at(old state, lead, label, latest, mm).last_seen >= since
-          or (lead.sheet_row(state, result, label) is some(sheet) and sheet.is_stop())
+          or (lead.sheet_row(state, result, label) is some(sheet) and sheet.is_required())
       }
     }
   }
@@ -175,6 +178,36 @@ pub fn cancel(edit state: State, lead: Viewer, number: Int) {
 // Takes a stop off the route. Its sheet stays, so the member is still reported, and a survey or a
 // neighbor's growth makes it a stop again.
 pub fn drop_stop(edit state: State, lead: Viewer, number: Int, label: Str) {
+  claim succeeds
+    == (lead.inspection_row(old state, number) is some(opened)
+      and opened.closed_at is none
+      and lead.sheet_row(old state, number, label) is some(stop)
+      and stop.is_stop()
+      and not stop.is_required())
+
+  // That very stop leaves the route, and is still reported, as unsurveyed.
+  claim if succeeds {
+    state.sheets.differs_only_at(old state.sheets, (lead.bridge_id(), number, label))
+      and lead.sheet_row(old state, number, label) is some(was)
+      and lead.sheet_row(state, number, label) is some(now)
+      and not now.is_stop()
+      and not now.is_planned
+      and not now.is_surveyed()
+      and now.member == was.member
+  }
+
+  // No survey is lost, and no known defect, growth or overdue stretch loses its visit.
+  claim identical(state.surveys, old state.surveys)
+  claim if succeeds {
+    lead.sheet_row(old state, number, label) is some(was)
+      and not was.is_surveyed()
+      and was.defects_due == 0
+      and was.widened_by.is_empty()
+      and was.overdue.is_empty()
+  }
+
+  claim if fails { identical(state, old state) }
+
   _ = inspection_in_progress(state, lead, number)
   sheet = lead.sheet(state, number, label)
   if not sheet.is_stop() { fail error.not_found() }
@@ -244,6 +277,7 @@ pub fn record(
       and saved.assessment.follows_from(sent, known, sheet.member.length_mm)
       and (old state).was_last_left(viewer.bridge_id(), number, label, known)
       and sheet.member == viewer.sheet_row(old state, number, label)?.member
+      and sheet.is_planned == viewer.sheet_row(old state, number, label)?.is_planned
       and sheet.overdue == viewer.sheet_row(old state, number, label)?.overdue
       and sheet.condition == saved.assessment.condition
   }
@@ -252,7 +286,7 @@ pub fn record(
   claim if succeeds {
     viewer.inspection_row(old state, number) is some(inspection)
       and if has_grown_beyond(known, sent.findings, inspection.growth_limit_mm) {
-        are_neighbors_stops(state, viewer, number, label)
+        are_neighbors_required(state, viewer, number, label)
       } else {
         result.is_empty()
           and state.sheets.differs_only_at(old state.sheets, (viewer.bridge_id(), number, label))
@@ -266,7 +300,7 @@ pub fn record(
       and inspection.is_open()
       and viewer.survey_row(state, number, label) is some(saved)
       and if saved.assessment.has_growth_beyond(inspection.growth_limit_mm) {
-        are_neighbors_stops(state, viewer, number, label)
+        are_neighbors_required(state, viewer, number, label)
       }
   }
 
@@ -295,15 +329,15 @@ pub fn record(
   if has_spread { widen(edit state, viewer, number, label) } else { [] }
 }
 
-spec fn are_neighbors_stops(state: State, viewer: Viewer, number: Int, label: Str) -> Bool {
+spec fn are_neighbors_required(state: State, viewer: Viewer, number: Int, label: Str) -> Bool {
   every other: Text {
     if state.adjoins(viewer.bridge_id(), label, other) {
-      viewer.sheet_row(state, number, other) is some(sheet) and sheet.is_stop()
+      viewer.sheet_row(state, number, other) is some(sheet) and sheet.is_required()
     }
   }
 }
 
-// Whether this sheet is unchanged, or is a neighbor's that's now a stop and has kept the rest.
+// Whether this sheet is unchanged, or is a neighbor's that's now required and has kept the rest.
 spec fn is_at_most_widened(
   before: State,
   after: State,
@@ -318,7 +352,8 @@ spec fn is_at_most_widened(
       and before.adjoins(key.0, label, key.2)
       and viewer.sheet_row(before, number, key.2) is some(was)
       and viewer.sheet_row(after, number, key.2) is some(now)
-      and now.is_stop()
+      and now.is_required()
+      and now.is_planned == was.is_planned
       and now.member == was.member
       and now.condition == was.condition
       and now.overdue == was.overdue)
@@ -326,7 +361,7 @@ spec fn is_at_most_widened(
 
 // Nothing takes these stops away again, not even a correction of the survey that added them.
 fn widen(edit state: State, viewer: Viewer, number: Int, label: Str) -> List<Text> {
-  claim are_neighbors_stops(state, viewer, number, label)
+  claim are_neighbors_required(state, viewer, number, label)
   claim every key: SheetKey {
     is_at_most_widened(old state, state, viewer, number, label, key)
   }
@@ -339,7 +374,7 @@ fn widen(edit state: State, viewer: Viewer, number: Int, label: Str) -> List<Tex
     }
 
     invariant every i in 0..at {
-      viewer.sheet_row(state, number, neighbors[i]) is some(sheet) and sheet.is_stop()
+      viewer.sheet_row(state, number, neighbors[i]) is some(sheet) and sheet.is_required()
     }
 
     key = (bridge, number, other)
