@@ -74,6 +74,22 @@ With 5,000 members, each surveyed ten times, these take about 0.1 s if each memb
 and about 1 s if each has 50 defects and 500 separate gaps. With three times that, `/condition` takes
 4 s, and a plan that would have to save all 7 million gaps gets 413.
 
+## Dropping a stop
+When the lift doesn't turn up, a lead can drop a stop from the open inspection, and closing no longer
+waits for it. The report lists the member as all unseen, and its standing grades stay as they were. A
+survey, or a neighbor's growth, makes it a stop again.
+
+```sh
+api DELETE $bridge/inspections/3           # Cancel the third visit, and plan for every member.
+api POST $bridge/inspections '{}'
+api DELETE $bridge/inspections/3/stops/D1  # 204
+api DELETE $bridge/inspections/3/stops/G1  # 409, since its crack has to be accounted for.
+```
+
+A drop gets 409 if the stop has a survey (`has_survey`), has known defects (`has_defects`), adjoins
+growth beyond the limit (`widened`) or was planned by `overdue_since` (`overdue`), or if the inspection
+is closed (`inspection_closed`). A member that isn't a stop gets 404.
+
 ## Routes
 Sign up with `POST /join` or log in with `POST /login`, and send the token as above. `POST /logout`
 ends the session. `POST /bridges` adds a bridge, with you as its lead, and `GET /bridges` lists
@@ -87,6 +103,7 @@ yours. The rest are under `/bridges/:id`. A bridge's whole crew can read them.
 | `GET`, `POST /inspections` | lead | Opens one, for its `members` and whatever is `overdue_since` an inspection. With neither, it visits them all |
 | `GET`, `DELETE /inspections/:n` | lead | Its stops, grouped by access. `DELETE` cancels one that has no surveys |
 | `GET`, `PUT /inspections/:n/stops/:label` | crew | The member's `old_defects`, what was `overdue` if the plan asked, and its survey |
+| `DELETE /inspections/:n/stops/:label` | lead | Drops that stop from the route |
 | `POST /inspections/:n/close` | lead | Closes it, once every stop has a survey |
 | `GET /inspections/:n/report` | | Lengths in each grade, by member, by span and in all |
 | `GET /history` | | What happened to each defect. Filter by `member`, `defect` and `change` |
@@ -129,8 +146,12 @@ as you're still on that bridge's crew. NOTES.md has the finer rules and the limi
 - **Overdue plans.** With `overdue_since`, the planned members are just those that are named or have an
   overdue millimeter. A stop shows exactly the stretches that were overdue then, in order and joined,
   or none without the option. No route can change them.
-- **The route** shows every stop and nothing else, in one group for each kind of access. No stop is
-  ever taken off it.
+- **The route** shows every stop and nothing else, in one group for each kind of access. Only a lead
+  can take a stop off it, by a drop or by canceling the inspection.
+- **Drops.** A stop that has a survey, known defects, growth beside it or overdue stretches is never
+  dropped. In an open inspection, any other stop can be. A drop takes off that stop alone, leaves its
+  member in the report and changes no survey. A refused one changes nothing, though which error it
+  gets is only tested.
 - **Old defects.** A stop shows the defects that the member's latest earlier survey left. A survey is
   only saved if each is exactly one of measured, repaired and unreachable, and if every millimeter of
   each repaired one was seen.
@@ -170,8 +191,8 @@ defect left out. No member is removed, or made too short, while it has defects.
 **Only tested**
 - The history's events with their exact growth and which defect shows it, and a merged defect's exact
   number and grade, against a model that looks at each millimeter.
-- Routes, reports, standing lengths and overdue plans over a dozen inspections with restarts, against
-  a plain model.
+- Routes, drops, reports, standing lengths and overdue plans over a dozen inspections with restarts,
+  against a plain model.
 - The list of defects: what's in it, its order, its pages and each defect's past.
 - An outsider's replies, byte for byte, with and without another bridge's members, links and crew.
 - The order of stops, spans and members, the history's other filters, and the limits on bridges, crew,
@@ -180,6 +201,6 @@ defect left out. No member is removed, or made too short, while it has defects.
 - That a repair which an earlier version saved unseen stays as it was, and its inspection still closes.
   Its damage still stands.
 - Retries after a dismissal, on that bridge and on others.
-- Inspectors who act at once, and crashes and disk faults during a survey.
+- Inspectors who act at once, a drop that races a survey, and crashes and disk faults during either.
 - The largest bridge and survey, on the built program. So is that the standing routes and an overdue
   plan answer within two seconds, for 5,000 members with five defects and ten surveys each.
