@@ -126,44 +126,44 @@ as you're still on that bridge's crew. NOTES.md has the finer rules and the limi
 
 ## How it's checked
 **Proved**
-- **Lengths.** Each length that a survey works out is the number of millimeters in that grade, where
-  each takes the worst grade that the inspector recorded over it. Under an unreachable defect, it's
-  unseen unless that grade is at least as bad as the defect's last, so it's never reported as better.
+- **Lengths.** A survey counts each millimeter once, at the worst grade that the inspector recorded
+  over it. A millimeter under an unreachable defect is never reported as better than that defect's last
+  grade: it's unseen, unless the survey grades it at least as badly.
 - **Reports.** Each member of an inspection is listed once, with the lengths from its survey as last
   corrected, or as all unseen if it has none. A span's totals are the sums of its members', and the
   bridge's are the sums of its spans'. At each level, graded and unseen lengths add up to the whole.
 - **Standing grades.** A member's stretches run from 0 to its end, with no two neighbors alike, and
   each millimeter has the grade and `last_seen` that its surveys give it, oldest first. A grade only
   gets better, and `last_seen` only changes, where a survey graded that millimeter. A known defect's
-  stretch never stands as good or unseen, given that each saved survey left only the defects that it
-  should have ("The next visit", below).
+  stretch never stands as good or unseen, as long as all of its member's surveys kept the rule under
+  "The next visit".
 - **Standing lengths.** Each of today's members has one line, under its span, which counts its
   millimeters in each standing grade and those that are overdue. A span's totals and the bridge's are
-  the sums of their members'. At each level, the lengths add up to the whole. That the routes go by
-  the latest closed inspection, and put these pieces together, is only tested.
+  the sums of their members'. At each level, the lengths add up to the whole.
 - **Opening.** An inspection takes the bridge's growth limit, and keeps it. Its first stops are just
   the members that are planned or have known defects.
 - **Overdue plans.** With `overdue_since`, the planned members are just those that are named or have an
-  overdue millimeter. A stop shows exactly the stretches that were overdue then, in order and joined,
-  or none without the option. No route can change them.
+  overdue millimeter. A stop's `overdue` has exactly the stretches that were overdue then, in order and
+  joined, and never changes. Without `overdue_since`, it's empty.
 - **The route** shows every stop and nothing else, in one group for each kind of access. Only a lead
   can take a stop off it, by a drop or by canceling the inspection.
-- **Drops.** A stop that has a survey, known defects, growth beside it or overdue stretches is never
-  dropped. In an open inspection, any other stop can be. A drop takes off that stop alone, leaves its
-  member in the report and changes no survey. A refused one changes nothing, though which error it
-  gets is only tested.
+- **Drops.** A stop is never dropped if it has a survey or known defects, if a neighbor grew beyond the
+  limit, or if `overdue_since` planned it. In an open inspection, any other stop can be, even one that
+  `/condition` shows as overdue. A drop takes off that stop alone, leaves its member in the report and
+  changes no survey. A refused one changes nothing, though which error it gets is only tested.
 - **Old defects.** A stop shows the defects that the member's latest earlier survey left. A survey is
-  only saved if each is exactly one of measured, repaired and unreachable, and if every millimeter of
-  each repaired one was seen.
-- **The next visit** gets every new or unrepaired defect, by itself or inside a merged one, and
-  nothing else. So a repaired defect is gone, and a survey never gives two defects one number.
-- **Widening.** Growth beyond the limit makes every adjoining member a stop, whether one defect
-  spread, several merged, or a new one was recorded on the end of an old one. Fresh damage that runs on
-  from an old defect's tips counts in full, with both ends added up, whether that defect is measured,
-  repaired or unreachable. Without such growth, a survey adds no other stop. src/growth.stet defines
-  growth.
-- **The history's `grew` filter** hides no growth that could widen an inspection. Finding the surveys
-  to filter is only tested.
+  only saved if each is exactly one of measured, repaired and unreachable, and if all of each repaired
+  one's last stretch was seen. A measurement needn't have seen the last stretch.
+- **The next visit** gets every new or unrepaired defect as it was last measured, by itself or inside a
+  merged one, and nothing else. So a repaired defect is gone, and so is any part of a defect that its
+  measurement left out. A survey never gives two defects one number.
+- **Widening.** Growth beyond the limit since the last measurement makes every adjoining member a stop,
+  whether one defect spread, several merged, or a new one was recorded on the end of an old one. Fresh
+  damage of the same kind that runs on from an old defect's tips counts in full, with both ends added
+  up, whether that defect is measured, repaired or unreachable. Without such growth, a survey adds no
+  other stop. src/growth.stet defines growth.
+- **The history's `grew` filter** shows every defect that grew, but only this much is proved: it keeps
+  each survey's largest growth. That it keeps the rest, and finds every survey, is only tested.
 - **Good work is accepted.** A survey of an open inspection is, if it has the right revision, accounts
   for the old defects, saw its repairs, lies on its member, and has at most 500 new and unrepaired
   defects. An open inspection closes if, and only if, every stop has a survey.
@@ -180,10 +180,16 @@ as you're still on that bridge's crew. NOTES.md has the finer rules and the limi
 - They take the store and sign-in on trust, and say nothing of a call that panics.
 - They begin once a request has been read, and end before the reply is written as JSON. That each
   handler passes on what was sent, and that a valid request gets through all of it, is only tested.
-- The rules about saved data cover each change, and don't look again at rows that are already saved.
+- The rules about saved data cover each change, and don't look again at rows that are already saved. So
+  they don't vouch for a survey that an earlier version saved.
+- That the two `/condition` routes show the proved grades and lengths, as of the latest closed
+  inspection, is only tested.
+- That a change to a crew finds the account that the lead named isn't proved. REVIEWS.md has a case
+  where it doesn't.
 - For privacy, the compiler keeps routes away from the tables, and the claims cover the reads that
   src/stored/ offers today. That one bridge makes no difference to another's writes, the order of its
-  lists or where its pages end is only tested. Timing isn't covered, and account names aren't secret.
+  lists or where its pages end is only tested. So is the 404 for someone who repeats a write after
+  leaving the crew. Timing isn't covered, and account names aren't secret.
 
 **Checked on every change, before it's saved, but not proved.** No inspection closes with a known
 defect left out. No member is removed, or made too short, while it has defects.
