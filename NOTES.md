@@ -1,11 +1,7 @@
 # Notes
 
 ## Open questions about the spec
-- Should a lead be able to drop a stop that `overdue_since` planned, as when the lift doesn't turn up?
-  Rule 13 says that no such member is left out, so it gets 409. The lead can cancel and plan by
-  `members` while there are no surveys, and after that the stop needs a survey with nothing seen.
-- Should a lead be able to drop a stop that growth added, once a correction has taken that growth
-  back? Rule 5 says that growth always adds it, and a correction doesn't undo that, so it gets 409.
+None.
 
 ## Rules that must always hold
 1. A member's graded and unseen lengths add up to its full length, as do a span's and a bridge's.
@@ -68,7 +64,8 @@
 - Widening goes one member out from each that grew. A neighbor that already has a survey is marked in
   `widened_by`, and needn't be surveyed again. A correction never takes a stop away.
 - A stop can't be dropped if it has a survey, has known defects (rules 3 and 4), is marked in
-  `widened_by` (rule 5) or has `overdue` stretches (rule 13), even if it was also planned by name.
+  `widened_by` (rule 5) or has `overdue` stretches (rule 13). That holds even if it was also planned by
+  name, or a correction has taken the growth back.
 - A stop that can't be reached or dropped still needs a survey, with nothing `seen` and its defects
   unreachable.
 - Any member can be surveyed in an open inspection, and so becomes a stop.
