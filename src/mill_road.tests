@@ -1,7 +1,7 @@
 // One bridge over three inspections, which the scenes about its standing condition share.
 import json
 import server/scenarios { TestClient }
-import ./findings { Findings }
+import ./findings { Findings, NewDefect }
 import ./samples { between, measured, new_corrosion, new_crack }
 import ./scenes { add_bridge, close_inspection, open_inspection, sign_up, survey }
 import ./stretches { Stretch }
@@ -100,4 +100,19 @@ pub fn MillRoad.miss_merged_crack(self) {
   second = @open([])
   @record(second, "G1", [], Findings { unreachable: [1], found: [new_corrosion(0, 2_000, :poor)] })
   @close(second)
+}
+
+// ## A smaller bridge, of a deck that needs a lift and a beam that needs a boat
+
+// Its first inspection has seen all of both, found these defects on G1, and closed.
+pub fn one_span(take lead: TestClient, take found: List<NewDefect>) -> MillRoad {
+  bridge = MillRoad { path: add_bridge(lead), lead }
+  bridge.describe("D1", "deck", 1, 12_000, [], "lift")
+  bridge.describe("G1", "beam", 1, 12_000, ["D1"], "boat")
+  expect bridge.lead.post("{bridge.path}/inspections", `{}`).status() == 201
+  first = "{bridge.path}/inspections/1"
+  bridge.record(first, "D1", [between(0, 12_000)])
+  bridge.record(first, "G1", [between(0, 12_000)], Findings { found })
+  bridge.close(first)
+  bridge
 }

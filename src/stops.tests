@@ -2,6 +2,7 @@ import tasks
 import server/scenarios { Reply, TestClient }
 import ./condition { Grade }
 import ./events { Change }
+import ./mill_road { one_span }
 import ./samples { between, measured, new_corrosion, new_crack }
 import ./scenes {
   add_bridge, close_inspection, hire_inspector, inspect, lead_with_bridge, open_inspection,
@@ -178,6 +179,46 @@ test "a repair is refused unless all of the defect was seen" {
     accepted = visit.send(repair, [between(1_200, 1_400), between(0, 1_200)])
     expect accepted.status() == 200
     expect has_lengths(accepted, Condition { good_mm: 1_400, unseen_mm: 10_600 })
+  })
+}
+
+test "a measurement is refused unless what it leaves out of the defect was seen" {
+  with_server(() => {
+    ann = sign_up("ann")
+    bridge = one_span(ann, [new_crack(1_000, 3_000, :severe)])
+    second = bridge.open([])
+    too_little: List<(Measurement, List<Stretch>, List<NewDefect>)> = [
+      (measured(1, 1_000, 1_001), [], []),
+      (measured(1, 1_000, 2_000), [between(0, 2_000)], []),
+      (measured(1, 1_000, 2_000), [between(0, 2_999)], []),
+      (measured(1, 1_200, 2_800), [between(2_800, 3_000)], []),
+      (measured(1, 9_000, 9_100), [between(9_000, 9_100)], []),
+      (measured(1, 1_000, 2_000), [], [new_crack(2_000, 3_000, :severe)]),
+    ]
+
+    for (measurement, seen, found) in too_little {
+      refused = survey(ann, second, "G1", Findings { measured: [measurement], found }, seen: seen)
+      expect refused.status() == 422 and refused.text_at("error") == "measurement_unseen"
+      expect refused.text_at("message")
+        == "defect 1's measurement can't leave out a part of it that wasn't seen, but it can be marked unreachable instead"
+      expect ann.get("{second}/stops/G1").json_at("is_surveyed") == "false"
+      expect route_of(ann, second) == "boat: G1"
+    }
+
+    longer = Findings { measured: [measured(1, 1_000, 3_040, :severe)] }
+    accepted = survey(ann, second, "G1", longer, seen: [])
+    expect changes_at(accepted) == [(1, :grew, 40)]
+    expect has_lengths(accepted, Condition { severe_mm: 2_040, unseen_mm: 9_960 })
+
+    shorter = Findings { measured: [measured(1, 1_000, 2_000, :severe)] }
+    pieces: List<Stretch> = [between(2_500, 3_000), between(2_000, 2_500)]
+    corrected = survey(ann, second, "G1", shorter, revision: 1, seen: pieces)
+    expect changes_at(corrected) == [(1, :measured, 0)]
+    expect has_lengths(corrected, Condition { good_mm: 1_000, severe_mm: 1_000, unseen_mm: 10_000 })
+
+    bridge.close(second)
+    expect ann.get("{bridge.path}/defects").json_at("defects.0.stretch")
+      == json.encode(between(1_000, 2_000))
   })
 }
 
