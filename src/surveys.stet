@@ -1,7 +1,7 @@
 // An inspector's record of one stop, and all that follows from it.
 import error
 import ./condition { Condition, count_rated, Damage, Evidence, Grade, has_grade, Rating, rating_at }
-import ./defects { Defect }
+import ./defects { Defect, is_damaged }
 import ./events { Event, list_events }
 import ./findings { Findings, Mismatch, Register }
 import ./growth { has_grown_beyond, has_run_on_beyond }
@@ -147,6 +147,15 @@ pub spec fn Observations.are_valid(self, register: Register, length_mm: Int) -> 
     and unrepaired + @findings.found.size <= 500
 }
 
+// Whether each millimeter of each known defect was seen, or is still a defect of its kind `after`.
+spec fn Observations.give_up_nothing_unseen(self, known: Register, after: Register) -> Bool {
+  every defect in known.defects {
+    every mm in defect.stretch.from_mm..defect.stretch.to_mm {
+      is_covered(@seen, mm) or is_damaged(after.defects, defect.kind, mm)
+    }
+  }
+}
+
 // All that has to be true of a survey that's accepted, given the defects that were `known` before.
 pub spec fn Assessment.follows_from(
   self,
@@ -159,6 +168,7 @@ pub spec fn Assessment.follows_from(
   sent.findings.account_for(known.defects)
     and sent.lie_within(known, length_mm)
     and sent.see_repairs(known)
+    and sent.give_up_nothing_unseen(known, @register)
     and @condition.adds_up_to(length_mm)
     and sent.rates(known, length_mm, @condition)
     and @register.forgets_nothing(known, sent.findings)
