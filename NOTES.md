@@ -13,7 +13,8 @@ None.
    includes damage that runs on from an old defect of its kind, whatever the survey says of that defect.
 6. What a closed inspection found never changes.
 7. Only a bridge's crew can see it or record on it, and only a lead engineer can describe it.
-8. A new survey never takes a defect as repaired unless `seen` covers all of its last stretch.
+8. A new survey never gives up any part of a known defect without seeing that part. So `seen` covers
+   all of a repaired defect's last stretch, and all of a measured one's that its measurement leaves out.
 9. A new survey never grades an unreachable defect's stretch as better than its last grade.
 10. While a join code is set, no account is made without it. No reply, log or stored data shows it.
 11. A member's standing lengths add up to its full length, as do a span's and a bridge's.
@@ -29,15 +30,16 @@ None.
   carried over, and nor is an unreachable defect's last grade.
 - A millimeter under unreachable defects is unseen, unless the survey grades it at least as badly as
   the last grade of every one of them, of either kind.
-- A defect is graded wherever it's measured, even outside `seen`.
+- A defect is graded wherever it's measured, even outside `seen`. What its measurement leaves out has
+  to be in `seen` even if other damage is measured or found there.
 - A saved survey keeps its answers when the rules change, and its inspection can still close. A
   correction follows today's rules.
 - A millimeter's standing grade starts `unseen`, with `last_seen` 0, and follows its member's surveys
   in closed inspections, oldest first. One that grades it gives it that grade, better or worse, and its
   inspection's number as `last_seen`. One that leaves it unseen changes neither, except that worse
   damage measured or found there worsens the grade.
-- Standing grades follow today's rules, even for a survey that an earlier version saved. So a repair
-  that nobody saw leaves its stretch standing as damaged, though the defect is no longer listed.
+- Standing grades follow today's rules, even for a survey that an earlier version saved. So damage
+  that it gave up unseen, by a repair or a measurement, still stands, though it's no longer listed.
 - Standing grades go by label and position, and are shown for today's members, lengths and spans. So
   they come back if a member is made longer again, or its label is used again.
 - A millimeter is overdue since inspection N if its `last_seen` is below N. N is a whole number from 1

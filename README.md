@@ -113,7 +113,8 @@ yours. The rest are under `/bridges/:id`. A bridge's whole crew can read them.
 
 A survey has `seen`, and may have `found`, `measured`, `repaired`, `unreachable` and a `note`.
 `repaired` and `unreachable` are lists of defect numbers. A repair gets 422 unless `seen` covers the
-defect's whole last stretch. To correct a survey, send all of it again with its current `revision`.
+defect's whole last stretch. So does a measurement, unless `seen` covers whatever it leaves out of that
+stretch. To correct a survey, send all of it again with its current `revision`.
 
 In the history, a `change` is `found`, `measured`, `grew`, `merged`, `repaired` or `unreachable`.
 Filtering by `grew` gives every event that has some `growth_mm`, such as that of a defect that grew
@@ -153,7 +154,8 @@ as you're still on that bridge's crew. NOTES.md has the finer rules and the limi
   changes no survey. A refused one changes nothing, though which error it gets is only tested.
 - **Old defects.** A stop shows the defects that the member's latest earlier survey left. A survey is
   only saved if each is exactly one of measured, repaired and unreachable, and if all of each repaired
-  one's last stretch was seen. A measurement needn't have seen the last stretch.
+  one's last stretch was seen, as was all that each measurement leaves out of its own defect's. So each
+  millimeter of a known defect was seen, or is still a defect of that kind at the next visit.
 - **The next visit** gets every new or unrepaired defect as it was last measured, by itself or inside a
   merged one, and nothing else. So a repaired defect is gone, and so is any part of a defect that its
   measurement left out. A survey never gives two defects one number.
@@ -165,8 +167,8 @@ as you're still on that bridge's crew. NOTES.md has the finer rules and the limi
 - **The history's `grew` filter** shows every defect that grew, but only this much is proved: it keeps
   each survey's largest growth. That it keeps the rest, and finds every survey, is only tested.
 - **Good work is accepted.** A survey of an open inspection is, if it has the right revision, accounts
-  for the old defects, saw its repairs, lies on its member, and has at most 500 new and unrepaired
-  defects. An open inspection closes if, and only if, every stop has a survey.
+  for the old defects, saw what it gives up of them, lies on its member, and has at most 500 new and
+  unrepaired defects. An open inspection closes if, and only if, every stop has a survey.
 - **No route** can change a closed inspection, or members during an open one. Only the crew records on
   a bridge, only a lead manages it, and it always keeps a lead.
 - **Sign-up.** While a code is set, `POST /join` only makes an account for a request that has that
@@ -204,8 +206,8 @@ defect left out. No member is removed, or made too short, while it has defects.
 - The order of stops, spans and members, the history's other filters, and the limits on bridges, crew,
   members, neighbors, inspections and defects.
 - That no reply, log or stored data shows the join code.
-- That a repair which an earlier version saved unseen stays as it was, and its inspection still closes.
-  Its damage still stands.
+- That a repair or a shorter measurement which an earlier version saved unseen stays as it was, and its
+  inspection still closes. Such a repair's damage still stands.
 - Retries after a dismissal, on that bridge and on others.
 - Inspectors who act at once, a drop that races a survey, and crashes and disk faults during either.
 - The largest bridge and survey, on the built program. So is that the standing routes and an overdue

@@ -74,7 +74,9 @@ pub fn MillRoad.visit_twice(self) {
 }
 
 pub fn MillRoad.finish_third_visit(self, third: Str) {
-  @record(third, "D1", [], Findings { measured: [measured(1, 0, 300)] })
+  shorter = Findings { measured: [measured(1, 0, 300)] }
+  expect survey(@lead, third, "D1", shorter, seen: []).status() == 422
+  @record(third, "D1", [between(300, 545)], shorter)
   @record(third, "G1", [between(0, 12_000)], Findings {
     repaired: [1],
     measured: [measured(2, 1_200, 1_600, :poor)],

@@ -43,7 +43,7 @@ test "a member's stretches come from all of its visits" {
     ]
 
     bridge.finish_third_visit(bridge.open([]))
-    expect stretches_of(bridge, "D1") == ["0-300 fair 3", "300-545 fair 2", "545-12000 good 1"]
+    expect stretches_of(bridge, "D1") == ["0-300 fair 3", "300-545 good 3", "545-12000 good 1"]
   })
 }
 
@@ -143,7 +143,7 @@ test "the totals are of today's members, at today's lengths" {
     bridge.finish_third_visit(bridge.open([]))
     expect view_of(bridge).totals == Totals {
       length_mm: 32_000,
-      condition: Condition { good_mm: 23_055, fair_mm: 545, poor_mm: 400, unseen_mm: 8_000 },
+      condition: Condition { good_mm: 23_300, fair_mm: 300, poor_mm: 400, unseen_mm: 8_000 },
       overdue_mm: 8_000,
     }
 
@@ -154,7 +154,7 @@ test "the totals are of today's members, at today's lengths" {
     expect view.spans.map(span => (span.span, span.totals)) == [(1, view.totals)]
     expect view.totals == Totals {
       length_mm: 19_000,
-      condition: Condition { good_mm: 17_055, fair_mm: 545, poor_mm: 400, unseen_mm: 1_000 },
+      condition: Condition { good_mm: 17_300, fair_mm: 300, poor_mm: 400, unseen_mm: 1_000 },
       overdue_mm: 1_000,
     }
 

@@ -14,6 +14,24 @@ pub Stretch is Json
 
 pub spec fn Stretch.covers(self, mm: Int) -> Bool { @from_mm <= mm < @to_mm }
 
+// The ends of this stretch that the other leaves out.
+pub fn Stretch.without(self, other: Stretch) -> List<Stretch> {
+  claim every mm: Int {
+    is_covered(result, mm) == (@covers(mm) and not other.covers(mm))
+  }
+
+  var ends = List<Stretch>()
+  if @from_mm < other.from_mm {
+    ends.push(Stretch { ..self, to_mm: min(@to_mm, other.from_mm) })
+  }
+
+  if other.to_mm < @to_mm {
+    ends.push(Stretch { ..self, from_mm: max(@from_mm, other.to_mm) })
+  }
+
+  ends
+}
+
 // Whether any of the stretches covers the millimeter that begins at `mm`.
 pub spec fn is_covered(stretches: [Stretch], mm: Int) -> Bool {
   any stretch in stretches { stretch.from_mm <= mm < stretch.to_mm }

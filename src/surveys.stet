@@ -138,12 +138,40 @@ fn Observations.first_unseen_repair(self, register: Register) -> Int? {
   unseen?.number
 }
 
+// Whether every millimeter of a defect that its own measurement leaves out was seen.
+spec fn Observations.see_what_receded(self, register: Register) -> Bool {
+  every defect in register.defects {
+    every it in @findings.measured {
+      if it.defect == defect.number {
+        every mm in defect.stretch.from_mm..defect.stretch.to_mm {
+          it.stretch.covers(mm) or is_covered(@seen, mm)
+        }
+      }
+    }
+  }
+}
+
+// The number of a defect whose measurement leaves out a part of it that wasn't seen.
+fn Observations.first_unseen_recession(self, register: Register) -> Int? {
+  claim (result is none) == @see_what_receded(register)
+
+  unseen = register.defects.first_where(defect => {
+    @findings.measured.any(it => {
+      it.defect == defect.number
+        and defect.stretch.without(it.stretch).any(end => not end.is_covered_by(@seen))
+    })
+  })
+
+  unseen?.number
+}
+
 // A survey that's valid has to be accepted. One that has more defects may be too, if enough merge.
 pub spec fn Observations.are_valid(self, register: Register, length_mm: Int) -> Bool {
   unrepaired = register.defects.count(defect => not @findings.repaired.has(defect.number))
   @findings.account_for(register.defects)
     and @lie_within(register, length_mm)
     and @see_repairs(register)
+    and @see_what_receded(register)
     and unrepaired + @findings.found.size <= 500
 }
 
@@ -168,6 +196,7 @@ pub spec fn Assessment.follows_from(
   sent.findings.account_for(known.defects)
     and sent.lie_within(known, length_mm)
     and sent.see_repairs(known)
+    and sent.see_what_receded(known)
     and sent.give_up_nothing_unseen(known, @register)
     and @condition.adds_up_to(length_mm)
     and sent.rates(known, length_mm, @condition)
@@ -196,6 +225,14 @@ pub fn Observations.assess(self, register: Register, length_mm: Length) -> Asses
       422,
       "defect {number} can't be declared repaired unless all of it was seen, but it can be marked unreachable instead",
       code: "repair_unseen",
+    )
+  }
+
+  if @first_unseen_recession(register) is some(number) {
+    fail error.new(
+      422,
+      "defect {number}'s measurement can't leave out a part of it that wasn't seen, but it can be marked unreachable instead",
+      code: "measurement_unseen",
     )
   }
 

@@ -207,14 +207,15 @@ test "each visit's lengths, defects, events and standing grades agree with the m
   for at, trip in trips.first_items(8) {
     var observations = trip.observations(register.defects)
 
-    // An inspector whose repair is refused goes back and looks at it.
-    for known in register.defects.filter(it => observations.findings.repaired.has(it.number)) {
-      unseen_mm = count_where(
-        mm => holds(known.stretch, mm) and not observations.seen.any(it => holds(it, mm))
-      )
-      if unseen_mm == 0 { continue }
-      expect observations.assess(register, length) fails error.Error { status: 422, .. }
-      observations.seen.push(known.stretch)
+    // An inspector who gave up some of a defect unseen is refused, and goes back to look at that.
+    sent = observations.findings
+    for known in register.defects.filter(it => not sent.unreachable.has(it.number)) {
+      kept = sent.measured.filter(it => it.defect == known.number).map(it => it.stretch)
+      for mm in known.stretch.from_mm..known.stretch.to_mm {
+        if (kept + observations.seen).any(it => holds(it, mm)) { continue }
+        expect observations.assess(register, length) fails error.Error { status: 422, .. }
+        observations.seen.push(between(mm, mm + 1))
+      }
     }
 
     assessment = observations.assess(register, length)

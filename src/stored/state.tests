@@ -209,16 +209,24 @@ test "a defect can't be lost with its member" {
   expect refusal(idle(), "ann", it => it.resize("G1", 299)).contains("has defects")
 }
 
-// Earlier versions saved such surveys, so this one is put together by hand.
-test "a saved repair that nobody saw can't be sent again, and its inspection still closes" {
+// Earlier versions saved such surveys, so these are put together by hand.
+test "a saved survey that gave up damage unseen can't be sent again, and its inspection closes" {
+  (findings, lengths) = each(
+    (Findings { repaired: [1, 2] }, Condition { unseen_mm: 10_000 }),
+    (
+      Findings { measured: [measured(1, 100, 101)], unreachable: [2] },
+      Condition { fair_mm: 1, unseen_mm: 9_999 },
+    ),
+  )
+
   var state = inspecting()
   (tx, now) = (saved_state.fake_tx("ann", Moment.epoch()), Moment.epoch())
   lead = access.lead_for(state, tx, "b")
-  observations = Observations { seen: [], findings: Findings { repaired: [1, 2] } }
+  observations = Observations { seen: [], findings }
   assessment = Assessment {
-    condition: Condition { unseen_mm: 10_000 },
-    events: list_events(two_cracks, observations.findings),
-    register: Register { last_number: 2 },
+    condition: lengths,
+    events: list_events(two_cracks, findings),
+    register: two_cracks.after(findings),
   }
 
   saved = Survey { revision: 1, inspector: "bob", recorded_at: now, observations, assessment }
@@ -230,7 +238,7 @@ test "a saved repair that nobody saw can't be sent again, and its inspection sti
   expect refusal(state, "ann", it => it.put_inspection(2, is_closed: true)) == ""
   visits.close(edit state, lead, 2, now)
   expect lead.survey(state, 2, "G1") == saved
-  expect lead.sheet(state, 2, "G1").condition == Condition { unseen_mm: 10_000 }
+  expect lead.sheet(state, 2, "G1").condition == lengths
 }
 
 // G1 is all seen in inspection 1, with a severe crack. In inspection 2, an earlier version saved
