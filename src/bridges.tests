@@ -1,5 +1,6 @@
+import json
 import tasks
-import server/scenarios { anonymous, TestClient, wait }
+import server/scenarios { anonymous, as_user, TestClient, wait }
 import ./scenes { add_bridge, hire_inspector, sign_up, with_server }
 
 with scenarios
@@ -31,6 +32,47 @@ test "an inspector sees a bridge only while on its crew, and can't manage it" {
     expect ann.delete("{bridge}/crew/bob").status() == 204
     expect bo.get(bridge).status() == 404
     expect bo.get("/bridges").int_at("bridges.size") == 0
+  })
+}
+
+test "an account that's named by e-mail can join a crew, change its role and leave" {
+  with_server(() => {
+    (ann, bo) = (sign_up("ann"), sign_up("bo@example.com"))
+    bridge = add_bridge(ann)
+    expect ann.put("{bridge}/crew/bo@example.com", `{"role":"inspector"}`).status() == 200
+    expect bo.get(bridge).status() == 200
+    expect ann.put("{bridge}/crew/BO%40example.com", `{"role":"lead"}`).status() == 200
+    expect ann.get("{bridge}/crew").json_at("crew")
+      == `[{"name":"ann","role":"lead"},{"name":"bo@example.com","role":"lead"}]`
+    expect ann.delete("{bridge}/crew/bo@example.com").status() == 204
+    expect bo.get(bridge).status() == 404
+    expect ann.put("{bridge}/crew/cy@example.com", `{"role":"inspector"}`).status() == 404
+
+    own = add_bridge(bo)
+    expect bo.put("{own}/crew/ann", `{"role":"lead"}`).status() == 200
+    expect bo.delete("{own}/crew/bo@example.com").status() == 409
+    expect ann.delete("{own}/crew/bo@example.com").status() == 204
+  })
+}
+
+test "an odd name can join a crew and leave it, unless it can't sign up" {
+  with_server(() => {
+    ann = sign_up("ann")
+    bridge = add_bridge(ann)
+    taken = ["a@b", "a+b@x.com", "a%2F?#@x.com", `"a b"@x.com`, "bö@exämple.com", "@", "...", `a\b`]
+    refused = ["a/b@x.com", "a/b", ".", ".."]
+    for name in taken[..] + refused {
+      form = json.object().put("name", name).put("password", "a long password").finish()
+      joined = anonymous().post("/join", form)
+      expect joined.status() == if refused.has(name) { 400 } else { 200 }
+      if refused.has(name) { continue }
+
+      (person, seat) = (as_user(name).with_login(joined), "{bridge}/crew/{name.percent_encode()}")
+      expect ann.put(seat, `{"role":"inspector"}`).status() == 200
+      expect person.get(bridge).status() == 200
+      expect ann.delete(seat).status() == 204
+      expect person.get(bridge).status() == 404
+    }
   })
 }
 
