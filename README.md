@@ -21,6 +21,9 @@ random code, since guesses aren't limited, and put no space at either end, since
 that. Existing accounts log in and work without it. There's no quota, so anyone with an account can
 still fill the server, and other crews' surveys are then refused.
 
+An account's name may be an e-mail address, but that's only a name: nobody checks whose address it is.
+So before you add one to a crew, ask its owner whether the account is theirs.
+
 ## Two visits
 Positions are whole millimeters from a member's start. A defect is a `crack` or `corrosion`, and is
 `fair`, `poor` or `severe`. What was seen and has no defect is `good`, and the rest is `unseen`.
@@ -186,8 +189,8 @@ as you're still on that bridge's crew. NOTES.md has the finer rules and the limi
   they don't vouch for a survey that an earlier version saved.
 - That the two `/condition` routes show the proved grades and lengths, as of the latest closed
   inspection, is only tested.
-- That a change to a crew finds the account that the lead named isn't proved. REVIEWS.md has a case
-  where it doesn't.
+- That a change to a crew finds the account that the lead named is only tested, with e-mail
+  addresses and other odd names.
 - For privacy, the compiler keeps routes away from the tables, and the claims cover the reads that
   src/stored/ offers today. That one bridge makes no difference to another's writes, the order of its
   lists or where its pages end is only tested. So is the 404 for someone who repeats a write after

@@ -117,7 +117,9 @@ fn dismiss(caller: SignedIn<Text>, request: Request, bridge: Str, name: Str) -> 
 
 // The id of the named account. A lead can't name themselves, so a bridge always has one.
 fn colleague(tx: Tx, name: Str) -> Text {
-  account = tx.members.by_name(name) else fail error.not_found("nobody has signed up by that name")
+  // An e-mail address is only a name here. None is confirmed, so `by_name` wouldn't find one.
+  account =
+    tx.members.any_by_name(name) else fail error.not_found("nobody has signed up by that name")
   if account.id == tx.user_id {
     fail error.conflict("only another lead engineer can change your role", code: "own_role")
   }
