@@ -1,7 +1,8 @@
 import server/scenarios { kill, start }
-import ./mill_road { MillRoad }
-import ./samples { between }
-import ./scenes { add_bridge, hire_inspector, sign_up, with_server }
+import ./findings { Findings }
+import ./mill_road { MillRoad, one_span }
+import ./samples { between, new_crack }
+import ./scenes { add_bridge, hire_inspector, route_of, sign_up, with_server }
 
 with scenarios
 
@@ -159,6 +160,46 @@ test "the totals are of today's members, at today's lengths" {
     }
 
     expect bridge.lead.get("{bridge.path}/condition/G2").status() == 404
+  })
+}
+
+test "a member that's added under an old label is unseen, and the label's history goes on" {
+  with_server(() => {
+    ann = sign_up("ann")
+    bridge = one_span(ann, [new_crack(1_000, 1_400)])
+    second = bridge.open([])
+    bridge.record(second, "G1", [between(0, 12_000)], Findings { repaired: [1] })
+    bridge.close(second)
+    expect ann.delete("{bridge.path}/members/G1").status() == 204
+    bridge.describe("G1", "joint", 2, 8_000, [])
+    bridge.describe("D1", "deck", 1, 12_000, [], "foot")
+    kill()
+    start([])
+
+    expect stretches_of(bridge, "G1") == ["0-8000 unseen 0"]
+    expect view_of(bridge).totals == Totals {
+      length_mm: 20_000,
+      condition: Condition { good_mm: 12_000, unseen_mm: 8_000 },
+      overdue_mm: 8_000,
+    }
+
+    expect ann.get("{second}/report").int_at("spans.0.members.1.condition.good_mm") == 12_000
+
+    expect ann.post("{bridge.path}/inspections", `{"overdue_since":1}`).status() == 201
+    third = "{bridge.path}/inspections/3"
+    expect route_of(ann, third) == "foot: G1"
+    expect ann.get("{third}/stops/G1").json_at("overdue") == `[{"from_mm":0,"to_mm":8000}]`
+    bridge.record(third, "G1", [between(0, 5_000)], Findings { found: [new_crack(100, 200)] })
+    bridge.close(third)
+
+    expect ann.get("{bridge.path}/defects").int_at("defects.0.number") == 2
+    expect stretches_of(bridge, "G1")
+      == ["0-100 good 3", "100-200 fair 3", "200-5000 good 3", "5000-8000 unseen 0"]
+    history = ann.get("{bridge.path}/history?member=G1")
+    expect List.filled_by(
+      history.int_at("history.size"),
+      i => history.int_at("history.{i}.inspection"),
+    ) == [1, 2, 3]
   })
 }
 
