@@ -6,7 +6,8 @@ import server/scenarios { kill, start, TestClient }
 import ../findings { Findings }
 import ../samples { measured, new_crack }
 import ../scenes {
-  close_inspection, inspect, lead_with_bridge, open_inspection, route_of, survey, with_server,
+  close_inspection, inspect, lead_with_bridge, open_inspection, put_member, route_of, survey,
+  with_server,
 }
 
 with scenarios
@@ -173,7 +174,7 @@ test "neighbors that grow at the same time both widen, and both surveys are kept
 
 // ## A plain model of a bridge whose members each have at most one crack, at their start
 
-const chain = ["D1", "G1", "G2", "G3"]
+const chain: List<Text> = ["D1", "G1", "G2", "G3"]
 
 type Outcome = grow(Int) | repair | miss | ignore
 
@@ -315,6 +316,26 @@ fn compare_standing(
   expect list.int_at("defects.size") == listed
 }
 
+// Describes a member again, just as it was. If it `is_replaced`, the lead first tries to remove it.
+// Returns whether it's now a new member.
+fn redescribe(
+  lead: TestClient,
+  bridge: Str,
+  at: Int,
+  is_replaced: Bool,
+  crack: ModelCrack,
+) -> Bool {
+  is_new = is_replaced and crack.length_mm == 0
+  if is_replaced {
+    expect lead.delete("{bridge}/members/{chain[at]}").status() == if is_new { 204 } else { 409 }
+  }
+
+  neighbors = [at - 1, at + 1].filter_map(other => chain.get(other))
+  reply = put_member(lead, bridge, chain[at], 1 + at / 2, "foot", neighbors)
+  expect reply.status() == if is_new { 201 } else { 200 }
+  is_new
+}
+
 // The steps come from a seed, since generated lists of them are too short to widen often.
 test "routes, reports and standings agree with the model, over several inspections" (seed: u64) {
   set_time_limit(2m)
@@ -326,6 +347,11 @@ test "routes, reports and standings agree with the model, over several inspectio
       (limit_mm, planned) = (rng.below(3), rng.below(4))
       form = json.object().put("name", "B").put("growth_limit_mm", limit_mm).finish()
       expect ann.put(bridge, form).status() == 200
+      for _ in 0..rng.below(3) {
+        at = rng.below(4)
+        if redescribe(ann, bridge, at, rng.below(2) == 0, known[at]) { pasts[at] = ModelPast {} }
+      }
+
       (since, plans_overdue) = (1 + rng.below(number), rng.below(3) == 0)
       var plan = json.object().put("members", [chain[planned]])
       if plans_overdue { plan = plan.put("overdue_since", since) }
