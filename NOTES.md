@@ -24,6 +24,7 @@ None.
 14. A stop's `overdue` never changes once its inspection has opened.
 15. A stop only leaves a route when a lead drops that very stop, or cancels the inspection.
 16. A drop never removes or changes a survey.
+17. A member that's added stands as unseen until a survey of its own closes.
 
 ## Other rules
 - A member that an inspection didn't survey is all unseen in its report. Older grades aren't
@@ -40,8 +41,10 @@ None.
   damage measured or found there worsens the grade.
 - Standing grades follow today's rules, even for a survey that an earlier version saved. So damage
   that it gave up unseen, by a repair or a measurement, still stands, though it's no longer listed.
-- Standing grades go by label and position, and are shown for today's members, lengths and spans. So
-  they come back if a member is made longer again, or its label is used again.
+- Standing grades go by position, and are shown for today's members, lengths and spans. So an edit
+  keeps them, and they come back if a member is made longer again.
+- A member that an earlier version added keeps the standing grades of all of its label's surveys, since
+  nothing says when it was added.
 - A millimeter is overdue since inspection N if its `last_seen` is below N. N is a whole number from 1
   up, even one that no inspection has yet. Anything else gets 400, even a null, an empty value or a
   number beyond 64 bits.
@@ -79,8 +82,8 @@ None.
 - A canceled inspection's number is given to the next one.
 - An open inspection's report shows the surveys so far. The history has only closed inspections.
 - Adjoining is mutual. A member's `adjoins` replaces all of its links, and names members that exist.
-- A member with known defects can't be removed, or made too short for them. A removed member keeps
-  its history, which goes on if its label is used again.
+- A member with known defects can't be removed, or made too short for them. If its label is used
+  again after it's removed, that's a different member, though the history and defect numbers go on.
 - A label is 1 to 40 ASCII letters, digits, `-` or `_`, and case matters.
 - Without the right join code, a sign-up gets the same 403 whether or not its name is taken.
 - Wrong join codes aren't slowed down. Each gets 403, however many are tried.

@@ -61,6 +61,7 @@ api GET "$bridge/history?change=grew"
 A report covers one visit. A millimeter's *standing grade* comes from all of the closed inspections:
 it's the last grade that a survey gave it, or that of worse damage found there since. Its `last_seen`
 is the inspection that last graded it, or 0, and it's *overdue since* inspection N if that's below N.
+A member that's added starts unseen, even if a removed one had its label.
 
 ```sh
 api GET $bridge/condition/G1         # 0-1000 good, 1000-1600 poor and 1600-9000 good, last seen in 2,
@@ -140,7 +141,9 @@ as you're still on that bridge's crew. NOTES.md has the finer rules and the limi
   each millimeter has the grade and `last_seen` that its surveys give it, oldest first. A grade only
   gets better, and `last_seen` only changes, where a survey graded that millimeter. A known defect's
   stretch never stands as good or unseen, as long as all of its member's surveys kept the rule under
-  "The next visit".
+  "The next visit", and no member was removed while it had defects.
+- **New members.** A member that's added stands as unseen, with `last_seen` 0, until it's surveyed in a
+  later inspection. Earlier surveys under its label never count, and an edit doesn't change which do.
 - **Standing lengths.** Each of today's members has one line, under its span, which counts its
   millimeters in each standing grade and those that are overdue. A span's totals and the bridge's are
   the sums of their members'. At each level, the lengths add up to the whole.
@@ -202,8 +205,8 @@ defect left out. No member is removed, or made too short, while it has defects.
 **Only tested**
 - The history's events with their exact growth and which defect shows it, and a merged defect's exact
   number and grade, against a model that looks at each millimeter.
-- Routes, drops, reports, standing lengths and overdue plans over a dozen inspections with restarts,
-  against a plain model.
+- Routes, drops, reports, standing lengths and overdue plans over a dozen inspections with restarts
+  and replaced members, against a plain model.
 - The list of defects: what's in it, its order, its pages and each defect's past.
 - An outsider's replies, byte for byte, with and without another bridge's members, links and crew.
 - The order of stops, spans and members, the history's other filters, and the limits on bridges, crew,

@@ -19,4 +19,12 @@ pub Access is Json
 pub type Span = Int where 0 <= it <= 100_000
 pub type Length = Millimeters where it >= 1
 
-pub data Member { kind: MemberKind, span: Span, length_mm: Length, access: Access }
+// `added_after` is how many inspections the bridge had when the member was added. If those had its
+// label, that was another member. One that was saved before this field existed has 0.
+pub data Member {
+  kind: MemberKind,
+  span: Span,
+  length_mm: Length,
+  access: Access,
+  added_after: Size = 0,
+}

@@ -6,16 +6,24 @@ import ./stored/access { Viewer }
 import ./condition { Grade, Rating }
 import ./cover { are_apart }
 import ./findings { Register }
-import ./layout { Length }
+import ./layout { Member }
 import ./standing { never_seen, Since, Standing, Strip }
 import ./stored/state { State }
 import ./stretches { is_covered, Stretch }
+import ./surveys { Survey }
+
+// A survey that's older than today's member was of another one that had its label.
+spec fn own_survey(state: State, viewer: Viewer, number: Int, label: Str) -> Survey? {
+  member = try viewer.member_row(state, label)
+  if number <= member.added_after { return none }
+  viewer.survey_row(state, number, label)
+}
 
 // The defects that the member's latest survey left, of those up to inspection `as_of`.
 pub spec fn register_at(state: State, viewer: Viewer, label: Str, as_of: Int) -> Register {
   if not 1 <= as_of <= Int.max_value() { return Register {} }
   survey =
-    viewer.survey_row(state, as_of, label) else return register_at(state, viewer, label, as_of - 1)
+    own_survey(state, viewer, as_of, label) else return register_at(state, viewer, label, as_of - 1)
   survey.assessment.register
 }
 
@@ -23,7 +31,7 @@ pub spec fn register_at(state: State, viewer: Viewer, label: Str, as_of: Int) ->
 pub spec fn standing_at(state: State, viewer: Viewer, label: Str, as_of: Int, mm: Int) -> Standing {
   if not 1 <= as_of <= Int.max_value() { return never_seen }
   before = standing_at(state, viewer, label, as_of - 1, mm)
-  survey = viewer.survey_row(state, as_of, label) else return before
+  survey = own_survey(state, viewer, as_of, label) else return before
   before.after_survey(survey.observations, register_at(state, viewer, label, as_of - 1), as_of, mm)
 }
 
@@ -36,15 +44,16 @@ pub spec fn shows(strip: Strip, state: State, viewer: Viewer, label: Str, as_of:
   }
 }
 
-pub fn strip_of(state: State, viewer: Viewer, label: Str, length_mm: Length, as_of: Size) -> Strip {
-  claim result.length_mm == length_mm and shows(result, state, viewer, label, as_of)
+pub fn strip_of(state: State, viewer: Viewer, label: Str, member: Member, as_of: Size) -> Strip {
+  proved require viewer.member_row(state, label) == member
+  claim result.length_mm == member.length_mm and shows(result, state, viewer, label, as_of)
 
-  numbers = viewer.surveyed_in(state, label, as_of)
-  var strip = Strip.unseen(length_mm), known = Register {}
+  numbers = viewer.surveyed_in(state, label, as_of).filter(number => number > member.added_after)
+  var strip = Strip.unseen(member.length_mm), known = Register {}
   for at, number in numbers {
     spec last = if at == 0 { 0 } else { numbers[at - 1] }
 
-    invariant strip.length_mm == length_mm and shows(strip, state, viewer, label, last)
+    invariant strip.length_mm == member.length_mm and shows(strip, state, viewer, label, last)
     invariant known == register_at(state, viewer, label, last)
 
     proof nothing_changes_between_surveys(state, viewer, label, last, number - 1)
@@ -96,7 +105,7 @@ pub fn overdue_by_member(
         and are_overdue(stretches, state, viewer, members[i].0, as_of, since)
     }
 
-    by_member[label] = strip_of(state, viewer, label, member.length_mm, as_of).overdue(since)
+    by_member[label] = strip_of(state, viewer, label, member, as_of).overdue(since)
   }
 
   by_member
@@ -128,7 +137,7 @@ pub proof fn only_a_survey_improves(
   spec was = standing_at(state, viewer, label, number - 1, mm)
   spec now = standing_at(state, viewer, label, number, mm)
   claim if is_better(now.grade, was.grade) or now.last_seen != was.last_seen {
-    viewer.survey_row(state, number, label) is some(survey)
+    own_survey(state, viewer, number, label) is some(survey)
       and now.grade is not :unseen
       and now.grade
         == survey.observations.rating_at(register_at(state, viewer, label, number - 1), mm)
@@ -137,11 +146,26 @@ pub proof fn only_a_survey_improves(
   }
 }
 
+// A member stands as unseen until it's surveyed in an inspection that opened after it was added,
+// whatever was found under its label before. rules.stet proves that `added_after` says when that
+// was.
+pub proof fn new_members_are_unseen(state: State, viewer: Viewer, label: Str, as_of: Size) {
+  require viewer.member_row(state, label) is some(member) and every number: Int {
+    if member.added_after < number <= as_of { viewer.survey_row(state, number, label) is none }
+  }
+
+  claim every mm: Int {
+    standing_at(state, viewer, label, as_of, mm) == Standing { grade: :unseen, last_seen: 0 }
+  }
+
+  nothing_changes_between_surveys(state, viewer, label, 0, as_of)
+}
+
 // A known defect's stretch never stands as good or unseen. The requirement is part of what
 // rules.stet proves of each survey as it's saved.
 pub proof fn known_defects_stand_as_damage(state: State, viewer: Viewer, label: Str, as_of: Size) {
   require every number in 1..=as_of {
-    if viewer.survey_row(state, number, label) is some(survey) {
+    if own_survey(state, viewer, number, label) is some(survey) {
       survey.assessment.register.has_nothing_else(
         register_at(state, viewer, label, number - 1),
         survey.observations.findings,

@@ -45,7 +45,7 @@ fn member_line(
   claim result.member == label and result.is_right(state, viewer, as_of, since)
   claim adds_up(result.lengths.value)
 
-  totals = lookback.strip_of(state, viewer, label, member.length_mm, as_of).totals(since)
+  totals = lookback.strip_of(state, viewer, label, member, as_of).totals(since)
   MemberLine { member: label, kind: member.kind, span: member.span, lengths: format.Flat(totals) }
 }
 
@@ -132,7 +132,7 @@ data MemberView is Json { stretches: List<StretchView> }
 fn member_view(state: State, viewer: Viewer, label: Str) -> MemberView {
   member = viewer.member(state, label)
   as_of = visits.latest_closed(state, viewer)
-  strip = lookback.strip_of(state, viewer, label, member.length_mm, as_of)
+  strip = lookback.strip_of(state, viewer, label, member, as_of)
   MemberView {
     stretches: strip.runs.map(run => StretchView {
       stretch: format.Flat(run.stretch),

@@ -57,14 +57,12 @@ test "an unreachable defect stands at its parts' grades, or at worse that's foun
   })
 }
 
-test "grades go by label and position, whatever is done to a member meanwhile" {
+test "grades go by position, however a member is edited, and end when it's removed" {
   with_server(() => {
     bridge = MillRoad()
     first = bridge.open([])
     bridge.record(first, "G2", [between(0, 8_000)])
     bridge.close(first)
-    expect bridge.lead.delete("{bridge.path}/members/G2").status() == 204
-    expect bridge.lead.get("{bridge.path}/condition/G2").status() == 404
     bridge.close(bridge.open([]))
 
     bridge.describe("G2", "joint", 3, 500, [])
@@ -77,6 +75,12 @@ test "grades go by label and position, whatever is done to a member meanwhile" {
     kill()
     start([])
     expect stretches_of(bridge, "G2") == ["0-500 good 3", "500-8000 good 1", "8000-9000 unseen 0"]
+
+    expect bridge.lead.delete("{bridge.path}/members/G2").status() == 204
+    expect bridge.lead.get("{bridge.path}/condition/G2").status() == 404
+    bridge.close(bridge.open([]))
+    bridge.describe("G2", "joint", 3, 9_000, [])
+    expect stretches_of(bridge, "G2") == ["0-9000 unseen 0"]
   })
 }
 

@@ -40,7 +40,7 @@ data MemberView is Json {
 data MemberList is Json { members: List<MemberView>, next: Text? }
 
 fn view(state: State, viewer: Viewer, label: Str, member: Member) -> MemberView {
-  Member { kind, span, length_mm, access: way_in } = member
+  Member { kind, span, length_mm, access: way_in, .. } = member
   adjoins = viewer.adjoining(state, label)
   MemberView { member: label, kind, span, length_mm, access: way_in, adjoins }
 }
@@ -79,11 +79,18 @@ fn describe(
       fail error.conflict("a known defect would run past the member's end", code: "has_defects")
     }
 
+    added_after = if is_new {
+      visits.latest_number(state, lead)
+    } else {
+      lead.member(state, label).added_after
+    }
+
     member = Member {
       kind: form.kind,
       span: form.span,
       length_mm: form.length_mm,
       access: form.access,
+      added_after,
     }
 
     lead.put_member(edit state, label, member)

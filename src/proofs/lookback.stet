@@ -10,7 +10,7 @@ proof fn nothing_changes_between_surveys(
 ) {
   require start <= end
   require every number: Int {
-    if start < number <= end { viewer.survey_row(state, number, label) is none }
+    if start < number <= end { own_survey(state, viewer, number, label) is none }
   }
 
   claim register_at(state, viewer, label, end) == register_at(state, viewer, label, start)

@@ -43,6 +43,12 @@ pub State is saved_state.Stored {
     )
     proved require kept_members
 
+    kept_ages = tx.keeps_rule(
+      "a member is newer than the inspections before it was added, and no others",
+      keeps_member_ages(before, after),
+    )
+    proved require kept_ages
+
     kept_closed =
       tx.keeps_rule("a closed inspection never changes", leaves_closed_alone(before, after))
     proved require kept_closed
@@ -135,6 +141,17 @@ fn links_both_ways(before: State, after: State) -> Bool {
 fn describes_between_inspections(before: State, after: State) -> Bool {
   after.members.all_changes(before.members, (key, _, _) => not before.is_inspecting(key.0))
     and after.links.all_changes(before.links, (key, _, _) => not before.is_inspecting(key.0))
+}
+
+// So a new member inherits nothing from its label, and an edit loses nothing.
+fn keeps_member_ages(before: State, after: State) -> Bool {
+  after.members.all_changes(before.members, ((id, _), old_row, new_row) => {
+    added_after = inside(new_row else return true).added_after
+    match old_row {
+      some(was) => added_after == inside(was).added_after
+      none => added_after == before.inspections.count_under(id)
+    }
+  })
 }
 
 fn leaves_closed_alone(before: State, after: State) -> Bool {

@@ -28,6 +28,10 @@ fn State.resize(edit self, label: Str, length_mm: Int) {
   @members.put(("b", label), Private("b", Member { ..beam, length_mm }))
 }
 
+fn State.put_member(edit self, label: Str, added_after: Size) {
+  @members.put(("b", label), Private("b", Member { ..beam, added_after }))
+}
+
 fn State.put_sheet(edit self, number: Int, label: Str, is_stop: Bool) {
   @sheets.put(("b", number, label), Private("b", Sheet(beam, is_stop, Register {})))
 }
@@ -89,7 +93,7 @@ test "only a lead engineer manages a bridge" {
   for (person, is_refused) in [("ann", false), ("bob", true), ("eve", true)] {
     refusals = [
       refusal(idle(), person, state => state.set_role("b", "eve", :lead)),
-      refusal(idle(), person, state => state.members.put(("b", "G3"), Private("b", beam))),
+      refusal(idle(), person, state => state.put_member("G3", added_after: 1)),
       refusal(idle(), person, state => state.unlink("b", "G1", "G2")),
       refusal(idle(), person, state => state.put_inspection(2, is_closed: false)),
     ]
@@ -116,6 +120,13 @@ test "members adjoin both ways, and don't change during an inspection" {
   expect refusal(idle(), "ann", state => state.links.remove(("b", "G1", "G2"))).contains("adjoins")
   expect refusal(inspecting(), "ann", state => state.unlink("b", "G1", "G2")).contains("during")
   expect refusal(inspecting(), "ann", state => state.members.remove(("b", "G2"))).contains("during")
+}
+
+test "a new member can't pass for an old one, nor an edited one for a new one" {
+  expect refusal(idle(), "ann", it => it.put_member("G3", added_after: 1)) == ""
+  for (label, added_after) in [("G3", 0), ("G3", 2), ("G2", 1)] {
+    expect refusal(idle(), "ann", it => it.put_member(label, added_after)).contains("newer")
+  }
 }
 
 test "a closed inspection never changes" {
@@ -278,7 +289,8 @@ fn repaired_unseen() -> State {
 test "a saved repair that nobody saw leaves the damage standing, but lists no defect" {
   state = repaired_unseen()
   lead = access.lead_for(state, saved_state.fake_tx("ann", Moment.epoch()), "b")
-  runs = lookback.strip_of(state, lead, "G1", 12_000, visits.latest_closed(state, lead)).runs
+  member = lead.member(state, "G1")
+  runs = lookback.strip_of(state, lead, "G1", member, visits.latest_closed(state, lead)).runs
   expect runs.map(run => (run.stretch.to_mm, run.standing.grade.name, run.standing.last_seen))
     == [(1_000, "good", 1), (1_400, "severe", 1), (12_000, "good", 1)]
   expect backlog.page(state, lead, Paging {}).defects.is_empty()
