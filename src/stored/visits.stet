@@ -75,6 +75,16 @@ spec fn is_drawn_up(state: State, lead: Viewer, number: Int, plan: Plan, label: 
     and sheet.is_required() == (sheet.overdue.size > 0 or has_defects)
 }
 
+// Whether growth made today's member a stop in this inspection, and none of it was seen there.
+spec fn was_missed(state: State, viewer: Viewer, number: Int, label: Str) -> Bool {
+  member = viewer.member_row(state, label) else return false
+  sheet = viewer.sheet_row(state, number, label) else return false
+  survey = viewer.survey_row(state, number, label)
+  member.added_after < number
+    and not sheet.widened_by.is_empty()
+    and not (survey is some(it) and it.observations.seen.size > 0)
+}
+
 spec fn only_adds_blank_sheets(before: State, after: State, lead: Viewer, number: Int) -> Bool {
   every key: SheetKey {
     identical(after.sheets.row(key), before.sheets.row(key))
@@ -122,6 +132,17 @@ pub fn begin(edit state: State, lead: Viewer, plan: Plan, now: Moment) -> Int {
       every mm in 0..(lead.member_row(state, label)?.length_mm else 0) {
         lookback.standing_at(old state, lead, label, latest, mm).last_seen >= since
           or (lead.sheet_row(state, result, label) is some(sheet) and sheet.is_required())
+      }
+    }
+  }
+
+  // A member that growth added stays a widened stop, until some of it is seen or it's removed.
+  claim if succeeds {
+    every label: Text {
+      if was_missed(old state, lead, latest, label) {
+        lead.sheet_row(state, result, label) is some(sheet)
+          and sheet.is_required()
+          and not sheet.widened_by.is_empty()
       }
     }
   }

@@ -4,11 +4,12 @@ import random
 import tasks
 import server/scenarios { kill, start, TestClient }
 import ../findings { Findings }
-import ../samples { measured, new_crack }
+import ../samples { between, measured, new_crack }
 import ../scenes {
   close_inspection, inspect, lead_with_bridge, open_inspection, put_member, route_of, survey,
   with_server,
 }
+import ../stretches { Stretch }
 
 with scenarios
 
@@ -176,7 +177,8 @@ test "neighbors that grow at the same time both widen, and both surveys are kept
 
 const chain: List<Text> = ["D1", "G1", "G2", "G3"]
 
-type Outcome = grow(Int) | repair | miss | ignore
+// A `miss` sees all of the member but its crack, and a `skip` sees none of it.
+type Outcome = grow(Int) | repair | miss | skip | ignore
 
 const outcomes: List<Outcome> = [
   :grow(0),
@@ -186,6 +188,8 @@ const outcomes: List<Outcome> = [
   :repair,
   :repair,
   :miss,
+  :skip,
+  :skip,
   :ignore,
 ]
 
@@ -194,6 +198,8 @@ data ModelCrack { number: Int = 0, length_mm: Int = 0 }  // With no length, ther
 data ModelSheet {
   is_stop: Bool,
   must_stay: Bool = false,  // for its known crack, for growth beside it, or as it's overdue
+  widened_by: List<Text> = [],
+  is_skipped: Bool = false,
   left: ModelCrack? = none,
   fair_mm: Int = 0,
   unseen_mm: Int = 10_000,
@@ -215,7 +221,7 @@ fn ModelCrack.after(self, outcome: Outcome) -> (Findings, ModelCrack?) {
       (Findings { measured: [measured(@number, 0, length_mm)] }, ModelCrack { ..self, length_mm })
     }
     :repair => (Findings { repaired: [@number] }, ModelCrack { ..self, length_mm: 0 })
-    :miss => (Findings { unreachable: [@number] }, self)
+    :miss | :skip => (Findings { unreachable: [@number] }, self)
     :ignore => (Findings {}, none)
   }
 }
@@ -237,19 +243,23 @@ fn ModelInspection.send(
 ) {
   known = @known[at]
   (findings, after) = known.after(outcome)
-  reply = survey(client, @path, chain[at], findings, revision)
+  is_skipped = outcome is :skip
+  seen: List<Stretch> = if is_skipped { [] } else { [between(0, 10_000)] }
+  reply = survey(client, @path, chain[at], findings, revision, seen)
   expect reply.status() == if after is none { 422 } else { 200 }
   left = after else return
 
   revision += 1
-  unseen_mm = if outcome is :miss { left.length_mm } else { 0 }
-  @sheets[at] = ModelSheet { is_stop: true, left, fair_mm: left.length_mm - unseen_mm, unseen_mm }
+  unseen_mm = if is_skipped { 10_000 } else if outcome is :miss { left.length_mm } else { 0 }
+  fair_mm = if outcome is :miss | :skip { 0 } else { left.length_mm }
+  @sheets[at] = ModelSheet { ..@sheets[at], is_stop: true, is_skipped, left, fair_mm, unseen_mm }
   has_grown = known.length_mm > 0 and left.length_mm - known.length_mm > @limit_mm
   widened = [at - 1, at + 1].filter(other => has_grown and 0 <= other < chain.size)
   expect reply.json_at("widened_to") == json.encode(widened.map(other => chain[other]))
   for other in widened {
     @sheets[other].is_stop = true
     @sheets[other].must_stay = true
+    @sheets[other].widened_by.push_unique(chain[at])
   }
 }
 
@@ -266,6 +276,8 @@ fn ModelInspection.compare(self, client: TestClient) {
   (route, report) = (route_of(client, @path), client.get("{@path}/report"))
   for at, sheet in @sheets {
     expect route.contains(chain[at]) == sheet.is_stop
+    expect client.get("{@path}/stops/{chain[at]}").json_at("widened_by")
+      == json.encode(sheet.widened_by)
     line = "spans.{at / 2}.members.{at % 2}.condition"
     expect report.int_at("{line}.fair_mm") == sheet.fair_mm
     expect report.int_at("{line}.unseen_mm") == sheet.unseen_mm
@@ -273,10 +285,17 @@ fn ModelInspection.compare(self, client: TestClient) {
 }
 
 // The latest closed inspections that surveyed a member, and that found and measured its crack.
-data ModelPast { surveyed_in: Int = 0, found_in: Int = 0, measured_in: Int = 0 }
+// `missed_for` has the neighbors that have grown since any of it was seen.
+data ModelPast {
+  surveyed_in: Int = 0,
+  found_in: Int = 0,
+  measured_in: Int = 0,
+  missed_for: List<Text> = [],
+}
 
 fn ModelPast.after(self, known: ModelCrack, sheet: ModelSheet, number: Int) -> ModelPast {
   left = sheet.left else return self
+  if sheet.is_skipped { return ModelPast { ..self, missed_for: sheet.widened_by } }
   ModelPast {
     surveyed_in: number,
     found_in: if left.number == known.number { @found_in } else { number },
@@ -359,8 +378,9 @@ test "routes, reports and standings agree with the model, over several inspectio
       path = "{bridge}/inspections/{number}"
       blank = List.filled_by(4, at => {
         is_overdue = plans_overdue and pasts[at].overdue_mm(known[at], since) > 0
-        must_stay = is_overdue or known[at].length_mm > 0
-        ModelSheet { is_stop: planned == at or must_stay, must_stay }
+        widened_by = pasts[at].missed_for
+        must_stay = is_overdue or known[at].length_mm > 0 or not widened_by.is_empty()
+        ModelSheet { is_stop: planned == at or must_stay, must_stay, widened_by }
       })
 
       var model = ModelInspection { path, limit_mm, known, sheets: blank }, revisions = [0; 4]
