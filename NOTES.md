@@ -25,6 +25,8 @@ None.
 15. A stop only leaves a route when a lead drops that very stop, or cancels the inspection.
 16. A drop never removes or changes a survey.
 17. A member that's added stands as unseen until a survey of its own closes.
+18. A member that growth added stays a stop, from one inspection to the next, until some of it is seen
+    or it's removed.
 
 ## Other rules
 - A member that an inspection didn't survey is all unseen in its report. Older grades aren't
@@ -68,6 +70,10 @@ None.
 - Each member numbers its own defects. A new one's number is final once its inspection closes.
 - Widening goes one member out from each that grew. A neighbor that already has a survey is marked in
   `widened_by`, and needn't be surveyed again. A correction never takes a stop away.
+- A widened stop whose survey, as last corrected, has an empty `seen` starts the next inspection with
+  the same `widened_by`, even if damage was recorded on it, or those members no longer adjoin it or
+  exist. Only the latest closed inspection counts, so a stop that an earlier version has already left
+  out of one doesn't come back.
 - A stop can't be dropped if it has a survey, has known defects (rules 3 and 4), is marked in
   `widened_by` (rule 5) or has `overdue` stretches (rule 13). That holds even if it was also planned by
   name, or a correction has taken the growth back.

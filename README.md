@@ -57,6 +57,9 @@ api GET $bridge/inspections/2/report  # G1 has 8400 mm good, 600 poor and 3000 u
 api GET "$bridge/history?change=grew"
 ```
 
+Had the crew not reached D1, it would still need a survey, of `{"seen":[]}`. It would then be a stop in
+each later inspection, with the same `widened_by`, until some of it is seen or it's removed.
+
 ## The bridge as it stands
 A report covers one visit. A millimeter's *standing grade* comes from all of the closed inspections:
 it's the last grade that a survey gave it, or that of worse damage found there since. Its `last_seen`
@@ -90,8 +93,8 @@ api DELETE $bridge/inspections/3/stops/D1  # 204
 api DELETE $bridge/inspections/3/stops/G1  # 409, since its crack has to be accounted for.
 ```
 
-A drop gets 409 if the stop has a survey (`has_survey`), has known defects (`has_defects`), adjoins
-growth beyond the limit (`widened`) or was planned by `overdue_since` (`overdue`), or if the inspection
+A drop gets 409 if the stop has a survey (`has_survey`), has known defects (`has_defects`), was added
+by a neighbor's growth (`widened`) or was planned by `overdue_since` (`overdue`), or if the inspection
 is closed (`inspection_closed`). A member that isn't a stop gets 404.
 
 ## Routes
@@ -148,7 +151,11 @@ as you're still on that bridge's crew. NOTES.md has the finer rules and the limi
   millimeters in each standing grade and those that are overdue. A span's totals and the bridge's are
   the sums of their members'. At each level, the lengths add up to the whole.
 - **Opening.** An inspection takes the bridge's growth limit, and keeps it. Its first stops are just
-  the members that are planned or have known defects.
+  the members that are planned, have known defects or were missed.
+- **Missed neighbors.** Growth marks each neighbor in `widened_by`, and that list never empties again
+  during the inspection. If none of a marked member is seen, and it isn't removed, it starts the next
+  inspection as a stop with the same `widened_by`. Every other member starts with none. That no label is
+  listed twice is only tested.
 - **Overdue plans.** With `overdue_since`, the planned members are just those that are named or have an
   overdue millimeter. A stop's `overdue` has exactly the stretches that were overdue then, in order and
   joined, and never changes. Without `overdue_since`, it's empty.

@@ -17,7 +17,7 @@ pub type Sheet {
   pub readonly member: Member,
   pub readonly is_planned: Bool,
   pub readonly defects_due: Size,             // how many defects it was known to have
-  pub readonly widened_by: List<Text> = [],   // the neighbors whose defects grew beyond the limit
+  pub readonly widened_by: List<Text> = [],   // the neighbors that grew, now or since it was missed
   pub readonly condition: Condition? = none,  // from the member's survey, once it has one
   pub readonly overdue: List<Stretch> = [],   // when the inspection opened, if it planned for that
 }
@@ -33,10 +33,12 @@ pub fn Sheet.new(
   is_planned: Bool,
   register: Register,
   take overdue: List<Stretch> = [],
+  take widened_by: List<Text> = [],
 ) -> Sheet {
-  claim result.is_stop() == (is_planned or not register.defects.is_empty())
+  claim result.is_stop()
+    == (is_planned or not register.defects.is_empty() or not widened_by.is_empty())
 
-  Sheet { member, is_planned, defects_due: register.defects.size, overdue }
+  Sheet { member, is_planned, defects_due: register.defects.size, widened_by, overdue }
 }
 
 pub fn Sheet.is_surveyed(self) -> Bool { @condition is not none }
@@ -64,7 +66,7 @@ pub fn Sheet.surveyed(self, assessment: Assessment) -> Sheet {
 }
 
 pub fn Sheet.widened(self, by: Str) -> Sheet {
-  claim result.is_required()
+  claim result.is_required() and result.widened_by.has(by)
 
   var labels = copy @widened_by
   labels.push_unique(by)

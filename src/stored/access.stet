@@ -261,6 +261,17 @@ pub fn Viewer.count_unreachable(self, state: State, number: Int, label: Str) -> 
   count else 0
 }
 
+// The member's `widened_by` in this inspection, unless some of it was seen there.
+pub fn Viewer.unseen_widening(self, state: State, number: Int, label: Str) -> List<Text> {
+  bridge = @bridge_id()
+  was_seen = state.surveys.read((bridge, label, number), stored => {
+    not @open(stored).observations.seen.is_empty()
+  })
+
+  if was_seen == true { return [] }
+  state.sheets.read((bridge, number, label), stored => copy @open(stored).widened_by) else []
+}
+
 // One page of a member's surveys, or with no label, of every member's. `to_item` is also given the
 // label and the inspection's number, and returns none to leave a survey out.
 pub fn Viewer.surveys<T: Owned>(

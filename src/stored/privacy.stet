@@ -111,6 +111,7 @@ data Answers {
   sheet: Outcome<Sheet>,
   survey: Survey?,
   unreachable: Int,
+  unseen_widening: List<Text>,
 }
 
 fn look_up(state: State, viewer: Viewer, question: Question) -> Answers {
@@ -125,6 +126,7 @@ fn look_up(state: State, viewer: Viewer, question: Question) -> Answers {
     sheet: outcome(() => viewer.sheet(state, number, label)),
     survey: viewer.survey(state, number, label),
     unreachable: viewer.count_unreachable(state, number, label),
+    unseen_widening: viewer.unseen_widening(state, number, label),
   }
 }
 

@@ -79,6 +79,10 @@ pub State is saved_state.Stored {
       tx.keeps_rule("a required stop is never dropped", keeps_required_stops(before, after))
     proved require kept_required
 
+    kept_marks =
+      tx.keeps_rule("a widened stop stays marked as one", keeps_widened_marks(before, after))
+    proved require kept_marks
+
     kept_limit = tx.keeps_rule(
       "an inspection has the growth limit that its bridge had when it opened",
       keeps_growth_limit(before, after),
@@ -211,6 +215,14 @@ fn keeps_required_stops(before: State, after: State) -> Bool {
     not before.is_required(id, number, label)
       or after.is_required(id, number, label)
       or not after.inspections.has((id, number))
+  })
+}
+
+// The next inspection goes by that mark, if nobody sees the member in this one.
+fn keeps_widened_marks(before: State, after: State) -> Bool {
+  after.sheets.all_changes(before.sheets, (_, old_row, new_row) => {
+    inside(old_row else return true).widened_by.is_empty()
+      or not inside(new_row else return true).widened_by.is_empty()
   })
 }
 

@@ -170,6 +170,12 @@ test "a required stop is never dropped, nor left as one that could be" {
   }
 }
 
+test "a widened stop can't lose its mark, even by being surveyed" {
+  var state = inspecting()
+  state.sheets.put(("b", 2, "G1"), Private("b", Sheet(beam, false, two_cracks).widened("G2")))
+  expect refusal(state, "bob", it => it.put_survey(2, 0)).contains("marked")
+}
+
 test "a stop can't be dropped along with its survey" {
   var state = inspecting()
   state.put_survey(2, 0)

@@ -60,19 +60,20 @@ fn inspection_in_progress(state: State, viewer: Viewer, number: Int) -> Inspecti
 // neither field, it plans to visit them all.
 pub data Plan { members: Set<Text>?, overdue_since: Since? }
 
-// Whether the member has a new sheet, which is a stop just if it's planned or has known defects,
-// and a required one just if it's overdue or has them.
+// Whether the member has a new sheet, which is a stop just if it's planned, widened or has known
+// defects, and a required one just if it's overdue, widened or has them.
 spec fn is_drawn_up(state: State, lead: Viewer, number: Int, plan: Plan, label: Str) -> Bool {
   sheet = lead.sheet_row(state, number, label) else return false
   is_planned = (plan.members is none and plan.overdue_since is none)
     or (plan.members is some(labels) and labels.has(label))
     or sheet.overdue.size > 0
   has_defects = state.has_defects_due(lead.bridge_id(), number, label)
+  is_widened = sheet.widened_by.size > 0
   sheet.member == lead.member_row(state, label)
     and not sheet.is_surveyed()
     and sheet.is_planned == is_planned
-    and sheet.is_stop() == (is_planned or has_defects)
-    and sheet.is_required() == (sheet.overdue.size > 0 or has_defects)
+    and sheet.is_stop() == (is_planned or is_widened or has_defects)
+    and sheet.is_required() == (sheet.overdue.size > 0 or is_widened or has_defects)
 }
 
 // Whether growth made today's member a stop in this inspection, and none of it was seen there.
@@ -83,6 +84,22 @@ spec fn was_missed(state: State, viewer: Viewer, number: Int, label: Str) -> Boo
   member.added_after < number
     and not sheet.widened_by.is_empty()
     and not (survey is some(it) and it.observations.seen.size > 0)
+}
+
+// Whether the member's new sheet has its last one's `widened_by` if it was missed, and else none.
+spec fn carries_widening(
+  before: State,
+  after: State,
+  lead: Viewer,
+  latest: Int,
+  label: Str,
+) -> Bool {
+  sheet = lead.sheet_row(after, latest + 1, label) else return false
+  if was_missed(before, lead, latest, label) {
+    lead.sheet_row(before, latest, label)?.widened_by == sheet.widened_by
+  } else {
+    sheet.widened_by.is_empty()
+  }
 }
 
 spec fn only_adds_blank_sheets(before: State, after: State, lead: Viewer, number: Int) -> Bool {
@@ -96,8 +113,8 @@ spec fn only_adds_blank_sheets(before: State, after: State, lead: Viewer, number
   }
 }
 
-// Opens the next inspection, and returns its number. A member that has known defects is a stop
-// whatever the plan says.
+// Opens the next inspection, and returns its number. A member is a stop whatever the plan says, if
+// it has known defects, or growth added it to the last inspection and nobody saw it.
 pub fn begin(edit state: State, lead: Viewer, plan: Plan, now: Moment) -> Int {
   spec latest = latest_number(old state, lead)
   claim succeeds == (latest == 0 or lead.inspection_row(old state, latest)?.closed_at is not none)
@@ -110,7 +127,10 @@ pub fn begin(edit state: State, lead: Viewer, plan: Plan, now: Moment) -> Int {
 
   claim if succeeds {
     every label: Text {
-      if lead.member_row(state, label) is not none { is_drawn_up(state, lead, result, plan, label) }
+      if lead.member_row(state, label) is not none {
+        is_drawn_up(state, lead, result, plan, label)
+          and carries_widening(old state, state, lead, latest, label)
+      }
     }
   }
 
@@ -171,6 +191,10 @@ pub fn begin(edit state: State, lead: Viewer, plan: Plan, now: Moment) -> Int {
     invariant only_adds_blank_sheets(old state, state, lead, number)
     invariant every i in 0..at { is_drawn_up(state, lead, number, plan, keys[i].1) }
     invariant every i in 0..at {
+      carries_widening(old state, state, lead, number - 1, keys[i].1)
+    }
+
+    invariant every i in 0..at {
       lead.sheet_row(state, number, keys[i].1)?.overdue
         == (overdue_by_member.get(keys[i].1) else [])
     }
@@ -178,7 +202,10 @@ pub fn begin(edit state: State, lead: Viewer, plan: Plan, now: Moment) -> Int {
     overdue = overdue_by_member.get(label) else []
     is_named = plan.members?.has(label) else (plan.overdue_since is none)
     known = lead.register_before(state, number, label)
-    sheet = Sheet(lead.member(state, label), is_named or not overdue.is_empty(), known, overdue)
+    member = lead.member(state, label)
+    is_new = member.added_after >= number - 1
+    widened_by = if is_new { [] } else { lead.unseen_widening(state, number - 1, label) }
+    sheet = Sheet(member, is_named or not overdue.is_empty(), known, overdue, widened_by)
     state.sheets.insert((bridge, number, label), Private(bridge, sheet))
   }
 
@@ -300,6 +327,8 @@ pub fn record(
       and sheet.member == viewer.sheet_row(old state, number, label)?.member
       and sheet.is_planned == viewer.sheet_row(old state, number, label)?.is_planned
       and sheet.overdue == viewer.sheet_row(old state, number, label)?.overdue
+      and (viewer.sheet_row(old state, number, label)?.widened_by.size == 0
+        or sheet.widened_by.size > 0)
       and sheet.condition == saved.assessment.condition
   }
 
@@ -307,7 +336,7 @@ pub fn record(
   claim if succeeds {
     viewer.inspection_row(old state, number) is some(inspection)
       and if has_grown_beyond(known, sent.findings, inspection.growth_limit_mm) {
-        are_neighbors_required(state, viewer, number, label)
+        are_neighbors_widened(state, viewer, number, label)
       } else {
         result.is_empty()
           and state.sheets.differs_only_at(old state.sheets, (viewer.bridge_id(), number, label))
@@ -321,7 +350,7 @@ pub fn record(
       and inspection.is_open()
       and viewer.survey_row(state, number, label) is some(saved)
       and if saved.assessment.has_growth_beyond(inspection.growth_limit_mm) {
-        are_neighbors_required(state, viewer, number, label)
+        are_neighbors_widened(state, viewer, number, label)
       }
   }
 
@@ -350,10 +379,12 @@ pub fn record(
   if has_spread { widen(edit state, viewer, number, label) } else { [] }
 }
 
-spec fn are_neighbors_required(state: State, viewer: Viewer, number: Int, label: Str) -> Bool {
+spec fn are_neighbors_widened(state: State, viewer: Viewer, number: Int, label: Str) -> Bool {
   every other: Text {
     if state.adjoins(viewer.bridge_id(), label, other) {
-      viewer.sheet_row(state, number, other) is some(sheet) and sheet.is_required()
+      viewer.sheet_row(state, number, other) is some(sheet)
+        and sheet.is_required()
+        and sheet.widened_by.has(label)
     }
   }
 }
@@ -374,6 +405,7 @@ spec fn is_at_most_widened(
       and viewer.sheet_row(before, number, key.2) is some(was)
       and viewer.sheet_row(after, number, key.2) is some(now)
       and now.is_required()
+      and not now.widened_by.is_empty()
       and now.is_planned == was.is_planned
       and now.member == was.member
       and now.condition == was.condition
@@ -382,7 +414,7 @@ spec fn is_at_most_widened(
 
 // Nothing takes these stops away again, not even a correction of the survey that added them.
 fn widen(edit state: State, viewer: Viewer, number: Int, label: Str) -> List<Text> {
-  claim are_neighbors_required(state, viewer, number, label)
+  claim are_neighbors_widened(state, viewer, number, label)
   claim every key: SheetKey {
     is_at_most_widened(old state, state, viewer, number, label, key)
   }
@@ -395,7 +427,9 @@ fn widen(edit state: State, viewer: Viewer, number: Int, label: Str) -> List<Tex
     }
 
     invariant every i in 0..at {
-      viewer.sheet_row(state, number, neighbors[i]) is some(sheet) and sheet.is_required()
+      viewer.sheet_row(state, number, neighbors[i]) is some(sheet)
+        and sheet.is_required()
+        and sheet.widened_by.has(label)
     }
 
     key = (bridge, number, other)
