@@ -225,3 +225,8 @@ defect left out. No member is removed, or made too short, while it has defects.
 - Inspectors who act at once, a drop that races a survey, and crashes and disk faults during either.
 - The largest bridge and survey, on the built program. So is that the standing routes and an overdue
   plan answer within two seconds, for 5,000 members with five defects and ten surveys each.
+- That an inspection opens after 5,000 members have each grown beside 200 neighbors, with nothing seen.
+  That takes minutes, so it's run by hand, after `stet build`:
+
+      DATA=$(mktemp -d) PROGRAM=$PWD/tmp/main PORT=8091 URL=http://127.0.0.1:8091 \
+        stet run slow/dense_bridge.stet

@@ -15,8 +15,9 @@ import ./stored/visits
 const max_inspections = 10_000
 
 pub fn add_routes(edit router: http.Router<Text>) {
-  // A plan may name every member, or have to read every survey to find what's overdue.
-  router.with(http.Options { max_body: 1 << 19, cpu: 10s }, group => {
+  // A plan may name every member, or have to read every survey to find what's overdue. Each
+  // stop may also carry 200 labels over, and no plan can leave those out.
+  router.with(http.Options { max_body: 1 << 19, cpu: 10s, memory: 1 << 30 }, group => {
     group.write("POST /bridges/:bridge/inspections", open)
   })
 

@@ -9,8 +9,8 @@ import web
 
 const bridge_count = 10_000
 const inspection_count = 10_000
-const member_count = 5_000
-const neighbor_count = 200
+pub const member_count = 5_000
+pub const neighbor_count = 200
 const defect_count = 500
 const length_mm = 100_000_000
 const bridge_form = `{"name":"Long Viaduct","growth_limit_mm":50}`
@@ -22,7 +22,7 @@ data NewDefect is Json { kind: Text, stretch: Stretch, grade: Text }
 data Measurement is Json { defect: Int, stretch: Stretch, grade: Text }
 
 // Starts the server, and waits until it says that it's ready.
-fn start() -> exec.Child {
+pub fn start() -> exec.Child {
   program = settings.program("PROGRAM") else panic("PROGRAM isn't set")
   options = exec.Start { output: :pipe, error: :discard, overrides: exec.any_environment() }
   :started(server) = exec.start(program, options) else panic("the server didn't start")
@@ -30,8 +30,16 @@ fn start() -> exec.Child {
   server
 }
 
+pub fn sign_up() -> web.Client {
+  url = settings.url("URL") else panic("URL isn't set")
+  var api = web.Client { site: web.site(url) }
+  token = api.post_json<Joined>("/join", `{"name":"ann","password":"a long password"}`).token
+  api.auth = web.bearer_from_secret(copy token, url)
+  api
+}
+
 // Fails unless the reply is a 2xx.
-fn send(api: web.Client, method: Str, path: Url, body: Str = "") -> json.Doc {
+pub fn send(api: web.Client, method: Str, path: Url, body: Str = "") -> json.Doc {
   request = web.Request { method, body: :bytes("application/json", copy body.bytes) }
   json.parse(api.request(path, request).body)
 }
@@ -43,12 +51,12 @@ fn expect_over_quota(api: web.Client, method: Str, path: Url, body: Str) {
   if json.parse(reply.body).at("error").text() != "over_quota" { panic("it's the wrong refusal") }
 }
 
-fn add_bridge(api: web.Client) -> Text { api.post_json<Bridge>("/bridges", bridge_form).id }
+pub fn add_bridge(api: web.Client) -> Text { api.post_json<Bridge>("/bridges", bridge_form).id }
 
 // The longest that a label can be.
-fn label(index: Int) -> Text { index.zero_pad(40) }
+pub fn label(index: Int) -> Text { index.zero_pad(40) }
 
-fn describe(api: web.Client, bridge: Str, index: Int, adjoins: List<Text>) {
+pub fn describe(api: web.Client, bridge: Str, index: Int, adjoins: List<Text>) {
   body = json.object()
     .put("kind", "beam")
     .put("span", index / 10)
@@ -219,10 +227,8 @@ fn fill_bridges(api: web.Client, already_added: Int) {
 }
 
 fn main() {
-  url = settings.url("URL") else panic("URL isn't set")
-  var api = web.Client { site: web.site(url) }, server = start()
-  token = api.post_json<Joined>("/join", `{"name":"ann","password":"a long password"}`).token
-  api.auth = web.bearer_from_secret(copy token, url)
+  var server = start()
+  api = sign_up()
   bridge = add_bridge(api)
   describe_all(api, bridge)
 
