@@ -1,6 +1,6 @@
-import server/scenarios
+import server/scenarios { kill, start }
 import ./findings { Findings }
-import ./mill_road { MillRoad }
+import ./mill_road { MillRoad, one_span }
 import ./samples { measured, new_crack }
 import ./scenes { hire_inspector, sign_up, with_server }
 
@@ -124,6 +124,38 @@ test "pages of any size go by grade, then label, then number" {
       pages = all_pages(bridge, limit)
       expect pages.join(" ") == "{severe} {poor} {fair}" and pages.size == 16.ceil_div(limit)
     }
+  })
+}
+
+fn is_told_to_start_again(bridge: MillRoad, cursor: Str) -> Bool {
+  reply = bridge.lead.get("{bridge.path}/defects?from={cursor}")
+  reply.status() == 409
+    and reply.text_at("error") == "list_changed"
+    and reply.text_at("message").contains("start again")
+}
+
+test "the next page is refused once one of the bridge's inspections has closed" {
+  with_server(() => {
+    ann = sign_up("ann")
+    bridge = one_span(ann, [new_crack(100, 110), new_crack(200, 210), new_crack(300, 310)])
+    first_page = get_page(bridge, "?limit=2")
+    expect first_page.names() == "G1/1 G1/2"
+    cursor = first_page.next else ""
+
+    second = bridge.open([])
+    bridge.record(second, "G1", [], Findings {
+      measured: [measured(1, 100, 110), measured(2, 200, 210), measured(3, 300, 310, :severe)],
+    })
+
+    _ = one_span(ann, [])
+    kill()
+    start([])
+    expect get_page(bridge, "?from={cursor}").described()
+      == ["G1 3 fair 300-310, 300-310 in 1, measured in 1"]
+
+    bridge.close(second)
+    expect is_told_to_start_again(bridge, cursor)
+    expect all_pages(bridge, limit: 2) == ["G1/3 G1/1", "G1/2"]
   })
 }
 
