@@ -1,7 +1,8 @@
+import random
 import server/scenarios { kill, start }
 import ./findings { Findings }
 import ./mill_road { MillRoad, one_span }
-import ./samples { measured, new_crack }
+import ./samples { between, measured, new_crack }
 import ./scenes { hire_inspector, sign_up, with_server }
 
 with scenarios
@@ -156,6 +157,57 @@ test "the next page is refused once one of the bridge's inspections has closed" 
     bridge.close(second)
     expect is_told_to_start_again(bridge, cursor)
     expect all_pages(bridge, limit: 2) == ["G1/3 G1/1", "G1/2"]
+  })
+}
+
+// Regrades each of G1's defects or repairs it, and finds one more, in a place of its own.
+fn survey_at_random(bridge: MillRoad, inspection: Str, place: Int, edit rng: random.Rng) {
+  var findings = Findings { found: [new_crack(20 * place, 20 * place + 10)] }
+  for line in get_page(bridge).defects {
+    Defect { number, stretch, .. } = line.defect.value
+    match Grade.all.get(rng.below(4)) {
+      some(grade) => findings.measured.push(measured(number, stretch.from_mm, stretch.to_mm, grade))
+      none => findings.repaired.push(number)
+    }
+  }
+
+  bridge.record(inspection, "G1", [between(0, 12_000)], findings)
+}
+
+test "whatever happens between pages, they make up one whole list, or say to start again" (
+  seed: u64,
+) {
+  set_time_limit(2m)
+  with_server(() => {
+    bridge = one_span(sign_up("ann"), List.filled_by(6, i => new_crack(20 * i, 20 * i + 10)))
+    var rng = random.new(seed), surveyed: Text? = none
+    var unread = List<DefectLine>(), cursor = "", has_closed = false
+    for step in 6..36 {
+      if rng.below(3) == 0 {
+        if surveyed.take() is some(inspection) {
+          bridge.close(inspection)
+          has_closed = true
+        } else {
+          inspection = bridge.open([])
+          survey_at_random(bridge, inspection, step, edit rng)
+          surveyed = inspection
+        }
+      }
+
+      if cursor != "" and has_closed {
+        expect is_told_to_start_again(bridge, cursor)
+        cursor = ""
+      }
+
+      if cursor == "" { unread = get_page(bridge).defects }
+      has_closed = false
+      limit = 1 + rng.below(3)
+      reply = get_page(bridge, "?limit={limit}&from={cursor}")
+      expect reply.defects == unread.first_items(limit)
+      unread.remove_range(0, reply.defects.size)
+      cursor = reply.next else ""
+      expect (cursor == "") == unread.is_empty()
+    }
   })
 }
 
