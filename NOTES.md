@@ -54,6 +54,7 @@ None.
   `members`, and leaving out `members` names none. What the crew doesn't see stays overdue.
 - The list of defects has those that closed inspections have left: the worst grade first, and then by
   label and number. A merged defect has the `found_in` and `first_stretch` of the number that it kept.
+- A cursor for that list from before this version gets 409, since it doesn't say when it was read.
 - Growth is the length that a defect covers now and didn't at its last measurement, so one that spreads
   at one end and recedes at the other has still grown. The limit applies to each visit.
 - A worse grade isn't growth. Nor is a new defect that stands alone, however long it is.

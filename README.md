@@ -128,9 +128,11 @@ Filtering by `grew` gives every event that has some `growth_mm`, such as that of
 and then merged, or of a repaired one whose old tip new damage has passed. A defect is `merged` when
 an older one absorbs it.
 
-A list with more pages has `next`, which you pass as `?from=`. An error has a code in `error`, and a
-`message`. A write that repeats an `idempotency-key` header within a day gets the first reply, as long
-as you're still on that bridge's crew. NOTES.md has the finer rules and the limits.
+A list with more pages has `next`, which you pass as `?from=`. For `/defects`, that gets 409
+(`list_changed`) if one of the bridge's inspections has closed since the first page, and you start again.
+
+An error has a code in `error`, and a `message`. A write that repeats an `idempotency-key` header within
+a day gets the first reply, as long as you're still on that bridge's crew. NOTES.md has the finer rules and the limits.
 
 ## How it's checked
 **Proved**
@@ -214,7 +216,8 @@ defect left out. No member is removed, or made too short, while it has defects.
   number and grade, against a model that looks at each millimeter.
 - Routes, drops, reports, standing lengths and overdue plans over a dozen inspections with restarts
   and replaced members, against a plain model.
-- The list of defects: what's in it, its order, its pages and each defect's past.
+- The list of defects: what's in it, its order, its pages and each defect's past. So is that the
+  pages make up one whole list, or get 409 after a close.
 - An outsider's replies, byte for byte, with and without another bridge's members, links and crew.
 - The order of stops, spans and members, the history's other filters, and the limits on bridges, crew,
   members, neighbors, inspections and defects.

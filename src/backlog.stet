@@ -1,4 +1,5 @@
 // The route for the defects that closed inspections have left for the next visit.
+import error
 import format
 import json { Json }
 import server/http { Request, SignedIn }
@@ -17,23 +18,33 @@ pub fn add_routes(edit router: http.Router<Text>) {
 
 data Entry { member: Text, defect: Defect }
 
-// Where a defect comes in the list. A cursor is the place of a page's last defect, so it still
-// works once that one is repaired.
+// Where a defect comes in the list.
 data Place { grade: Grade, member: Text, number: Int }
 
 fn Place.is_before(self, member: Str, defect: Defect) -> Bool {
   (-Int(@grade), @member[..], @number) < (-Int(defect.grade), member, defect.number)
 }
 
-fn Entry.cursor(self, bridge: Str) -> Text {
-  "{bridge}.{@defect.grade.name}.{@member}.{@defect.number}"
+// The place of a page's last defect, in the list as inspection `as_of` left it. An earlier
+// version's cursor doesn't say which inspection that was.
+data Cursor { as_of: Int?, place: Place }
+
+fn Entry.cursor(self, bridge: Str, as_of: Int) -> Text {
+  "{bridge}.{as_of}.{@defect.grade.name}.{@member}.{@defect.number}"
+}
+
+fn read_place(parts: [Str]) -> Place? {
+  [grade, member, number] = parts else return none
+  Place { grade: try Grade.from_name(grade), member, number: try number.to_int() }
 }
 
 // As in the other lists, anything but one of this list's cursors asks for the first page.
-fn read_cursor(cursor: Str, bridge: Str) -> Place? {
-  [grade, member, number] =
-    (try cursor.strip_prefix("{bridge}.")).split('.').list() else return none
-  Place { grade: try Grade.from_name(grade), member, number: try number.to_int() }
+fn read_cursor(cursor: Str, bridge: Str) -> Cursor? {
+  parts = (try cursor.strip_prefix("{bridge}.")).split('.').list()
+  match parts.first()?.to_int() {
+    some(as_of) => Cursor { as_of, place: try read_place(parts[1..]) }
+    none => Cursor { as_of: none, place: try read_place(parts) }
+  }
 }
 
 // The first `count` defects that come after `start`. A bridge can have millions, so this makes a
@@ -92,7 +103,16 @@ pub data DefectList is Json { defects: List<DefectLine>, next: Text? }
 pub fn page(state: State, viewer: Viewer, paging: Paging) -> DefectList {
   as_of = visits.latest_closed(state, viewer)
   start = read_cursor(paging.from, viewer.bridge_id())
-  entries = entries_after(state, viewer, as_of, start, paging.limit + 1)
+
+  // A close can move a defect to a page that has already been read.
+  if start is some(cursor) and cursor.as_of != as_of {
+    fail error.conflict(
+      "the list may have changed since its first page was read, so start again from there",
+      code: "list_changed",
+    )
+  }
+
+  entries = entries_after(state, viewer, as_of, start?.place, paging.limit + 1)
   var lines = List<DefectLine>()
   for of_member in entries.first_items(paging.limit).chunks_by(entry => entry.member) {
     pasts = pasts_of(state, viewer, of_member[0].member, as_of)
@@ -107,7 +127,12 @@ pub fn page(state: State, viewer: Viewer, paging: Paging) -> DefectList {
   }
 
   has_more = entries.size > paging.limit
-  next = if has_more { some(entries[paging.limit - 1].cursor(viewer.bridge_id())) } else { none }
+  next = if has_more {
+    some(entries[paging.limit - 1].cursor(viewer.bridge_id(), as_of))
+  } else {
+    none
+  }
+
   DefectList { defects: lines, next }
 }
 

@@ -71,13 +71,14 @@ test "the list shows slow creep, and defects that nobody reaches" {
   })
 }
 
-test "a repaired defect leaves the list, and a cursor that points at it still works" {
+test "a repaired defect leaves the list, and a cursor that points at it is refused" {
   with_server(() => {
     bridge = MillRoad()
     bridge.visit_twice()
     cursor = get_page(bridge, "?limit=1").next else ""
     bridge.finish_third_visit(bridge.open([]))
-    expect get_page(bridge, "?from={cursor}").described() == [
+    expect is_told_to_start_again(bridge, cursor)
+    expect get_page(bridge).described() == [
       "G1 2 poor 1200-1600, 1200-1600 in 2, measured in 3",
       "D1 1 fair 0-300, 0-500 in 1, measured in 3",
     ]
@@ -157,6 +158,14 @@ test "the next page is refused once one of the bridge's inspections has closed" 
     bridge.close(second)
     expect is_told_to_start_again(bridge, cursor)
     expect all_pages(bridge, limit: 2) == ["G1/3 G1/1", "G1/2"]
+  })
+}
+
+test "an earlier version's cursor is refused, since an inspection may have closed after it" {
+  with_server(() => {
+    bridge = MillRoad()
+    bridge.visit_twice()
+    expect is_told_to_start_again(bridge, "{bridge.path.trim_prefix("/bridges/")}.severe.G1.1")
   })
 }
 
