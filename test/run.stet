@@ -104,22 +104,31 @@ fn fail_repairs(api: web.Client, bridge: Str) {
   if last_repair.at("growth_mm").int() != 2_000 { panic("a repair hid growth") }
 }
 
+fn measurements(from_mm: Int, to_mm: Int) -> List<Measurement> {
+  now = stretches(from_mm, to_mm)
+  List.filled_by(defect_count, i => Measurement { defect: i + 1, stretch: now[i], grade: "poor" })
+}
+
+// Every crack is measured shorter at both ends, which were seen.
+fn shorten_cracks(api: web.Client, bridge: Str) {
+  body = json.object()
+    .put("seen", stretches(0, 5_000))
+    .put("revision", 1)
+    .put("measured", measurements(100, 900))
+    .finish()
+  _ = send(api, "PUT", "/bridges/{bridge}/inspections/2/stops/{label(0)}", body)
+}
+
 // Every crack grows, and merges with a new one.
 fn second_visit(api: web.Client, bridge: Str) {
   plan = json.object().put("members", List.filled_by(member_count, i => label(i))).finish()
   _ = send(api, "POST", "/bridges/{bridge}/inspections", plan)
   fail_repairs(api, bridge)
-  grown = stretches(0, 2_000)
-  measured = List.filled_by(defect_count, i => Measurement {
-    defect: i + 1,
-    stretch: grown[i],
-    grade: "poor",
-  })
-
+  shorten_cracks(api, bridge)
   body = json.object()
     .put("seen", stretches(0, 5_000))
-    .put("revision", 1)
-    .put("measured", measured)
+    .put("revision", 2)
+    .put("measured", measurements(0, 2_000))
     .put("found", cracks(1_500, 3_000))
     .put("note", "橋".repeat(2_000))
     .finish()
