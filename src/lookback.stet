@@ -157,8 +157,6 @@ pub proof fn new_members_are_unseen(state: State, viewer: Viewer, label: Str, as
   claim every mm: Int {
     standing_at(state, viewer, label, as_of, mm) == Standing { grade: :unseen, last_seen: 0 }
   }
-
-  nothing_changes_between_surveys(state, viewer, label, 0, as_of)
 }
 
 // A known defect's stretch never stands as good or unseen. The requirement is part of what
