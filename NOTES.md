@@ -1,7 +1,9 @@
 # Notes
 
 ## Open questions about the spec
-None.
+- Should a widened stop that nobody saw come back, if an earlier version has already opened the next
+  inspection without it? Only the latest closed inspection counts, so it doesn't. An `overdue_since`
+  plan still finds it.
 
 ## Rules that must always hold
 1. A member's graded and unseen lengths add up to its full length, as do a span's and a bridge's.
@@ -54,7 +56,7 @@ None.
   `members`, and leaving out `members` names none. What the crew doesn't see stays overdue.
 - The list of defects has those that closed inspections have left: the worst grade first, and then by
   label and number. A merged defect has the `found_in` and `first_stretch` of the number that it kept.
-- A cursor for that list from before this version gets 409, since it doesn't say when it was read.
+- An earlier version's cursor for that list gets 409, since it doesn't say when it was read.
 - Growth is the length that a defect covers now and didn't at its last measurement, so one that spreads
   at one end and recedes at the other has still grown. The limit applies to each visit.
 - A worse grade isn't growth. Nor is a new defect that stands alone, however long it is.
@@ -73,8 +75,7 @@ None.
   `widened_by`, and needn't be surveyed again. A correction never takes a stop away.
 - A widened stop whose survey, as last corrected, has an empty `seen` starts the next inspection with
   the same `widened_by`, even if damage was recorded on it, or those members no longer adjoin it or
-  exist. Only the latest closed inspection counts, so a stop that an earlier version has already left
-  out of one doesn't come back.
+  exist.
 - A stop can't be dropped if it has a survey, has known defects (rules 3 and 4), is marked in
   `widened_by` (rule 5) or has `overdue` stretches (rule 13). That holds even if it was also planned by
   name, or a correction has taken the growth back.

@@ -132,7 +132,9 @@ A list with more pages has `next`, which you pass as `?from=`. For `/defects`, t
 (`list_changed`) if one of the bridge's inspections has closed since the first page, and you start again.
 
 An error has a code in `error`, and a `message`. A write that repeats an `idempotency-key` header within
-a day gets the first reply, as long as you're still on that bridge's crew. NOTES.md has the finer rules and the limits.
+a day gets the first reply, as long as you're still on that bridge's crew. If that reply was over 1 MiB,
+it gets 409 (`already_done`) instead. Sign-ups and logins ignore the header. NOTES.md has the finer
+rules and the limits.
 
 ## How it's checked
 **Proved**
@@ -155,18 +157,18 @@ a day gets the first reply, as long as you're still on that bridge's crew. NOTES
 - **Opening.** An inspection takes the bridge's growth limit, and keeps it. Its first stops are just
   the members that are planned, have known defects or were missed.
 - **Missed neighbors.** Growth marks each neighbor in `widened_by`, and that list never empties again
-  during the inspection. If none of a marked member is seen, and it isn't removed, it starts the next
-  inspection as a stop with the same `widened_by`. Every other member starts with none. That no label is
-  listed twice is only tested.
+  during the inspection. If none of a marked member is in its survey's `seen`, and it isn't removed, it
+  starts the next inspection as a stop with the same `widened_by`. Every other member starts with none.
+  That no label is listed twice is only tested.
 - **Overdue plans.** With `overdue_since`, the planned members are just those that are named or have an
   overdue millimeter. A stop's `overdue` has exactly the stretches that were overdue then, in order and
   joined, and never changes. Without `overdue_since`, it's empty.
 - **The route** shows every stop and nothing else, in one group for each kind of access. Only a lead
   can take a stop off it, by a drop or by canceling the inspection.
-- **Drops.** A stop is never dropped if it has a survey or known defects, if a neighbor grew beyond the
-  limit, or if `overdue_since` planned it. In an open inspection, any other stop can be, even one that
-  `/condition` shows as overdue. A drop takes off that stop alone, leaves its member in the report and
-  changes no survey. A refused one changes nothing, though which error it gets is only tested.
+- **Drops.** A stop is never dropped if it has a survey or known defects, if it's marked in
+  `widened_by`, or if `overdue_since` planned it. In an open inspection, any other stop can be, even one
+  that `/condition` shows as overdue. A drop takes off that stop alone, leaves its member in the report
+  and changes no survey. A refused one changes nothing, though which error it gets is only tested.
 - **Old defects.** A stop shows the defects that the member's latest earlier survey left. A survey is
   only saved if each is exactly one of measured, repaired and unreachable, and if all of each repaired
   one's last stretch was seen, as was all that each measurement leaves out of its own defect's. So each
