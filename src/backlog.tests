@@ -1,14 +1,19 @@
 import random
-import server/scenarios { kill, start }
+import server/scenarios { kill, start, TestClient }
 import ./findings { Findings }
-import ./mill_road { MillRoad, one_span }
+import ./sample_bridges {
+  add_inspected_span, add_mill_road, begin_first_visit, finish_third_visit, miss_merged_crack,
+  visit_twice,
+}
 import ./samples { between, measured, new_crack }
-import ./scenes { hire_inspector, sign_up, with_server }
+import ./scenes {
+  finish_inspection, hire_inspector, open_inspection, save_survey, sign_up, with_server,
+}
 
 with scenarios
 
-fn get_page(bridge: MillRoad, query: Str = "") -> DefectList {
-  reply = bridge.lead.get("{bridge.path}/defects{query}")
+fn get_page(lead: TestClient, bridge: Str, query: Str = "") -> DefectList {
+  reply = lead.get("{bridge}/defects{query}")
   json.decode_strict<DefectList>(reply.body) catch _ { panic("the reply is a list of defects") }
 }
 
@@ -27,10 +32,10 @@ fn DefectList.names(self) -> Text {
 }
 
 // The names on each page, from the first to the last.
-fn all_pages(bridge: MillRoad, limit: Int) -> List<Text> {
+fn all_pages(lead: TestClient, bridge: Str, limit: Int) -> List<Text> {
   var pages = List<Text>(), cursor = ""
   loop {
-    reply = get_page(bridge, "?limit={limit}&from={cursor}")
+    reply = get_page(lead, bridge, "?limit={limit}&from={cursor}")
     pages.push(reply.names())
     cursor = reply.next else return pages
   }
@@ -38,47 +43,50 @@ fn all_pages(bridge: MillRoad, limit: Int) -> List<Text> {
 
 test "the whole crew can list the defects, once their inspection has closed" {
   with_server(() => {
-    bridge = MillRoad()
-    bob = hire_inspector(bridge.lead, bridge.path, "bob")
-    expect bob.get("{bridge.path}/defects").body == `{"defects":[]}`
-    expect sign_up("eve").get("{bridge.path}/defects").status() == 404
+    ann = sign_up("ann")
+    bridge = add_mill_road(ann)
+    bob = hire_inspector(ann, bridge, "bob")
+    expect bob.get("{bridge}/defects").body == `{"defects":[]}`
+    expect sign_up("eve").get("{bridge}/defects").status() == 404
 
-    first = bridge.begin_first_visit()
-    expect bob.get("{bridge.path}/defects").body == `{"defects":[]}`
-    bridge.close(first)
-    expect bob.get("{bridge.path}/defects").json_at("defects.1")
+    first = begin_first_visit(ann, bridge)
+    expect bob.get("{bridge}/defects").body == `{"defects":[]}`
+    finish_inspection(ann, first)
+    expect bob.get("{bridge}/defects").json_at("defects.1")
       == `{"member":"D1","number":1,"kind":"corrosion","stretch":{"from_mm":0,"to_mm":500},"grade":"fair","found_in":1,"first_stretch":{"from_mm":0,"to_mm":500},"measured_in":1}`
   })
 }
 
 test "the list shows slow creep, and defects that nobody reaches" {
   with_server(() => {
-    bridge = MillRoad()
-    bridge.visit_twice()
-    expect get_page(bridge).described() == [
+    ann = sign_up("ann")
+    bridge = add_mill_road(ann)
+    visit_twice(ann, bridge)
+    expect get_page(ann, bridge).described() == [
       "G1 1 severe 1000-1400, 1000-1400 in 1, measured in 1",
       "D1 1 fair 0-545, 0-500 in 1, measured in 2",
       "G1 2 fair 1200-1600, 1200-1600 in 2, measured in 2",
     ]
 
-    expect all_pages(bridge, limit: 1) == ["G1/1", "D1/1", "G1/2"]
+    expect all_pages(ann, bridge, limit: 1) == ["G1/1", "D1/1", "G1/2"]
 
-    before = get_page(bridge)
-    third = bridge.open([])
-    bridge.record(third, "G2", [], Findings { found: [new_crack(0, 10)] })
-    bridge.record(third, "D1", [], Findings { measured: [measured(1, 0, 550, :severe)] })
-    expect get_page(bridge) == before
+    before = get_page(ann, bridge)
+    third = open_inspection(ann, bridge, [])
+    save_survey(ann, third, "G2", [], Findings { found: [new_crack(0, 10)] })
+    save_survey(ann, third, "D1", [], Findings { measured: [measured(1, 0, 550, :severe)] })
+    expect get_page(ann, bridge) == before
   })
 }
 
 test "a repaired defect leaves the list, and a cursor that points at it is refused" {
   with_server(() => {
-    bridge = MillRoad()
-    bridge.visit_twice()
-    cursor = get_page(bridge, "?limit=1").next else ""
-    bridge.finish_third_visit(bridge.open([]))
-    expect is_told_to_start_again(bridge, cursor)
-    expect get_page(bridge).described() == [
+    ann = sign_up("ann")
+    bridge = add_mill_road(ann)
+    visit_twice(ann, bridge)
+    cursor = get_page(ann, bridge, "?limit=1").next else ""
+    finish_third_visit(ann, open_inspection(ann, bridge, []))
+    expect is_told_to_start_again(ann, bridge, cursor)
+    expect get_page(ann, bridge).described() == [
       "G1 2 poor 1200-1600, 1200-1600 in 2, measured in 3",
       "D1 1 fair 0-300, 0-500 in 1, measured in 3",
     ]
@@ -87,22 +95,23 @@ test "a repaired defect leaves the list, and a cursor that points at it is refus
 
 test "a merged defect has the past of the number that it kept" {
   with_server(() => {
-    bridge = MillRoad()
-    bridge.miss_merged_crack()
-    expect get_page(bridge).described() == [
+    ann = sign_up("ann")
+    bridge = add_mill_road(ann)
+    miss_merged_crack(ann, bridge)
+    expect get_page(ann, bridge).described() == [
       "G1 1 severe 0-5100, 0-5100 in 1, measured in 1",
       "G1 3 poor 0-2000, 0-2000 in 2, measured in 2",
     ]
 
-    third = bridge.open([])
-    bridge.record(third, "G1", [], Findings {
+    third = open_inspection(ann, bridge, [])
+    save_survey(ann, third, "G1", [], Findings {
       measured: [measured(1, 0, 5_100)],
       unreachable: [3],
       found: [new_crack(5_100, 5_120)],
     })
 
-    bridge.close(third)
-    expect get_page(bridge).described() == [
+    finish_inspection(ann, third)
+    expect get_page(ann, bridge).described() == [
       "G1 3 poor 0-2000, 0-2000 in 2, measured in 2",
       "G1 1 fair 0-5120, 0-5100 in 1, measured in 3",
     ]
@@ -111,26 +120,27 @@ test "a merged defect has the past of the number that it kept" {
 
 test "pages of any size go by grade, then label, then number" {
   with_server(() => {
-    bridge = MillRoad()
-    first = bridge.open([])
+    ann = sign_up("ann")
+    bridge = add_mill_road(ann)
+    first = open_inspection(ann, bridge, [])
     for (label, count) in [("G2", 2), ("G1", 11), ("D1", 3)] {
       found = List.filled_by(count, i => new_crack(20 * i, 20 * i + 10, Grade.all[i % 3]))
-      bridge.record(first, label, [], Findings { found })
+      save_survey(ann, first, label, [], Findings { found })
     }
 
-    bridge.close(first)
+    finish_inspection(ann, first)
     severe = "D1/3 G1/3 G1/6 G1/9"
     poor = "D1/2 G1/2 G1/5 G1/8 G1/11 G2/2"
     fair = "D1/1 G1/1 G1/4 G1/7 G1/10 G2/1"
     for limit in 1..=17 {
-      pages = all_pages(bridge, limit)
+      pages = all_pages(ann, bridge, limit)
       expect pages.join(" ") == "{severe} {poor} {fair}" and pages.size == 16.ceil_div(limit)
     }
   })
 }
 
-fn is_told_to_start_again(bridge: MillRoad, cursor: Str) -> Bool {
-  reply = bridge.lead.get("{bridge.path}/defects?from={cursor}")
+fn is_told_to_start_again(lead: TestClient, bridge: Str, cursor: Str) -> Bool {
+  reply = lead.get("{bridge}/defects?from={cursor}")
   reply.status() == 409
     and reply.text_at("error") == "list_changed"
     and reply.text_at("message").contains("start again")
@@ -139,40 +149,48 @@ fn is_told_to_start_again(bridge: MillRoad, cursor: Str) -> Bool {
 test "the next page is refused once one of the bridge's inspections has closed" {
   with_server(() => {
     ann = sign_up("ann")
-    bridge = one_span(ann, [new_crack(100, 110), new_crack(200, 210), new_crack(300, 310)])
-    first_page = get_page(bridge, "?limit=2")
+    bridge =
+      add_inspected_span(ann, [new_crack(100, 110), new_crack(200, 210), new_crack(300, 310)])
+    first_page = get_page(ann, bridge, "?limit=2")
     expect first_page.names() == "G1/1 G1/2"
     cursor = first_page.next else ""
 
-    second = bridge.open([])
-    bridge.record(second, "G1", [], Findings {
+    second = open_inspection(ann, bridge, [])
+    save_survey(ann, second, "G1", [], Findings {
       measured: [measured(1, 100, 110), measured(2, 200, 210), measured(3, 300, 310, :severe)],
     })
 
-    _ = one_span(ann, [])
+    _ = add_inspected_span(ann, [])
     kill()
     start([])
-    expect get_page(bridge, "?from={cursor}").described()
+    expect get_page(ann, bridge, "?from={cursor}").described()
       == ["G1 3 fair 300-310, 300-310 in 1, measured in 1"]
 
-    bridge.close(second)
-    expect is_told_to_start_again(bridge, cursor)
-    expect all_pages(bridge, limit: 2) == ["G1/3 G1/1", "G1/2"]
+    finish_inspection(ann, second)
+    expect is_told_to_start_again(ann, bridge, cursor)
+    expect all_pages(ann, bridge, limit: 2) == ["G1/3 G1/1", "G1/2"]
   })
 }
 
 test "an earlier version's cursor is refused, since an inspection may have closed after it" {
   with_server(() => {
-    bridge = MillRoad()
-    bridge.visit_twice()
-    expect is_told_to_start_again(bridge, "{bridge.path.trim_prefix("/bridges/")}.severe.G1.1")
+    ann = sign_up("ann")
+    bridge = add_mill_road(ann)
+    visit_twice(ann, bridge)
+    expect is_told_to_start_again(ann, bridge, "{bridge.trim_prefix("/bridges/")}.severe.G1.1")
   })
 }
 
 // Regrades each of G1's defects or repairs it, and finds one more, in a place of its own.
-fn survey_at_random(bridge: MillRoad, inspection: Str, place: Int, edit rng: random.Rng) {
+fn survey_at_random(
+  lead: TestClient,
+  bridge: Str,
+  inspection: Str,
+  place: Int,
+  edit rng: random.Rng,
+) {
   var findings = Findings { found: [new_crack(20 * place, 20 * place + 10)] }
-  for line in get_page(bridge).defects {
+  for line in get_page(lead, bridge).defects {
     Defect { number, stretch, .. } = line.defect.value
     match Grade.all.get(rng.below(4)) {
       some(grade) => findings.measured.push(measured(number, stretch.from_mm, stretch.to_mm, grade))
@@ -180,7 +198,7 @@ fn survey_at_random(bridge: MillRoad, inspection: Str, place: Int, edit rng: ran
     }
   }
 
-  bridge.record(inspection, "G1", [between(0, 12_000)], findings)
+  save_survey(lead, inspection, "G1", [between(0, 12_000)], findings)
 }
 
 test "whatever happens between pages, they make up one whole list, or say to start again" (
@@ -188,30 +206,31 @@ test "whatever happens between pages, they make up one whole list, or say to sta
 ) {
   set_time_limit(2m)
   with_server(() => {
-    bridge = one_span(sign_up("ann"), List.filled_by(6, i => new_crack(20 * i, 20 * i + 10)))
+    ann = sign_up("ann")
+    bridge = add_inspected_span(ann, List.filled_by(6, i => new_crack(20 * i, 20 * i + 10)))
     var rng = random.new(seed), surveyed: Text? = none
     var unread = List<DefectLine>(), cursor = "", has_closed = false
     for step in 6..36 {
       if rng.below(3) == 0 {
         if surveyed.take() is some(inspection) {
-          bridge.close(inspection)
+          finish_inspection(ann, inspection)
           has_closed = true
         } else {
-          inspection = bridge.open([])
-          survey_at_random(bridge, inspection, step, edit rng)
+          inspection = open_inspection(ann, bridge, [])
+          survey_at_random(ann, bridge, inspection, step, edit rng)
           surveyed = inspection
         }
       }
 
       if cursor != "" and has_closed {
-        expect is_told_to_start_again(bridge, cursor)
+        expect is_told_to_start_again(ann, bridge, cursor)
         cursor = ""
       }
 
-      if cursor == "" { unread = get_page(bridge).defects }
+      if cursor == "" { unread = get_page(ann, bridge).defects }
       has_closed = false
       limit = 1 + rng.below(3)
-      reply = get_page(bridge, "?limit={limit}&from={cursor}")
+      reply = get_page(ann, bridge, "?limit={limit}&from={cursor}")
       expect reply.defects == unread.first_items(limit)
       unread.remove_range(0, reply.defects.size)
       cursor = reply.next else ""
@@ -222,15 +241,16 @@ test "whatever happens between pages, they make up one whole list, or say to sta
 
 test "any other cursor gets the first page, as in the other lists" {
   with_server(() => {
-    (bridge, other) = (MillRoad(), MillRoad("bob"))
-    bridge.visit_twice()
-    other.visit_twice()
-    foreign = get_page(other, "?limit=1").next else ""
-    own = get_page(bridge, "?limit=1").next else ""
+    (ann, bob) = (sign_up("ann"), sign_up("bob"))
+    (bridge, other) = (add_mill_road(ann), add_mill_road(bob))
+    visit_twice(ann, bridge)
+    visit_twice(bob, other)
+    foreign = get_page(bob, other, "?limit=1").next else ""
+    own = get_page(ann, bridge, "?limit=1").next else ""
     for cursor in [foreign, "zz", "{own}x", "{own}.1", own.replace("severe", "good")] {
-      expect get_page(bridge, "?from={cursor}") == get_page(bridge)
+      expect get_page(ann, bridge, "?from={cursor}") == get_page(ann, bridge)
     }
 
-    expect bridge.lead.get("{bridge.path}/defects?limit=0").status() == 400
+    expect ann.get("{bridge}/defects?limit=0").status() == 400
   })
 }

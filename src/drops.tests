@@ -4,33 +4,32 @@ import tasks
 import server/scenarios { kill, Reply, start, TestClient }
 import ./condition { Condition }
 import ./findings { Findings }
-import ./mill_road { MillRoad }
+import ./sample_bridges { add_chain, add_mill_road }
 import ./samples { between, measured, new_crack }
 import ./scenes {
-  close_inspection, drop_stop, hire_inspector, inspect, lead_with_bridge, open_inspection, route_of,
-  sign_up, survey, with_server,
+  close_inspection, drop_stop, finish_inspection, hire_inspector, inspect, open_inspection,
+  open_with, put_member, route_of, save_survey, sign_up, survey, with_server,
 }
 
 with scenarios
 
 // D1 is reached by foot, G1 by boat and G2 by lift. Returns the bridge and its first inspection,
 // which planned them all and has dropped G2.
-fn without_lift() -> (MillRoad, Text) {
-  bridge = MillRoad()
-  bridge.describe("G1", "beam", 1, 12_000, ["D1"], "boat")
-  bridge.describe("G2", "beam", 2, 8_000, [], "lift")
-  expect bridge.lead.post("{bridge.path}/inspections", `{}`).status() == 201
-  first = "{bridge.path}/inspections/1"
-  expect drop_stop(bridge.lead, first, "G2").status() == 204
+fn drop_lift_stop(lead: TestClient) -> (Text, Text) {
+  bridge = add_mill_road(lead)
+  expect put_member(lead, bridge, "G1", 1, "boat", ["D1"], "beam", 12_000).status() == 200
+  expect put_member(lead, bridge, "G2", 2, "lift", [], "beam", 8_000).status() == 200
+  first = open_with(lead, bridge, `{}`)
+  expect drop_stop(lead, first, "G2").status() == 204
   (bridge, first)
 }
 
 // Goes on to survey D1, drop G1 and close.
-fn after_deck_alone() -> (MillRoad, Text) {
-  (bridge, first) = without_lift()
-  bridge.record(first, "D1", [between(0, 12_000)])
-  expect drop_stop(bridge.lead, first, "G1").status() == 204
-  bridge.close(first)
+fn visit_deck_alone(lead: TestClient) -> (Text, Text) {
+  (bridge, first) = drop_lift_stop(lead)
+  save_survey(lead, first, "D1", [between(0, 12_000)])
+  expect drop_stop(lead, first, "G1").status() == 204
+  finish_inspection(lead, first)
   (bridge, first)
 }
 
@@ -56,10 +55,11 @@ fn refusal_of(lead: TestClient, inspection: Str, label: Str) -> Text {
 
 test "a dropped stop leaves the route with its empty group, even after a restart" {
   with_server(() => {
-    (bridge, first) = without_lift()
+    ann = sign_up("ann")
+    (_, first) = drop_lift_stop(ann)
     for _ in 0..2 {
-      expect route_of(bridge.lead, first) == "foot: D1; boat: G1"
-      expect flags_of(bridge.lead.get("{first}/stops/G2")).is_empty()
+      expect route_of(ann, first) == "foot: D1; boat: G1"
+      expect flags_of(ann.get("{first}/stops/G2")).is_empty()
       kill()
       start([])
     }
@@ -68,12 +68,12 @@ test "a dropped stop leaves the route with its empty group, even after a restart
 
 test "only a lead can drop, and only what is a stop now" {
   with_server(() => {
-    (bridge, first) = without_lift()
-    ann = bridge.lead
+    ann = sign_up("ann")
+    (bridge, first) = drop_lift_stop(ann)
     expect drop_stop(ann, first, "G2").status() == 404
     expect drop_stop(ann, first, "X9").status() == 404
-    expect drop_stop(ann, "{bridge.path}/inspections/9", "G1").status() == 404
-    expect drop_stop(hire_inspector(ann, bridge.path, "bob"), first, "G1").status() == 403
+    expect drop_stop(ann, "{bridge}/inspections/9", "G1").status() == 404
+    expect drop_stop(hire_inspector(ann, bridge, "bob"), first, "G1").status() == 403
     expect drop_stop(sign_up("eve"), first, "G1").status() == 404
     expect route_of(ann, first) == "foot: D1; boat: G1"
   })
@@ -81,9 +81,9 @@ test "only a lead can drop, and only what is a stop now" {
 
 test "a stop that has a survey can't be dropped, and closing waits for the other stops" {
   with_server(() => {
-    (bridge, first) = without_lift()
-    ann = bridge.lead
-    bridge.record(first, "D1", [between(0, 12_000)])
+    ann = sign_up("ann")
+    (_, first) = drop_lift_stop(ann)
+    save_survey(ann, first, "D1", [between(0, 12_000)])
     expect refusal_of(ann, first, "D1") == "has_survey"
     expect drop_stop(ann, first, "D1").text_at("message")
       == "this stop can't be dropped, since it has a survey"
@@ -94,34 +94,34 @@ test "a stop that has a survey can't be dropped, and closing waits for the other
 
 test "dropped members are reported as unseen and stay overdue, and closing ends all drops" {
   with_server(() => {
-    (bridge, first) = after_deck_alone()
-    ann = bridge.lead
+    ann = sign_up("ann")
+    (bridge, first) = visit_deck_alone(ann)
     expect route_of(ann, first) == "foot: D1"
     report = ann.get("{first}/report")
     expect has_totals(report, Condition { good_mm: 12_000, unseen_mm: 20_000 })
     lines = ["spans.0.members.0", "spans.0.members.1", "spans.1.members.0"]
     expect lines.map(line => report.text_at("{line}.member")) == ["D1", "G1", "G2"]
     expect lines.map(line => report.json_at("{line}.is_surveyed")) == ["true", "false", "false"]
-    expect ann.get("{bridge.path}/condition").int_at("totals.overdue_mm") == 20_000
+    expect ann.get("{bridge}/condition").int_at("totals.overdue_mm") == 20_000
     for label in ["D1", "G1", "X9"] { expect refusal_of(ann, first, label) == "inspection_closed" }
   })
 }
 
 test "a dropped member that's surveyed is a stop again, though not a planned one" {
   with_server(() => {
-    (bridge, _) = after_deck_alone()
-    ann = bridge.lead
-    bob = hire_inspector(ann, bridge.path, "bob")
-    second = bridge.open(["G1", "G2"])
+    ann = sign_up("ann")
+    (bridge, _) = visit_deck_alone(ann)
+    bob = hire_inspector(ann, bridge, "bob")
+    second = open_inspection(ann, bridge, ["G1", "G2"])
     expect drop_stop(ann, second, "G2").status() == 204
     expect survey(bob, second, "G2", seen: [between(0, 8_000)]).status() == 200
     expect route_of(ann, second) == "boat: G1; lift: G2"
     expect flags_of(ann.get("{second}/stops/G2")) == ["is_surveyed"]
 
     expect drop_stop(ann, second, "G1").status() == 204
-    bridge.close(second)
+    finish_inspection(ann, second)
     expect has_totals(ann.get("{second}/report"), Condition { good_mm: 8_000, unseen_mm: 24_000 })
-    expect has_totals(ann.get("{bridge.path}/condition"), Condition {
+    expect has_totals(ann.get("{bridge}/condition"), Condition {
       good_mm: 20_000,
       unseen_mm: 12_000,
     })
@@ -130,19 +130,19 @@ test "a dropped member that's surveyed is a stop again, though not a planned one
 
 test "the last stop can be dropped, for that inspection alone, and keeps its standing grades" {
   with_server(() => {
-    (bridge, _) = after_deck_alone()
-    ann = bridge.lead
-    bridge.close(bridge.open([]))
-    third = bridge.open(["D1"])
+    ann = sign_up("ann")
+    (bridge, _) = visit_deck_alone(ann)
+    finish_inspection(ann, open_inspection(ann, bridge, []))
+    third = open_inspection(ann, bridge, ["D1"])
     expect drop_stop(ann, third, "D1").status() == 204
     expect ann.get(third).json_at("route") == "[]"
     expect ann.delete(third).status() == 204
 
-    expect bridge.open(["D1"]) == third
+    expect open_inspection(ann, bridge, ["D1"]) == third
     expect flags_of(ann.get("{third}/stops/D1")) == ["is_planned"]
     expect drop_stop(ann, third, "D1").status() == 204
-    bridge.close(third)
-    expect ann.get("{bridge.path}/condition/D1").json_at("stretches")
+    finish_inspection(ann, third)
+    expect ann.get("{bridge}/condition/D1").json_at("stretches")
       == `[{"from_mm":0,"to_mm":12000,"grade":"good","last_seen":1}]`
   })
 }
@@ -151,7 +151,8 @@ test "the last stop can be dropped, for that inspection alone, and keeps its sta
 
 test "a stop that has known defects can't be dropped, until they've been repaired" {
   with_server(() => {
-    (ann, bridge) = lead_with_bridge()
+    ann = sign_up("ann")
+    bridge = add_chain(ann)
     _ = inspect(ann, bridge, "G1", Findings { found: [new_crack(100, 200)] })
     plans: List<List<Text>> = [[], ["G1"]]
     for plan in plans {
@@ -167,7 +168,8 @@ test "a stop that has known defects can't be dropped, until they've been repaire
 
 test "growth brings a dropped neighbor back, and then no neighbor can be dropped" {
   with_server(() => {
-    (ann, bridge) = lead_with_bridge()
+    ann = sign_up("ann")
+    bridge = add_chain(ann)
     _ = inspect(ann, bridge, "G1", Findings { found: [new_crack(100, 200)] })
     second = open_inspection(ann, bridge, ["D1", "G2"])
     expect drop_stop(ann, second, "D1").status() == 204
@@ -184,11 +186,9 @@ test "growth brings a dropped neighbor back, and then no neighbor can be dropped
 
 test "an overdue plan keeps each overdue stop, and can drop one that was only named" {
   with_server(() => {
-    (bridge, _) = after_deck_alone()
-    ann = bridge.lead
-    plan = `{"overdue_since":1,"members":["D1","G1"]}`
-    expect ann.post("{bridge.path}/inspections", plan).status() == 201
-    second = "{bridge.path}/inspections/2"
+    ann = sign_up("ann")
+    (bridge, _) = visit_deck_alone(ann)
+    second = open_with(ann, bridge, `{"overdue_since":1,"members":["D1","G1"]}`)
     for label in ["G1", "G2"] { expect refusal_of(ann, second, label) == "overdue" }
     expect drop_stop(ann, second, "D1").status() == 204
     expect route_of(ann, second) == "boat: G1; lift: G2"
@@ -199,7 +199,8 @@ test "an overdue plan keeps each overdue stop, and can drop one that was only na
 
 test "a drop that races a survey never loses it" {
   with_server(() => {
-    (ann, bridge) = lead_with_bridge()
+    ann = sign_up("ann")
+    bridge = add_chain(ann)
     bob = hire_inspector(ann, bridge, "bob")
     first = open_inspection(ann, bridge, ["G1"])
     (dropped, surveyed) = simulate(only: [], () => {
@@ -215,7 +216,8 @@ test "a drop that races a survey never loses it" {
 
 test "a drop that races a neighbor's growth leaves the stop on the route" {
   with_server(() => {
-    (ann, bridge) = lead_with_bridge()
+    ann = sign_up("ann")
+    bridge = add_chain(ann)
     _ = inspect(ann, bridge, "G3", Findings { found: [new_crack(100, 200)] })
     second = open_inspection(ann, bridge, ["G2"])
     grown = Findings { measured: [measured(1, 100, 251)] }
@@ -232,7 +234,8 @@ test "a drop that races a neighbor's growth leaves the stop on the route" {
 test "whatever fails, a drop that was answered is kept, and a retry is safe" {
   set_time_limit(2m)
   with_server(() => {
-    (ann, bridge) = lead_with_bridge()
+    ann = sign_up("ann")
+    bridge = add_chain(ann)
     first = open_inspection(ann, bridge, ["D1", "G1", "G3"])
     sender = ann.with_header("idempotency-key", "drop-1")
     reply = simulate(() => drop_stop(sender, first, "G1"))

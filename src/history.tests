@@ -1,9 +1,8 @@
 import server/scenarios { TestClient }
 import ./findings { Findings }
+import ./sample_bridges { add_chain }
 import ./samples { measured, new_crack }
-import ./scenes {
-  add_bridge, inspect, lead_with_bridge, open_inspection, put_member, sign_up, survey, with_server,
-}
+import ./scenes { add_bridge, inspect, open_inspection, put_member, sign_up, survey, with_server }
 
 with scenarios
 
@@ -17,7 +16,8 @@ fn story(client: TestClient, path: Str) -> List<Text> {
 
 test "the history follows defects as they grow, merge and are repaired" {
   with_server(() => {
-    (ann, bridge) = lead_with_bridge()
+    ann = sign_up("ann")
+    bridge = add_chain(ann)
     _ = inspect(ann, bridge, "G1", Findings { found: [new_crack(0, 100), new_crack(120, 200)] })
     _ = inspect(ann, bridge, "G1", Findings {
       measured: [measured(1, 0, 110), measured(2, 110, 200)],
@@ -51,7 +51,8 @@ test "the history follows defects as they grow, merge and are repaired" {
 
 test "a member that's replaced keeps its history, and its defects' numbers go on" {
   with_server(() => {
-    (ann, bridge) = lead_with_bridge()
+    ann = sign_up("ann")
+    bridge = add_chain(ann)
     _ = inspect(ann, bridge, "G3", Findings { found: [new_crack(0, 100)] })
     _ = inspect(ann, bridge, "G3", Findings { repaired: [1] })
     expect ann.delete("{bridge}/members/G3").status() == 204

@@ -1,11 +1,14 @@
 import json
 import tasks
-import server/scenarios { kill, start }
+import server/scenarios { kill, start, TestClient }
 import ./findings { Findings }
-import ./mill_road { MillRoad }
+import ./sample_bridges {
+  add_chain, add_mill_road, begin_first_visit, finish_third_visit, rebuild, visit_twice,
+}
 import ./samples { between, measured, new_crack }
 import ./scenes {
-  inspect, lead_with_bridge, open_inspection, put_member, route_of, survey, with_server,
+  finish_inspection, inspect, open_inspection, open_with, put_member, route_of, save_survey,
+  sign_up, survey, with_server,
 }
 import ./stretches { Stretch }
 
@@ -13,7 +16,8 @@ with scenarios
 
 test "stops are grouped by access, and then go span by span" {
   with_server(() => {
-    (ann, bridge) = lead_with_bridge()
+    ann = sign_up("ann")
+    bridge = add_chain(ann)
     expect put_member(ann, bridge, "A9", 3, "boat", []).status() == 201
     expect ann.post("{bridge}/inspections", `{}`).text_at("status") == "open"
     expect route_of(ann, "{bridge}/inspections/1") == "foot: D1; boat: G1 G3 A9; lift: G2"
@@ -22,7 +26,8 @@ test "stops are grouped by access, and then go span by span" {
 
 test "a plan names the members to visit" {
   with_server(() => {
-    (ann, bridge) = lead_with_bridge()
+    ann = sign_up("ann")
+    bridge = add_chain(ann)
     expect ann.post("{bridge}/inspections", `{"members":["G9"]}`).status() == 422
     expect route_of(ann, open_inspection(ann, bridge, ["G2", "D1"])) == "foot: D1; lift: G2"
   })
@@ -30,7 +35,8 @@ test "a plan names the members to visit" {
 
 test "an inspection opens with the growth limit that the bridge has then" {
   with_server(() => {
-    (ann, bridge) = lead_with_bridge()
+    ann = sign_up("ann")
+    bridge = add_chain(ann)
     first = inspect(ann, bridge, "G3", Findings { found: [new_crack(0, 100)] })
     expect ann.put(bridge, `{"name":"Mill Road","growth_limit_mm":0}`).status() == 200
     second = open_inspection(ann, bridge, [])
@@ -45,7 +51,8 @@ test "an inspection opens with the growth limit that the bridge has then" {
 
 test "when two inspections are opened at once, only one is" {
   with_server(() => {
-    (ann, bridge) = lead_with_bridge()
+    ann = sign_up("ann")
+    bridge = add_chain(ann)
     statuses = simulate(only: [], () => {
       tasks.map_index(2, _ => ann.post("{bridge}/inspections", `{}`).status())
     })
@@ -57,7 +64,8 @@ test "when two inspections are opened at once, only one is" {
 
 test "members and the growth limit can't change while an inspection is open" {
   with_server(() => {
-    (ann, bridge) = lead_with_bridge()
+    ann = sign_up("ann")
+    bridge = add_chain(ann)
     inspection = open_inspection(ann, bridge, ["G1"])
     expect put_member(ann, bridge, "G1", 1, "boat", []).text_at("error") == "inspection_open"
     expect ann.delete("{bridge}/members/G2").status() == 409
@@ -70,16 +78,10 @@ test "members and the growth limit can't change while an inspection is open" {
   })
 }
 
-fn open_with(bridge: MillRoad, body: Str) -> Text {
-  opened = bridge.lead.post("{bridge.path}/inspections", body)
-  expect opened.status() == 201 and not opened.contains("overdue")
-  "{bridge.path}/inspections/{opened.int_at("inspection")}"
-}
-
 // Whether each member is planned, and what's overdue there, as in "G1 planned 0-10 20-30".
-fn plans_of(bridge: MillRoad, inspection: Str) -> List<Text> {
+fn plans_of(lead: TestClient, inspection: Str) -> List<Text> {
   ["D1", "G1", "G2"].map(label => {
-    stop = bridge.lead.get("{inspection}/stops/{label}")
+    stop = lead.get("{inspection}/stops/{label}")
     overdue = json.decode<List<Stretch>>(stop.json_at("overdue")) catch _ { panic("it's a list") }
     planned = if stop.json_at("is_planned") == "true" { " planned" } else { "" }
     "{label}{planned}{overdue.map(it => " {it.from_mm}-{it.to_mm}").join("")}"
@@ -88,46 +90,49 @@ fn plans_of(bridge: MillRoad, inspection: Str) -> List<Text> {
 
 test "every member that has an overdue millimeter is planned, and its stop says where to look" {
   with_server(() => {
-    bridge = MillRoad()
-    bridge.visit_twice()
-    third = open_with(bridge, `{"overdue_since":2}`)
-    expect plans_of(bridge, third)
+    ann = sign_up("ann")
+    bridge = add_mill_road(ann)
+    visit_twice(ann, bridge)
+    third = open_with(ann, bridge, `{"overdue_since":2}`)
+    expect plans_of(ann, third)
       == ["D1 planned 545-12000", "G1 planned 1000-1400 2000-12000", "G2 planned 0-8000"]
 
-    expect bridge.lead.delete(third).status() == 204
-    expect open_with(bridge, `{"overdue_since":1}`) == third
-    expect plans_of(bridge, third) == ["D1", "G1 planned 9000-12000", "G2 planned 0-8000"]
-    expect route_of(bridge.lead, third) == "foot: D1 G1 G2"
+    expect ann.delete(third).status() == 204
+    expect open_with(ann, bridge, `{"overdue_since":1}`) == third
+    expect plans_of(ann, third) == ["D1", "G1 planned 9000-12000", "G2 planned 0-8000"]
+    expect route_of(ann, third) == "foot: D1 G1 G2"
   })
 }
 
 test "a stop's overdue stretches never change, and what the crew didn't see stays overdue" {
   with_server(() => {
-    bridge = MillRoad()
-    bridge.visit_twice()
-    third = open_with(bridge, `{"overdue_since":1}`)
-    before = plans_of(bridge, third)
-    bridge.finish_third_visit(third)
-    fourth = open_with(bridge, `{"overdue_since":1}`)
-    expect plans_of(bridge, fourth) == ["D1", "G1", "G2 planned 0-8000"]
-    expect bridge.lead.delete(fourth).status() == 204
+    ann = sign_up("ann")
+    bridge = add_mill_road(ann)
+    visit_twice(ann, bridge)
+    third = open_with(ann, bridge, `{"overdue_since":1}`)
+    before = plans_of(ann, third)
+    finish_third_visit(ann, third)
+    fourth = open_with(ann, bridge, `{"overdue_since":1}`)
+    expect plans_of(ann, fourth) == ["D1", "G1", "G2 planned 0-8000"]
+    expect ann.delete(fourth).status() == 204
 
-    bridge.rebuild()
+    rebuild(ann, bridge)
     kill()
     start([])
-    expect plans_of(bridge, third) == before
+    expect plans_of(ann, third) == before
   })
 }
 
 test "named members are planned as well, and an overdue plan names none unless it says so" {
   with_server(() => {
-    bridge = MillRoad()
-    first = open_with(bridge, `{}`)
-    expect plans_of(bridge, first) == ["D1 planned", "G1 planned", "G2 planned"]
-    bridge.record(first, "D1", [between(0, 12_000)])
-    bridge.record(first, "G1", [between(0, 12_000)])
-    bridge.record(first, "G2", [between(0, 7_999)])
-    bridge.close(first)
+    ann = sign_up("ann")
+    bridge = add_mill_road(ann)
+    first = open_with(ann, bridge, `{}`)
+    expect plans_of(ann, first) == ["D1 planned", "G1 planned", "G2 planned"]
+    save_survey(ann, first, "D1", [between(0, 12_000)])
+    save_survey(ann, first, "G1", [between(0, 12_000)])
+    save_survey(ann, first, "G2", [between(0, 7_999)])
+    finish_inspection(ann, first)
 
     for (body, route) in [
       (`{"overdue_since":1}`, "foot: G2"),
@@ -135,21 +140,22 @@ test "named members are planned as well, and an overdue plan names none unless i
       (`{"overdue_since":9000000000,"members":[]}`, "foot: D1 G1 G2"),
       (`{"members":["D1"]}`, "foot: D1"),
     ] {
-      second = open_with(bridge, body)
-      expect route_of(bridge.lead, second) == route
-      expect bridge.lead.delete(second).status() == 204
+      second = open_with(ann, bridge, body)
+      expect route_of(ann, second) == route
+      expect ann.delete(second).status() == 204
     }
 
-    second = open_with(bridge, `{"overdue_since":1,"members":["D1"]}`)
-    expect plans_of(bridge, second) == ["D1 planned", "G1", "G2 planned 7999-8000"]
-    expect survey(bridge.lead, second, "G2", seen: [between(0, 8_000)]).json_at("overdue")
+    second = open_with(ann, bridge, `{"overdue_since":1,"members":["D1"]}`)
+    expect plans_of(ann, second) == ["D1 planned", "G1", "G2 planned 7999-8000"]
+    expect survey(ann, second, "G2", seen: [between(0, 8_000)]).json_at("overdue")
       == `[{"from_mm":7999,"to_mm":8000}]`
   })
 }
 
 test "overdue_since is a whole number from 1 up, and anything else opens nothing" {
   with_server(() => {
-    (ann, bridge) = lead_with_bridge()
+    ann = sign_up("ann")
+    bridge = add_chain(ann)
     for since in ["0", "-1", "1.5", `"1"`, "true", "null"] {
       expect ann.post("{bridge}/inspections", "\{\"overdue_since\":{since}}").status() == 400
     }
@@ -160,17 +166,18 @@ test "overdue_since is a whole number from 1 up, and anything else opens nothing
 
 test "a plan that races the last inspection's close is refused, or counts that inspection" {
   with_server(() => {
-    bridge = MillRoad()
-    first = bridge.begin_first_visit()
+    ann = sign_up("ann")
+    bridge = add_mill_road(ann)
+    first = begin_first_visit(ann, bridge)
     (_, opened) = simulate(only: [], () => {
       tasks.all(
-        () => bridge.close(first),
-        () => bridge.lead.post("{bridge.path}/inspections", `{"overdue_since":1}`),
+        () => finish_inspection(ann, first),
+        () => ann.post("{bridge}/inspections", `{"overdue_since":1}`),
       )
     })
 
     if opened.status() == 409 { return }
-    expect plans_of(bridge, "{bridge.path}/inspections/2")
+    expect plans_of(ann, "{bridge}/inspections/2")
       == ["D1", "G1 planned 9000-12000", "G2 planned 0-8000"]
   })
 }

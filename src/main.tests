@@ -4,10 +4,11 @@ import server/request_search
 import server/scenarios { TestClient }
 import server/two_worlds
 import ./findings { Findings, NewDefect }
+import ./sample_bridges { add_chain }
 import ./samples { measured, new_crack }
 import ./scenes {
-  add_bridge, describe_two_spans, drop_stop, hire_inspector, inspect, lead_with_bridge, route_of,
-  open_inspection, put_member, sign_up, survey, with_server,
+  add_bridge, drop_stop, hire_inspector, inspect, open_inspection, put_member, route_of, sign_up,
+  survey, with_server,
 }
 
 with scenarios
@@ -37,17 +38,16 @@ fn visit_fully(lead: TestClient, inspector: TestClient, bridge: Str) {
 }
 
 // A customer is one bridge's crew.
-fn set_up_customer(name: Str, visit_twice: fn(TestClient, TestClient, Str)) -> Customer {
+fn set_up_customer(name: Str, make_visits: fn(TestClient, TestClient, Str)) -> Customer {
   lead = sign_up(name)
-  bridge = add_bridge(lead)
+  bridge = add_chain(lead)
   inspector = hire_inspector(lead, bridge, "{name}-inspector")
   spare = hire_inspector(lead, bridge, "{name}-spare")
-  describe_two_spans(lead, bridge)
-  visit_twice(lead, inspector, bridge)
+  make_visits(lead, inspector, bridge)
   expect drop_stop(lead, "{bridge}/inspections/2", "G3").status() == 204
 
   // Some routes only work between inspections, and some only before the first survey.
-  describe_two_spans(lead, add_bridge(lead))
+  _ = add_chain(lead)
   bare = add_bridge(lead)
   expect lead.delete(open_inspection(lead, bare, [])).status() == 204
   _ = open_inspection(lead, bare, [])
@@ -106,7 +106,8 @@ test "no sequence of requests breaks a rule" (seed: request_search.Seed) {
 test "whatever fails, a survey is saved with its widening or not at all, and a retry is safe" {
   set_time_limit(2m)
   with_server(() => {
-    (ann, bridge) = lead_with_bridge()
+    ann = sign_up("ann")
+    bridge = add_chain(ann)
     _ = inspect(ann, bridge, "G1", Findings { found: [new_crack(100, 200)] })
     second = open_inspection(ann, bridge, [])
     sender = ann.with_header("idempotency-key", "survey-1")

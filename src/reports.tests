@@ -1,14 +1,16 @@
 import server/scenarios
 import ./condition { Grade }
 import ./findings { Findings, NewDefect }
+import ./sample_bridges { add_chain }
 import ./samples { measured, new_crack }
-import ./scenes { inspect, lead_with_bridge, open_inspection, survey, with_server }
+import ./scenes { inspect, open_inspection, sign_up, survey, with_server }
 
 with scenarios
 
 test "a report totals each member, each span and the bridge" {
   with_server(() => {
-    (ann, bridge) = lead_with_bridge()
+    ann = sign_up("ann")
+    bridge = add_chain(ann)
     _ = inspect(ann, bridge, "G2", Findings { found: [new_crack(0, 100), new_crack(500, 700)] })
     findings = Findings { measured: [measured(1, 0, 110, :poor)], unreachable: [2] }
     report = ann.get("{inspect(ann, bridge, "G2", findings)}/report")
@@ -37,7 +39,8 @@ fn graded_cracks(unit_mm: Int) -> Findings {
 
 test "totals have every grade, and follow a correction" {
   with_server(() => {
-    (ann, bridge) = lead_with_bridge()
+    ann = sign_up("ann")
+    bridge = add_chain(ann)
     inspection = open_inspection(ann, bridge, [])
     for (label, unit_mm) in [("D1", 1), ("G1", 500), ("G2", 100)] {
       expect survey(ann, inspection, label, graded_cracks(unit_mm)).status() == 200
@@ -56,7 +59,8 @@ test "totals have every grade, and follow a correction" {
 
 test "a closed inspection's report outlasts changes to the bridge" {
   with_server(() => {
-    (ann, bridge) = lead_with_bridge()
+    ann = sign_up("ann")
+    bridge = add_chain(ann)
     first = inspect(ann, bridge, "G1", Findings { found: [new_crack(0, 100)] })
     before = ann.get("{first}/report").body
 

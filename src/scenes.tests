@@ -1,4 +1,7 @@
-// Steps that the scenes share. A scene runs the real server on a simulated network, disk and clock.
+// The steps that scenes are made of. A scene runs the real server on a simulated network, disk and
+// clock. It names a bridge or an inspection by its path, and sample_bridges.tests has bridges to
+// start from. A step that returns a Reply leaves the scene to judge it, and the others must
+// succeed.
 import json
 import server/scenarios { Reply, TestClient, anonymous, as_user }
 import ./findings { Findings }
@@ -12,7 +15,9 @@ pub fn sign_up(name: Str) -> TestClient {
   as_user(name).with_login(anonymous().post("/join", "name={name}&password={name}+password", :form))
 }
 
-// Adds a bridge whose growth limit is 50 mm, and returns its path.
+// ## Describing a bridge
+
+// Adds a bridge with no members, whose growth limit is 50 mm, and returns its path.
 pub fn add_bridge(lead: TestClient) -> Text {
   body = json.object().put("name", "{lead.name} road").put("growth_limit_mm", 50).finish()
   "/bridges/{lead.post("/bridges", body).text_at("id")}"
@@ -24,7 +29,6 @@ pub fn hire_inspector(lead: TestClient, bridge: Str, name: Str) -> TestClient {
   inspector
 }
 
-// Describes a beam of 10 m.
 pub fn put_member(
   lead: TestClient,
   bridge: Str,
@@ -32,54 +36,35 @@ pub fn put_member(
   span: Int,
   access: Str,
   adjoins: List<Text>,
+  kind: Str = "beam",
+  length_mm: Int = 10_000,
 ) -> Reply {
   body = json.object()
-    .put("kind", "beam")
+    .put("kind", kind)
     .put("span", span)
-    .put("length_mm", 10_000)
+    .put("length_mm", length_mm)
     .put("access", access)
     .put("adjoins", adjoins)
     .finish()
   lead.put("{bridge}/members/{label}", body)
 }
 
-// Four members in a chain: D1, G1, G2 and G3.
-pub fn describe_two_spans(lead: TestClient, bridge: Str) {
-  expect put_member(lead, bridge, "D1", 1, "foot", []).status() == 201
-  expect put_member(lead, bridge, "G1", 1, "boat", ["D1"]).status() == 201
-  expect put_member(lead, bridge, "G2", 2, "lift", ["G1"]).status() == 201
-  expect put_member(lead, bridge, "G3", 2, "boat", ["G2"]).status() == 201
-}
+// ## Inspecting it
 
-// Signs Ann up, with a bridge whose members are described. Returns her and the bridge's path.
-pub fn lead_with_bridge() -> (TestClient, Text) {
-  ann = sign_up("ann")
-  bridge = add_bridge(ann)
-  describe_two_spans(ann, bridge)
-  (ann, bridge)
+// Opens an inspection with this JSON as its plan, and returns its path.
+pub fn open_with(lead: TestClient, bridge: Str, plan: Str) -> Text {
+  opened = lead.post("{bridge}/inspections", plan)
+  expect opened.status() == 201
+  expect not opened.contains("overdue")  // Only a stop's own reply has those stretches.
+  "{bridge}/inspections/{opened.int_at("inspection")}"
 }
 
 // Opens an inspection that plans to visit these members, and returns its path.
 pub fn open_inspection(lead: TestClient, bridge: Str, members: List<Text>) -> Text {
-  opened = lead.post("{bridge}/inspections", json.object().put("members", members).finish())
-  "{bridge}/inspections/{opened.int_at("inspection")}"
+  open_with(lead, bridge, json.object().put("members", members).finish())
 }
 
-// An inspection's route in short, as in "foot: D1; boat: G1 G3".
-pub fn route_of(client: TestClient, inspection: Str) -> Text {
-  reply = client.get(inspection)
-  legs = List.filled_by(reply.int_at("route.size"), leg => {
-    stops = List.filled_by(reply.int_at("route.{leg}.stops.size"), stop => {
-      reply.text_at("route.{leg}.stops.{stop}.member")
-    })
-
-    "{reply.text_at("route.{leg}.access")}: {stops.join(" ")}"
-  })
-
-  legs.join("; ")
-}
-
-// Records these findings at a stop. All of its 10 m were seen, unless `seen` says otherwise.
+// Sends these findings for a stop. Its first 10 m were seen, unless `seen` says otherwise.
 pub fn survey(
   client: TestClient,
   inspection: Str,
@@ -99,6 +84,16 @@ pub fn survey(
   client.put("{inspection}/stops/{label}", body)
 }
 
+pub fn save_survey(
+  client: TestClient,
+  inspection: Str,
+  label: Str,
+  seen: List<Stretch>,
+  findings: Findings = Findings {},
+) {
+  expect survey(client, inspection, label, findings, seen: seen).status() == 200
+}
+
 pub fn drop_stop(lead: TestClient, inspection: Str, label: Str) -> Reply {
   lead.delete("{inspection}/stops/{label}")
 }
@@ -107,10 +102,30 @@ pub fn close_inspection(lead: TestClient, inspection: Str) -> Reply {
   lead.post("{inspection}/close", "")
 }
 
+pub fn finish_inspection(lead: TestClient, inspection: Str) {
+  expect close_inspection(lead, inspection).status() == 200
+}
+
 // Runs a whole inspection that plans to visit one member, and returns its path.
 pub fn inspect(lead: TestClient, bridge: Str, label: Str, findings: Findings) -> Text {
   inspection = open_inspection(lead, bridge, [label])
   expect survey(lead, inspection, label, findings).status() == 200
-  expect close_inspection(lead, inspection).status() == 200
+  finish_inspection(lead, inspection)
   inspection
+}
+
+// ## Reading replies
+
+// An inspection's route in short, as in "foot: D1; boat: G1 G3".
+pub fn route_of(client: TestClient, inspection: Str) -> Text {
+  reply = client.get(inspection)
+  legs = List.filled_by(reply.int_at("route.size"), leg => {
+    stops = List.filled_by(reply.int_at("route.{leg}.stops.size"), stop => {
+      reply.text_at("route.{leg}.stops.{stop}.member")
+    })
+
+    "{reply.text_at("route.{leg}.access")}: {stops.join(" ")}"
+  })
+
+  legs.join("; ")
 }

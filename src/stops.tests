@@ -2,10 +2,10 @@ import tasks
 import server/scenarios { Reply, TestClient }
 import ./condition { Grade }
 import ./events { Change }
-import ./mill_road { one_span }
+import ./sample_bridges { add_chain, add_inspected_span }
 import ./samples { between, measured, new_corrosion, new_crack }
 import ./scenes {
-  add_bridge, close_inspection, hire_inspector, inspect, lead_with_bridge, open_inspection,
+  add_bridge, close_inspection, finish_inspection, hire_inspector, inspect, open_inspection,
   put_member, route_of, sign_up, survey, with_server,
 }
 
@@ -13,7 +13,8 @@ with scenarios
 
 test "a survey numbers its defects, and grades the member" {
   with_server(() => {
-    (ann, bridge) = lead_with_bridge()
+    ann = sign_up("ann")
+    bridge = add_chain(ann)
     bob = hire_inspector(ann, bridge, "bob")
     inspection = open_inspection(ann, bridge, ["G1"])
     body = `
@@ -33,7 +34,8 @@ test "a survey numbers its defects, and grades the member" {
 
 test "a stretch has to lie on its member" {
   with_server(() => {
-    (ann, bridge) = lead_with_bridge()
+    ann = sign_up("ann")
+    bridge = add_chain(ann)
     inspection = open_inspection(ann, bridge, ["G1"])
     too_long = Findings { found: [new_crack(9_000, 10_001)] }
     expect survey(ann, inspection, "G1", too_long).text_at("error") == "past_end"
@@ -48,7 +50,8 @@ test "a stretch has to lie on its member" {
 
 test "a member that's surveyed in passing becomes a stop" {
   with_server(() => {
-    (ann, bridge) = lead_with_bridge()
+    ann = sign_up("ann")
+    bridge = add_chain(ann)
     inspection = open_inspection(ann, bridge, ["G1"])
     expect survey(ann, inspection, "G3").status() == 200
     expect route_of(ann, inspection) == "boat: G1 G3"
@@ -57,7 +60,8 @@ test "a member that's surveyed in passing becomes a stop" {
 
 test "of two inspectors at one stop, the second has to correct the first" {
   with_server(() => {
-    (ann, bridge) = lead_with_bridge()
+    ann = sign_up("ann")
+    bridge = add_chain(ann)
     crew = [hire_inspector(ann, bridge, "bob"), hire_inspector(ann, bridge, "cat")]
     inspection = open_inspection(ann, bridge, ["G1"])
     cracked = Findings { found: [new_crack(0, 10)] }
@@ -185,8 +189,8 @@ test "a repair is refused unless all of the defect was seen" {
 test "a measurement is refused unless what it leaves out of the defect was seen" {
   with_server(() => {
     ann = sign_up("ann")
-    bridge = one_span(ann, [new_crack(1_000, 3_000, :severe)])
-    second = bridge.open([])
+    bridge = add_inspected_span(ann, [new_crack(1_000, 3_000, :severe)])
+    second = open_inspection(ann, bridge, [])
     too_little: List<(Measurement, List<Stretch>, List<NewDefect>)> = [
       (measured(1, 1_000, 1_001), [], []),
       (measured(1, 1_000, 2_000), [between(0, 2_000)], []),
@@ -216,8 +220,8 @@ test "a measurement is refused unless what it leaves out of the defect was seen"
     expect changes_at(corrected) == [(1, :measured, 0)]
     expect has_lengths(corrected, Condition { good_mm: 1_000, severe_mm: 1_000, unseen_mm: 10_000 })
 
-    bridge.close(second)
-    expect ann.get("{bridge.path}/defects").json_at("defects.0.stretch")
+    finish_inspection(ann, second)
+    expect ann.get("{bridge}/defects").json_at("defects.0.stretch")
       == json.encode(between(1_000, 2_000))
   })
 }

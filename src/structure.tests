@@ -1,5 +1,6 @@
 import server/scenarios { TestClient }
-import ./scenes { add_bridge, describe_two_spans, put_member, sign_up, with_server }
+import ./sample_bridges { add_chain }
+import ./scenes { add_bridge, put_member, sign_up, with_server }
 
 with scenarios
 
@@ -10,8 +11,7 @@ fn neighbors(client: TestClient, bridge: Str, label: Str) -> Text {
 test "members adjoin both ways, until either is described again or removed" {
   with_server(() => {
     ann = sign_up("ann")
-    bridge = add_bridge(ann)
-    describe_two_spans(ann, bridge)
+    bridge = add_chain(ann)
     expect neighbors(ann, bridge, "G1") == `["D1","G2"]`
 
     expect put_member(ann, bridge, "G2", 2, "lift", ["G3", "D1", "D1"]).status() == 200
@@ -27,8 +27,7 @@ test "members adjoin both ways, until either is described again or removed" {
 test "a member can only adjoin another that exists, and a refusal changes nothing" {
   with_server(() => {
     ann = sign_up("ann")
-    bridge = add_bridge(ann)
-    describe_two_spans(ann, bridge)
+    bridge = add_chain(ann)
     for other in ["G1", "G9"] {
       expect put_member(ann, bridge, "G1", 1, "boat", [other]).text_at("error") == "unknown_member"
     }
@@ -60,8 +59,7 @@ test "a 201st neighbor is refused from either end, and never just left out" {
 test "members are listed in pages" {
   with_server(() => {
     ann = sign_up("ann")
-    bridge = add_bridge(ann)
-    describe_two_spans(ann, bridge)
+    bridge = add_chain(ann)
     first = ann.get("{bridge}/members?limit=3")
     expect first.int_at("members.size") == 3
     expect ann.get("{bridge}/members?from={first.text_at("next")}").json_at("members")

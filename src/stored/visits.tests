@@ -4,10 +4,10 @@ import random
 import tasks
 import server/scenarios { kill, start, TestClient }
 import ../findings { Findings }
+import ../sample_bridges { add_chain }
 import ../samples { between, measured, new_crack }
 import ../scenes {
-  close_inspection, inspect, lead_with_bridge, open_inspection, put_member, route_of, survey,
-  with_server,
+  close_inspection, inspect, open_inspection, put_member, route_of, sign_up, survey, with_server,
 }
 import ../stretches { Stretch }
 
@@ -17,7 +17,8 @@ const two_new_cracks = Findings { found: [new_crack(100, 200), new_crack(900, 10
 
 test "an inspection closes once every stop is surveyed, and then can't change" {
   with_server(() => {
-    (ann, bridge) = lead_with_bridge()
+    ann = sign_up("ann")
+    bridge = add_chain(ann)
     inspection = open_inspection(ann, bridge, ["G1", "G2"])
     expect survey(ann, inspection, "G1").status() == 200
     expect close_inspection(ann, inspection).text_at("error") == "stops_left"
@@ -33,7 +34,8 @@ test "an inspection closes once every stop is surveyed, and then can't change" {
 
 test "old defects are presented whatever the plan, and each needs an outcome" {
   with_server(() => {
-    (ann, bridge) = lead_with_bridge()
+    ann = sign_up("ann")
+    bridge = add_chain(ann)
     _ = inspect(ann, bridge, "G1", two_new_cracks)
     second = open_inspection(ann, bridge, ["D1"])
     expect route_of(ann, second) == "foot: D1; boat: G1"
@@ -55,7 +57,8 @@ test "old defects are presented whatever the plan, and each needs an outcome" {
 
 test "an unreachable defect is unseen, and comes back as it was last measured" {
   with_server(() => {
-    (ann, bridge) = lead_with_bridge()
+    ann = sign_up("ann")
+    bridge = add_chain(ann)
     _ = inspect(ann, bridge, "G1", two_new_cracks)
     second =
       inspect(ann, bridge, "G1", Findings { measured: [measured(1, 90, 200)], unreachable: [2] })
@@ -69,7 +72,8 @@ test "an unreachable defect is unseen, and comes back as it was last measured" {
 
 test "each inspection shows the defects that were known when it began" {
   with_server(() => {
-    (ann, bridge) = lead_with_bridge()
+    ann = sign_up("ann")
+    bridge = add_chain(ann)
     visits = [
       inspect(ann, bridge, "G1", two_new_cracks),
       inspect(ann, bridge, "G1", Findings { repaired: [1], unreachable: [2] }),
@@ -85,7 +89,8 @@ test "each inspection shows the defects that were known when it began" {
 
 test "a defect can't be lost by removing or shortening its member" {
   with_server(() => {
-    (ann, bridge) = lead_with_bridge()
+    ann = sign_up("ann")
+    bridge = add_chain(ann)
     _ = inspect(ann, bridge, "G1", two_new_cracks)
     expect ann.delete("{bridge}/members/G1").text_at("error") == "has_defects"
     shorter = `{"kind":"beam","span":1,"length_mm":999,"access":"boat","adjoins":[]}`
@@ -96,7 +101,8 @@ test "a defect can't be lost by removing or shortening its member" {
 
 test "a survey that races the close is either refused or carried forward" {
   with_server(() => {
-    (ann, bridge) = lead_with_bridge()
+    ann = sign_up("ann")
+    bridge = add_chain(ann)
     inspection = open_inspection(ann, bridge, [])
     (surveyed, closed) = simulate(only: [], () => {
       tasks.all(
@@ -113,7 +119,8 @@ test "a survey that races the close is either refused or carried forward" {
 
 test "growth beyond the limit adds the adjoining members, and growth at the limit doesn't" {
   with_server(() => {
-    (ann, bridge) = lead_with_bridge()
+    ann = sign_up("ann")
+    bridge = add_chain(ann)
     _ = inspect(ann, bridge, "G1", Findings { found: [new_crack(100, 200)] })
     second = inspect(ann, bridge, "G1", Findings { measured: [measured(1, 80, 230)] })
     expect route_of(ann, second) == "boat: G1"
@@ -133,7 +140,8 @@ test "growth beyond the limit adds the adjoining members, and growth at the limi
 
 test "growth that's recorded as a new defect on the end of an old one widens too" {
   with_server(() => {
-    (ann, bridge) = lead_with_bridge()
+    ann = sign_up("ann")
+    bridge = add_chain(ann)
     _ = inspect(ann, bridge, "G3", Findings { found: [new_crack(100, 200)] })
     second = open_inspection(ann, bridge, [])
     findings = Findings { measured: [measured(1, 100, 200)], found: [new_crack(200, 251)] }
@@ -143,7 +151,8 @@ test "growth that's recorded as a new defect on the end of an old one widens too
 
 test "growth at the two ends of an unreachable defect adds up" {
   with_server(() => {
-    (ann, bridge) = lead_with_bridge()
+    ann = sign_up("ann")
+    bridge = add_chain(ann)
     _ = inspect(ann, bridge, "G3", Findings { found: [new_crack(100, 200)] })
     second = open_inspection(ann, bridge, [])
     at_limit = Findings { unreachable: [1], found: [new_crack(75, 100), new_crack(200, 225)] }
@@ -155,7 +164,8 @@ test "growth at the two ends of an unreachable defect adds up" {
 
 test "neighbors that grow at the same time both widen, and both surveys are kept" {
   with_server(() => {
-    (ann, bridge) = lead_with_bridge()
+    ann = sign_up("ann")
+    bridge = add_chain(ann)
     labels = ["G1", "G2"]
     first = open_inspection(ann, bridge, [])
     for label in labels {
@@ -359,7 +369,8 @@ fn redescribe(
 test "routes, reports and standings agree with the model, over several inspections" (seed: u64) {
   set_time_limit(2m)
   with_server(() => {
-    (ann, bridge) = lead_with_bridge()
+    ann = sign_up("ann")
+    bridge = add_chain(ann)
     var known = List.filled(4, ModelCrack {}), closed = List<ModelInspection>()
     var pasts = List.filled(4, ModelPast {}), rng = random.new(seed)
     for number in 1..=12 {
