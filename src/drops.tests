@@ -1,5 +1,4 @@
 // Scenes in which a lead drops a stop from the route.
-import json
 import tasks
 import server/scenarios { kill, Reply, start, TestClient }
 import ./condition { Condition }
@@ -7,8 +6,8 @@ import ./findings { Findings }
 import ./sample_bridges { add_chain, add_mill_road }
 import ./samples { between, measured, new_crack }
 import ./scenes {
-  close_inspection, drop_stop, finish_inspection, hire_inspector, inspect, open_inspection,
-  open_with, put_member, route_of, save_survey, sign_up, survey, with_server,
+  close_inspection, drop_stop, finish_inspection, has_lengths, hire_inspector, inspect,
+  open_inspection, open_with, put_member, route_of, save_survey, sign_up, survey, with_server,
 }
 
 with scenarios
@@ -37,10 +36,6 @@ fn visit_deck_alone(lead: TestClient) -> (Text, Text) {
 fn flags_of(stop: Reply) -> List<Text> {
   flags: List<Text> = ["is_planned", "is_surveyed"]
   flags.filter(flag => stop.json_at(flag) == "true")
-}
-
-fn has_totals(reply: Reply, lengths: Condition) -> Bool {
-  reply.json_at("totals.condition") == json.encode(lengths)
 }
 
 // The error code of a drop that gets 409, and changes neither the route nor the stop.
@@ -98,7 +93,7 @@ test "dropped members are reported as unseen and stay overdue, and closing ends 
     (bridge, first) = visit_deck_alone(ann)
     expect route_of(ann, first) == "foot: D1"
     report = ann.get("{first}/report")
-    expect has_totals(report, Condition { good_mm: 12_000, unseen_mm: 20_000 })
+    expect has_lengths(report, "totals", Condition { good_mm: 12_000, unseen_mm: 20_000 })
     lines = ["spans.0.members.0", "spans.0.members.1", "spans.1.members.0"]
     expect lines.map(line => report.text_at("{line}.member")) == ["D1", "G1", "G2"]
     expect lines.map(line => report.json_at("{line}.is_surveyed")) == ["true", "false", "false"]
@@ -120,8 +115,12 @@ test "a dropped member that's surveyed is a stop again, though not a planned one
 
     expect drop_stop(ann, second, "G1").status() == 204
     finish_inspection(ann, second)
-    expect has_totals(ann.get("{second}/report"), Condition { good_mm: 8_000, unseen_mm: 24_000 })
-    expect has_totals(ann.get("{bridge}/condition"), Condition {
+    expect has_lengths(ann.get("{second}/report"), "totals", Condition {
+      good_mm: 8_000,
+      unseen_mm: 24_000,
+    })
+
+    expect has_lengths(ann.get("{bridge}/condition"), "totals", Condition {
       good_mm: 20_000,
       unseen_mm: 12_000,
     })

@@ -4,6 +4,8 @@
 // succeed.
 import json
 import server/scenarios { Reply, TestClient, anonymous, as_user }
+import ./condition { Condition }
+import ./events { Change, Event }
 import ./findings { Findings }
 import ./main
 import ./samples { between }
@@ -128,4 +130,15 @@ pub fn route_of(client: TestClient, inspection: Str) -> Text {
   })
 
   legs.join("; ")
+}
+
+// Whether these are the lengths in each grade of a part of the reply, such as "survey" or "totals".
+pub fn has_lengths(reply: Reply, part: Str, lengths: Condition) -> Bool {
+  reply.json_at("{part}.condition") == json.encode(lengths)
+}
+
+// Each event's defect, change and growth.
+pub fn changes_at(reply: Reply, path: Str = "survey.events") -> List<(Int, Change, Int)> {
+  events = json.decode<List<Event>>(reply.json_at(path)) catch _ { panic("they're events") }
+  events.map(event => (event.defect, event.change, event.growth_mm))
 }

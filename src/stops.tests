@@ -1,12 +1,11 @@
 import tasks
-import server/scenarios { Reply, TestClient }
+import server/scenarios
 import ./condition { Grade }
-import ./events { Change }
 import ./sample_bridges { add_chain, add_inspected_span }
 import ./samples { between, measured, new_corrosion, new_crack }
 import ./scenes {
-  add_bridge, close_inspection, finish_inspection, hire_inspector, inspect, open_inspection,
-  put_member, route_of, sign_up, survey, with_server,
+  changes_at, close_inspection, finish_inspection, has_lengths, hire_inspector, open_inspection,
+  route_of, sign_up, survey, with_server,
 }
 
 with scenarios
@@ -76,49 +75,23 @@ test "of two inspectors at one stop, the second has to correct the first" {
   })
 }
 
-// ## A second visit to G1, which is 12 m long and adjoins D1
-
-type Revisit { lead: TestClient, bridge: Text, inspection: Text }
-
-// Adds a bridge, finds `before` on G1 in its first inspection, and opens its second.
-fn revisit(lead: TestClient, before: List<NewDefect>) -> Revisit {
-  bridge = add_bridge(lead)
-  expect put_member(lead, bridge, "D1", 1, "foot", []).status() == 201
-  beam = `{"kind":"beam","span":1,"length_mm":12000,"access":"boat","adjoins":["D1"]}`
-  expect lead.put("{bridge}/members/G1", beam).status() == 201
-  _ = inspect(lead, bridge, "G1", Findings { found: before })
-  Revisit { lead, bridge, inspection: open_inspection(lead, bridge, []) }
-}
-
-fn Revisit.send(self, findings: Findings, seen: List<Stretch> = [between(0, 12_000)]) -> Reply {
-  survey(@lead, @inspection, "G1", findings, seen: seen)
-}
-
-// Each event's defect, change and growth.
-fn changes_at(reply: Reply, path: Str = "survey.events") -> List<(Int, Change, Int)> {
-  events = json.decode<List<Event>>(reply.json_at(path)) catch _ { panic("they're events") }
-  events.map(event => (event.defect, event.change, event.growth_mm))
-}
-
-fn has_lengths(reply: Reply, lengths: Condition, path: Str = "survey.condition") -> Bool {
-  reply.json_at(path) == json.encode(lengths)
-}
-
 test "damage that passes a repaired crack's tips is growth, and the crack is still gone" {
   with_server(() => {
     ann = sign_up("ann")
-    visit = revisit(ann, [new_crack(1_000, 1_400)])
-    reply = visit.send(Findings { repaired: [1], found: [new_crack(900, 2_000)] })
+    bridge = add_inspected_span(ann, [new_crack(1_000, 1_400)])
+    second = open_inspection(ann, bridge, [])
+    findings = Findings { repaired: [1], found: [new_crack(900, 2_000)] }
+    reply = survey(ann, second, "G1", findings, seen: [between(0, 12_000)])
     expect changes_at(reply) == [(1, :repaired, 700), (2, :found, 0)]
     expect reply.json_at("widened_to") == `["D1"]`
-    expect has_lengths(reply, Condition { good_mm: 10_900, fair_mm: 1_100 })
+    expect has_lengths(reply, "survey", Condition { good_mm: 10_900, fair_mm: 1_100 })
 
-    expect survey(ann, visit.inspection, "D1").status() == 200
-    expect close_inspection(ann, visit.inspection).status() == 200
-    grew = ann.get("{visit.bridge}/history?change=grew")
+    expect survey(ann, second, "D1").status() == 200
+    expect close_inspection(ann, second).status() == 200
+    grew = ann.get("{bridge}/history?change=grew")
     expect grew.int_at("history.size") == 1
     expect changes_at(grew, "history.0.events") == [(1, :repaired, 700)]
-    third = ann.get("{open_inspection(ann, visit.bridge, [])}/stops/G1")
+    third = ann.get("{open_inspection(ann, bridge, [])}/stops/G1")
     expect third.int_at("old_defects.size") == 1 and third.int_at("old_defects.0.number") == 2
   })
 }
@@ -134,7 +107,8 @@ test "a repaired crack's two ends add up, for cracks that meet it" {
     ]
 
     for (found, growth_mm, widened_to) in cases {
-      reply = revisit(ann, [new_crack(1_000, 1_400)]).send(Findings { repaired: [1], found })
+      second = open_inspection(ann, add_inspected_span(ann, [new_crack(1_000, 1_400)]), [])
+      reply = survey(ann, second, "G1", Findings { repaired: [1], found })
       expect changes_at(reply)[0] == (1, :repaired, growth_mm)
       expect reply.json_at("widened_to") == widened_to
     }
@@ -143,20 +117,23 @@ test "a repaired crack's two ends add up, for cracks that meet it" {
 
 test "damage that passes the old tip of a crack that's measured shorter is growth" {
   with_server(() => {
-    reply = revisit(sign_up("ann"), [new_crack(1_000, 5_000)])
-      .send(Findings { measured: [measured(1, 1_000, 2_000)], found: [new_crack(4_000, 5_500)] })
-
+    ann = sign_up("ann")
+    second = open_inspection(ann, add_inspected_span(ann, [new_crack(1_000, 5_000)]), [])
+    findings = Findings { measured: [measured(1, 1_000, 2_000)], found: [new_crack(4_000, 5_500)] }
+    reply = survey(ann, second, "G1", findings, seen: [between(0, 12_000)])
     expect changes_at(reply) == [(1, :grew, 500), (2, :found, 0)]
     expect reply.json_at("survey.events.0.after.stretch") == json.encode(between(1_000, 2_000))
     expect reply.json_at("widened_to") == `["D1"]`
-    expect has_lengths(reply, Condition { good_mm: 9_500, fair_mm: 2_500 })
+    expect has_lengths(reply, "survey", Condition { good_mm: 9_500, fair_mm: 2_500 })
   })
 }
 
 test "the oldest of two repaired cracks shows the growth that joins them" {
   with_server(() => {
-    visit = revisit(sign_up("ann"), [new_crack(1_000, 1_400), new_crack(1_430, 1_800)])
-    reply = visit.send(Findings { repaired: [1, 2], found: [new_crack(1_300, 1_830)] })
+    ann = sign_up("ann")
+    bridge = add_inspected_span(ann, [new_crack(1_000, 1_400), new_crack(1_430, 1_800)])
+    findings = Findings { repaired: [1, 2], found: [new_crack(1_300, 1_830)] }
+    reply = survey(ann, open_inspection(ann, bridge, []), "G1", findings)
     expect changes_at(reply) == [(1, :repaired, 60), (2, :repaired, 0), (3, :found, 0)]
     expect reply.json_at("widened_to") == `["D1"]`
   })
@@ -165,7 +142,7 @@ test "the oldest of two repaired cracks shows the growth that joins them" {
 test "a repair is refused unless all of the defect was seen" {
   with_server(() => {
     ann = sign_up("ann")
-    visit = revisit(ann, [new_crack(1_000, 1_400, :severe)])
+    second = open_inspection(ann, add_inspected_span(ann, [new_crack(1_000, 1_400, :severe)]), [])
     repair = Findings { repaired: [1] }
     too_little: List<List<Stretch>> = [
       [],
@@ -173,16 +150,16 @@ test "a repair is refused unless all of the defect was seen" {
       [between(0, 1_200), between(1_201, 12_000)],
     ]
     for seen in too_little {
-      refused = visit.send(repair, seen)
+      refused = survey(ann, second, "G1", repair, seen: seen)
       expect refused.status() == 422 and refused.text_at("error") == "repair_unseen"
       expect refused.text_at("message")
         == "defect 1 can't be declared repaired unless all of it was seen, but it can be marked unreachable instead"
-      expect ann.get("{visit.inspection}/stops/G1").json_at("is_surveyed") == "false"
+      expect ann.get("{second}/stops/G1").json_at("is_surveyed") == "false"
     }
 
-    accepted = visit.send(repair, [between(1_200, 1_400), between(0, 1_200)])
+    accepted = survey(ann, second, "G1", repair, seen: [between(1_200, 1_400), between(0, 1_200)])
     expect accepted.status() == 200
-    expect has_lengths(accepted, Condition { good_mm: 1_400, unseen_mm: 10_600 })
+    expect has_lengths(accepted, "survey", Condition { good_mm: 1_400, unseen_mm: 10_600 })
   })
 }
 
@@ -212,13 +189,17 @@ test "a measurement is refused unless what it leaves out of the defect was seen"
     longer = Findings { measured: [measured(1, 1_000, 3_040, :severe)] }
     accepted = survey(ann, second, "G1", longer, seen: [])
     expect changes_at(accepted) == [(1, :grew, 40)]
-    expect has_lengths(accepted, Condition { severe_mm: 2_040, unseen_mm: 9_960 })
+    expect has_lengths(accepted, "survey", Condition { severe_mm: 2_040, unseen_mm: 9_960 })
 
     shorter = Findings { measured: [measured(1, 1_000, 2_000, :severe)] }
     pieces: List<Stretch> = [between(2_500, 3_000), between(2_000, 2_500)]
     corrected = survey(ann, second, "G1", shorter, revision: 1, seen: pieces)
     expect changes_at(corrected) == [(1, :measured, 0)]
-    expect has_lengths(corrected, Condition { good_mm: 1_000, severe_mm: 1_000, unseen_mm: 10_000 })
+    expect has_lengths(corrected, "survey", Condition {
+      good_mm: 1_000,
+      severe_mm: 1_000,
+      unseen_mm: 10_000,
+    })
 
     finish_inspection(ann, second)
     expect ann.get("{bridge}/defects").json_at("defects.0.stretch")
@@ -238,12 +219,14 @@ test "an unreachable crack is unseen under milder corrosion, in the survey and t
     ]
 
     for (crack_grade, corrosion_grade, lengths) in cases {
-      visit = revisit(ann, [new_crack(1_000, 1_400, crack_grade)])
+      bridge = add_inspected_span(ann, [new_crack(1_000, 1_400, crack_grade)])
+      second = open_inspection(ann, bridge, [])
       findings = Findings { unreachable: [1], found: [new_corrosion(0, 2_000, corrosion_grade)] }
-      expect has_lengths(visit.send(findings), lengths)
-      report = ann.get("{visit.inspection}/report")
+      reply = survey(ann, second, "G1", findings, seen: [between(0, 12_000)])
+      expect has_lengths(reply, "survey", lengths)
+      report = ann.get("{second}/report")
       expect report.text_at("spans.0.members.1.member") == "G1"
-      expect has_lengths(report, lengths, "spans.0.members.1.condition")
+      expect has_lengths(report, "spans.0.members.1", lengths)
     }
   })
 }
