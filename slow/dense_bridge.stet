@@ -3,21 +3,9 @@
 // doesn't run it. README.md says how to.
 import exec
 import json
-import tasks
 import web
 import ../test/run {
-  add_bridge, describe, label, member_count, neighbor_count, send, sign_up, start,
-}
-
-fn survey_all(api: web.Client, bridge: Str, number: Int, body: Str) {
-  _ = send(api, "POST", "/bridges/{bridge}/inspections", `{}`)
-  _ = tasks.map_index(20, task => {
-    for index in task..member_count by 20 {
-      _ = send(api, "PUT", "/bridges/{bridge}/inspections/{number}/stops/{label(index)}", body)
-    }
-  })
-
-  _ = send(api, "POST", "/bridges/{bridge}/inspections/{number}/close")
+  add_bridge, describe, label, member_count, neighbor_count, sign_up, start, survey_all,
 }
 
 fn main() {

@@ -39,7 +39,7 @@ pub fn sign_up() -> web.Client {
 }
 
 // Fails unless the reply is a 2xx.
-pub fn send(api: web.Client, method: Str, path: Url, body: Str = "") -> json.Doc {
+fn send(api: web.Client, method: Str, path: Url, body: Str = "") -> json.Doc {
   request = web.Request { method, body: :bytes("application/json", copy body.bytes) }
   json.parse(api.request(path, request).body)
 }
@@ -158,9 +158,8 @@ fn check_report(api: web.Client, bridge: Str) {
 const visit_count = 10
 const cracks_each = 5
 
-// Each visit sees another kilometer of every member, whose cracks creep by 1 mm.
-fn survey_all(api: web.Client, bridge: Str, number: Int) {
-  _ = send(api, "POST", "/bridges/{bridge}/inspections", `{}`)
+// Each visit sees another kilometer of a member, whose cracks creep by 1 mm.
+fn creeping_cracks(number: Int) -> Text {
   seen: List<Stretch> = [Stretch { from_mm: number * 1_000_000, to_mm: (number + 1) * 1_000_000 }]
   found = copy cracks(0, 1_000 + number)[..cracks_each]
   measured = List.filled_by(cracks_each, i => Measurement {
@@ -170,8 +169,12 @@ fn survey_all(api: web.Client, bridge: Str, number: Int) {
   })
 
   form = json.object().put("seen", seen)
-  body =
-    (if number == 1 { form.put("found", found) } else { form.put("measured", measured) }).finish()
+  (if number == 1 { form.put("found", found) } else { form.put("measured", measured) }).finish()
+}
+
+// Opens inspection `number`, sends this survey for every member, and closes it.
+pub fn survey_all(api: web.Client, bridge: Str, number: Int, body: Str) {
+  _ = send(api, "POST", "/bridges/{bridge}/inspections", `{}`)
   _ = tasks.map_index(20, task => {
     for index in task..member_count by 20 {
       _ = send(api, "PUT", "/bridges/{bridge}/inspections/{number}/stops/{label(index)}", body)
@@ -195,7 +198,7 @@ fn get_quickly(api: web.Client, path: Url) -> json.Doc {
 // The largest bridge, with each member surveyed in ten inspections.
 fn check_standing(api: web.Client, bridge: Str) {
   describe_all(api, bridge)
-  for number in 1..=visit_count { survey_all(api, bridge, number) }
+  for number in 1..=visit_count { survey_all(api, bridge, number, creeping_cracks(number)) }
 
   totals = get_quickly(api, "/bridges/{bridge}/condition?since=6")
   overdue_mm = member_count * (length_mm - 5_000_000 - cracks_each * 1_010)
