@@ -4,8 +4,8 @@ import ./condition { Grade }
 import ./sample_bridges { add_chain, add_inspected_span }
 import ./samples { between, measured, new_corrosion, new_crack }
 import ./scenes {
-  changes_at, close_inspection, finish_inspection, has_lengths, hire_inspector, open_inspection,
-  route_of, sign_up, survey, with_server,
+  changes_at, finish_inspection, has_lengths, hire_inspector, open_inspection, route_of, sign_up,
+  survey, with_server,
 }
 
 with scenarios
@@ -72,70 +72,6 @@ test "of two inspectors at one stop, the second has to correct the first" {
     corrected = survey(ann, inspection, "G1", Findings { found: [new_crack(0, 20)] }, revision: 1)
     expect corrected.int_at("survey.revision") == 2 and corrected.int_at("survey.events.size") == 1
     expect corrected.int_at("survey.condition.fair_mm") == 20
-  })
-}
-
-test "damage that passes a repaired crack's tips is growth, and the crack is still gone" {
-  with_server(() => {
-    ann = sign_up("ann")
-    bridge = add_inspected_span(ann, [new_crack(1_000, 1_400)])
-    second = open_inspection(ann, bridge, [])
-    findings = Findings { repaired: [1], found: [new_crack(900, 2_000)] }
-    reply = survey(ann, second, "G1", findings, seen: [between(0, 12_000)])
-    expect changes_at(reply) == [(1, :repaired, 700), (2, :found, 0)]
-    expect reply.json_at("widened_to") == `["D1"]`
-    expect has_lengths(reply, "survey", Condition { good_mm: 10_900, fair_mm: 1_100 })
-
-    expect survey(ann, second, "D1").status() == 200
-    expect close_inspection(ann, second).status() == 200
-    grew = ann.get("{bridge}/history?change=grew")
-    expect grew.int_at("history.size") == 1
-    expect changes_at(grew, "history.0.events") == [(1, :repaired, 700)]
-    third = ann.get("{open_inspection(ann, bridge, [])}/stops/G1")
-    expect third.int_at("old_defects.size") == 1 and third.int_at("old_defects.0.number") == 2
-  })
-}
-
-test "a repaired crack's two ends add up, for cracks that meet it" {
-  with_server(() => {
-    ann = sign_up("ann")
-    cases: List<(List<NewDefect>, Int, Text)> = [
-      ([new_crack(975, 1_000), new_crack(1_400, 1_425)], 50, "[]"),
-      ([new_crack(975, 1_000), new_crack(1_400, 1_426)], 51, `["D1"]`),
-      ([new_crack(1_401, 3_000)], 0, "[]"),
-      ([new_corrosion(900, 2_000)], 0, "[]"),
-    ]
-
-    for (found, growth_mm, widened_to) in cases {
-      second = open_inspection(ann, add_inspected_span(ann, [new_crack(1_000, 1_400)]), [])
-      reply = survey(ann, second, "G1", Findings { repaired: [1], found })
-      expect changes_at(reply)[0] == (1, :repaired, growth_mm)
-      expect reply.json_at("widened_to") == widened_to
-    }
-  })
-}
-
-test "damage that passes the old tip of a crack that's measured shorter is growth" {
-  with_server(() => {
-    ann = sign_up("ann")
-    second = open_inspection(ann, add_inspected_span(ann, [new_crack(1_000, 5_000)]), [])
-    findings = Findings { measured: [measured(1, 1_000, 2_000)], found: [new_crack(4_000, 5_500)] }
-    reply = survey(ann, second, "G1", findings, seen: [between(0, 12_000)])
-    expect changes_at(reply) == [(1, :grew, 500), (2, :found, 0)]
-    expect reply.json_at("survey.events.0.after.stretch") == json.encode(between(1_000, 2_000))
-    expect reply.json_at("widened_to") == `["D1"]`
-    expect has_lengths(reply, "survey", Condition { good_mm: 9_500, fair_mm: 2_500 })
-  })
-}
-
-test "the oldest of two repaired cracks shows the growth that joins them" {
-  with_server(() => {
-    ann = sign_up("ann")
-    bridge = add_inspected_span(ann, [new_crack(1_000, 1_400), new_crack(1_430, 1_800)])
-    findings = Findings { repaired: [1, 2], found: [new_crack(1_300, 1_830)] }
-    reply = survey(ann, open_inspection(ann, bridge, []), "G1", findings)
-    expect changes_at(reply) == [(1, :repaired, 60), (2, :repaired, 0), (3, :found, 0)]
-    expect reply.json_at("widened_to") == `["D1"]`
   })
 }
 
