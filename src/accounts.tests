@@ -1,7 +1,7 @@
 import server/scenarios {
-  anonymous, as_user, checkpoint, count_writes_containing, start, Reply, TestClient,
+  anonymous, as_user, checkpoint, count_writes_containing, kill, start, Reply, TestClient,
 }
-import ./scenes { add_bridge, sign_up, with_server }
+import ./scenes { add_bridge, is_refusal, sign_up, with_server }
 
 with scenarios
 
@@ -10,6 +10,25 @@ fn send_name(client: TestClient, path: Str, name: Str) -> Reply {
 }
 
 fn with_code(code: Str) -> TestClient { anonymous().with_header("join-code", code) }
+
+test "a sign-up or a login is never replayed, and a logout ends one session for good" {
+  with_server(() => {
+    joining = anonymous().with_header("idempotency-key", "join-1")
+    expect send_name(joining, "/join", "bob").status() == 200
+    expect is_refusal(send_name(joining, "/join", "bob"), 409, "taken")
+
+    logging_in = anonymous().with_header("idempotency-key", "login-1")
+    logins = List.filled_by(2, _ => send_name(logging_in, "/login", "bob"))
+    expect logins[0].text_at("token") != logins[1].text_at("token")
+    sessions = logins.map(login => as_user("bob").with_login(login))
+    expect sessions[0].post("/logout", "").status() == 204
+
+    kill()
+    start([])
+    expect sessions.map(session => session.get("/bridges").status()) == [401, 200]
+    expect anonymous().get("/healthz").status() == 200
+  })
+}
 
 test "once a code is set, it's needed to join, and not to log in" {
   with_server(() => {

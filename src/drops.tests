@@ -3,7 +3,7 @@ import tasks
 import server/scenarios { kill, Reply, start, TestClient }
 import ./condition { Condition }
 import ./findings { Findings }
-import ./sample_bridges { add_chain, add_mill_road }
+import ./sample_bridges { add_chain, add_inspected_span, add_mill_road }
 import ./samples { between, measured, new_crack }
 import ./scenes {
   close_inspection, drop_stop, finish_inspection, has_lengths, hire_inspector, inspect,
@@ -191,6 +191,31 @@ test "an overdue plan keeps each overdue stop, and can drop one that was only na
     for label in ["G1", "G2"] { expect refusal_of(ann, second, label) == "overdue" }
     expect drop_stop(ann, second, "D1").status() == 204
     expect route_of(ann, second) == "boat: G1; lift: G2"
+  })
+}
+
+test "a stop that has several reasons to stay gives the first of them" {
+  with_server(() => {
+    ann = sign_up("ann")
+    bridge = add_inspected_span(ann, [new_crack(1_000, 1_400)])
+    second = open_with(ann, bridge, `{"overdue_since":2}`)
+    expect refusal_of(ann, second, "G1") == "has_defects"
+    expect refusal_of(ann, second, "D1") == "overdue"
+
+    grown = Findings { measured: [measured(1, 1_000, 1_451)] }
+    save_survey(ann, second, "G1", [between(0, 12_000)], grown)
+    expect refusal_of(ann, second, "G1") == "has_survey"
+    expect refusal_of(ann, second, "D1") == "widened"
+    save_survey(ann, second, "D1", [], Findings { found: [new_crack(0, 10)] })
+    expect refusal_of(ann, second, "D1") == "has_survey"
+    finish_inspection(ann, second)
+
+    third = open_with(ann, bridge, `{"overdue_since":2}`)
+    stop = ann.get("{third}/stops/D1")
+    expect flags_of(stop) == ["is_planned"] and stop.int_at("defects_due") == 1
+    expect stop.json_at("widened_by") == `["G1"]`
+    expect stop.json_at("overdue") == `[{"from_mm":10,"to_mm":12000}]`
+    expect refusal_of(ann, third, "D1") == "has_defects"
   })
 }
 

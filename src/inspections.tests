@@ -3,7 +3,8 @@ import tasks
 import server/scenarios { kill, start, TestClient }
 import ./findings { Findings }
 import ./sample_bridges {
-  add_chain, add_mill_road, begin_first_visit, finish_third_visit, rebuild, visit_twice,
+  add_chain, add_inspected_span, add_mill_road, begin_first_visit, finish_third_visit, rebuild,
+  visit_twice,
 }
 import ./samples { between, measured, new_crack }
 import ./scenes {
@@ -46,6 +47,25 @@ test "an inspection opens with the growth limit that the bridge has then" {
     expect survey(ann, second, "G3", worse).json_at("widened_to") == "[]"
     longer = Findings { measured: [measured(1, 0, 101)] }
     expect survey(ann, second, "G3", longer, revision: 1).json_at("widened_to") == `["G2"]`
+  })
+}
+
+test "inspections are listed in pages, newest first" {
+  with_server(() => {
+    ann = sign_up("ann")
+    bridge = add_inspected_span(ann, [])
+    finish_inspection(ann, open_inspection(ann, bridge, []))
+    _ = open_inspection(ann, bridge, [])
+
+    first = json.decode<InspectionList>(ann.get("{bridge}/inspections?limit=2").body)
+    expect first.inspections.map(it => (it.inspection, it.status)) == [(3, :open), (2, :closed)]
+    expect not ann.get("{bridge}/inspections?limit=1").contains("closed_at")
+
+    cursor = first.next else panic("there's another page")
+    last = json.decode<InspectionList>(ann.get("{bridge}/inspections?limit=2&from={cursor}").body)
+    expect last.inspections.map(it => it.inspection) == [1] and last.next is none
+    expect [200, 0, 201].map(limit => ann.get("{bridge}/inspections?limit={limit}").status())
+      == [200, 400, 400]
   })
 }
 

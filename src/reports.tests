@@ -1,9 +1,12 @@
-import server/scenarios
-import ./condition { Grade }
+import server/scenarios { Reply }
+import ./condition { Condition, Grade }
 import ./findings { Findings, NewDefect }
-import ./sample_bridges { add_chain }
-import ./samples { measured, new_crack }
-import ./scenes { inspect, open_inspection, sign_up, survey, with_server }
+import ./sample_bridges { add_chain, add_inspected_span }
+import ./samples { between, measured, new_crack }
+import ./scenes {
+  finish_inspection, has_lengths, inspect, open_inspection, put_member, save_survey, sign_up,
+  survey, with_server,
+}
 
 with scenarios
 
@@ -72,5 +75,43 @@ test "a closed inspection's report outlasts changes to the bridge" {
 
     expect ann.get("{first}/report").body == before
     expect ann.get("{second}/report").int_at("totals.length_mm") == 45_000
+  })
+}
+
+// Each span in short, as in "1: D1 G1".
+fn spans_of(reply: Reply) -> List<Text> {
+  List.filled_by(reply.int_at("spans.size"), span => {
+    members = List.filled_by(reply.int_at("spans.{span}.members.size"), line => {
+      reply.text_at("spans.{span}.members.{line}.member")
+    })
+
+    "{reply.int_at("spans.{span}.span")}: {members.join(" ")}"
+  })
+}
+
+test "a report and the standing lengths go in the same order, and each has its own fields" {
+  with_server(() => {
+    ann = sign_up("ann")
+    bridge = add_inspected_span(ann, [])
+    for (label, span, length_mm) in [("A1", 10, 300), ("a1", 2, 200), ("B1", 2, 100)] {
+      expect put_member(ann, bridge, label, span, "foot", [], "joint", length_mm).status() == 201
+    }
+
+    second = open_inspection(ann, bridge, [])
+    save_survey(ann, second, "a1", [between(0, 150)], Findings { found: [new_crack(0, 10, :poor)] })
+    finish_inspection(ann, second)
+
+    (of_visit, standing) = (ann.get("{second}/report"), ann.get("{bridge}/condition?since=2"))
+    span_2 = Condition { good_mm: 140, poor_mm: 10, unseen_mm: 150 }
+    for reply in [of_visit, standing] {
+      expect spans_of(reply) == ["1: D1 G1", "2: B1 a1", "10: A1"]
+      expect has_lengths(reply, "spans.1.totals", span_2)
+    }
+
+    expect has_lengths(of_visit, "totals", Condition { ..span_2, unseen_mm: 24_450 })
+    expect not of_visit.contains("overdue_mm")
+    expect has_lengths(standing, "totals", Condition { ..span_2, good_mm: 24_140, unseen_mm: 450 })
+    expect standing.int_at("totals.overdue_mm") == 24_450
+    expect not standing.contains("is_surveyed") and not standing.contains("unreachable_defects")
   })
 }

@@ -132,6 +132,10 @@ pub fn route_of(client: TestClient, inspection: Str) -> Text {
   legs.join("; ")
 }
 
+pub fn is_refusal(reply: Reply, status: Int, code: Str) -> Bool {
+  reply.status() == status and reply.text_at("error") == code
+}
+
 // Whether these are the lengths in each grade of a part of the reply, such as "survey" or "totals".
 pub fn has_lengths(reply: Reply, part: Str, lengths: Condition) -> Bool {
   reply.json_at("{part}.condition") == json.encode(lengths)

@@ -4,8 +4,8 @@ import ./condition { Grade }
 import ./sample_bridges { add_chain, add_inspected_span }
 import ./samples { between, measured, new_corrosion, new_crack }
 import ./scenes {
-  changes_at, finish_inspection, has_lengths, hire_inspector, open_inspection, route_of, sign_up,
-  survey, with_server,
+  changes_at, finish_inspection, has_lengths, hire_inspector, is_refusal, open_inspection, route_of,
+  sign_up, survey, with_server,
 }
 
 with scenarios
@@ -44,6 +44,21 @@ test "a stretch has to lie on its member" {
     expect survey(ann, inspection, "G9").status() == 404
     expect survey(ann, inspection, "G1", Findings { found: [new_crack(9_000, 10_000)] }).status()
       == 200
+  })
+}
+
+test "a note can have 2,000 characters, and `seen` 500 stretches" {
+  with_server(() => {
+    ann = sign_up("ann")
+    second = open_inspection(ann, add_inspected_span(ann, []), [])
+    for (count, status) in [(2_001, 400), (2_000, 200)] {
+      body = json.object().put("seen", List<Stretch>()).put("note", "é".repeat(count)).finish()
+      expect ann.put("{second}/stops/D1", body).status() == status
+    }
+
+    for (count, status) in [(501, 400), (500, 200)] {
+      expect survey(ann, second, "G1", seen: List.filled(count, between(0, 1))).status() == status
+    }
   })
 }
 
@@ -140,6 +155,41 @@ test "a measurement is refused unless what it leaves out of the defect was seen"
     finish_inspection(ann, second)
     expect ann.get("{bridge}/defects").json_at("defects.0.stretch")
       == json.encode(between(1_000, 2_000))
+  })
+}
+
+test "a survey with several mistakes is refused for the first of them" {
+  with_server(() => {
+    ann = sign_up("ann")
+    bridge = add_inspected_span(ann, [new_crack(1_000, 1_400), new_crack(5_000, 5_400)])
+    second = open_inspection(ann, bridge, [])
+    var findings = Findings {
+      measured: [measured(1, 1_000, 1_200)],
+      found: [new_crack(11_000, 12_001)],
+    }
+
+    expect is_refusal(survey(ann, second, "G1", findings, 1, seen: []), 409, "wrong_revision")
+    expect is_refusal(survey(ann, second, "G1", findings, seen: []), 422, "defect_left_out")
+    findings.repaired = [2]
+    expect is_refusal(survey(ann, second, "G1", findings, seen: []), 422, "past_end")
+
+    findings.found = []
+    repair = survey(ann, second, "G1", findings, seen: [])
+    expect is_refusal(repair, 422, "repair_unseen")
+    expect repair.text_at("message").starts_with("defect 2 ")
+
+    measurement = survey(ann, second, "G1", findings, seen: [between(5_000, 5_400)])
+    expect is_refusal(measurement, 422, "measurement_unseen")
+    expect measurement.text_at("message").starts_with("defect 1's ")
+
+    seen: List<Stretch> = [between(5_000, 5_400), between(1_200, 1_400)]
+    accepted = survey(ann, second, "G1", findings, seen: seen)
+    expect accepted.status() == 200
+    expect has_lengths(accepted, "survey", Condition {
+      good_mm: 600,
+      fair_mm: 200,
+      unseen_mm: 11_200,
+    })
   })
 }
 

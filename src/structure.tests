@@ -1,5 +1,5 @@
 import server/scenarios { TestClient }
-import ./sample_bridges { add_chain }
+import ./sample_bridges { add_chain, add_inspected_span }
 import ./scenes { add_bridge, put_member, sign_up, with_server }
 
 with scenarios
@@ -53,6 +53,16 @@ test "a 201st neighbor is refused from either end, and never just left out" {
     expect put_member(ann, bridge, "D1", 1, "foot", labels[..200]).int_at("adjoins.size") == 200
     expect put_member(ann, bridge, "G200", 1, "foot", ["D1"]).text_at("error") == "over_quota"
     expect put_member(ann, bridge, "G0", 1, "boat", ["D1"]).status() == 200
+  })
+}
+
+test "a label has up to 40 letters, whose case matters, and no dot" {
+  with_server(() => {
+    ann = sign_up("ann")
+    bridge = add_inspected_span(ann, [])
+    labels: List<Text> = ["a".repeat(40), "g1", "a".repeat(41), "G.1"]
+    expect labels.map(label => put_member(ann, bridge, label, 1, "foot", []).status())
+      == [201, 201, 404, 404]
   })
 }
 

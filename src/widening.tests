@@ -226,3 +226,29 @@ test "such a stop outlasts an edit, a lost link and damage that's found with not
     expect stop.json_at("is_planned") == "true" and stop.json_at("widened_by") == `["G1"]`
   })
 }
+
+test "such a stop gathers each neighbor that grows, and widens no further itself" {
+  with_server(() => {
+    ann = sign_up("ann")
+    bridge = add_inspected_span(ann, [new_crack(1_000, 1_400)])
+    expect put_member(ann, bridge, "A1", 1, "foot", ["D1"], "beam", 12_000).status() == 201
+    expect put_member(ann, bridge, "J1", 1, "foot", ["D1"], "joint", 12_000).status() == 201
+    second = open_inspection(ann, bridge, [])
+    save_survey(ann, second, "A1", [between(0, 12_000)], Findings { found: [new_crack(0, 100)] })
+    measure_crack(ann, second, 1_451)
+    save_survey(ann, second, "D1", [])
+    finish_inspection(ann, second)
+
+    third = open_inspection(ann, bridge, [])
+    save_survey(ann, third, "D1", [])
+    measure_crack(ann, third, 1_451)
+    grown = survey(ann, third, "A1", Findings { measured: [measured(1, 0, 151)] })
+    expect grown.json_at("widened_to") == `["D1"]`
+    finish_inspection(ann, third)
+
+    for inspection in [third, open_inspection(ann, bridge, [])] {
+      expect route_of(ann, inspection) == "foot: A1; boat: G1; lift: D1"
+      expect ann.get("{inspection}/stops/D1").json_at("widened_by") == `["G1","A1"]`
+    }
+  })
+}
