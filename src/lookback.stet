@@ -37,9 +37,9 @@ pub spec fn standing_at(state: State, viewer: Viewer, label: Str, as_of: Int, mm
 
 // Whether each of the strip's millimeters stands as the rule says.
 pub spec fn shows(strip: Strip, state: State, viewer: Viewer, label: Str, as_of: Int) -> Bool {
-  every run in strip.runs {
-    every mm in run.stretch.from_mm..run.stretch.to_mm {
-      run.standing == standing_at(state, viewer, label, as_of, mm)
+  every segment in strip.segments {
+    every mm in segment.stretch.from_mm..segment.stretch.to_mm {
+      segment.standing == standing_at(state, viewer, label, as_of, mm)
     }
   }
 }

@@ -134,9 +134,9 @@ fn member_view(state: State, viewer: Viewer, label: Str) -> MemberView {
   as_of = visits.latest_closed(state, viewer)
   strip = lookback.strip_of(state, viewer, label, member, as_of)
   MemberView {
-    stretches: strip.runs.map(run => StretchView {
-      stretch: format.Flat(run.stretch),
-      standing: format.Flat(run.standing),
+    stretches: strip.segments.map(segment => StretchView {
+      stretch: format.Flat(segment.stretch),
+      standing: format.Flat(segment.standing),
     }),
   }
 }

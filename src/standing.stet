@@ -136,27 +136,32 @@ fn Chart.look_from(self, start: Millimeters) -> (Look, Millimeters) {
 
 // ## A whole member
 
-pub data Run { stretch: Stretch, standing: Standing }
+// A stretch whose millimeters all have one standing.
+pub data Segment { stretch: Stretch, standing: Standing }
 
-// The runs go from 0 to `length_mm`, end to end, and no two neighbors are alike.
-pub type Strip { pub readonly runs: List<Run> = [], pub readonly length_mm: Millimeters = 0 }
-  claim (@runs.first()?.stretch.from_mm else 0) == 0
-  claim (@runs.last()?.stretch.to_mm else 0) == @length_mm
-  claim every i in 1..@runs.size {
-    @runs[i - 1].stretch.to_mm == @runs[i].stretch.from_mm
-      and @runs[i - 1].standing != @runs[i].standing
+// The segments go from 0 to `length_mm`, end to end, and no two neighbors are alike.
+pub type Strip {
+  pub readonly segments: List<Segment> = [],
+  pub readonly length_mm: Millimeters = 0,
+}
+  claim (@segments.first()?.stretch.from_mm else 0) == 0
+  claim (@segments.last()?.stretch.to_mm else 0) == @length_mm
+  claim every i in 1..@segments.size {
+    @segments[i - 1].stretch.to_mm == @segments[i].stretch.from_mm
+      and @segments[i - 1].standing != @segments[i].standing
   }
 
 spec fn Strip.has(self, mm: Int, standing: Standing) -> Bool {
-  any run in @runs { run.stretch.covers(mm) and run.standing == standing }
+  any segment in @segments { segment.stretch.covers(mm) and segment.standing == standing }
 }
 
 // A member that has had no survey.
 pub fn Strip.unseen(length_mm: Length) -> Strip {
-  claim result.length_mm == length_mm and every run in result.runs { run.standing == never_seen }
+  claim result.length_mm == length_mm
+    and every segment in result.segments { segment.standing == never_seen }
 
   Strip {
-    runs: [Run { stretch: Stretch { from_mm: 0, to_mm: length_mm }, standing: never_seen }],
+    segments: [Segment { stretch: Stretch { from_mm: 0, to_mm: length_mm }, standing: never_seen }],
     length_mm,
   }
 }
@@ -164,16 +169,20 @@ pub fn Strip.unseen(length_mm: Length) -> Strip {
 fn Strip.extend(edit self, to_mm: Millimeters, standing: Standing) {
   proved require @length_mm < to_mm
   claim @length_mm == to_mm
-  claim every run in @runs {
-    every mm in run.stretch.from_mm..run.stretch.to_mm {
-      if mm < old @length_mm { (old self).has(mm, run.standing) } else { run.standing == standing }
+  claim every segment in @segments {
+    every mm in segment.stretch.from_mm..segment.stretch.to_mm {
+      if mm < old @length_mm {
+        (old self).has(mm, segment.standing)
+      } else {
+        segment.standing == standing
+      }
     }
   }
 
-  if @runs.last() is some(last) and last.standing == standing {
-    @runs[@runs.size - 1].stretch = Stretch { ..last.stretch, to_mm }
+  if @segments.last() is some(last) and last.standing == standing {
+    @segments[@segments.size - 1].stretch = Stretch { ..last.stretch, to_mm }
   } else {
-    @runs.push(Run { stretch: Stretch { from_mm: @length_mm, to_mm }, standing })
+    @segments.push(Segment { stretch: Stretch { from_mm: @length_mm, to_mm }, standing })
   }
 
   @length_mm = to_mm
@@ -187,11 +196,11 @@ pub spec fn Strip.follows(
   known: Register,
   number: Int,
 ) -> Bool {
-  every run in @runs {
-    every mm in run.stretch.from_mm..run.stretch.to_mm {
-      any was in before.runs {
+  every segment in @segments {
+    every mm in segment.stretch.from_mm..segment.stretch.to_mm {
+      any was in before.segments {
         was.stretch.covers(mm)
-          and run.standing == was.standing.after_survey(sent, known, number, mm)
+          and segment.standing == was.standing.after_survey(sent, known, number, mm)
       }
     }
   }
@@ -203,22 +212,23 @@ pub fn Strip.after_survey(self, sent: Observations, known: Register, number: Int
 
   chart = Chart(sent, known)
 
-  // A strip may have far more runs than a survey has stretches, so one look serves until it ends.
+  // A strip may have far more segments than a survey has stretches, so one look serves until it
+  // ends.
   var after = Strip {}, ahead = chart.look_from(0)
-  after.runs.reserve(@runs.size)
-  for at, run in @runs {
-    invariant after.length_mm == if at == 0 { 0 } else { @runs[at - 1].stretch.to_mm }
+  after.segments.reserve(@segments.size)
+  for at, segment in @segments {
+    invariant after.length_mm == if at == 0 { 0 } else { @segments[at - 1].stretch.to_mm }
     invariant after.follows(self, sent, known, number)
 
-    while after.length_mm < run.stretch.to_mm {
-      invariant run.stretch.from_mm <= after.length_mm <= run.stretch.to_mm
+    while after.length_mm < segment.stretch.to_mm {
+      invariant segment.stretch.from_mm <= after.length_mm <= segment.stretch.to_mm
       invariant after.follows(self, sent, known, number)
       invariant after.length_mm <= ahead.1
         and every mm in after.length_mm..ahead.1 { chart.look_at(mm) == ahead.0 }
 
       if after.length_mm == ahead.1 { ahead = chart.look_from(after.length_mm) }
       (look, end) = ahead
-      after.extend(min(end, run.stretch.to_mm), run.standing.after_look(look, number))
+      after.extend(min(end, segment.stretch.to_mm), segment.standing.after_look(look, number))
     }
   }
 
@@ -259,7 +269,7 @@ spec fn Strip.count_overdue(self, since: Int, end: Int) -> Int {
 pub spec fn Strip.at(self, mm: Int) -> Standing {
   claim if 0 <= mm < @length_mm { @has(mm, result) }
 
-  @runs.first_where(run => mm < run.stretch.to_mm)?.standing else never_seen
+  @segments.first_where(segment => mm < segment.stretch.to_mm)?.standing else never_seen
 }
 
 pub fn Strip.totals(self, since: Since) -> Totals {
@@ -267,24 +277,26 @@ pub fn Strip.totals(self, since: Since) -> Totals {
   claim result.counts(self, since)
 
   var totals = Totals { length_mm: 0, condition: Condition {}, overdue_mm: 0 }
-  for at, run in @runs {
-    invariant totals.length_mm == if at == 0 { 0 } else { @runs[at - 1].stretch.to_mm }
+  for at, segment in @segments {
+    invariant totals.length_mm == if at == 0 { 0 } else { @segments[at - 1].stretch.to_mm }
     invariant totals.condition.adds_up_to(totals.length_mm)
 
     // The totals so far are right for the part of the member that they cover.
     invariant totals.counts(self, since)
 
-    proof each_run_is_alone(self)
-    proof count_over_run(self, run.stretch.from_mm, run.stretch.to_mm, run.standing, since)
-    run_mm = run.stretch.to_mm - run.stretch.from_mm
-    totals.length_mm += run_mm
-    if run.standing.is_overdue(since) { totals.overdue_mm += run_mm }
-    match run.standing.grade {
-      :good => totals.condition.good_mm += run_mm
-      :fair => totals.condition.fair_mm += run_mm
-      :poor => totals.condition.poor_mm += run_mm
-      :severe => totals.condition.severe_mm += run_mm
-      :unseen => totals.condition.unseen_mm += run_mm
+    proof each_segment_is_alone(self)
+    proof count_over_segment(
+      self, segment.stretch.from_mm, segment.stretch.to_mm, segment.standing, since,
+    )
+    segment_mm = segment.stretch.to_mm - segment.stretch.from_mm
+    totals.length_mm += segment_mm
+    if segment.standing.is_overdue(since) { totals.overdue_mm += segment_mm }
+    match segment.standing.grade {
+      :good => totals.condition.good_mm += segment_mm
+      :fair => totals.condition.fair_mm += segment_mm
+      :poor => totals.condition.poor_mm += segment_mm
+      :severe => totals.condition.severe_mm += segment_mm
+      :unseen => totals.condition.unseen_mm += segment_mm
     }
   }
 
@@ -298,6 +310,8 @@ pub fn Strip.overdue(self, since: Since) -> List<Stretch> {
     is_covered(result, mm) == (0 <= mm < @length_mm and @at(mm).last_seen < since)
   }
 
-  proof each_run_is_alone(self)
-  Cover(@runs.filter(run => run.standing.is_overdue(since)).map(run => run.stretch)).stretches
+  proof each_segment_is_alone(self)
+  Cover(
+    @segments.filter(segment => segment.standing.is_overdue(since)).map(segment => segment.stretch)
+  ).stretches
 }

@@ -1,10 +1,10 @@
 import ./findings { Findings }
 import ./samples { between, crack, measured, new_corrosion, new_crack }
 
-// Each run in short, as in "0-300 fair 3".
+// Each segment in short, as in "0-300 fair 3".
 fn Strip.described(self) -> List<Text> {
-  @runs.map(run => {
-    "{run.stretch.from_mm}-{run.stretch.to_mm} {run.standing.grade.name} {run.standing.last_seen}"
+  @segments.map(segment => {
+    "{segment.stretch.from_mm}-{segment.stretch.to_mm} {segment.standing.grade.name} {segment.standing.last_seen}"
   })
 }
 

@@ -183,8 +183,8 @@ fn model_standings(edit standings: [Standing], before: Register, sent: Observati
 }
 
 fn check_strip(strip: Strip, standings: [Standing]) {
-  by_mm = strip.runs.flat_map(run => {
-    List.filled(run.stretch.to_mm - run.stretch.from_mm, run.standing)
+  by_mm = strip.segments.flat_map(segment => {
+    List.filled(segment.stretch.to_mm - segment.stretch.from_mm, segment.standing)
   })
 
   expect by_mm == standings
@@ -196,7 +196,7 @@ fn check_strip(strip: Strip, standings: [Standing]) {
     expect overdue.any(it => holds(it, mm)) == (standing.last_seen < 3)
   }
 
-  expect strip.runs.size == standings.chunks_by(standing => standing).size
+  expect strip.segments.size == standings.chunks_by(standing => standing).size
 }
 
 test "each visit's lengths, defects, events and standing grades agree with the model" (

@@ -296,9 +296,11 @@ test "a saved repair that nobody saw leaves the damage standing, but lists no de
   state = repaired_unseen()
   lead = access.lead_for(state, saved_state.fake_tx("ann", Moment.epoch()), "b")
   member = lead.member(state, "G1")
-  runs = lookback.strip_of(state, lead, "G1", member, visits.latest_closed(state, lead)).runs
-  expect runs.map(run => (run.stretch.to_mm, run.standing.grade.name, run.standing.last_seen))
-    == [(1_000, "good", 1), (1_400, "severe", 1), (12_000, "good", 1)]
+  segments =
+    lookback.strip_of(state, lead, "G1", member, visits.latest_closed(state, lead)).segments
+  expect segments.map(
+    segment => (segment.stretch.to_mm, segment.standing.grade.name, segment.standing.last_seen)
+  ) == [(1_000, "good", 1), (1_400, "severe", 1), (12_000, "good", 1)]
   expect backlog.page(state, lead, Paging {}).defects.is_empty()
   expect lead.sheet(state, 2, "G1").overdue.is_empty()
 }
