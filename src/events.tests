@@ -50,11 +50,6 @@ test "two defects that grow together count the whole gap" {
   expect second.change == :merged and second.merged_into == 1 and second.growth_mm == 15
 }
 
-test "a defect that's measured across its neighbor keeps its own growth" {
-  expect changes(Findings { measured: [measured(1, 100, 300), measured(2, 100, 300)] })
-    == [(:grew, 100), (:merged, 130)]
-}
-
 test "a new crack on the end of an old one is growth" {
   findings = Findings {
     measured: [measured(2, 230, 300)],
@@ -65,7 +60,20 @@ test "a new crack on the end of an old one is growth" {
   expect changes(findings) == [(:repaired, 0), (:grew, 400), (:merged, 0)]
 }
 
-test "spreading into a repair is growth" {
+test "new defects that overlap are found as one" {
+  events = list_events(Register {}, Findings { found: [new_crack(5, 20), new_crack(0, 10)] })
+  expect events.map(event => (event.change, event.merged_into)) == [(:found, none), (:merged, 1)]
+  expect events[0].after == crack(1, 0, 20).damage()
+}
+
+// ## The example of each kind in growth.stet
+
+test "by spreading: a defect that's measured across its neighbor keeps its own growth" {
+  expect changes(Findings { measured: [measured(1, 100, 300), measured(2, 100, 300)] })
+    == [(:grew, 100), (:merged, 130)]
+}
+
+test "by merging: new damage that runs into a repair is growth" {
   findings = Findings {
     measured: [measured(2, 230, 300)],
     repaired: [1],
@@ -75,11 +83,18 @@ test "spreading into a repair is growth" {
   expect changes(findings) == [(:repaired, 30), (:grew, 130), (:merged, 0)]
 }
 
-test "new defects that overlap are found as one" {
-  events = list_events(Register {}, Findings { found: [new_crack(5, 20), new_crack(0, 10)] })
-  expect events.map(event => (event.change, event.merged_into)) == [(:found, none), (:merged, 1)]
-  expect events[0].after == crack(1, 0, 20).damage()
+test "around an unreachable defect: its two ends add up, even over a repair" {
+  found = [new_crack(185, 230), new_crack(300, 310)]
+  expect changes(Findings { repaired: [1], unreachable: [2], found })
+    == [(:repaired, 40), (:unreachable, 55), (:found, 45), (:found, 10)]
 }
+
+test "past old tips: a repair hides nothing" {
+  expect changes(Findings { repaired: [1, 2], found: [new_crack(40, 150)] })
+    == [(:repaired, 60), (:repaired, 0), (:found, 0)]
+}
+
+// ## Drawn damage
 
 // What's at one millimeter of a member.
 type Spot = sound | old_crack | hidden_crack | new_crack

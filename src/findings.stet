@@ -95,48 +95,66 @@ pub spec fn Findings.show_damage(self, old_defects: [Defect], kind: DefectKind, 
     })
 }
 
-// Whether they saw it from one end of the stretch to the other, and no further.
-pub spec fn Findings.show_run(self, old_defects: [Defect], kind: DefectKind, run: Stretch) -> Bool {
+// Whether they saw it from one end of the stretch to the other, and no further. Growth by merging
+// goes by these runs.
+pub spec fn Findings.is_seen_run(
+  self,
+  old_defects: [Defect],
+  kind: DefectKind,
+  run: Stretch,
+) -> Bool {
   (every mm in run.from_mm..run.to_mm { @show_damage(old_defects, kind, mm) })
     and not @show_damage(old_defects, kind, run.from_mm - 1)
     and not @show_damage(old_defects, kind, run.to_mm)
 }
 
 // Whether they saw this kind of damage at this millimeter, or couldn't reach a defect that's there.
-spec fn Findings.leave_damage(self, old_defects: [Defect], kind: DefectKind, mm: Int) -> Bool {
+spec fn Findings.show_damage_or_unreachable(
+  self,
+  old_defects: [Defect],
+  kind: DefectKind,
+  mm: Int,
+) -> Bool {
   @show_damage(old_defects, kind, mm) or any defect in old_defects {
     @unreachable.has(defect.number) and defect.kind == kind and defect.stretch.covers(mm)
   }
 }
 
-// Like `show_run`, but the run goes on through the defects that couldn't be reached.
-pub spec fn Findings.leave_run(
+// Like `is_seen_run`, but the run goes on through the defects that couldn't be reached. Growth
+// around an unreachable defect goes by these.
+pub spec fn Findings.is_run_with_unreachable(
   self,
   old_defects: [Defect],
   kind: DefectKind,
   run: Stretch,
 ) -> Bool {
-  (every mm in run.from_mm..run.to_mm { @leave_damage(old_defects, kind, mm) })
-    and not @leave_damage(old_defects, kind, run.from_mm - 1)
-    and not @leave_damage(old_defects, kind, run.to_mm)
+  (every mm in run.from_mm..run.to_mm { @show_damage_or_unreachable(old_defects, kind, mm) })
+    and not @show_damage_or_unreachable(old_defects, kind, run.from_mm - 1)
+    and not @show_damage_or_unreachable(old_defects, kind, run.to_mm)
 }
 
 // Whether they saw this kind of damage at this millimeter, or any old defect was last measured
 // there.
-spec fn Findings.recall_damage(self, old_defects: [Defect], kind: DefectKind, mm: Int) -> Bool {
+spec fn Findings.show_damage_or_old_defect(
+  self,
+  old_defects: [Defect],
+  kind: DefectKind,
+  mm: Int,
+) -> Bool {
   @show_damage(old_defects, kind, mm) or is_damaged(old_defects, kind, mm)
 }
 
-// Like `show_run`, but the run goes on through every old defect, whatever became of it.
-pub spec fn Findings.show_extent(
+// Like `is_seen_run`, but the run goes on through every old defect, whatever became of it. Growth
+// past old tips goes by these.
+pub spec fn Findings.is_run_with_old_defects(
   self,
   old_defects: [Defect],
   kind: DefectKind,
   run: Stretch,
 ) -> Bool {
-  (every mm in run.from_mm..run.to_mm { @recall_damage(old_defects, kind, mm) })
-    and not @recall_damage(old_defects, kind, run.from_mm - 1)
-    and not @recall_damage(old_defects, kind, run.to_mm)
+  (every mm in run.from_mm..run.to_mm { @show_damage_or_old_defect(old_defects, kind, mm) })
+    and not @show_damage_or_old_defect(old_defects, kind, run.from_mm - 1)
+    and not @show_damage_or_old_defect(old_defects, kind, run.to_mm)
 }
 
 // The defects that the inspector saw, old and new, before any are merged.
@@ -174,14 +192,17 @@ pub fn Register.sightings(self, findings: Findings) -> List<Defect> {
 }
 
 // The defects that couldn't be reached, as they were last measured.
-fn Register.out_of_reach(self, findings: Findings) -> List<Defect> {
+pub fn Register.out_of_reach(self, findings: Findings) -> List<Defect> {
   @defects.filter(defect => findings.unreachable.has(defect.number))
 }
 
 // What the defects would merge into, if the unreachable ones are still as they were.
-pub fn Register.runs(self, findings: Findings) -> List<Defect> {
+pub fn Register.runs_with_unreachable(self, findings: Findings) -> List<Defect> {
   proved require findings.account_for(@defects)
-  claim every run in result { findings.leave_run(@defects, run.kind, run.stretch) }
+  claim every run in result {
+    findings.is_run_with_unreachable(@defects, run.kind, run.stretch)
+  }
+
   claim every defect in @defects {
     if findings.unreachable.has(defect.number) {
       any run in result { run.includes(defect) }
@@ -191,7 +212,7 @@ pub fn Register.runs(self, findings: Findings) -> List<Defect> {
   parts = @sightings(findings) + @out_of_reach(findings)
   prove every kind: DefectKind {
     every mm: Int {
-      is_damaged(parts, kind, mm) == findings.leave_damage(@defects, kind, mm)
+      is_damaged(parts, kind, mm) == findings.show_damage_or_unreachable(@defects, kind, mm)
     }
   }
 
@@ -199,11 +220,14 @@ pub fn Register.runs(self, findings: Findings) -> List<Defect> {
 }
 
 // What the old defects' last stretches and the damage that was seen would merge into.
-pub fn Register.extents(self, findings: Findings) -> List<Defect> {
+pub fn Register.runs_with_old_defects(self, findings: Findings) -> List<Defect> {
   proved require findings.account_for(@defects)
-  claim every extent in result { findings.show_extent(@defects, extent.kind, extent.stretch) }
+  claim every run in result {
+    findings.is_run_with_old_defects(@defects, run.kind, run.stretch)
+  }
+
   claim every defect in @defects {
-    any extent in result { extent.includes(defect) }
+    any run in result { run.includes(defect) }
   }
 
   merge(@sightings(findings) + @defects)
@@ -241,7 +265,7 @@ pub spec fn Register.forgets_nothing(self, before: Register, findings: Findings)
 pub spec fn Register.has_nothing_else(self, before: Register, findings: Findings) -> Bool {
   every defect in @defects {
     (before.defects.has(defect) and findings.unreachable.has(defect.number))
-      or findings.show_run(before.defects, defect.kind, defect.stretch)
+      or findings.is_seen_run(before.defects, defect.kind, defect.stretch)
   }
 }
 

@@ -4,7 +4,7 @@ import ./condition { Condition, count_rated, Damage, Evidence, Grade, has_grade,
 import ./defects { Defect, is_damaged }
 import ./events { Event, list_events }
 import ./findings { Findings, Mismatch, Register }
-import ./growth { has_grown_beyond, has_run_on_beyond }
+import ./growth { has_grown_beyond, must_count_as_growth }
 import ./layout { Length }
 import ./stretches { is_covered, Millimeters, Stretch }
 
@@ -205,7 +205,8 @@ pub spec fn Assessment.follows_from(
     and (@register.is_numbered() or not known.is_numbered())
     and every limit_mm: Millimeters {
       @has_growth_beyond(limit_mm) == has_grown_beyond(known, sent.findings, limit_mm)
-        and (@has_growth_beyond(limit_mm) or not has_run_on_beyond(known, sent.findings, limit_mm))
+        and (@has_growth_beyond(limit_mm)
+          or not must_count_as_growth(known, sent.findings, limit_mm))
     }
 }
 
