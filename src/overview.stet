@@ -4,10 +4,10 @@ import json { Json }
 import server/http { Request, SignedIn }
 import server/verbs { Verbs }
 import ./stored/access { Viewer }
-import ./condition { Condition }
 import ./layout { Label, Member, MemberKind }
 import ./lookback
-import ./standing { Since, Standing, Strip, Totals }
+import ./spans { group_by_span, Line, sum_lengths, Totals }
+import ./standing { Since, Standing, Strip, StandingTotals }
 import ./stretches { Stretch }
 import ./stored/state { database, State }
 import ./stored/visits
@@ -17,19 +17,22 @@ pub fn add_routes(edit router: http.Router<Text>) {
   router.read("GET /bridges/:bridge/condition/:label", show_member)
 }
 
-data MemberLine { member: Text, kind: MemberKind, span: Int, lengths: format.Flat<Totals> }
-data SpanView { span: Int, totals: Totals, members: List<MemberLine> }
-data BridgeView is Json { as_of: Int, totals: Totals, spans: List<SpanView> }
+data StandingLine { member: Text, kind: MemberKind, span: Int, totals: format.Flat<StandingTotals> }
+data SpanView { span: Int, totals: StandingTotals, members: List<StandingLine> }
+data BridgeView is Json { as_of: Int, totals: StandingTotals, spans: List<SpanView> }
 
-spec fn adds_up(totals: Totals) -> Bool { totals.condition.adds_up_to(totals.length_mm) }
+StandingLine is Line {
+  fn span_number(self) -> Int { @span }
+  fn lengths(self) -> Totals { @totals.value.lengths() }
+}
 
 // Whether the line is for one of today's members, and counts each of its millimeters as it stands.
-spec fn MemberLine.is_right(self, state: State, viewer: Viewer, as_of: Int, since: Int) -> Bool {
+spec fn StandingLine.is_right(self, state: State, viewer: Viewer, as_of: Int, since: Int) -> Bool {
   member = viewer.member_row(state, @member) else return false
-  @span == member.span and @lengths.value.length_mm == member.length_mm and any strip: Strip {
+  @span == member.span and @totals.value.length_mm == member.length_mm and any strip: Strip {
     strip.length_mm == member.length_mm
       and lookback.shows(strip, state, viewer, @member, as_of)
-      and @lengths.value.counts(strip, since)
+      and @totals.value.counts(strip, since)
   }
 }
 
@@ -40,75 +43,60 @@ fn member_line(
   member: Member,
   as_of: Size,
   since: Since,
-) -> MemberLine {
+) -> StandingLine {
   proved require viewer.member_row(state, label) == member
   claim result.member == label and result.is_right(state, viewer, as_of, since)
-  claim adds_up(result.lengths.value)
+  claim result.lengths() == result.totals.value.lengths() and result.lengths().adds_up()
 
   totals = lookback.strip_of(state, viewer, label, member, as_of).totals(since)
-  MemberLine { member: label, kind: member.kind, span: member.span, lengths: format.Flat(totals) }
+  StandingLine { member: label, kind: member.kind, span: member.span, totals: format.Flat(totals) }
 }
 
-spec fn is_sum_of(totals: Totals, lines: [MemberLine]) -> Bool {
-  totals.length_mm == lines.sum(line => line.lengths.value.length_mm)
-    and totals.condition.good_mm == lines.sum(line => line.lengths.value.condition.good_mm)
-    and totals.condition.fair_mm == lines.sum(line => line.lengths.value.condition.fair_mm)
-    and totals.condition.poor_mm == lines.sum(line => line.lengths.value.condition.poor_mm)
-    and totals.condition.severe_mm == lines.sum(line => line.lengths.value.condition.severe_mm)
-    and totals.condition.unseen_mm == lines.sum(line => line.lengths.value.condition.unseen_mm)
-    and totals.overdue_mm == lines.sum(line => line.lengths.value.overdue_mm)
-}
-
-fn add_up(lines: [MemberLine]) -> Totals {
-  claim is_sum_of(result, lines)
-  claim if every line in lines { adds_up(line.lengths.value) } { adds_up(result) }
-
-  parts = lines.map(line => line.lengths.value)
-  Totals {
-    length_mm: parts.sum(part => part.length_mm),
-    condition: Condition {
-      good_mm: parts.sum(part => part.condition.good_mm),
-      fair_mm: parts.sum(part => part.condition.fair_mm),
-      poor_mm: parts.sum(part => part.condition.poor_mm),
-      severe_mm: parts.sum(part => part.condition.severe_mm),
-      unseen_mm: parts.sum(part => part.condition.unseen_mm),
-    },
-    overdue_mm: parts.sum(part => part.overdue_mm),
-  }
-}
-
-// One line for each member, by span and then by label.
-fn member_lines(state: State, viewer: Viewer, as_of: Size, since: Since) -> List<MemberLine> {
+// One line for each member, in the order of their labels.
+fn member_lines(state: State, viewer: Viewer, as_of: Size, since: Since) -> List<StandingLine> {
   claim result.all_distinct(line => line.member)
   claim every line in result {
-    line.is_right(state, viewer, as_of, since) and adds_up(line.lengths.value)
+    line.is_right(state, viewer, as_of, since) and line.lengths().adds_up()
   }
 
   claim every label: Text {
     if viewer.member_row(state, label) is not none { result.any(line => line.member == label) }
   }
 
-  lines = viewer.all_members(state)
-    .map(((label, member)) => { member_line(state, viewer, label, member, as_of, since) })
+  viewer.all_members(state)
+    .map(((label, member)) => member_line(state, viewer, label, member, as_of, since))
+}
 
-  lines.sorted_by(line => line.span)
+// Whether these are the sums of the lines' lengths and of what's overdue, and they add up.
+spec fn are_totals_of(totals: StandingTotals, lines: [StandingLine]) -> Bool {
+  totals.lengths().is_sum_of(lines)
+    and totals.lengths().adds_up()
+    and totals.overdue_mm == lines.sum(line => line.totals.value.overdue_mm)
+}
+
+fn with_overdue(lengths: Totals, lines: [StandingLine]) -> StandingTotals {
+  overdue_mm = lines.sum(line => line.totals.value.overdue_mm)
+  StandingTotals { length_mm: lengths.length_mm, condition: lengths.condition, overdue_mm }
 }
 
 // Each line is under its own span, and the totals are those of a span's lines, and of them all.
-fn sum_up(lines: [MemberLine], as_of: Int) -> BridgeView {
-  proved require every line in lines { adds_up(line.lengths.value) }
-  claim result.as_of == as_of and is_sum_of(result.totals, lines) and adds_up(result.totals)
+fn sum_up(lines: [StandingLine], as_of: Int) -> BridgeView {
+  proved require every line in lines { line.lengths().adds_up() }
+  claim result.as_of == as_of and are_totals_of(result.totals, lines)
   claim result.spans.all_distinct(span => span.span)
   claim every line in lines { result.spans.any(span => span.span == line.span) }
   claim every span in result.spans {
     span.members == lines.filter(line => line.span == span.span)
-      and is_sum_of(span.totals, span.members)
-      and adds_up(span.totals)
+      and are_totals_of(span.totals, span.members)
   }
 
-  by_span = lines.group_by(line => line.span)
-  spans = by_span.map((span, members) => SpanView { span, totals: add_up(members), members })
-  BridgeView { as_of, totals: add_up(lines), spans }
+  by_span = group_by_span(lines).map(it => SpanView {
+    span: it.span,
+    totals: with_overdue(it.totals, it.members),
+    members: it.members,
+  })
+
+  BridgeView { as_of, totals: with_overdue(sum_lengths(lines), lines), spans: by_span }
 }
 
 data Cutoff is http.Query { since: Since = 1 }

@@ -9,6 +9,7 @@ import ./scenes {
   add_bridge, finish_inspection, hire_inspector, open_inspection, open_with, put_member, route_of,
   save_survey, sign_up, with_server,
 }
+import ./condition { Condition }
 
 with scenarios
 
@@ -133,7 +134,7 @@ test "a follow-up leaves the rest of the bridge standing, and overdue" {
     view = view_of(ann, bridge, "?since=2")
     expect view.totals.condition
       == Condition { good_mm: 19_855, fair_mm: 745, severe_mm: 400, unseen_mm: 11_000 }
-    expect view.spans.flat_map(span => span.members.map(line => line.lengths.value.overdue_mm))
+    expect view.spans.flat_map(span => span.members.map(line => line.totals.value.overdue_mm))
       == [11_455, 10_400, 8_000]
     expect view.spans.map(span => span.totals.overdue_mm) == [21_855, 8_000]
     expect view.totals.overdue_mm == 29_855
@@ -159,7 +160,7 @@ test "the totals are of today's members, at today's lengths" {
     bridge = add_mill_road(ann)
     visit_twice(ann, bridge)
     finish_third_visit(ann, open_inspection(ann, bridge, []))
-    expect view_of(ann, bridge).totals == Totals {
+    expect view_of(ann, bridge).totals == StandingTotals {
       length_mm: 32_000,
       condition: Condition { good_mm: 23_300, fair_mm: 300, poor_mm: 400, unseen_mm: 8_000 },
       overdue_mm: 8_000,
@@ -170,7 +171,7 @@ test "the totals are of today's members, at today's lengths" {
     start([])
     view = view_of(ann, bridge)
     expect view.spans.map(span => (span.span, span.totals)) == [(1, view.totals)]
-    expect view.totals == Totals {
+    expect view.totals == StandingTotals {
       length_mm: 19_000,
       condition: Condition { good_mm: 17_300, fair_mm: 300, poor_mm: 400, unseen_mm: 1_000 },
       overdue_mm: 1_000,
@@ -194,7 +195,7 @@ test "a member that's added under an old label is unseen, and the label's histor
     start([])
 
     expect stretches_of(ann, bridge, "G1") == ["0-8000 unseen 0"]
-    expect view_of(ann, bridge).totals == Totals {
+    expect view_of(ann, bridge).totals == StandingTotals {
       length_mm: 20_000,
       condition: Condition { good_mm: 12_000, unseen_mm: 8_000 },
       overdue_mm: 8_000,

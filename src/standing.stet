@@ -6,6 +6,7 @@ import ./condition { Condition, Damage, Evidence, Grade, graded, has_grade, Rati
 import ./cover { are_apart, Cover }
 import ./findings { Register }
 import ./layout { Length }
+import ./spans { Totals }
 import ./stretches { is_covered, max_mm, Millimeters, Stretch }
 import ./surveys { Observations }
 
@@ -242,11 +243,18 @@ pub type Since = Int where 1 <= it
 
 fn Standing.is_overdue(self, since: Since) -> Bool { @last_seen < since }
 
-pub data Totals { length_mm: Int, condition: Condition, overdue_mm: Int }
-pub Totals is Json
+pub data StandingTotals { length_mm: Int, condition: Condition, overdue_mm: Int }
+pub StandingTotals is Json
+
+pub fn StandingTotals.lengths(self) -> Totals {
+  // The sums and their claims both call this, so only this claim would notice a mistake in it.
+  claim result.length_mm == @length_mm and result.condition == @condition
+
+  Totals { length_mm: @length_mm, condition: @condition }
+}
 
 // Whether each length is the number of millimeters that stand that way.
-pub spec fn Totals.counts(self, strip: Strip, since: Int) -> Bool {
+pub spec fn StandingTotals.counts(self, strip: Strip, since: Int) -> Bool {
   @condition.good_mm == strip.count_graded(:good, @length_mm)
     and @condition.fair_mm == strip.count_graded(:fair, @length_mm)
     and @condition.poor_mm == strip.count_graded(:poor, @length_mm)
@@ -272,11 +280,11 @@ pub spec fn Strip.at(self, mm: Int) -> Standing {
   @segments.first_where(segment => mm < segment.stretch.to_mm)?.standing else never_seen
 }
 
-pub fn Strip.totals(self, since: Since) -> Totals {
+pub fn Strip.totals(self, since: Since) -> StandingTotals {
   claim result.length_mm == @length_mm and result.condition.adds_up_to(@length_mm)
   claim result.counts(self, since)
 
-  var totals = Totals { length_mm: 0, condition: Condition {}, overdue_mm: 0 }
+  var totals = StandingTotals { length_mm: 0, condition: Condition {}, overdue_mm: 0 }
   for at, segment in @segments {
     invariant totals.length_mm == if at == 0 { 0 } else { @segments[at - 1].stretch.to_mm }
     invariant totals.condition.adds_up_to(totals.length_mm)
