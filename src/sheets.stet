@@ -21,9 +21,7 @@ pub type Sheet {
   pub readonly condition: Condition? = none,  // from the member's survey, once it has one
   pub readonly overdue: List<Stretch> = [],   // when the inspection opened, if it planned for that
 }
-  claim if @condition is some(it) {
-    it.good_mm + it.fair_mm + it.poor_mm + it.severe_mm + it.unseen_mm == @member.length_mm
-  }
+  claim if @condition is some(it) { it.adds_up_to(@member.length_mm) }
 
 pub Sheet is store.Row
 pub Sheet is Equal
