@@ -7,6 +7,7 @@ import server/verbs { Verbs }
 import ./stored/access { Viewer }
 import ./api { check_room, Paging }
 import ./layout { Access, Label, MemberKind }
+import ./stored/planning { Plan }
 import ./sheets { Inspection, Sheet }
 import ./standing { Since }
 import ./stored/state { database, State }
@@ -149,7 +150,7 @@ fn open(caller: SignedIn<Text>, request: Request, bridge: Str, form: PlanForm) -
       fail error.new(422, "members[{at}] isn't a member of this bridge", code: "unknown_member")
     }
 
-    plan = visits.Plan { members: form.members.map(labels => Set<Text>.of(labels)), overdue_since }
+    plan = Plan { members: form.members.map(labels => Set<Text>.of(labels)), overdue_since }
 
     number = visits.begin(edit state, lead, plan, tx.now)
     Created(route_view(state, lead, number)).respond()

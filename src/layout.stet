@@ -28,3 +28,6 @@ pub data Member {
   access: Access,
   added_after: Size = 0,
 }
+
+// Whether the member had been added by the time that this inspection opened.
+pub fn Member.was_there_for(self, inspection: Int) -> Bool { @added_after < inspection }

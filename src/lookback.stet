@@ -48,7 +48,7 @@ pub fn strip_of(state: State, viewer: Viewer, label: Str, member: Member, as_of:
   proved require viewer.member_row(state, label) == member
   claim result.length_mm == member.length_mm and shows(result, state, viewer, label, as_of)
 
-  numbers = viewer.surveyed_in(state, label, as_of).filter(number => number > member.added_after)
+  numbers = viewer.surveyed_in(state, label, as_of).filter(number => member.was_there_for(number))
   var strip = Strip.unseen(member.length_mm), known = Register {}
   for at, number in numbers {
     spec last = if at == 0 { 0 } else { numbers[at - 1] }

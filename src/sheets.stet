@@ -13,11 +13,15 @@ pub fn Inspection.is_open(self) -> Bool { @closed_at is none }
 
 // An inspection has a sheet for every member, as it was described then. Those that the crew has to
 // visit are its stops.
+//
+// `widened_by` has the labels of the neighbors whose growth made it a stop. A neighbor is added
+// when its survey shows that growth. If none of the member is seen, its next sheet starts with this
+// list.
 pub type Sheet {
   pub readonly member: Member,
   pub readonly is_planned: Bool,
-  pub readonly defects_due: Size,             // how many defects it was known to have
-  pub readonly widened_by: List<Text> = [],   // the neighbors that grew, now or since it was missed
+  pub readonly defects_due: Size,  // how many defects it was known to have
+  pub readonly widened_by: List<Text> = [],
   pub readonly condition: Condition? = none,  // from the member's survey, once it has one
   pub readonly overdue: List<Stretch> = [],   // when the inspection opened, if it planned for that
 }
@@ -46,6 +50,10 @@ pub fn Sheet.is_stop(self) -> Bool {
 }
 
 // Whether it's a stop for more than the lead's choice, and so can't be dropped.
+//
+// An overdue member is always planned, and it's `is_planned` that makes it a stop. A drop would
+// clear that and leave `overdue` as it was. So if `overdue` counted by itself, such a sheet would
+// still pass for required once it was off the route, and rules.stet wouldn't notice the drop.
 pub fn Sheet.is_required(self) -> Bool {
   claim if result { @is_stop() }
 

@@ -1,5 +1,5 @@
-// Who may do what. A route can only reach a bridge's rows, or their keys, through a Viewer, and
-// only the bridge's crew get one.
+// Who may do what, and the plain reads and writes that it allows. A route can only reach a bridge's
+// rows, or their keys, through a Viewer, and only the bridge's crew get one.
 import error
 import server/http { Request, Response, SignedIn }
 import server/private_rows { Private, Reader }
@@ -259,17 +259,6 @@ pub fn Viewer.count_unreachable(self, state: State, number: Int, label: Str) -> 
   })
 
   count else 0
-}
-
-// The member's `widened_by` in this inspection, unless some of it was seen there.
-pub fn Viewer.unseen_widening(self, state: State, number: Int, label: Str) -> List<Text> {
-  bridge = @bridge_id()
-  was_seen = state.surveys.read((bridge, label, number), stored => {
-    not @open(stored).observations.seen.is_empty()
-  })
-
-  if was_seen == true { return [] }
-  state.sheets.read((bridge, number, label), stored => copy @open(stored).widened_by) else []
 }
 
 // One page of a member's surveys, or with no label, of every member's. `to_item` is also given the

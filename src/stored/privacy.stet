@@ -7,6 +7,7 @@ import ../layout { Member }
 import ../sheets { Inspection, Sheet }
 import ../surveys { Survey }
 import ./access { Viewer }
+import ./planning
 import ./state { Bridge, Role, State }
 
 // An outsider gets no Viewer, and their refusal is the same whatever is stored.
@@ -96,7 +97,7 @@ spec fn same_items<T: Exact + Equal>(one: [T], other: [T]) -> Bool {
   one.all(item => other.has(item)) and other.all(item => one.has(item))
 }
 
-pub data Question { person: Text, label: Text, neighbor: Text, number: Int }
+pub data Question { person: Text, label: Text, neighbor: Text, number: Int, member: Member }
 
 // A refusal could give a secret away too, so it's compared as well.
 type Outcome<T> = found(T) | refused(error.Error)
@@ -111,11 +112,11 @@ data Answers {
   sheet: Outcome<Sheet>,
   survey: Survey?,
   unreachable: Int,
-  unseen_widening: List<Text>,
+  missed_widening: List<Text>,
 }
 
 fn look_up(state: State, viewer: Viewer, question: Question) -> Answers {
-  Question { person, label, neighbor, number } = question
+  Question { person, label, neighbor, number, member } = question
   Answers {
     bridge: viewer.bridge(state),
     role: viewer.role_of(state, person),
@@ -126,7 +127,7 @@ fn look_up(state: State, viewer: Viewer, question: Question) -> Answers {
     sheet: outcome(() => viewer.sheet(state, number, label)),
     survey: viewer.survey(state, number, label),
     unreachable: viewer.count_unreachable(state, number, label),
-    unseen_widening: viewer.unseen_widening(state, number, label),
+    missed_widening: planning.missed_widening(state, viewer, number, label, member),
   }
 }
 

@@ -5,10 +5,9 @@ import ./access { Viewer }
 import ../defects { Defect }
 import ../growth { has_grown_beyond }
 import ../lookback
+import ./planning { Plan }
 import ../sheets { Inspection, Sheet }
-import ../standing { Since }
 import ./state { State }
-import ../stretches { Stretch }
 import ../surveys { Observations, Survey }
 
 type SheetKey = (Text, Int, Text)  // a bridge, an inspection's number and a label
@@ -55,10 +54,6 @@ fn inspection_in_progress(state: State, viewer: Viewer, number: Int) -> Inspecti
 
   inspection
 }
-
-// An inspection plans to visit the `members`, and any that has a millimeter that's overdue. With
-// neither field, it plans to visit them all.
-pub data Plan { members: Set<Text>?, overdue_since: Since? }
 
 // Whether the member has a new sheet, which is a stop just if it's planned, widened or has known
 // defects, and a required one just if it's overdue, widened or has them.
@@ -113,8 +108,8 @@ spec fn only_adds_blank_sheets(before: State, after: State, lead: Viewer, number
   }
 }
 
-// Opens the next inspection, and returns its number. A member is a stop whatever the plan says, if
-// it has known defects, or growth added it to the last inspection and nobody saw it.
+// Opens the next inspection, and returns its number. Each member gets a sheet, and planning.stet
+// decides which of those are stops.
 pub fn begin(edit state: State, lead: Viewer, plan: Plan, now: Moment) -> Int {
   spec latest = latest_number(old state, lead)
   claim succeeds == (latest == 0 or lead.inspection_row(old state, latest)?.closed_at is not none)
@@ -177,12 +172,9 @@ pub fn begin(edit state: State, lead: Viewer, plan: Plan, now: Moment) -> Int {
 
   check_none_open(state, lead)
   bridge = lead.bridge_id()
-  number = latest_number(state, lead) + 1
-  overdue_by_member = match plan.overdue_since {
-    some(since) => lookback.overdue_by_member(state, lead, number - 1, since)
-    none => Map<Text, List<Stretch>>()
-  }
-
+  last = latest_number(state, lead)
+  number = last + 1
+  overdue_by_member = plan.find_overdue(state, lead, last)
   inspection = Inspection { growth_limit_mm: lead.bridge(state).growth_limit_mm, opened_at: now }
   state.inspections.insert((bridge, number), Private(bridge, inspection))
 
@@ -190,22 +182,14 @@ pub fn begin(edit state: State, lead: Viewer, plan: Plan, now: Moment) -> Int {
   for at, (_, label) in keys {
     invariant only_adds_blank_sheets(old state, state, lead, number)
     invariant every i in 0..at { is_drawn_up(state, lead, number, plan, keys[i].1) }
-    invariant every i in 0..at {
-      carries_widening(old state, state, lead, number - 1, keys[i].1)
-    }
+    invariant every i in 0..at { carries_widening(old state, state, lead, last, keys[i].1) }
 
     invariant every i in 0..at {
       lead.sheet_row(state, number, keys[i].1)?.overdue
         == (overdue_by_member.get(keys[i].1) else [])
     }
 
-    overdue = overdue_by_member.get(label) else []
-    is_named = plan.members?.has(label) else (plan.overdue_since is none)
-    known = lead.register_before(state, number, label)
-    member = lead.member(state, label)
-    is_new = member.added_after >= number - 1
-    widened_by = if is_new { [] } else { lead.unseen_widening(state, number - 1, label) }
-    sheet = Sheet(member, is_named or not overdue.is_empty(), known, overdue, widened_by)
+    sheet = plan.draw_up_sheet(state, lead, last, label, overdue_by_member.get(label) else [])
     state.sheets.insert((bridge, number, label), Private(bridge, sheet))
   }
 
