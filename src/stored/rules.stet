@@ -11,6 +11,7 @@ pub State is saved_state.Stored {
     State { bridges: _, crew: _, members: _, links: _, inspections: _, sheets: _, surveys: _ } =
       after
 
+    // Who may change what.
     kept_by_lead = tx.keeps_rule(
       "only a lead engineer manages a bridge, its crew and its inspections",
       is_managed_by_lead(before, after, tx.user_id),
@@ -33,6 +34,7 @@ pub State is saved_state.Stored {
       tx.keeps_rule("a bridge is never removed or given to another", keeps_bridges(before, after))
     proved require kept_bridges
 
+    // Members.
     kept_mutual =
       tx.keeps_rule("a member adjoins each one that adjoins it", links_both_ways(before, after))
     proved require kept_mutual
@@ -49,9 +51,16 @@ pub State is saved_state.Stored {
     )
     proved require kept_ages
 
+    // Inspections and their surveys.
     kept_closed =
       tx.keeps_rule("a closed inspection never changes", leaves_closed_alone(before, after))
     proved require kept_closed
+
+    kept_limit = tx.keeps_rule(
+      "an inspection has the growth limit that its bridge had when it opened",
+      keeps_growth_limit(before, after),
+    )
+    proved require kept_limit
 
     kept_widened = tx.keeps_rule(
       "growth beyond the limit adds the adjoining members",
@@ -59,6 +68,20 @@ pub State is saved_state.Stored {
     )
     proved require kept_widened
 
+    kept_lengths = tx.keeps_rule(
+      "a sheet has the lengths that its survey worked out",
+      sheets_match_surveys(before, after),
+    )
+    proved require kept_lengths
+
+    // This is only proved, since to check it would be to assess each survey twice.
+    if not tx.skips_proof {
+      proved require saves_sound_surveys(before, after)
+    }
+
+    // Four rules keep a stop as it is. The first is for every stop, and the others are for one
+    // that's overdue, one that's required for any reason, and one that's widened. A change that
+    // breaks several is refused by the first.
     kept_stops = tx.keeps_rule(
       "a stop stays on its inspection's route unless a lead engineer drops it",
       keeps_stops(before, after, tx.user_id),
@@ -69,12 +92,6 @@ pub State is saved_state.Stored {
       tx.keeps_rule("a stop's overdue stretches never change", keeps_overdue(before, after))
     proved require kept_overdue
 
-    kept_lengths = tx.keeps_rule(
-      "a sheet has the lengths that its survey worked out",
-      sheets_match_surveys(before, after),
-    )
-    proved require kept_lengths
-
     kept_required =
       tx.keeps_rule("a required stop is never dropped", keeps_required_stops(before, after))
     proved require kept_required
@@ -82,17 +99,6 @@ pub State is saved_state.Stored {
     kept_marks =
       tx.keeps_rule("a widened stop stays marked as one", keeps_widened_marks(before, after))
     proved require kept_marks
-
-    kept_limit = tx.keeps_rule(
-      "an inspection has the growth limit that its bridge had when it opened",
-      keeps_growth_limit(before, after),
-    )
-    proved require kept_limit
-
-    // This is only proved, since to check it would be to assess each survey twice.
-    if not tx.skips_proof {
-      proved require saves_sound_surveys(before, after)
-    }
 
     // These two rest on what earlier changes did, so they're checked and not proved.
     tx.guard_rule(
@@ -106,6 +112,8 @@ pub State is saved_state.Stored {
     )
   }
 }
+
+// ## Who may change what
 
 fn is_managed_by_lead(before: State, after: State, person: Str) -> Bool {
   after.bridges.all_changes(before.bridges, (id, _, _) => before.may_manage(id, person))
@@ -136,6 +144,8 @@ fn keeps_bridges(before: State, after: State) -> Bool {
   after.bridges.all_changes(before.bridges, (id, _, row) => row?.owner == id)
 }
 
+// ## Members
+
 fn links_both_ways(before: State, after: State) -> Bool {
   after.links.all_changes(before.links, ((id, one, other), _, _) => {
     after.adjoins(id, one, other) == after.adjoins(id, other, one)
@@ -158,28 +168,22 @@ fn keeps_member_ages(before: State, after: State) -> Bool {
   })
 }
 
+// ## Inspections and their surveys
+
 fn leaves_closed_alone(before: State, after: State) -> Bool {
   after.inspections.all_changes(before.inspections, ((id, n), _, _) => not before.is_closed(id, n))
     and after.sheets.all_changes(before.sheets, ((id, n, _), _, _) => not before.is_closed(id, n))
     and after.surveys.all_changes(before.surveys, ((id, _, n), _, _) => not before.is_closed(id, n))
 }
 
-// Each survey that's saved starts from the member's last one, and its assessment is right.
-spec fn saves_sound_surveys(before: State, after: State) -> Bool {
-  every key: (Text, Text, Int) {
-    identical(after.surveys.row(key), before.surveys.row(key))
-      or is_sound(before, after, key.0, key.2, key.1)
-  }
-}
-
-spec fn is_sound(before: State, after: State, bridge: Str, number: Int, label: Str) -> Bool {
-  stored = after.surveys.row((bridge, label, number)) else return false
-  sheet = after.sheets.row((bridge, number, label)) else return false
-  survey = inside(stored)
-  any known: Register {
-    before.was_last_left(bridge, number, label, known)
-      and survey.assessment.follows_from(survey.observations, known, inside(sheet).member.length_mm)
-  }
+fn keeps_growth_limit(before: State, after: State) -> Bool {
+  after.inspections.all_changes(before.inspections, ((id, _), old_row, new_row) => {
+    limit_mm = inside(new_row else return true).growth_limit_mm
+    match old_row {
+      some(was) => limit_mm == inside(was).growth_limit_mm
+      none => before.bridges.get(id) is some(bridge) and limit_mm == inside(bridge).growth_limit_mm
+    }
+  })
 }
 
 // This can go by the recorded growth, since `saves_sound_surveys` says that it's the true growth.
@@ -198,38 +202,6 @@ fn State.has_stops_beside(self, bridge: Str, number: Int, label: Str) -> Bool {
   }
 
   @adjoining(bridge, label).all(other => @is_stop(bridge, number, other))
-}
-
-// A dropped stop keeps its sheet, since the report lists the member from that.
-fn keeps_stops(before: State, after: State, person: Str) -> Bool {
-  after.sheets.all_changes(before.sheets, ((id, number, label), _, new_row) => {
-    not before.is_stop(id, number, label)
-      or after.is_stop(id, number, label)
-      or not after.inspections.has((id, number))
-      or (before.role(id, person) == :lead and new_row is not none)
-  })
-}
-
-fn keeps_required_stops(before: State, after: State) -> Bool {
-  after.sheets.all_changes(before.sheets, ((id, number, label), _, _) => {
-    not before.is_required(id, number, label)
-      or after.is_required(id, number, label)
-      or not after.inspections.has((id, number))
-  })
-}
-
-// The next inspection goes by that mark, if nobody sees the member in this one.
-fn keeps_widened_marks(before: State, after: State) -> Bool {
-  after.sheets.all_changes(before.sheets, (_, old_row, new_row) => {
-    inside(old_row else return true).widened_by.is_empty()
-      or not inside(new_row else return true).widened_by.is_empty()
-  })
-}
-
-fn keeps_overdue(before: State, after: State) -> Bool {
-  after.sheets.all_changes(before.sheets, (_, old_row, new_row) => {
-    inside(old_row else return true).overdue == inside(new_row else return true).overdue
-  })
 }
 
 // A report reads the lengths from the sheets, so they mustn't be stale after a correction.
@@ -252,15 +224,59 @@ fn State.lengths_surveyed(self, bridge: Str, number: Int, label: Str) -> Conditi
   @surveys.read((bridge, label, number), stored => inside(stored).assessment.condition)
 }
 
-fn keeps_growth_limit(before: State, after: State) -> Bool {
-  after.inspections.all_changes(before.inspections, ((id, _), old_row, new_row) => {
-    limit_mm = inside(new_row else return true).growth_limit_mm
-    match old_row {
-      some(was) => limit_mm == inside(was).growth_limit_mm
-      none => before.bridges.get(id) is some(bridge) and limit_mm == inside(bridge).growth_limit_mm
-    }
+// Each survey that's saved starts from the member's last one, and its assessment is right.
+spec fn saves_sound_surveys(before: State, after: State) -> Bool {
+  every key: (Text, Text, Int) {
+    identical(after.surveys.row(key), before.surveys.row(key))
+      or is_sound(before, after, key.0, key.2, key.1)
+  }
+}
+
+spec fn is_sound(before: State, after: State, bridge: Str, number: Int, label: Str) -> Bool {
+  stored = after.surveys.row((bridge, label, number)) else return false
+  sheet = after.sheets.row((bridge, number, label)) else return false
+  survey = inside(stored)
+  any known: Register {
+    before.was_last_left(bridge, number, label, known)
+      and survey.assessment.follows_from(survey.observations, known, inside(sheet).member.length_mm)
+  }
+}
+
+// ## Keeping a stop as it is
+
+// A dropped stop keeps its sheet, since the report lists the member from that.
+fn keeps_stops(before: State, after: State, person: Str) -> Bool {
+  after.sheets.all_changes(before.sheets, ((id, number, label), _, new_row) => {
+    not before.is_stop(id, number, label)
+      or after.is_stop(id, number, label)
+      or not after.inspections.has((id, number))
+      or (before.role(id, person) == :lead and new_row is not none)
   })
 }
+
+fn keeps_overdue(before: State, after: State) -> Bool {
+  after.sheets.all_changes(before.sheets, (_, old_row, new_row) => {
+    inside(old_row else return true).overdue == inside(new_row else return true).overdue
+  })
+}
+
+fn keeps_required_stops(before: State, after: State) -> Bool {
+  after.sheets.all_changes(before.sheets, ((id, number, label), _, _) => {
+    not before.is_required(id, number, label)
+      or after.is_required(id, number, label)
+      or not after.inspections.has((id, number))
+  })
+}
+
+// The next inspection goes by that mark, if nobody sees the member in this one.
+fn keeps_widened_marks(before: State, after: State) -> Bool {
+  after.sheets.all_changes(before.sheets, (_, old_row, new_row) => {
+    inside(old_row else return true).widened_by.is_empty()
+      or not inside(new_row else return true).widened_by.is_empty()
+  })
+}
+
+// ## Known defects
 
 // `closes_complete` only looks at the members that are left, so it wouldn't notice one that's gone.
 fn keeps_room_for_defects(before: State, after: State) -> Bool {
@@ -287,6 +303,8 @@ fn State.known_defects(self, bridge: Str, label: Str) -> List<Defect> {
   latest = @surveys.all().under((bridge, label)).reversed().limit(1)
   latest.map(row => inside(row.value()).assessment.register.defects).first() else []
 }
+
+// ## What the rules look up
 
 fn State.inspection(self, bridge: Str, number: Int) -> Inspection? {
   inside(try @inspections.get((bridge, number)))
