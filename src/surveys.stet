@@ -117,52 +117,50 @@ pub spec fn Observations.lie_within(self, register: Register, length_mm: Int) ->
     })
 }
 
-// Whether every millimeter of each defect that's declared repaired was seen.
-spec fn Observations.see_repairs(self, register: Register) -> Bool {
-  every defect in register.defects {
-    if @findings.repaired.has(defect.number) {
-      every mm in defect.stretch.from_mm..defect.stretch.to_mm { is_covered(@seen, mm) }
+// Whether all that this survey gives up of the defect was seen. That's all of it if it's repaired,
+// and what its own measurement leaves out if it's measured.
+spec fn Observations.see_what_they_give_up(self, defect: Defect) -> Bool {
+  every mm in defect.stretch.from_mm..defect.stretch.to_mm {
+    is_left_out = any it in @findings.measured {
+      it.defect == defect.number and not it.stretch.covers(mm)
     }
+
+    if @findings.repaired.has(defect.number) or is_left_out { is_covered(@seen, mm) }
   }
 }
 
-// The number of a defect that's declared repaired, though some of its last stretch wasn't seen.
-fn Observations.first_unseen_repair(self, register: Register) -> Int? {
-  claim (result is none) == @see_repairs(register)
-  claim if result is some(number) { @findings.repaired.has(number) }
+// Whether some part of the defect's last stretch is given up, but wasn't seen.
+fn Observations.give_up_unseen(self, defect: Defect) -> Bool {
+  claim result == not @see_what_they_give_up(defect)
 
-  unseen = register.defects.first_where(defect => {
-    @findings.repaired.has(defect.number) and not defect.stretch.is_covered_by(@seen)
-  })
+  given_up: List<Stretch> = if @findings.repaired.has(defect.number) {
+    [defect.stretch]
+  } else {
+    own = @findings.measured.filter(it => it.defect == defect.number)
+    own.flat_map(it => defect.stretch.without(it.stretch))
+  }
 
-  unseen?.number
+  given_up.any(part => not part.is_covered_by(@seen))
 }
 
-// Whether every millimeter of a defect that its own measurement leaves out was seen.
-spec fn Observations.see_what_receded(self, register: Register) -> Bool {
-  every defect in register.defects {
-    every it in @findings.measured {
-      if it.defect == defect.number {
-        every mm in defect.stretch.from_mm..defect.stretch.to_mm {
-          it.stretch.covers(mm) or is_covered(@seen, mm)
-        }
-      }
+// The number of a defect of which some part is given up unseen. Repairs come first.
+fn Observations.first_given_up_unseen(self, register: Register) -> Int? {
+  claim (result is none) == every defect in register.defects { @see_what_they_give_up(defect) }
+  claim if result is some(number) {
+    any defect in register.defects {
+      defect.number == number and not @see_what_they_give_up(defect)
     }
   }
-}
 
-// The number of a defect whose measurement leaves out a part of it that wasn't seen.
-fn Observations.first_unseen_recession(self, register: Register) -> Int? {
-  claim (result is none) == @see_what_receded(register)
+  claim every defect in register.defects {
+    if @findings.repaired.has(defect.number) and not @see_what_they_give_up(defect) {
+      result is some(number) and @findings.repaired.has(number)
+    }
+  }
 
-  unseen = register.defects.first_where(defect => {
-    @findings.measured.any(it => {
-      it.defect == defect.number
-        and defect.stretch.without(it.stretch).any(end => not end.is_covered_by(@seen))
-    })
-  })
-
-  unseen?.number
+  repaired = register.defects.filter(defect => @findings.repaired.has(defect.number))
+  others = register.defects.filter(defect => not @findings.repaired.has(defect.number))
+  (repaired + others).first_where(defect => @give_up_unseen(defect))?.number
 }
 
 // A survey that's valid has to be accepted. One that has more defects may be too, if enough merge.
@@ -170,13 +168,12 @@ pub spec fn Observations.are_valid(self, register: Register, length_mm: Int) -> 
   unrepaired = register.defects.count(defect => not @findings.repaired.has(defect.number))
   @findings.account_for(register.defects)
     and @lie_within(register, length_mm)
-    and @see_repairs(register)
-    and @see_what_receded(register)
+    and (every defect in register.defects { @see_what_they_give_up(defect) })
     and unrepaired + @findings.found.size <= 500
 }
 
 // Whether each millimeter of each known defect was seen, or is still a defect of its kind `after`.
-spec fn Observations.give_up_nothing_unseen(self, known: Register, after: Register) -> Bool {
+spec fn Observations.lose_no_damage_unseen(self, known: Register, after: Register) -> Bool {
   every defect in known.defects {
     every mm in defect.stretch.from_mm..defect.stretch.to_mm {
       is_covered(@seen, mm) or is_damaged(after.defects, defect.kind, mm)
@@ -195,9 +192,8 @@ pub spec fn Assessment.follows_from(
 
   sent.findings.account_for(known.defects)
     and sent.lie_within(known, length_mm)
-    and sent.see_repairs(known)
-    and sent.see_what_receded(known)
-    and sent.give_up_nothing_unseen(known, @register)
+    and (every defect in known.defects { sent.see_what_they_give_up(defect) })
+    and sent.lose_no_damage_unseen(known, @register)
     and @condition.adds_up_to(length_mm)
     and sent.rates(known, length_mm, @condition)
     and @register.forgets_nothing(known, sent.findings)
@@ -215,26 +211,14 @@ pub fn Observations.assess(self, register: Register, length_mm: Length) -> Asses
   claim if @are_valid(register, length_mm) { succeeds }
   claim if succeeds { result.follows_from(self, register, length_mm) }
 
-  if @findings.mismatch(register.defects) is some(mismatch) { fail refusal(mismatch) }
+  if @findings.mismatch(register.defects) is some(mismatch) { fail mismatch_refusal(mismatch) }
   evidence = @evidence(register)
   if not evidence.fits(length_mm) {
     fail error.new(422, "a stretch runs past the member's end at {length_mm} mm", code: "past_end")
   }
 
-  if @first_unseen_repair(register) is some(number) {
-    fail error.new(
-      422,
-      "defect {number} can't be declared repaired unless all of it was seen, but it can be marked unreachable instead",
-      code: "repair_unseen",
-    )
-  }
-
-  if @first_unseen_recession(register) is some(number) {
-    fail error.new(
-      422,
-      "defect {number}'s measurement can't leave out a part of it that wasn't seen, but it can be marked unreachable instead",
-      code: "measurement_unseen",
-    )
+  if @first_given_up_unseen(register) is some(number) {
+    fail unseen_refusal(number, is_repaired: @findings.repaired.has(number))
   }
 
   after = register.after(@findings)
@@ -250,7 +234,7 @@ pub fn Observations.assess(self, register: Register, length_mm: Length) -> Asses
   }
 }
 
-fn refusal(mismatch: Mismatch) -> error.Error {
+fn mismatch_refusal(mismatch: Mismatch) -> error.Error {
   match mismatch {
     :unknown(number) =>
       error.new(422, "this member has no old defect {number}", code: "unknown_defect")
@@ -260,6 +244,22 @@ fn refusal(mismatch: Mismatch) -> error.Error {
       422,
       "defect {number} must be measured, declared repaired or marked unreachable",
       code: "defect_left_out",
+    )
+  }
+}
+
+fn unseen_refusal(number: Int, is_repaired: Bool) -> error.Error {
+  if is_repaired {
+    error.new(
+      422,
+      "defect {number} can't be declared repaired unless all of it was seen, but it can be marked unreachable instead",
+      code: "repair_unseen",
+    )
+  } else {
+    error.new(
+      422,
+      "defect {number}'s measurement can't leave out a part of it that wasn't seen, but it can be marked unreachable instead",
+      code: "measurement_unseen",
     )
   }
 }
