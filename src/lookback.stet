@@ -115,13 +115,14 @@ pub fn overdue_by_member(
 
 spec fn is_damage(grade: Rating) -> Bool { grade is :fair | :poor | :severe }
 
-spec fn is_better(grade: Rating, than: Rating) -> Bool {
-  match than {
+// Whether going from `was` to `now` is good news, as it is when damage turns into `unseen`.
+spec fn is_improvement(was: Rating, now: Rating) -> Bool {
+  match was {
     :good => false
-    :unseen => grade is :good
-    :fair => not is_damage(grade)
-    :poor => grade is not :poor and grade is not :severe
-    :severe => grade is not :severe
+    :unseen => now is :good
+    :fair => not is_damage(now)
+    :poor => now is not :poor and now is not :severe
+    :severe => now is not :severe
   }
 }
 
@@ -136,7 +137,7 @@ pub proof fn only_a_survey_improves(
 ) {
   spec was = standing_at(state, viewer, label, number - 1, mm)
   spec now = standing_at(state, viewer, label, number, mm)
-  claim if is_better(now.grade, was.grade) or now.last_seen != was.last_seen {
+  claim if is_improvement(was.grade, now.grade) or now.last_seen != was.last_seen {
     own_survey(state, viewer, number, label) is some(survey)
       and now.grade is not :unseen
       and now.grade

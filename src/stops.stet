@@ -24,7 +24,9 @@ pub fn add_routes(edit router: http.Router<Text>) {
   router.write("DELETE /bridges/:bridge/inspections/:number/stops/:label", drop)
 }
 
-type Stretches = List<Stretch> where it.size <= max_defects
+const max_seen_stretches = 500
+
+type SeenStretches = List<Stretch> where it.size <= max_seen_stretches
 type Measurements = List<Measurement> where it.size <= max_defects
 type NewDefects = List<NewDefect> where it.size <= max_defects
 type Numbers = List<Int> where it.size <= max_defects
@@ -33,7 +35,7 @@ type Note = Text where it.char_count() <= 2_000
 // `seen` has no default, so that nothing is called good or unseen by accident. `revision` is that
 // of the survey which this one corrects.
 data SurveyForm is Json {
-  seen: Stretches,
+  seen: SeenStretches,
   measured: Measurements = [],
   repaired: Numbers = [],
   unreachable: Numbers = [],

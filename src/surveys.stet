@@ -38,8 +38,9 @@ spec fn Observations.is_out_of_reach(self, defect: Defect, mm: Int) -> Bool {
   @findings.unreachable.has(defect.number) and defect.stretch.covers(mm)
 }
 
-spec fn is_better(rating: Rating, than: Grade) -> Bool {
-  match than {
+// Whether the rating makes damage of this grade look milder than it is. `unseen` doesn't.
+spec fn understates(rating: Rating, grade: Grade) -> Bool {
+  match grade {
     :fair => rating is :good
     :poor => rating is :good | :fair
     :severe => rating is :good | :fair | :poor
@@ -50,7 +51,7 @@ spec fn is_better(rating: Rating, than: Grade) -> Bool {
 pub spec fn Observations.rating_at(self, register: Register, mm: Int) -> Rating {
   // A defect that nobody reached is never reported as better than it last was.
   claim every defect in register.defects {
-    if @is_out_of_reach(defect, mm) { not is_better(result, defect.grade) }
+    if @is_out_of_reach(defect, mm) { not understates(result, defect.grade) }
   }
 
   is_in_doubt = any defect in register.defects {
@@ -164,6 +165,8 @@ fn Observations.first_given_up_unseen(self, register: Register) -> Int? {
 }
 
 // A survey that's valid has to be accepted. One that has more defects may be too, if enough merge.
+// The 500 is the limit that NOTES.md promises. It isn't `max_defects`, so that lowering that would
+// break the proof, and not quietly weaken it.
 pub spec fn Observations.are_valid(self, register: Register, length_mm: Int) -> Bool {
   unrepaired = register.defects.count(defect => not @findings.repaired.has(defect.number))
   @findings.account_for(register.defects)
