@@ -23,7 +23,13 @@ data BridgeView is Json { as_of: Int, totals: StandingTotals, spans: List<SpanVi
 
 StandingLine is Line {
   fn span_number(self) -> Int { @span }
-  fn lengths(self) -> Totals { @totals.value.lengths() }
+  fn lengths(self) -> Totals {
+    // The sums and their claims both call this, so only this claim would notice a mistake in it.
+    claim result.length_mm == @totals.value.length_mm
+      and result.condition == @totals.value.condition
+
+    Totals { length_mm: @totals.value.length_mm, condition: @totals.value.condition }
+  }
 }
 
 // Whether the line is for one of today's members, and counts each of its millimeters as it stands.
@@ -46,7 +52,7 @@ fn member_line(
 ) -> StandingLine {
   proved require viewer.member_row(state, label) == member
   claim result.member == label and result.is_right(state, viewer, as_of, since)
-  claim result.lengths() == result.totals.value.lengths() and result.lengths().adds_up()
+  claim result.lengths().adds_up()
 
   totals = lookback.strip_of(state, viewer, label, member, as_of).totals(since)
   StandingLine { member: label, kind: member.kind, span: member.span, totals: format.Flat(totals) }
@@ -69,8 +75,9 @@ fn member_lines(state: State, viewer: Viewer, as_of: Size, since: Since) -> List
 
 // Whether these are the sums of the lines' lengths and of what's overdue, and they add up.
 spec fn are_totals_of(totals: StandingTotals, lines: [StandingLine]) -> Bool {
-  totals.lengths().is_sum_of(lines)
-    and totals.lengths().adds_up()
+  lengths = Totals { length_mm: totals.length_mm, condition: totals.condition }
+  lengths.is_sum_of(lines)
+    and lengths.adds_up()
     and totals.overdue_mm == lines.sum(line => line.totals.value.overdue_mm)
 }
 

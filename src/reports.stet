@@ -27,7 +27,12 @@ data ReportLine {
 
 ReportLine is Line {
   fn span_number(self) -> Int { @span }
-  fn lengths(self) -> Totals { Totals { length_mm: @length_mm, condition: @condition } }
+  fn lengths(self) -> Totals {
+    // The sums and their claims both call this, so only this claim would notice a mistake in it.
+    claim result.length_mm == @length_mm and result.condition == @condition
+
+    Totals { length_mm: @length_mm, condition: @condition }
+  }
 }
 
 data Report is Json {
@@ -48,10 +53,6 @@ spec fn ReportLine.shows(self, sheet: Sheet) -> Bool {
 fn member_line(label: Str, sheet: Sheet, unreachable_defects: Int) -> ReportLine {
   claim result.length_mm == sheet.member.length_mm and result.condition.adds_up_to(result.length_mm)
   claim result.member == label and result.shows(sheet)
-
-  // The totals and their claims both go by `lengths`, so only this would notice a mistake in it.
-  claim result.lengths().length_mm == result.length_mm
-    and result.lengths().condition == result.condition
 
   ReportLine {
     member: label,

@@ -69,12 +69,12 @@ pub fn group_by_span<L: Line + Copy + Equal>(lines: [L]) -> List<SpanLines<L>> {
   groups = lines.group_by(line => line.span_number())
   var spans =
     groups.map((span, members) => SpanLines { span, totals: sum_lengths(members), members })
+  spans.sort_by(span => span.span)
   prove every totals: Totals {
     if totals.is_sum_of(lines) { totals.is_sum_of(spans) }
   } by {
-    spans_add_up(lines, groups, spans, totals)
+    spans_add_up(lines, spans, totals)
   }
 
-  spans.sort_by(span => span.span)
   spans
 }

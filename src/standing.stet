@@ -6,7 +6,6 @@ import ./condition { Condition, Damage, Evidence, Grade, graded, has_grade, Rati
 import ./cover { are_apart, Cover }
 import ./findings { Register }
 import ./layout { Length }
-import ./spans { Totals }
 import ./stretches { is_covered, max_mm, Millimeters, Stretch }
 import ./surveys { Observations }
 
@@ -245,13 +244,6 @@ fn Standing.is_overdue(self, since: Since) -> Bool { @last_seen < since }
 
 pub data StandingTotals { length_mm: Int, condition: Condition, overdue_mm: Int }
 pub StandingTotals is Json
-
-pub fn StandingTotals.lengths(self) -> Totals {
-  // The sums and their claims both call this, so only this claim would notice a mistake in it.
-  claim result.length_mm == @length_mm and result.condition == @condition
-
-  Totals { length_mm: @length_mm, condition: @condition }
-}
 
 // Whether each length is the number of millimeters that stand that way.
 pub spec fn StandingTotals.counts(self, strip: Strip, since: Int) -> Bool {
