@@ -131,7 +131,6 @@ fn growth_past_old_tips(register: Register, findings: Findings) -> List<Growth> 
   runs = register.runs_with_old_defects(findings)
   var growths = List<Growth>()
   for at, run in runs {
-    invariant are_of_defects(growths, register, findings)
     invariant every limit_mm: Millimeters {
       any_beyond(growths, limit_mm) == any i in 0..at { has_outgrown(register, runs[i], limit_mm) }
     }

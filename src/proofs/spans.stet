@@ -31,6 +31,7 @@ proof fn length_adds_up<L: Line>(lines: [L], spans: [SpanLines<L>], pick: fn(Tot
 
   claim spans.sum(span => pick(span.lengths())) == lines.sum(line => pick(line.lengths()))
 
+  // A row adds up to its span's total.
   prove every span in spans {
     pick(span.totals)
       == lines.sum(line => share(span.span, line.span_number(), pick(line.lengths())))
@@ -38,6 +39,7 @@ proof fn length_adds_up<L: Line>(lines: [L], spans: [SpanLines<L>], pick: fn(Tot
     filter_sum(lines, line => line.span_number() == span.span, line => pick(line.lengths()))
   }
 
+  // A column adds up to its line's length.
   prove every line in lines {
     pick(line.lengths())
       == spans.sum(span => share(span.span, line.span_number(), pick(line.lengths())))
