@@ -100,8 +100,3 @@
   - A widened stop that nobody saw doesn't come back if the next inspection was opened without it, since
     only the latest closed inspection counts. An `overdue_since` plan still finds it.
   - A cursor for the list of defects gets 409, since it doesn't say when it was read.
-
-### Limits
-- One person can add 10,000 bridges. A bridge can have 200 crew, 5,000 members and 10,000 inspections.
-  A member can be 100 km long, with 200 neighbors and 500 known defects. A survey can have 500 items in
-  each list, and a note of 2,000 characters.

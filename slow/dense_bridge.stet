@@ -1,6 +1,9 @@
 // Carries the most widened stops that one inspection can leave into the next: 5,000 members that
 // have each grown beside 200 neighbors, with nothing seen. It takes a few minutes, so the gate
-// doesn't run it. README.md says how to.
+// doesn't run it. To run it by hand, after `stet build`:
+//
+//     DATA=$(mktemp -d) PROGRAM=$PWD/tmp/main PORT=8091 URL=http://127.0.0.1:8091 \
+//       stet run slow/dense_bridge.stet
 import exec
 import json
 import web

@@ -3,7 +3,7 @@
 //
 // There are four kinds, and any one that's over the limit widens the search. Each has an example
 // that no other kind would catch with a limit of 50 mm, and events.tests runs those. A *run* is an
-// unbroken stretch of one kind of damage, with none of it at either end.
+// unbroken stretch of one kind of damage, with no more of it just past either end.
 import ./defects { Defect, DefectKind, is_damaged }
 import ./findings { Findings, Register }
 import ./stretches { count_uncovered, Stretch }

@@ -165,7 +165,7 @@ fn Observations.first_given_up_unseen(self, register: Register) -> Int? {
 }
 
 // A survey that's valid has to be accepted. One that has more defects may be too, if enough merge.
-// The 500 is the limit that NOTES.md promises. It isn't `max_defects`, so that lowering that would
+// The 500 is the limit that README.md promises. It isn't `max_defects`, so that lowering that would
 // break the proof, and not quietly weaken it.
 pub spec fn Observations.are_valid(self, register: Register, length_mm: Int) -> Bool {
   unrepaired = register.defects.count(defect => not @findings.repaired.has(defect.number))
